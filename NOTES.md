@@ -1,0 +1,20 @@
+# Notes
+
+## Open questions about the spec
+1. **Most of which instances?** The directory suspects *its own* network, so it counts the instances
+   of all services together. If one small service dies while the others are heard, it's dropped.
+2. **How long is a silence distrusted?** For as long as nobody is heard. But if a minority is heard
+   for ten minutes, the silence is believed, or a real loss would be served forever.
+3. **When is local capacity low?** Only a service's users know its unit, so each lookup gives the
+   amount that counts as enough.
+4. **May a drained address come back?** Yes, as a new instance, which is one that started later.
+
+## Rules that must always hold
+1. Once my instance has said that it's draining, nobody is sent to it, however late an older
+   heartbeat arrives.
+2. I get the same instances each time that I ask, for as long as the instances are unchanged.
+3. No instance appears twice in a reply.
+4. Every reply fits one packet.
+5. I'm only sent to another zone when mine is low on capacity, and then I am.
+6. When most instances fall silent together, I still get the last known list, and it's marked stale.
+7. An instance that falls silent on its own stops being offered.
