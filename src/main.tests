@@ -1,0 +1,68 @@
+// These tests run the real main on a simulated network and clock.
+import server/scenarios { checkpoint, send_sigterm, udp_connect_to, wait, write_bytes }
+
+with scenarios
+
+fn with_server(scenario: fn()) {
+  scenarios.run(main, settings: ["--listen", "127.0.0.1:8090"], scenario)
+}
+
+// Sends one datagram, and returns the reply, which is empty if there wasn't one.
+fn send(request: Str, client: Str = "client") -> Text {
+  udp_connect_to(client, 8090)
+  write_bytes(client, request, 1s).bytes().utf8_lossy()
+}
+
+fn now() -> Int { checkpoint().at }
+
+// Makes a heartbeat from the search instance at 10.0.0.`host`.
+fn heartbeat(host: Int, started: Int = 1, zone: Str = "east", capacity: Int = 100) -> Text {
+  "UP t search 10.0.0.{host}:80 {started} {now()} {zone} {capacity}"
+}
+
+fn find() -> Text { send("FIND t search") }
+
+test "an instance is offered for its own service once it has announced itself" {
+  with_server(() => {
+    expect find() == "FRESH t 0\n"
+    expect send(heartbeat(1)) == "OK t\n"
+    expect find() == "FRESH t 1\n10.0.0.1:80 east 100\n"
+    expect send("FIND other billing") == "FRESH other 0\n"
+  })
+}
+
+test "an instance appears once, however it spells its address and wherever it moves" {
+  with_server(() => {
+    expect send(heartbeat(1)) == "OK t\n"
+    expect send("UP t search [::FFFF:a00:1]:80 1 {now()} west 7") == "OK t\n"
+    expect find() == "FRESH t 1\n10.0.0.1:80 west 7\n"
+  })
+}
+
+test "a late heartbeat doesn't undo a newer one" {
+  with_server(() => {
+    late = heartbeat(1, started: 5, capacity: 1)
+    wait(1s)
+    expect send(heartbeat(1, started: 5, capacity: 2)) == "OK t\n"
+    expect send(late) == "ERR t outdated\n"
+    expect send(heartbeat(1, started: 4, capacity: 3)) == "ERR t outdated\n"
+    expect find() == "FRESH t 1\n10.0.0.1:80 east 2\n"
+  })
+}
+
+test "a malformed request is refused, and other datagrams get no reply" {
+  with_server(() => {
+    expect send("UP t search") == "ERR t malformed\n"
+    expect send("ERR t malformed") == ""
+    expect send("FIND t search{" ".repeat(500)}") == ""
+    expect find() == "FRESH t 0\n"
+  })
+}
+
+test "the server stops cleanly when it's told to" {
+  with_server(() => {
+    since = checkpoint()
+    send_sigterm()
+    expect since.exit_codes() == [0] and now() - since.at < 1000
+  })
+}

@@ -1,0 +1,81 @@
+// Reads requests and writes replies. README.md describes them.
+must not panic
+
+import ./directory { Refusal }
+import ./instance { Capacity, Heartbeat, Listing, Name, Slot, Stamp, UnixMs, Zone }
+import ./subset { Subset }
+
+// Every IP host accepts a UDP payload of this size, and every valid request is smaller.
+pub const max_datagram_size = 508
+
+// The sender chooses a tag, and the reply repeats it.
+pub type Tag = Text where 1 <= it.size <= 36 and instance.is_word(it)
+
+pub type Command = up(Heartbeat) | find(Name) | malformed
+
+pub data Request { tag: Tag, command: Command }
+
+pub type Reply = ok | refused(Refusal) | malformed | found(Subset)
+
+// Returns none for what isn't meant as a request. That includes every reply, since two servers that
+// answered each other's errors would never stop.
+pub fn parse(datagram: [u8]) -> Request? {
+  words = (try datagram.utf8()).words().list()
+  if words.size < 2 { return none }
+  tag = try Tag.of(words[1])
+  command = match words[0] {
+    "UP" => parse_up(words[2..])
+    "FIND" => parse_find(words[2..])
+    else => return none
+  }
+
+  Request { tag, command: command else :malformed }
+}
+
+fn parse_up(fields: [Str]) -> Command? {
+  [service, address, started, sent, zone, capacity] = fields else return none
+  :up(Heartbeat {
+    slot: try parse_slot(service, address),
+    stamp: try parse_stamp(started, sent),
+    listing: Listing {
+      zone: try Zone.of(zone),
+      capacity: try Capacity.of(try capacity.parse_digits(10)),
+    },
+  })
+}
+
+fn parse_find(fields: [Str]) -> Command? {
+  [service] = fields else return none
+  :find(try Name.of(service))
+}
+
+fn parse_slot(service: Str, address: Str) -> Slot? {
+  Slot { service: try Name.of(service), address: try instance.parse_address(address) }
+}
+
+fn parse_stamp(started: Str, sent: Str) -> Stamp? {
+  stamp = Stamp {
+    started: try UnixMs.of(try started.parse_digits(10)),
+    sent: try UnixMs.of(try sent.parse_digits(10)),
+  }
+
+  if stamp.started <= stamp.sent { stamp } else { none }
+}
+
+pub fn format(tag: Tag, reply: Reply) -> Text {
+  claim result.size <= max_datagram_size
+
+  match reply {
+    :ok => "OK {tag}\n"
+    :refused(refusal) => "ERR {tag} {refusal.name}\n"
+    :malformed => "ERR {tag} malformed\n"
+    :found(offers) => {
+      var text = "FRESH {tag} {offers.size}\n"
+      for offer in offers {
+        text.add("{offer.address} {offer.listing.zone} {offer.listing.capacity}\n")
+      }
+
+      text
+    }
+  }
+}
