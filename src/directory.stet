@@ -2,7 +2,7 @@
 must not panic
 
 import ./instance { Address, Heartbeat, Listing, Name, Slot, Stamp }
-import ./subset { Subset }
+import ./subset { Caller, Subset }
 
 // README.md explains each of these.
 pub type Refusal = outdated
@@ -31,6 +31,6 @@ fn is_older(stamp: Stamp, other: Stamp) -> Bool {
   (stamp.started, stamp.sent) < (other.started, other.sent)
 }
 
-pub fn Directory.find(self, service: Name) -> Subset {
-  subset.choose(@listings.get(service) else return [])
+pub fn Directory.find(self, service: Name, caller: Caller) -> Subset {
+  subset.choose(@listings.get(service) else return [], caller)
 }

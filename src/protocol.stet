@@ -3,7 +3,7 @@ must not panic
 
 import ./directory { Refusal }
 import ./instance { Capacity, Heartbeat, Listing, Name, Slot, Stamp, UnixMs, Zone }
-import ./subset { Subset }
+import ./subset { Caller, Subset }
 
 // Every IP host accepts a UDP payload of this size, and every valid request is smaller.
 pub const max_datagram_size = 508
@@ -11,7 +11,7 @@ pub const max_datagram_size = 508
 // The sender chooses a tag, and the reply repeats it.
 pub type Tag = Text where 1 <= it.size <= 36 and instance.is_word(it)
 
-pub type Command = up(Heartbeat) | find(Name) | malformed
+pub type Command = up(Heartbeat) | find(service: Name, caller: Caller) | malformed
 
 pub data Request { tag: Tag, command: Command }
 
@@ -45,8 +45,8 @@ fn parse_up(fields: [Str]) -> Command? {
 }
 
 fn parse_find(fields: [Str]) -> Command? {
-  [service] = fields else return none
-  :find(try Name.of(service))
+  [service, name] = fields else return none
+  :find(try Name.of(service), Caller { name: try Name.of(name) })
 }
 
 fn parse_slot(service: Str, address: Str) -> Slot? {

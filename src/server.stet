@@ -28,7 +28,7 @@ fn handle(socket: net.Socket, edit directory: Directory, peer: net.Peer, datagra
       directory.hear(heartbeat) catch refusal { return send(socket, sender, :refused(refusal)) }
       send(socket, sender, :ok)
     }
-    :find(service) => send(socket, sender, :found(directory.find(service)))
+    :find(service, caller) => send(socket, sender, :found(directory.find(service, caller)))
     :malformed => send(socket, sender, :malformed)
   }
 }
