@@ -20,14 +20,14 @@ fn heartbeat(host: Int, started: Int = 1, zone: Str = "east", capacity: Int = 10
   "UP t search 10.0.0.{host}:80 {started} {now()} {zone} {capacity}"
 }
 
-fn find(caller: Str = "web") -> Text { send("FIND t search {caller}") }
+fn find(caller: Str = "web") -> Text { send("FIND t search {caller} east 100") }
 
 test "an instance is offered for its own service once it has announced itself" {
   with_server(() => {
     expect find() == "FRESH t 0\n"
     expect send(heartbeat(1)) == "OK t\n"
     expect find() == "FRESH t 1\n10.0.0.1:80 east 100\n"
-    expect send("FIND other billing web") == "FRESH other 0\n"
+    expect send("FIND other billing web east 100") == "FRESH other 0\n"
   })
 }
 
@@ -57,7 +57,21 @@ test "a caller gets the same subset from any port, and after more heartbeats" {
     expect first.starts_with("FRESH t 5\n") and find("mail") != first
 
     for host in reverse 1..=12 { expect send(heartbeat(host)) == "OK t\n" }
-    expect send("FIND t search web", client: "another port") == first
+    expect send("FIND t search web east 100", client: "another port") == first
+  })
+}
+
+test "a caller spills into another zone only while its own is low" {
+  with_server(() => {
+    expect send(heartbeat(1)) == "OK t\n"
+    expect send(heartbeat(2, zone: "west")) == "OK t\n"
+    expect find() == "FRESH t 1\n10.0.0.1:80 east 100\n"
+
+    expect send(heartbeat(1, capacity: 99)) == "OK t\n"
+    expect find() == "FRESH t 2\n10.0.0.1:80 east 99\n10.0.0.2:80 west 100\n"
+
+    expect send(heartbeat(1, capacity: 0)) == "OK t\n"
+    expect find() == "FRESH t 1\n10.0.0.2:80 west 100\n"
   })
 }
 
@@ -65,7 +79,7 @@ test "a malformed request is refused, and other datagrams get no reply" {
   with_server(() => {
     expect send("UP t search") == "ERR t malformed\n"
     expect send("ERR t malformed") == ""
-    expect send("FIND t search web{" ".repeat(500)}") == ""
+    expect send("FIND t search web east 100{" ".repeat(500)}") == ""
     expect find() == "FRESH t 0\n"
   })
 }

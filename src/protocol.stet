@@ -3,7 +3,7 @@ must not panic
 
 import ./directory { Refusal }
 import ./instance { Capacity, Heartbeat, Listing, Name, Slot, Stamp, UnixMs, Zone }
-import ./subset { Caller, Subset }
+import ./subset { Caller, Enough, Subset }
 
 // Every IP host accepts a UDP payload of this size, and every valid request is smaller.
 pub const max_datagram_size = 508
@@ -45,8 +45,14 @@ fn parse_up(fields: [Str]) -> Command? {
 }
 
 fn parse_find(fields: [Str]) -> Command? {
-  [service, name] = fields else return none
-  :find(try Name.of(service), Caller { name: try Name.of(name) })
+  [service, name, zone, enough] = fields else return none
+  caller = Caller {
+    name: try Name.of(name),
+    zone: try Zone.of(zone),
+    enough: try Enough.of(try enough.parse_digits(10)),
+  }
+
+  :find(try Name.of(service), caller)
 }
 
 fn parse_slot(service: Str, address: Str) -> Slot? {

@@ -22,6 +22,8 @@ test "a request with a bad field is malformed" {
     "UP t search 10.0.0.1:80 5 7 öst 100",
     "UP t search 10.0.0.1 5 7 east 100",
     "FIND t",
+    "FIND t search web east",
+    "FIND t search web east 0",
   )
   expect parse(request) == Request { tag: "t", command: :malformed }
 }

@@ -6,11 +6,16 @@
 must not panic
 
 import xxh
-import ./instance { Address, Listing, Name }
+import ./instance { Address, Listing, Name, Zone }
 
 pub const max_size = 5
 
-pub data Caller { name: Name }
+type Count = Int where 0 <= it <= max_size
+
+// The total capacity below which a caller counts its zone as low.
+pub type Enough = Int where 1 <= it <= 1_000_000_000_000
+
+pub data Caller { name: Name, zone: Zone, enough: Enough }
 
 pub data Offer { address: Address, listing: Listing }
 
@@ -24,37 +29,110 @@ pub spec fn is_available(listings: Map<Address, Listing>, offer: Offer) -> Bool 
   listings.get(offer.address) == offer.listing and offer.listing.capacity > 0
 }
 
-spec fn available_count(listings: [Listing]) -> Int {
-  listings.count(listing => listing.capacity > 0)
+spec fn available_count(listings: [Listing], zone: Zone, is_local: Bool) -> Int {
+  listings.count(listing => listing.capacity > 0 and (listing.zone == zone) == is_local)
 }
 
+spec fn capacity_in(listings: [Listing], zone: Zone) -> Int {
+  listings.sum(listing => if listing.zone == zone { listing.capacity } else { 0 })
+}
+
+// Returns instances of the caller's zone, followed by any that it spills to.
 pub fn choose(listings: Map<Address, Listing>, caller: Caller) -> Subset {
+  spec is_low = capacity_in(listings.values(), caller.zone) < caller.enough
+  spec local_count = available_count(listings.values(), caller.zone, is_local: true)
+  spec remote_count = available_count(listings.values(), caller.zone, is_local: false)
+
   claim every offer in result { is_available(listings, offer) }
   claim result.all_distinct(offer => offer.address)
-  claim result.size == min(max_size, available_count(listings.values()))
 
-  seed = xxh.xxh64(caller.name, 0)
-  var best = List<Ranked>()
+  // A caller leaves its zone exactly when that's low and there's somewhere to go.
+  claim result.any(offer => offer.listing.zone != caller.zone) == (is_low and remote_count > 0)
+
+  // A nearby instance comes first if there is one, and nobody is left with nothing needlessly.
+  claim if local_count > 0 { result.size > 0 and result[0].listing.zone == caller.zone }
+  claim result.size >= min(local_count, max_size)
+  claim if local_count == 0 { result.size == min(remote_count, max_size) }
+
+  remote = best(
+    listings,
+    caller,
+    is_local: false,
+    count: spill(shortfall(listings, caller), caller.enough),
+  )
+  best(listings, caller, is_local: true, count: max_size - remote.size) + remote
+}
+
+// How much capacity the caller's zone lacks.
+fn shortfall(listings: Map<Address, Listing>, caller: Caller) -> Size {
+  claim result == max(caller.enough - capacity_in(listings.values(), caller.zone), 0)
+  claim result <= caller.enough
+  claim (result == caller.enough)
+    == (available_count(listings.values(), caller.zone, is_local: true) == 0)
+
+  var lacking = caller.enough
   for index in 0..listings.size {
-    invariant every ranked in best {
-      is_available(listings, ranked.offer) and listings.keys()[..index].has(ranked.offer.address)
+    invariant lacking
+      == max(caller.enough - capacity_in(listings.values()[..index], caller.zone), 0)
+    invariant lacking <= caller.enough
+    invariant (lacking == caller.enough)
+      == (available_count(listings.values()[..index], caller.zone, is_local: true) == 0)
+
+    listing = listings.value_at(index)
+    if listing.zone == caller.zone { lacking = max(lacking - listing.capacity, 0) }
+  }
+
+  lacking
+}
+
+// How many places go to other zones. It grows with the shortfall, so that load shifts gradually,
+// and one place is kept for as long as the caller's zone has any capacity.
+fn spill(shortfall: Size, enough: Enough) -> Count {
+  if shortfall >= enough { return max_size }
+  min((max_size * shortfall).ceil_div(enough), max_size - 1)
+}
+
+// Returns the available instances that the caller ranks first, inside its zone or outside it.
+fn best(
+  listings: Map<Address, Listing>,
+  caller: Caller,
+  is_local: Bool,
+  count: Count,
+) -> List<Offer> {
+  claim every offer in result {
+    is_available(listings, offer) and (offer.listing.zone == caller.zone) == is_local
+  }
+
+  claim result.all_distinct(offer => offer.address)
+  claim result.size == min(count, available_count(listings.values(), caller.zone, is_local))
+
+  if count == 0 { return [] }
+  seed = xxh.xxh64(caller.name, 0)
+  var leaders = List<Ranked>()
+  for index in 0..listings.size {
+    invariant every leader in leaders {
+      is_available(listings, leader.offer)
+        and (leader.offer.listing.zone == caller.zone) == is_local
+        and listings.keys()[..index].has(leader.offer.address)
     }
 
-    invariant best.all_distinct(ranked => ranked.offer.address)
-    invariant best.size == min(max_size, available_count(listings.values()[..index]))
+    invariant leaders.all_distinct(leader => leader.offer.address)
+    invariant leaders.size
+      == min(count, available_count(listings.values()[..index], caller.zone, is_local))
 
     address = listings.key_at(index)
     listing = listings.value_at(index)
-    if listing.capacity == 0 { continue }
+    if listing.capacity == 0 or (listing.zone == caller.zone) != is_local { continue }
+
     cost = cost_of(seed, address, listing)
-    at = best.find_where(other => precedes(cost, address, other)) else best.size
-    if at < max_size {
-      best.insert(at, Ranked { cost, offer: Offer { address, listing } })
-      best.truncate(max_size)
+    at = leaders.find_where(leader => precedes(cost, address, leader)) else leaders.size
+    if at < count {
+      leaders.insert(at, Ranked { cost, offer: Offer { address, listing } })
+      leaders.truncate(count)
     }
   }
 
-  best.map(ranked => ranked.offer)
+  leaders.map(leader => leader.offer)
 }
 
 // Addresses break a tie, so that the order of the listings never does.

@@ -8,7 +8,8 @@ fn fleet(size: Int, capacity: instance.Capacity = 100) -> Map<Address, Listing> 
 }
 
 fn addresses(listings: Map<Address, Listing>, caller: Int) -> List<Address> {
-  choose(listings, Caller { name: "caller-{caller}" }).map(offer => offer.address)
+  choose(listings, Caller { name: "caller-{caller}", zone: "east", enough: 100 })
+    .map(offer => offer.address)
 }
 
 test "the order in which instances were listed doesn't matter" (
@@ -51,4 +52,32 @@ test "an instance comes first for its share of the capacity" {
 
 test "an instance with no capacity isn't offered" {
   expect addresses(fleet(3, capacity: 0), 0).is_empty()
+}
+
+// Returns the zones that an eastern caller is offered, when the west has plenty.
+fn zones_offered(local_size: Int, local_capacity: instance.Capacity) -> Text {
+  var listings = fleet(local_size, local_capacity)
+  for host in 100..110 {
+    listings[address_of(host)] = Listing { zone: "west", capacity: 1000 }
+  }
+
+  choose(listings, Caller { name: "web", zone: "east", enough: 1000 })
+    .map(offer => offer.listing.zone)
+    .join(" ")
+}
+
+test zones_offered {
+  10, 100 => "east east east east east"
+  10, 99  => "east east east east west"
+  10, 80  => "east east east east west"
+  10, 79  => "east east east west west"
+  10, 50  => "east east west west west"
+  10, 1   => "east west west west west"
+  10, 0   => "west west west west west"
+  1, 1000 => "east"
+  1, 999  => "east west"
+}
+
+test "a low zone fills the reply if there's nowhere to spill" {
+  expect addresses(fleet(10, capacity: 1), 0).size == 5
 }
