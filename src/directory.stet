@@ -1,36 +1,116 @@
 // The instances that are listed, and the rules for changing that list.
 must not panic
 
-import ./instance { Address, Heartbeat, Listing, Name, Slot, Stamp }
+import ./instance { Address, Drain, Heartbeat, Listing, Name, Slot, Stamp }
 import ./subset { Caller, Subset }
 
 // README.md explains each of these.
-pub type Refusal = outdated
+pub type Refusal = outdated | drained
 
 // The latest heartbeat in a slot.
 data Pulse { stamp: Stamp }
 
-// A lookup reads only `listings`, which a repeated heartbeat leaves alone.
 pub type Directory {
+  // A lookup reads only these, and a repeated heartbeat leaves them alone.
   listings: Map<Name, Map<Address, Listing>> = Map(),
   pulses: Map<Slot, Pulse> = Map(),
+
+  // For each slot, the latest times in its drains. No instance that had started by then is listed.
+  drains: Map<Slot, Stamp> = Map(),
+  accepted_drains: ProofOnly<List<Drain>> = proof_only([]),
+}
+  claim every slot: Slot { (@listing_in(slot) is not none) == @pulses.has(slot) }
+  claim every drain in @accepted_drains { @remembers(drain) and @honors(drain) }
+
+spec fn Directory.listing_in(self, slot: Slot) -> Listing? {
+  (try @listings.get(slot.service)).get(slot.address)
+}
+
+spec fn Directory.remembers(self, drain: Drain) -> Bool {
+  @drains.get(drain.slot) is some(kept) and kept.started >= drain.stamp.started
+}
+
+// Whether the drain's slot is empty, or is held by an instance that started later.
+spec fn Directory.honors(self, drain: Drain) -> Bool {
+  pulse = @pulses.get(drain.slot) else return true
+  pulse.stamp.started > drain.stamp.started
 }
 
 pub fn Directory.new() -> Directory { Directory {} }
 
 // Lists an instance, or renews it.
 pub fn Directory.hear(edit self, heartbeat: Heartbeat) fails Refusal {
+  claim if succeeds { @listing_in(heartbeat.slot) == heartbeat.listing }
+  claim every other: Slot {
+    other == heartbeat.slot or @listing_in(other) == (old self).listing_in(other)
+  }
+
+  claim @accepted_drains == old @accepted_drains
+
+  // A heartbeat that has no news changes nobody's subset.
+  claim if fails or (old self).listing_in(heartbeat.slot) == heartbeat.listing {
+    identical(@listings, old @listings)
+  }
+
   Heartbeat { slot, stamp, listing } = heartbeat
+  if @drains.get(slot) is some(drain) and stamp.started <= drain.started { fail :drained }
   if @pulses.get(slot) is some(pulse) and is_older(stamp, pulse.stamp) { fail :outdated }
 
   @pulses[slot] = Pulse { stamp }
-  @listings.get_or_insert(slot.service, Map()).put(slot.address, listing)
+  if @listings.get(slot.service)?.get(slot.address) != listing {
+    @listings.get_or_insert(slot.service, Map()).put(slot.address, listing)
+  }
 }
 
 fn is_older(stamp: Stamp, other: Stamp) -> Bool {
   (stamp.started, stamp.sent) < (other.started, other.sent)
 }
 
+// Stops offering an instance, and any that held its slot before it. It needn't be listed, since a
+// drain can overtake its instance's first heartbeat.
+pub fn Directory.drain(edit self, drain: Drain) {
+  claim @accepted_drains == old @accepted_drains + [drain]
+  claim every other: Slot {
+    other == drain.slot or @listing_in(other) == (old self).listing_in(other)
+  }
+
+  // A late drain doesn't remove the instance that has taken over the slot.
+  claim if (old self).honors(drain) { identical(@listings, old @listings) }
+
+  Drain { slot, stamp } = drain
+  if @pulses.get(slot) is some(pulse) and pulse.stamp.started <= stamp.started { @unlist(slot) }
+
+  kept = @drains.get(slot) else stamp
+  @drains[slot] = Stamp {
+    started: max(kept.started, stamp.started),
+    sent: max(kept.sent, stamp.sent),
+  }
+
+  @accepted_drains = proof_only(@accepted_drains + [drain])
+}
+
+fn Directory.unlist(edit self, slot: Slot) {
+  @pulses.swap_remove(slot)
+  edit service = @listings.get(slot.service) else return
+  service.swap_remove(slot.address)
+  if service.is_empty() { @listings.swap_remove(slot.service) }
+}
+
 pub fn Directory.find(self, service: Name, caller: Caller) -> Subset {
+  claim if @listings.get(service) is some(listings) {
+    result == subset.choose(listings, caller)
+  } else {
+    result.is_empty()
+  }
+
+  // An instance that has drained is never offered.
+  claim every offer in result {
+    every drain in @accepted_drains {
+      if drain.slot == (Slot { service, address: offer.address }) {
+        @pulses.has(drain.slot) and @honors(drain)
+      }
+    }
+  }
+
   subset.choose(@listings.get(service) else return [], caller)
 }

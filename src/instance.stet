@@ -30,6 +30,8 @@ pub data Stamp { started: UnixMs, sent: UnixMs }
 
 pub data Heartbeat { slot: Slot, stamp: Stamp, listing: Listing }
 
+pub data Drain { slot: Slot, stamp: Stamp }
+
 pub fn is_word(text: Str) -> Bool { text.bytes.all(c => c is '!'..='~') }
 
 // Every spelling of an address gives the same result, or an instance could be listed twice. Returns

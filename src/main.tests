@@ -1,4 +1,5 @@
 // These tests run the real main on a simulated network and clock.
+import tasks
 import server/scenarios { checkpoint, send_sigterm, udp_connect_to, wait, write_bytes }
 
 with scenarios
@@ -18,6 +19,10 @@ fn now() -> Int { checkpoint().at }
 // Makes a heartbeat from the search instance at 10.0.0.`host`.
 fn heartbeat(host: Int, started: Int = 1, zone: Str = "east", capacity: Int = 100) -> Text {
   "UP t search 10.0.0.{host}:80 {started} {now()} {zone} {capacity}"
+}
+
+fn drain(host: Int, started: Int = 1) -> Text {
+  "DRAIN t search 10.0.0.{host}:80 {started} {now()}"
 }
 
 fn find(caller: Str = "web") -> Text { send("FIND t search {caller} east 100") }
@@ -72,6 +77,40 @@ test "a caller spills into another zone only while its own is low" {
 
     expect send(heartbeat(1, capacity: 0)) == "OK t\n"
     expect find() == "FRESH t 1\n10.0.0.2:80 west 100\n"
+  })
+}
+
+test "a drained instance isn't offered, whatever heartbeats follow" {
+  with_server(() => {
+    late = heartbeat(1)
+    expect send(heartbeat(1)) == "OK t\n"
+    expect send(drain(1)) == "OK t\n"
+    expect send(late) == "ERR t drained\n"
+    expect send(heartbeat(1)) == "ERR t drained\n"
+    expect find() == "FRESH t 0\n"
+  })
+}
+
+test "a new instance can take a drained address, and its predecessor can't disturb it" {
+  with_server(() => {
+    expect send(drain(1, started: 1)) == "OK t\n"
+    expect send(heartbeat(1, started: 2)) == "OK t\n"
+    expect send(drain(1, started: 1)) == "OK t\n"
+    expect send(heartbeat(1, started: 1, capacity: 7)) == "ERR t drained\n"
+    expect find() == "FRESH t 1\n10.0.0.1:80 east 100\n"
+
+    expect send(drain(1, started: 2)) == "OK t\n"
+    expect send(drain(1, started: 1)) == "OK t\n"
+    expect send(heartbeat(1, started: 2)) == "ERR t drained\n"
+  })
+}
+
+test "a drain wins a race with its instance's heartbeats" {
+  with_server(() => {
+    requests = [heartbeat(1), drain(1), heartbeat(1, capacity: 7)]
+    replies = simulate(only: [], () => tasks.map_index(3, i => send(requests[i], "client-{i}")))
+    expect replies[1] == "OK t\n"
+    expect find() == "FRESH t 0\n"
   })
 }
 

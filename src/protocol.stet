@@ -2,7 +2,7 @@
 must not panic
 
 import ./directory { Refusal }
-import ./instance { Capacity, Heartbeat, Listing, Name, Slot, Stamp, UnixMs, Zone }
+import ./instance { Capacity, Drain, Heartbeat, Listing, Name, Slot, Stamp, UnixMs, Zone }
 import ./subset { Caller, Enough, Subset }
 
 // Every IP host accepts a UDP payload of this size, and every valid request is smaller.
@@ -11,7 +11,7 @@ pub const max_datagram_size = 508
 // The sender chooses a tag, and the reply repeats it.
 pub type Tag = Text where 1 <= it.size <= 36 and instance.is_word(it)
 
-pub type Command = up(Heartbeat) | find(service: Name, caller: Caller) | malformed
+pub type Command = up(Heartbeat) | drain(Drain) | find(service: Name, caller: Caller) | malformed
 
 pub data Request { tag: Tag, command: Command }
 
@@ -25,6 +25,7 @@ pub fn parse(datagram: [u8]) -> Request? {
   tag = try Tag.of(words[1])
   command = match words[0] {
     "UP" => parse_up(words[2..])
+    "DRAIN" => parse_drain(words[2..])
     "FIND" => parse_find(words[2..])
     else => return none
   }
@@ -42,6 +43,11 @@ fn parse_up(fields: [Str]) -> Command? {
       capacity: try Capacity.of(try capacity.parse_digits(10)),
     },
   })
+}
+
+fn parse_drain(fields: [Str]) -> Command? {
+  [service, address, started, sent] = fields else return none
+  :drain(Drain { slot: try parse_slot(service, address), stamp: try parse_stamp(started, sent) })
 }
 
 fn parse_find(fields: [Str]) -> Command? {

@@ -28,6 +28,10 @@ fn handle(socket: net.Socket, edit directory: Directory, peer: net.Peer, datagra
       directory.hear(heartbeat) catch refusal { return send(socket, sender, :refused(refusal)) }
       send(socket, sender, :ok)
     }
+    :drain(drain) => {
+      directory.drain(drain)
+      send(socket, sender, :ok)
+    }
     :find(service, caller) => send(socket, sender, :found(directory.find(service, caller)))
     :malformed => send(socket, sender, :malformed)
   }
