@@ -2,13 +2,14 @@
 must not panic
 
 import ./instance { Address, Drain, Heartbeat, Listing, Name, Slot, Stamp }
+import ./silence { Uptime }
 import ./subset { Caller, Subset }
 
 // README.md explains each of these.
 pub type Refusal = outdated | drained
 
 // The latest heartbeat in a slot.
-data Pulse { stamp: Stamp }
+data Pulse { stamp: Stamp, heard: Uptime }
 
 pub type Directory {
   // A lookup reads only these, and a repeated heartbeat leaves them alone.
@@ -36,11 +37,18 @@ spec fn Directory.honors(self, drain: Drain) -> Bool {
   pulse.stamp.started > drain.stamp.started
 }
 
+spec fn Directory.is_silent(self, slot: Slot, now: Uptime) -> Bool {
+  @pulses.get(slot) is some(pulse) and now - pulse.heard >= 10s
+}
+
 pub fn Directory.new() -> Directory { Directory {} }
 
 // Lists an instance, or renews it.
-pub fn Directory.hear(edit self, heartbeat: Heartbeat) fails Refusal {
-  claim if succeeds { @listing_in(heartbeat.slot) == heartbeat.listing }
+pub fn Directory.hear(edit self, heartbeat: Heartbeat, now: Uptime) fails Refusal {
+  claim if succeeds {
+    @listing_in(heartbeat.slot) == heartbeat.listing and @pulses[heartbeat.slot].heard == now
+  }
+
   claim every other: Slot {
     other == heartbeat.slot or @listing_in(other) == (old self).listing_in(other)
   }
@@ -56,7 +64,7 @@ pub fn Directory.hear(edit self, heartbeat: Heartbeat) fails Refusal {
   if @drains.get(slot) is some(drain) and stamp.started <= drain.started { fail :drained }
   if @pulses.get(slot) is some(pulse) and is_older(stamp, pulse.stamp) { fail :outdated }
 
-  @pulses[slot] = Pulse { stamp }
+  @pulses[slot] = Pulse { stamp, heard: now }
   if @listings.get(slot.service)?.get(slot.address) != listing {
     @listings.get_or_insert(slot.service, Map()).put(slot.address, listing)
   }
@@ -87,6 +95,31 @@ pub fn Directory.drain(edit self, drain: Drain) {
   }
 
   @accepted_drains = proof_only(@accepted_drains + [drain])
+}
+
+// Drops the instances that have fallen silent. Call this about once a second.
+pub fn Directory.review(edit self, now: Uptime) {
+  claim every slot: Slot {
+    @listing_in(slot)
+      == if (old self).is_silent(slot, now) { none } else { (old self).listing_in(slot) }
+  }
+
+  claim if not any slot: Slot { (old self).is_silent(slot, now) } {
+    identical(@listings, old @listings)
+  }
+
+  claim @accepted_drains == old @accepted_drains
+
+  expired = @pulses.filter((_, pulse) => silence.has_expired(pulse.heard, now)).keys()
+  for at, slot in expired {
+    invariant every each: Slot {
+      @listing_in(each) == if expired[..at].has(each) { none } else { (old self).listing_in(each) }
+    }
+
+    invariant if at == 0 { identical(@listings, old @listings) }
+
+    @unlist(slot)
+  }
 }
 
 fn Directory.unlist(edit self, slot: Slot) {

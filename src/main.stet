@@ -17,15 +17,11 @@ data Options is cli.Cli {
 fn main() {
   options = cli.read<Options>("directory")
   _serving = serving.begin()
-  var directory = Directory.new()
   socket = net.listen_udp(options.listen.host, options.listen.port)
   port = LocalPort.of_socket(socket) else panic("an open UDP socket has a port")
   Console.line("listening on {options.listen.line_with_port(port)}")
   was_told_to_stop = tasks.cancel_when(
-    () => {
-      server.serve(socket, edit directory)
-      tasks.is_canceled()
-    },
+    () => server.serve(socket, Directory.new()),
     () => { _ = Signal.wait_for_term() },
   )
   if not was_told_to_stop { fail config.exit_error(1, "the socket failed") }

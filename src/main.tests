@@ -27,6 +27,22 @@ fn drain(host: Int, started: Int = 1) -> Text {
 
 fn find(caller: Str = "web") -> Text { send("FIND t search {caller} east 100") }
 
+// Has these instances send a heartbeat every 2 seconds, for as long as `duration`.
+fn keep_alive(hosts: [Int], duration: Duration) {
+  for _ in 0..duration.seconds() / 2 {
+    next = now() + 2000
+    for host in hosts { expect send(heartbeat(host)) == "OK t\n" }
+    wait(Duration.from_ms(next - now()))
+  }
+}
+
+// Returns the first word of a lookup's reply, and the last bytes of its addresses, in order.
+fn offered() -> Text {
+  lines = find().lines().map(line => copy line)
+  hosts = lines[1..].map(line => copy line.trim_prefix("10.0.0.").cut(':').0)
+  "{lines[0].cut(' ').0} {hosts.sorted().join(" ")}".trim_end()
+}
+
 test "an instance is offered for its own service once it has announced itself" {
   with_server(() => {
     expect find() == "FRESH t 0\n"
@@ -111,6 +127,20 @@ test "a drain wins a race with its instance's heartbeats" {
     replies = simulate(only: [], () => tasks.map_index(3, i => send(requests[i], "client-{i}")))
     expect replies[1] == "OK t\n"
     expect find() == "FRESH t 0\n"
+  })
+}
+
+test "an instance that falls silent on its own is dropped, until it's heard again" {
+  with_server(() => {
+    keep_alive([1, 2, 3], 2s)
+    keep_alive([1, 2], 6s)
+    expect offered() == "FRESH 1 2 3"
+
+    keep_alive([1, 2], 4s)
+    expect offered() == "FRESH 1 2"
+
+    keep_alive([1, 2, 3], 2s)
+    expect offered() == "FRESH 1 2 3"
   })
 }
 
