@@ -2,11 +2,13 @@
 must not panic
 
 import ./instance { Address, Drain, Heartbeat, Listing, Name, Slot, Stamp }
-import ./silence { Uptime }
+import ./silence { Census, Trust, Uptime }
 import ./subset { Caller, Subset }
 
 // README.md explains each of these.
 pub type Refusal = outdated | drained
+
+pub data Answer { is_stale: Bool, offers: Subset }
 
 // The latest heartbeat in a slot.
 data Pulse { stamp: Stamp, heard: Uptime }
@@ -15,6 +17,7 @@ pub type Directory {
   // A lookup reads only these, and a repeated heartbeat leaves them alone.
   listings: Map<Name, Map<Address, Listing>> = Map(),
   pulses: Map<Slot, Pulse> = Map(),
+  trust: Trust = Trust.at_start(),
 
   // For each slot, the latest times in its drains. No instance that had started by then is listed.
   drains: Map<Slot, Stamp> = Map(),
@@ -97,18 +100,37 @@ pub fn Directory.drain(edit self, drain: Drain) {
   @accepted_drains = proof_only(@accepted_drains + [drain])
 }
 
-// Drops the instances that have fallen silent. Call this about once a second.
+// Drops the instances that have fallen silent, unless most have. Call this about once a second.
 pub fn Directory.review(edit self, now: Uptime) {
-  claim every slot: Slot {
-    @listing_in(slot)
-      == if (old self).is_silent(slot, now) { none } else { (old self).listing_in(slot) }
-  }
+  spec quiet = old @pulses.count((_, pulse) => now - pulse.heard >= 5s)
+  spec is_mass_silence = 2 * quiet > old @pulses.size
+  spec has_doubted_long = old @trust is :doubting(since, _) and now - since >= 10m
+  spec is_settling = old @trust is :doubting(_, until) and now < until
 
-  claim if not any slot: Slot { (old self).is_silent(slot, now) } {
+  claim (@trust is :doubting(_, _))
+    == if is_mass_silence { quiet == old @pulses.size or not has_doubted_long } else { is_settling }
+
+  // In doubt, the last known list is kept. Otherwise exactly the silent instances are dropped.
+  claim if @trust is :doubting(_, _) or not any slot: Slot { (old self).is_silent(slot, now) } {
     identical(@listings, old @listings)
   }
 
+  claim if @trust is :trusting {
+    every slot: Slot {
+      @listing_in(slot)
+        == if (old self).is_silent(slot, now) { none } else { (old self).listing_in(slot) }
+    }
+  }
+
   claim @accepted_drains == old @accepted_drains
+
+  census = Census {
+    listed: @pulses.size,
+    quiet: @pulses.count((_, pulse) => silence.is_quiet(pulse.heard, now)),
+  }
+
+  @trust = @trust.after(census, now)
+  if @trust is :doubting(_, _) { return }
 
   expired = @pulses.filter((_, pulse) => silence.has_expired(pulse.heard, now)).keys()
   for at, slot in expired {
@@ -129,15 +151,16 @@ fn Directory.unlist(edit self, slot: Slot) {
   if service.is_empty() { @listings.swap_remove(slot.service) }
 }
 
-pub fn Directory.find(self, service: Name, caller: Caller) -> Subset {
+pub fn Directory.find(self, service: Name, caller: Caller) -> Answer {
+  claim result.is_stale == (@trust is :doubting(_, _))
   claim if @listings.get(service) is some(listings) {
-    result == subset.choose(listings, caller)
+    result.offers == subset.choose(listings, caller)
   } else {
-    result.is_empty()
+    result.offers.is_empty()
   }
 
   // An instance that has drained is never offered.
-  claim every offer in result {
+  claim every offer in result.offers {
     every drain in @accepted_drains {
       if drain.slot == (Slot { service, address: offer.address }) {
         @pulses.has(drain.slot) and @honors(drain)
@@ -145,5 +168,12 @@ pub fn Directory.find(self, service: Name, caller: Caller) -> Subset {
     }
   }
 
-  subset.choose(@listings.get(service) else return [], caller)
+  Answer {
+    is_stale: @trust is :doubting(_, _),
+    offers: if @listings.get(service) is some(listings) {
+      subset.choose(listings, caller)
+    } else {
+      []
+    },
+  }
 }

@@ -1,11 +1,17 @@
 // These tests run the real main on a simulated network and clock.
 import tasks
-import server/scenarios { checkpoint, send_sigterm, udp_connect_to, wait, write_bytes }
+import server/scenarios {
+  checkpoint, kill, move_clock, send_sigterm, start, udp_connect_to, wait, write_bytes,
+}
 
 with scenarios
 
+// Runs `scenario` once the server has been up for long enough to trust its list.
 fn with_server(scenario: fn()) {
-  scenarios.run(main, settings: ["--listen", "127.0.0.1:8090"], scenario)
+  scenarios.run(main, settings: ["--listen", "127.0.0.1:8090"], () => {
+    wait(6s)
+    scenario()
+  })
 }
 
 // Sends one datagram, and returns the reply, which is empty if there wasn't one.
@@ -140,6 +146,75 @@ test "an instance that falls silent on its own is dropped, until it's heard agai
     expect offered() == "FRESH 1 2"
 
     keep_alive([1, 2, 3], 2s)
+    expect offered() == "FRESH 1 2 3"
+  })
+}
+
+test "in an outage the last known list is served as stale, and a ragged recovery drops nobody" {
+  with_server(() => {
+    keep_alive([1, 2, 3, 4, 5], 2s)
+    keep_alive([3, 4, 5], 2s)
+    before = find()
+    expect before.starts_with("FRESH t 5\n")
+
+    wait(1h)
+    expect find() == before.replace("FRESH", "STALE")
+
+    keep_alive([1], 2s)
+    keep_alive([1, 2, 3], 2s)
+    expect find() == before.replace("FRESH", "STALE")
+
+    keep_alive([1, 2, 3, 4, 5], 4s)
+    expect find() == before
+  })
+}
+
+test "a stale list leaves out an instance that drains, and takes in a new one" {
+  with_server(() => {
+    keep_alive([1, 2, 3], 2s)
+    wait(1m)
+    expect send(drain(2)) == "OK t\n"
+    expect send(heartbeat(4)) == "OK t\n"
+    expect offered() == "STALE 1 3 4"
+  })
+}
+
+test "a mass silence is believed once the survivors have been heard for ten minutes" {
+  with_server(() => {
+    keep_alive([1, 2, 3], 2s)
+    keep_alive([1], 10m)
+    expect offered() == "STALE 1 2 3"
+
+    keep_alive([1], 6s)
+    expect offered() == "FRESH 1"
+  })
+}
+
+test "one service's silence is believed while most instances are heard" {
+  with_server(() => {
+    expect send("UP t billing 10.0.0.9:80 1 {now()} east 100") == "OK t\n"
+    keep_alive([1, 2], 12s)
+    expect send("FIND t billing web east 100") == "FRESH t 0\n"
+  })
+}
+
+test "replies are stale just after a restart, when the list may be incomplete" {
+  with_server(() => {
+    kill()
+    start([])
+    keep_alive([1], 4s)
+    expect offered() == "STALE 1"
+
+    keep_alive([1], 2s)
+    expect offered() == "FRESH 1"
+  })
+}
+
+test "setting the clock expires nobody" {
+  with_server(() => {
+    keep_alive([1, 2, 3], 2s)
+    move_clock(30m)
+    keep_alive([1, 2], 2s)
     expect offered() == "FRESH 1 2 3"
   })
 }

@@ -1,9 +1,9 @@
 // Reads requests and writes replies. README.md describes them.
 must not panic
 
-import ./directory { Refusal }
+import ./directory { Answer, Refusal }
 import ./instance { Capacity, Drain, Heartbeat, Listing, Name, Slot, Stamp, UnixMs, Zone }
-import ./subset { Caller, Enough, Subset }
+import ./subset { Caller, Enough }
 
 // Every IP host accepts a UDP payload of this size, and every valid request is smaller.
 pub const max_datagram_size = 508
@@ -15,7 +15,7 @@ pub type Command = up(Heartbeat) | drain(Drain) | find(service: Name, caller: Ca
 
 pub data Request { tag: Tag, command: Command }
 
-pub type Reply = ok | refused(Refusal) | malformed | found(Subset)
+pub type Reply = ok | refused(Refusal) | malformed | found(Answer)
 
 // Returns none for what isn't meant as a request. That includes every reply, since two servers that
 // answered each other's errors would never stop.
@@ -81,8 +81,9 @@ pub fn format(tag: Tag, reply: Reply) -> Text {
     :ok => "OK {tag}\n"
     :refused(refusal) => "ERR {tag} {refusal.name}\n"
     :malformed => "ERR {tag} malformed\n"
-    :found(offers) => {
-      var text = "FRESH {tag} {offers.size}\n"
+    :found(Answer { is_stale, offers }) => {
+      freshness = if is_stale { "STALE" } else { "FRESH" }
+      var text = "{freshness} {tag} {offers.size}\n"
       for offer in offers {
         text.add("{offer.address} {offer.listing.zone} {offer.listing.capacity}\n")
       }
