@@ -78,8 +78,10 @@ fn is_older(stamp: Stamp, other: Stamp) -> Bool {
 }
 
 // Stops offering an instance, and any that held its slot before it. It needn't be listed, since a
-// drain can overtake its instance's first heartbeat.
-pub fn Directory.drain(edit self, drain: Drain) {
+// drain can overtake its instance's first heartbeat. Returns the drain to save, which stands for
+// this one and the slot's earlier ones.
+pub fn Directory.drain(edit self, drain: Drain) -> Drain {
+  claim result.slot == drain.slot and @drains.get(drain.slot) == result.stamp
   claim @accepted_drains == old @accepted_drains + [drain]
   claim every other: Slot {
     other == drain.slot or @listing_in(other) == (old self).listing_in(other)
@@ -98,6 +100,7 @@ pub fn Directory.drain(edit self, drain: Drain) {
   }
 
   @accepted_drains = proof_only(@accepted_drains + [drain])
+  Drain { slot, stamp: @drains[slot] }
 }
 
 // Drops the instances that have fallen silent, unless most have. Call this about once a second.

@@ -1,28 +1,35 @@
-// directory --listen HOST:PORT
+// directory --listen HOST:PORT [--data DIR]
 //
 // A UDP directory of service instances. README.md describes its protocol.
 import cli
 import net
 import serving
-import tasks
+import system
 import server/config
-import ./directory { Directory }
+import server/saved_state
+import ./saved { database }
 import ./server
 
 data Options is cli.Cli {
   listen: net.Address,  // the UDP address to listen on
+  data: cli.File?,      // the folder where drains are saved (data by default)
 }
 
-// The exit code is 2 for a bad option, and 1 for any other failure.
+fn listen_and_serve(address: net.Address) {
+  socket = net.listen_udp(address.host, address.port)
+  port = LocalPort.of_socket(socket) else panic("an open UDP socket has a port")
+  Console.line("listening on {address.line_with_port(port)}")
+  if not server.serve(socket) { fail config.exit_error(1, "the socket failed") }
+}
+
+// The exit code is 2 for a bad option, 3 if the data is in use, 4 if it's damaged, and 1 for any
+// other failure.
 fn main() {
+  system.private_file_modes()
   options = cli.read<Options>("directory")
   _serving = serving.begin()
-  socket = net.listen_udp(options.listen.host, options.listen.port)
-  port = LocalPort.of_socket(socket) else panic("an open UDP socket has a port")
-  Console.line("listening on {options.listen.line_with_port(port)}")
-  was_told_to_stop = tasks.cancel_when(
-    () => server.serve(socket, Directory.new()),
-    () => { _ = Signal.wait_for_term() },
-  )
-  if not was_told_to_stop { fail config.exit_error(1, "the socket failed") }
+  data: Path = options.data?.path() else "data"
+  with saved_state.Store = database.open_in(data) {
+    database.upkeep().run(() => listen_and_serve(options.listen))
+  }
 }

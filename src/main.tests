@@ -1,7 +1,8 @@
 // These tests run the real main on a simulated network and clock.
 import tasks
 import server/scenarios {
-  checkpoint, kill, move_clock, send_sigterm, start, udp_connect_to, wait, write_bytes,
+  checkpoint, kill, move_clock, power_loss, send_sigterm, set_disk_fault, start, udp_connect_to,
+  wait, write_bytes,
 }
 
 with scenarios
@@ -233,5 +234,61 @@ test "the server stops cleanly when it's told to" {
     since = checkpoint()
     send_sigterm()
     expect since.exit_codes() == [0] and now() - since.at < 1000
+  })
+}
+
+test "a confirmed drain outlasts a power failure" {
+  with_server(() => {
+    late = heartbeat(1, started: 2)
+    expect send(drain(1, started: 2)) == "OK t\n"
+    expect send(drain(1, started: 1)) == "OK t\n"
+
+    power_loss()
+    start([])
+    expect send(late) == "ERR t drained\n"
+    expect send(heartbeat(1, started: 3)) == "OK t\n"
+  })
+}
+
+test "a drain that can't be saved still takes effect, and is confirmed when a repeat is saved" {
+  with_server(() => {
+    expect send(heartbeat(1)) == "OK t\n"
+    set_disk_fault(:full)
+    expect send(drain(1)) == "ERR t unsaved\n"
+    expect send(heartbeat(1)) == "ERR t drained\n"
+    expect offered() == "FRESH"
+
+    set_disk_fault(:ok)
+    expect send(drain(1)) == "OK t\n"
+    kill()
+    start([])
+    expect send(heartbeat(1)) == "ERR t drained\n"
+  })
+}
+
+test "a slow disk doesn't hold up lookups, and a shutdown waits for it" {
+  with_server(() => {
+    keep_alive([1, 2, 3], 2s)
+    set_disk_fault(:slow(3s))
+    expect send(drain(1), "first") == ""
+    expect send(drain(2), "second") == ""
+    expect offered() == "FRESH 3"
+
+    send_sigterm()
+    set_disk_fault(:ok)
+    start([])
+    for host in [1, 2] { expect send(heartbeat(host)) == "ERR t drained\n" }
+  })
+}
+
+// This runs many times, with a crash, a power loss or a disk fault at each step of the drain.
+test "whatever fails, a confirmed drain is kept" {
+  with_server(() => {
+    late = heartbeat(1)
+    reply = simulate(() => send(drain(1)))
+
+    power_loss()
+    start([])
+    if reply == "OK t\n" { expect send(late, "late") == "ERR t drained\n" }
   })
 }

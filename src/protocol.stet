@@ -15,7 +15,7 @@ pub type Command = up(Heartbeat) | drain(Drain) | find(service: Name, caller: Ca
 
 pub data Request { tag: Tag, command: Command }
 
-pub type Reply = ok | refused(Refusal) | malformed | found(Answer)
+pub type Reply = ok | refused(Refusal) | malformed | unsaved | found(Answer)
 
 // Returns none for what isn't meant as a request. That includes every reply, since two servers that
 // answered each other's errors would never stop.
@@ -81,6 +81,7 @@ pub fn format(tag: Tag, reply: Reply) -> Text {
     :ok => "OK {tag}\n"
     :refused(refusal) => "ERR {tag} {refusal.name}\n"
     :malformed => "ERR {tag} malformed\n"
+    :unsaved => "ERR {tag} unsaved\n"
     :found(Answer { is_stale, offers }) => {
       freshness = if is_stale { "STALE" } else { "FRESH" }
       var text = "{freshness} {tag} {offers.size}\n"
