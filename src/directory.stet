@@ -1,43 +1,54 @@
 // The instances that are listed, and the rules for changing that list.
 must not panic
 
-import ./instance { Address, Drain, Heartbeat, Listing, Name, Slot, Stamp }
+import ./instance { Address, Drain, Heartbeat, Listing, Name, Slot, Stamp, UnixMs }
 import ./silence { Census, Trust, Uptime }
 import ./subset { Caller, Subset }
 
+// A drain is kept for much longer than the clocks may differ. By the time that it's forgotten, any
+// heartbeat from before it is refused for its date.
+const max_clock_skew = 1h
+const drain_retention = 12h
+
 // README.md explains each of these.
-pub type Refusal = outdated | drained
+pub type Refusal = clock | drained | outdated
+
+// Silence is measured in uptime, and `date` is only compared with the instances' clocks.
+pub data Now { uptime: Uptime, date: Moment }
 
 pub data Answer { is_stale: Bool, offers: Subset }
 
 // The latest heartbeat in a slot.
 data Pulse { stamp: Stamp, heard: Uptime }
 
+// The latest instance to drain in a slot, and when it or a predecessor was last heard.
+data Tombstone { started: UnixMs, heard: Uptime }
+
 pub type Directory {
-  // A lookup reads only these, and a repeated heartbeat leaves them alone.
+  // A subset depends only on these, and a repeated heartbeat leaves them alone.
   listings: Map<Name, Map<Address, Listing>> = Map(),
   pulses: Map<Slot, Pulse> = Map(),
   trust: Trust = Trust.at_start(),
+  tombstones: Map<Slot, Tombstone> = Map(),
 
-  // For each slot, the latest times in its drains. No instance that had started by then is listed.
-  drains: Map<Slot, Stamp> = Map(),
-  accepted_drains: ProofOnly<List<Drain>> = proof_only([]),
+  // Every drain that has been accepted and not yet forgotten.
+  drains: ProofOnly<List<Drain>> = proof_only([]),
 }
   claim every slot: Slot { (@listing_in(slot) is not none) == @pulses.has(slot) }
-  claim every drain in @accepted_drains { @remembers(drain) and @honors(drain) }
+  claim every drain in @drains { @remembers(drain) and @honors(drain) }
 
 spec fn Directory.listing_in(self, slot: Slot) -> Listing? {
   (try @listings.get(slot.service)).get(slot.address)
 }
 
 spec fn Directory.remembers(self, drain: Drain) -> Bool {
-  @drains.get(drain.slot) is some(kept) and kept.started >= drain.stamp.started
+  @tombstones.get(drain.slot) is some(tombstone) and tombstone.started >= drain.started
 }
 
 // Whether the drain's slot is empty, or is held by an instance that started later.
 spec fn Directory.honors(self, drain: Drain) -> Bool {
   pulse = @pulses.get(drain.slot) else return true
-  pulse.stamp.started > drain.stamp.started
+  pulse.stamp.started > drain.started
 }
 
 spec fn Directory.is_silent(self, slot: Slot, now: Uptime) -> Bool {
@@ -46,17 +57,30 @@ spec fn Directory.is_silent(self, slot: Slot, now: Uptime) -> Bool {
 
 pub fn Directory.new() -> Directory { Directory {} }
 
+// ## Heartbeats
+
 // Lists an instance, or renews it.
-pub fn Directory.hear(edit self, heartbeat: Heartbeat, now: Uptime) fails Refusal {
+pub fn Directory.hear(edit self, heartbeat: Heartbeat, now: Now) fails Refusal {
+  spec is_timely = (heartbeat.stamp.sent - now.date.ms()).abs() <= 3_600_000
+  spec has_drained =
+    (old self).remembers(Drain { slot: heartbeat.slot, started: heartbeat.stamp.started })
+  spec is_outdated =
+    old @pulses.get(heartbeat.slot) is some(pulse) and is_older(heartbeat.stamp, pulse.stamp)
+
+  claim succeeds == (is_timely and not has_drained and not is_outdated)
   claim if succeeds {
-    @listing_in(heartbeat.slot) == heartbeat.listing and @pulses[heartbeat.slot].heard == now
+    @listing_in(heartbeat.slot) == heartbeat.listing
+      and @pulses[heartbeat.slot] == (Pulse { stamp: heartbeat.stamp, heard: now.uptime })
   }
 
   claim every other: Slot {
     other == heartbeat.slot or @listing_in(other) == (old self).listing_in(other)
   }
 
-  claim @accepted_drains == old @accepted_drains
+  claim @drains == old @drains
+
+  // An instance that goes on sending heartbeats doesn't outlast its drain.
+  claim if has_drained { @tombstones[heartbeat.slot].heard == now.uptime }
 
   // A heartbeat that has no news changes nobody's subset.
   claim if fails or (old self).listing_in(heartbeat.slot) == heartbeat.listing {
@@ -64,10 +88,15 @@ pub fn Directory.hear(edit self, heartbeat: Heartbeat, now: Uptime) fails Refusa
   }
 
   Heartbeat { slot, stamp, listing } = heartbeat
-  if @drains.get(slot) is some(drain) and stamp.started <= drain.started { fail :drained }
+  if edit @tombstones.get(slot) is some(tombstone) and stamp.started <= tombstone.started {
+    tombstone.heard = now.uptime
+    fail :drained
+  }
+
+  if (stamp.sent - now.date.ms()).abs() > max_clock_skew.ms() { fail :clock }
   if @pulses.get(slot) is some(pulse) and is_older(stamp, pulse.stamp) { fail :outdated }
 
-  @pulses[slot] = Pulse { stamp, heard: now }
+  @pulses[slot] = Pulse { stamp, heard: now.uptime }
   if @listings.get(slot.service)?.get(slot.address) != listing {
     @listings.get_or_insert(slot.service, Map()).put(slot.address, listing)
   }
@@ -77,12 +106,22 @@ fn is_older(stamp: Stamp, other: Stamp) -> Bool {
   (stamp.started, stamp.sent) < (other.started, other.sent)
 }
 
+// ## Drains
+
 // Stops offering an instance, and any that held its slot before it. It needn't be listed, since a
 // drain can overtake its instance's first heartbeat. Returns the drain to save, which stands for
 // this one and the slot's earlier ones.
-pub fn Directory.drain(edit self, drain: Drain) -> Drain {
-  claim result.slot == drain.slot and @drains.get(drain.slot) == result.stamp
-  claim @accepted_drains == old @accepted_drains + [drain]
+pub fn Directory.drain(edit self, drain: Drain, now: Now) -> Drain fails Refusal {
+  // A listed instance can always drain.
+  claim if old @pulses.get(drain.slot)?.stamp.started == drain.started { succeeds }
+
+  claim if fails { identical(self, old self) }
+  claim if succeeds {
+    @drains == old @drains + [drain]
+      and result.slot == drain.slot
+      and @tombstones[drain.slot] == (Tombstone { started: result.started, heard: now.uptime })
+  }
+
   claim every other: Slot {
     other == drain.slot or @listing_in(other) == (old self).listing_in(other)
   }
@@ -90,18 +129,48 @@ pub fn Directory.drain(edit self, drain: Drain) -> Drain {
   // A late drain doesn't remove the instance that has taken over the slot.
   claim if (old self).honors(drain) { identical(@listings, old @listings) }
 
-  Drain { slot, stamp } = drain
-  if @pulses.get(slot) is some(pulse) and pulse.stamp.started <= stamp.started { @unlist(slot) }
+  // A drain from the future would shut its slot to the instances that have yet to start.
+  is_listed = @pulses.get(drain.slot)?.stamp.started == drain.started
+  if not is_listed and drain.started - now.date.ms() > max_clock_skew.ms() { fail :clock }
 
-  kept = @drains.get(slot) else stamp
-  @drains[slot] = Stamp {
-    started: max(kept.started, stamp.started),
-    sent: max(kept.sent, stamp.sent),
+  @bury(drain, now.uptime)
+}
+
+// Takes up a drain that was saved before a restart.
+pub fn Directory.restore(edit self, drain: Drain) {
+  claim @drains == old @drains + [drain]
+
+  _ = @bury(drain, 0s)
+}
+
+fn Directory.bury(edit self, drain: Drain, now: Uptime) -> Drain {
+  Drain { slot, started } = drain
+  if @pulses.get(slot) is some(pulse) and pulse.stamp.started <= started { @unlist(slot) }
+
+  latest = max(started, @tombstones.get(slot)?.started else started)
+  @tombstones[slot] = Tombstone { started: latest, heard: now }
+  @drains = proof_only(@drains + [drain])
+  Drain { slot, started: latest }
+}
+
+// Forgets up to `limit` drains whose instances are long gone, and returns their slots.
+pub fn Directory.forget_drains(edit self, now: Uptime, limit: Size) -> List<Slot> {
+  claim every slot in result {
+    old @tombstones.has(slot) and now - old @tombstones[slot].heard >= 12h
   }
 
-  @accepted_drains = proof_only(@accepted_drains + [drain])
-  Drain { slot, stamp: @drains[slot] }
+  claim every drain in old @drains { @drains.has(drain) or result.has(drain.slot) }
+  claim identical(@listings, old @listings)
+
+  var slots = @tombstones.filter((_, tombstone) => now - tombstone.heard >= drain_retention).keys()
+  slots.truncate(limit)
+  @drains = proof_only(@drains.filter(drain => not slots.has(drain.slot)))
+  for slot in slots { @tombstones.swap_remove(slot) }
+
+  slots
 }
+
+// ## Silence
 
 // Drops the instances that have fallen silent, unless most have. Call this about once a second.
 pub fn Directory.review(edit self, now: Uptime) {
@@ -125,7 +194,7 @@ pub fn Directory.review(edit self, now: Uptime) {
     }
   }
 
-  claim @accepted_drains == old @accepted_drains
+  claim @drains == old @drains
 
   census = Census {
     listed: @pulses.size,
@@ -154,6 +223,8 @@ fn Directory.unlist(edit self, slot: Slot) {
   if service.is_empty() { @listings.swap_remove(slot.service) }
 }
 
+// ## Lookups
+
 pub fn Directory.find(self, service: Name, caller: Caller) -> Answer {
   claim result.is_stale == (@trust is :doubting(_, _))
   claim if @listings.get(service) is some(listings) {
@@ -164,7 +235,7 @@ pub fn Directory.find(self, service: Name, caller: Caller) -> Answer {
 
   // An instance that has drained is never offered.
   claim every offer in result.offers {
-    every drain in @accepted_drains {
+    every drain in @drains {
       if drain.slot == (Slot { service, address: offer.address }) {
         @pulses.has(drain.slot) and @honors(drain)
       }

@@ -24,13 +24,13 @@ pub data Slot { service: Name, address: Address }
 
 pub data Listing { zone: Zone, capacity: Capacity }
 
-// Places an announcement in time, by the instance's own clock. `started` tells an instance from the
-// others that have held its slot, and `sent` orders its announcements.
+// Places a heartbeat in time, by the instance's own clock. `started` tells an instance from the
+// others that have held its slot, and `sent` orders its heartbeats.
 pub data Stamp { started: UnixMs, sent: UnixMs }
 
 pub data Heartbeat { slot: Slot, stamp: Stamp, listing: Listing }
 
-pub data Drain { slot: Slot, stamp: Stamp }
+pub data Drain { slot: Slot, started: UnixMs }
 
 pub fn is_word(text: Str) -> Bool { text.bytes.all(c => c is '!'..='~') }
 

@@ -1,8 +1,8 @@
 // These tests run the real main on a simulated network and clock.
 import tasks
 import server/scenarios {
-  checkpoint, kill, move_clock, power_loss, send_sigterm, set_disk_fault, start, udp_connect_to,
-  wait, write_bytes,
+  checkpoint, kill, move_clock, power_loss, send_sigterm, set_disk_fault, start, stored_rows,
+  udp_connect_to, wait, write_bytes,
 }
 
 with scenarios
@@ -28,9 +28,7 @@ fn heartbeat(host: Int, started: Int = 1, zone: Str = "east", capacity: Int = 10
   "UP t search 10.0.0.{host}:80 {started} {now()} {zone} {capacity}"
 }
 
-fn drain(host: Int, started: Int = 1) -> Text {
-  "DRAIN t search 10.0.0.{host}:80 {started} {now()}"
-}
+fn drain(host: Int, started: Int = 1) -> Text { "DRAIN t search 10.0.0.{host}:80 {started}" }
 
 fn find(caller: Str = "web") -> Text { send("FIND t search {caller} east 100") }
 
@@ -290,5 +288,54 @@ test "whatever fails, a confirmed drain is kept" {
     power_loss()
     start([])
     if reply == "OK t\n" { expect send(late, "late") == "ERR t drained\n" }
+  })
+}
+
+test "a drain is forgotten after twelve hours, and its late heartbeat is still refused" {
+  with_server(() => {
+    late = heartbeat(1)
+    expect send(drain(1)) == "OK t\n"
+    wait(11h)
+    expect send(drain(2)) == "OK t\n"
+    expect stored_rows("drains").size == 2
+
+    wait(62m)
+    expect stored_rows("drains").size == 1
+    expect send(late) == "ERR t clock\n"
+    expect send(heartbeat(2)) == "ERR t drained\n"
+  })
+}
+
+test "a drain isn't forgotten while its instance sends heartbeats, or because the date jumps" {
+  with_server(() => {
+    expect send(drain(1)) == "OK t\n"
+    for _ in 0..3 {
+      wait(11h, jumps: 10)
+      expect send(heartbeat(1)) == "ERR t drained\n"
+    }
+
+    move_clock(48h)
+    wait(2m)
+    expect send(heartbeat(1)) == "ERR t drained\n"
+  })
+}
+
+test "an instance whose clock is far off is refused, and doesn't shut out its successor" {
+  with_server(() => {
+    future = now() + 2h.ms()
+    expect send("UP t search 10.0.0.1:80 1 {now() / 1000} east 100") == "ERR t clock\n"
+    expect send("UP t search 10.0.0.1:80 {future} {future} east 100") == "ERR t clock\n"
+    expect send(drain(1, started: future)) == "ERR t clock\n"
+    expect send(heartbeat(1, started: now())) == "OK t\n"
+  })
+}
+
+test "a listed instance can drain even if the directory's clock has been set back" {
+  with_server(() => {
+    started = now()
+    expect send(heartbeat(1, started)) == "OK t\n"
+    move_clock(-48h)
+    expect send(drain(1, started)) == "OK t\n"
+    expect offered() == "FRESH"
   })
 }

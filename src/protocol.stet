@@ -46,8 +46,8 @@ fn parse_up(fields: [Str]) -> Command? {
 }
 
 fn parse_drain(fields: [Str]) -> Command? {
-  [service, address, started, sent] = fields else return none
-  :drain(Drain { slot: try parse_slot(service, address), stamp: try parse_stamp(started, sent) })
+  [service, address, started] = fields else return none
+  :drain(Drain { slot: try parse_slot(service, address), started: try parse_time(started) })
 }
 
 fn parse_find(fields: [Str]) -> Command? {
@@ -66,13 +66,12 @@ fn parse_slot(service: Str, address: Str) -> Slot? {
 }
 
 fn parse_stamp(started: Str, sent: Str) -> Stamp? {
-  stamp = Stamp {
-    started: try UnixMs.of(try started.parse_digits(10)),
-    sent: try UnixMs.of(try sent.parse_digits(10)),
-  }
+  stamp = Stamp { started: try parse_time(started), sent: try parse_time(sent) }
 
   if stamp.started <= stamp.sent { stamp } else { none }
 }
+
+fn parse_time(digits: Str) -> UnixMs? { UnixMs.of(try digits.parse_digits(10)) }
 
 pub fn format(tag: Tag, reply: Reply) -> Text {
   claim result.size <= max_datagram_size

@@ -21,7 +21,7 @@ test "a request with a bad field is malformed" {
     "UP t search 10.0.0.1:80 5 99999999999999999999 east 100",
     "UP t search 10.0.0.1:80 5 7 öst 100",
     "UP t search 10.0.0.1 5 7 east 100",
-    "DRAIN t search 10.0.0.1:80 5",
+    "DRAIN t search 10.0.0.1:80",
     "FIND t",
     "FIND t search web east",
     "FIND t search web east 0",

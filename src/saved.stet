@@ -4,9 +4,11 @@ import server/rules
 import server/saved_state
 import server/store
 import ./directory { Directory }
-import ./instance { Address, Drain, Name, Slot, Stamp }
+import ./instance { Address, Drain, Name, Slot, UnixMs }
 
-pub type State { drains: store.Table<(Name, Address), Stamp> = store.Table() }
+data Drained { started: UnixMs }
+
+pub type State { drains: store.Table<(Name, Address), Drained> = store.Table() }
 pub State is store.Tables
 
 pub State is saved_state.Stored {
@@ -20,17 +22,25 @@ pub fn load() -> Directory {
   state = database.state()
   for row in state.drains.all() {
     (service, address) = row.key()
-    _ = directory.drain(Drain { slot: Slot { service, address }, stamp: row.value() })
+    directory.restore(Drain { slot: Slot { service, address }, started: row.value().started })
   }
 
   directory
 }
 
-// Returns once the drains are on disk. Pass what `Directory.drain` returned, in the same order.
-pub fn save(drains: [Drain]) {
+// What `Directory.drain` or `Directory.forget_drains` returned.
+pub type Update = remember(Drain) | forget(List<Slot>)
+
+// Returns once the updates are on disk. They have to come in the order that they were made.
+pub fn save(updates: [Update]) {
   database.change(rules.no_caller(), (state, _) => {
-    for drain in drains {
-      state.drains.put((drain.slot.service, drain.slot.address), drain.stamp)
+    for update in updates {
+      match update {
+        :remember(Drain { slot, started }) => state.drains.put(key_of(slot), Drained { started })
+        :forget(slots) => for slot in slots { state.drains.remove(key_of(slot)) }
+      }
     }
   })
 }
+
+fn key_of(slot: Slot) -> (Name, Address) { (slot.service, slot.address) }

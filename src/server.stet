@@ -3,20 +3,23 @@
 import net
 import queue
 import tasks
-import ./directory { Directory }
-import ./instance { Drain }
-import ./protocol { Reply, Tag }
-import ./saved
+import ./directory { Directory, Now }
+import ./protocol { Command, Reply, Tag }
+import ./saved { Update }
 import ./silence { Uptime }
 
 const review_interval = 1s
+const sweep_interval = 1m
+
+// These keep each change to the store small.
 const max_unsaved = 10_000
+const max_forgotten_per_sweep = 10_000
 
 // Where a reply goes.
 data Sender { peer: net.Peer, tag: Tag }
 
-// A drain that has taken effect, but isn't confirmed until it's on disk.
-data Unsaved { drain: Drain, sender: Sender }
+// An update that has taken effect, and whoever is waiting to hear that it's on disk.
+data Unsaved { update: Update, sender: Sender? }
 
 shared port SaveQueue = queue.Queue<Unsaved> { handle }
 
@@ -29,6 +32,7 @@ type Server {
   directory: Directory,
   started: MonotonicTime,
   next_review: Uptime = 0s,
+  next_sweep: Uptime = 0s,
 }
 
 // Returns true once the process is told to stop, or false if the socket fails. Either way, it first
@@ -51,12 +55,14 @@ pub fn serve(socket: net.Socket) -> Bool {
 fn save_drains(socket: net.Socket) {
   while queue.pop_many(save_queue, max_unsaved) is :ok(batch) {
     var reply = Reply.ok
-    saved.save(batch.map(unsaved => unsaved.drain)) catch e {
-      Log.line("couldn't save {batch.size} drains: {e}")
+    saved.save(batch.map(unsaved => unsaved.update)) catch e {
+      Log.line("couldn't save drains: {e}")
       reply = :unsaved
     }
 
-    for unsaved in batch { send(socket, unsaved.sender, reply) }
+    for unsaved in batch {
+      if unsaved.sender is some(sender) { send(socket, sender, reply) }
+    }
   }
 }
 
@@ -65,6 +71,7 @@ fn answer_requests(socket: net.Socket) -> Bool {
   var server = Server { socket, directory: saved.load(), started: Clock.monotonic() }
   while not tasks.is_canceled() {
     server.review_if_due()
+    server.sweep_if_due()
     if not server.receive() { return false }
   }
 
@@ -73,11 +80,25 @@ fn answer_requests(socket: net.Socket) -> Bool {
 
 fn Server.uptime(self) -> Uptime { Clock.monotonic() - @started }
 
+fn Server.now(self) -> Now { Now { uptime: @uptime(), date: Clock.now() } }
+
 fn Server.review_if_due(edit self) {
   now = @uptime()
   if now < @next_review { return }
   @directory.review(now)
   @next_review = now + review_interval
+}
+
+fn Server.sweep_if_due(edit self) {
+  now = @uptime()
+  if now < @next_sweep { return }
+  slots = @directory.forget_drains(now, max_forgotten_per_sweep)
+  @next_sweep = now + sweep_interval
+
+  // If this isn't saved, the rows stay on disk, and are forgotten again after the next restart.
+  if not slots.is_empty() {
+    _ = queue.try_put(save_queue, Unsaved { update: :forget(slots), sender: none })
+  }
 }
 
 // Handles a datagram if one arrives before the next review. Returns false if the socket failed.
@@ -99,20 +120,23 @@ fn Server.receive(edit self) -> Bool {
 fn Server.handle(edit self, peer: net.Peer, datagram: [u8]) {
   request = protocol.parse(datagram) else return
   sender = Sender { peer, tag: request.tag }
-  match request.command {
-    :up(heartbeat) => {
-      @directory.hear(heartbeat, @uptime()) catch refusal {
-        return send(@socket, sender, :refused(refusal))
-      }
+  reply = @run(request.command, sender) catch refusal { :refused(refusal) }
+  send(@socket, sender, reply else return)
+}
 
-      send(@socket, sender, :ok)
+// Returns none if the reply will be sent later.
+fn Server.run(edit self, command: Command, sender: Sender) -> Reply? {
+  match command {
+    :up(heartbeat) => {
+      @directory.hear(heartbeat, @now())
+      :ok
     }
     :drain(drain) => {
-      unsaved = Unsaved { drain: @directory.drain(drain), sender }
-      if not queue.try_put(save_queue, unsaved) { send(@socket, sender, :unsaved) }
+      update = Update.remember(@directory.drain(drain, @now()))
+      if queue.try_put(save_queue, Unsaved { update, sender }) { none } else { :unsaved }
     }
-    :find(service, caller) => send(@socket, sender, :found(@directory.find(service, caller)))
-    :malformed => send(@socket, sender, :malformed)
+    :find(service, caller) => :found(@directory.find(service, caller))
+    :malformed => :malformed
   }
 }
 
