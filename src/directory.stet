@@ -11,7 +11,14 @@ const max_clock_skew = 1h
 const drain_retention = 12h
 
 // README.md explains each of these.
-pub type Refusal = clock | drained | outdated
+pub type Refusal = clock | drained | outdated | full
+
+// A listed instance can always drain, so `drains` may be passed by as many as `instances`.
+pub data Limits {
+  instances: Size = 100_000,
+  instances_per_service: Size = 10_000,
+  drains: Size = 500_000,
+}
 
 // Silence is measured in uptime, and `date` is only compared with the instances' clocks.
 pub data Now { uptime: Uptime, date: Moment }
@@ -25,6 +32,8 @@ data Pulse { stamp: Stamp, heard: Uptime }
 data Tombstone { started: UnixMs, heard: Uptime }
 
 pub type Directory {
+  limits: Limits,
+
   // A subset depends only on these, and a repeated heartbeat leaves them alone.
   listings: Map<Name, Map<Address, Listing>> = Map(),
   pulses: Map<Slot, Pulse> = Map(),
@@ -55,7 +64,7 @@ spec fn Directory.is_silent(self, slot: Slot, now: Uptime) -> Bool {
   @pulses.get(slot) is some(pulse) and now - pulse.heard >= 10s
 }
 
-pub fn Directory.new() -> Directory { Directory {} }
+pub fn Directory.new(limits: Limits = Limits {}) -> Directory { Directory { limits } }
 
 // ## Heartbeats
 
@@ -67,7 +76,11 @@ pub fn Directory.hear(edit self, heartbeat: Heartbeat, now: Now) fails Refusal {
   spec is_outdated =
     old @pulses.get(heartbeat.slot) is some(pulse) and is_older(heartbeat.stamp, pulse.stamp)
 
-  claim succeeds == (is_timely and not has_drained and not is_outdated)
+  claim succeeds
+    == (is_timely
+      and not has_drained
+      and not is_outdated
+      and (old self).has_room_for(heartbeat.slot))
   claim if succeeds {
     @listing_in(heartbeat.slot) == heartbeat.listing
       and @pulses[heartbeat.slot] == (Pulse { stamp: heartbeat.stamp, heard: now.uptime })
@@ -95,11 +108,19 @@ pub fn Directory.hear(edit self, heartbeat: Heartbeat, now: Now) fails Refusal {
 
   if (stamp.sent - now.date.ms()).abs() > max_clock_skew.ms() { fail :clock }
   if @pulses.get(slot) is some(pulse) and is_older(stamp, pulse.stamp) { fail :outdated }
+  if not @has_room_for(slot) { fail :full }
 
   @pulses[slot] = Pulse { stamp, heard: now.uptime }
   if @listings.get(slot.service)?.get(slot.address) != listing {
     @listings.get_or_insert(slot.service, Map()).put(slot.address, listing)
   }
+}
+
+fn Directory.has_room_for(self, slot: Slot) -> Bool {
+  if @pulses.has(slot) { return true }
+  @pulses.size < @limits.instances
+    and (@listings.get(slot.service)?.size else 0) < @limits.instances_per_service
+    and @tombstones.size < @limits.drains
 }
 
 fn is_older(stamp: Stamp, other: Stamp) -> Bool {
@@ -132,6 +153,9 @@ pub fn Directory.drain(edit self, drain: Drain, now: Now) -> Drain fails Refusal
   // A drain from the future would shut its slot to the instances that have yet to start.
   is_listed = @pulses.get(drain.slot)?.stamp.started == drain.started
   if not is_listed and drain.started - now.date.ms() > max_clock_skew.ms() { fail :clock }
+
+  is_known = @pulses.has(drain.slot) or @tombstones.has(drain.slot)
+  if not is_known and @tombstones.size >= @limits.drains { fail :full }
 
   @bury(drain, now.uptime)
 }

@@ -1,0 +1,44 @@
+const start: Now = Now { uptime: 0s, date: Moment.epoch() }
+
+fn slot_of(service: Name, host: Int) -> Slot { Slot { service, address: "10.0.0.{host}:80" } }
+
+fn heartbeat_of(service: Name, host: Int) -> Heartbeat {
+  Heartbeat {
+    slot: slot_of(service, host),
+    stamp: Stamp { started: 1, sent: 1 },
+    listing: Listing { zone: "east", capacity: 1 },
+  }
+}
+
+fn drain_of(service: Name, host: Int) -> Drain {
+  Drain { slot: slot_of(service, host), started: 1 }
+}
+
+test "a full directory renews its instances, and takes a new one when another leaves" {
+  var directory = Directory.new(Limits { instances: 3, instances_per_service: 2 })
+  for host in [1, 2] { directory.hear(heartbeat_of("search", host), start) }
+  expect directory.hear(heartbeat_of("search", 3), start) fails :full
+
+  directory.hear(heartbeat_of("mail", 1), start)
+  expect directory.hear(heartbeat_of("mail", 2), start) fails :full
+  expect directory.hear(heartbeat_of("search", 1), start) succeeds
+
+  _ = directory.drain(drain_of("mail", 1), start)
+  expect directory.hear(heartbeat_of("billing", 1), start) succeeds
+  expect directory.listings.keys().sorted() == ["billing", "search"]
+}
+
+test "with no room for drains, listed instances can still drain, but no more are listed" {
+  var directory = Directory.new(Limits { drains: 1 })
+  directory.hear(heartbeat_of("search", 1), start)
+  _ = directory.drain(drain_of("search", 2), start)
+  expect directory.drain(drain_of("search", 3), start) fails :full
+  expect directory.hear(heartbeat_of("search", 3), start) fails :full
+  for host in [1, 2] {
+    expect directory.drain(drain_of("search", host), start) succeeds
+  }
+
+  expect directory.forget_drains(12h - 1ms, limit: 9).is_empty()
+  for _ in 0..2 { expect directory.forget_drains(12h, limit: 1).size == 1 }
+  expect directory.hear(heartbeat_of("search", 3), start) succeeds
+}
