@@ -1,6 +1,7 @@
-// directory --listen HOST:PORT [--data DIR]
+// directory --listen HOST:PORT [--data DIR] [--allow NETWORKS]
 //
 // A UDP directory of service instances. README.md describes its protocol.
+import addr
 import cli
 import net
 import serving
@@ -8,18 +9,20 @@ import system
 import server/config
 import server/saved_state
 import ./saved { database }
+import ./senders
 import ./server
 
 data Options is cli.Cli {
-  listen: net.Address,  // the UDP address to listen on
-  data: cli.File?,      // the folder where drains are saved (data by default)
+  listen: net.Address,                     // the UDP address to listen on
+  data: cli.File?,                         // the folder where drains are saved (data by default)
+  allow: Text = senders.default_networks,  // the networks to answer, separated by commas
 }
 
-fn listen_and_serve(address: net.Address) {
+fn listen_and_serve(address: net.Address, allowed: [addr.Net]) {
   socket = net.listen_udp(address.host, address.port)
   port = LocalPort.of_socket(socket) else panic("an open UDP socket has a port")
   Console.line("listening on {address.line_with_port(port)}")
-  if not server.serve(socket) { fail config.exit_error(1, "the socket failed") }
+  if not server.serve(socket, allowed) { fail config.exit_error(1, "the socket failed") }
 }
 
 // The exit code is 2 for a bad option, 3 if the data is in use, 4 if it's damaged, and 1 for any
@@ -27,9 +30,15 @@ fn listen_and_serve(address: net.Address) {
 fn main() {
   system.private_file_modes()
   options = cli.read<Options>("directory")
+  allowed = addr.parse_nets(options.allow) catch e {
+    fail cli.invalid("directory", "--allow has {e.entry}, which isn't a network such as 10.0.0.0/8")
+  }
+
+  if allowed.is_empty() { fail cli.invalid("directory", "--allow has no networks") }
+
   _serving = serving.begin()
   data: Path = options.data?.path() else "data"
   with saved_state.Store = database.open_in(data) {
-    database.upkeep().run(() => listen_and_serve(options.listen))
+    database.upkeep().run(() => listen_and_serve(options.listen, allowed))
   }
 }

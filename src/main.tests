@@ -339,3 +339,13 @@ test "a listed instance can drain even if the directory's clock has been set bac
     expect offered() == "FRESH"
   })
 }
+
+test "a sender outside the allowed networks is ignored" {
+  scenarios.run(main, settings: ["--listen", "127.0.0.1:8090", "--allow", "10.0.0.0/8"], () => {
+    for request in [heartbeat(1), drain(1), "FIND t search web east 100"] {
+      expect send(request) == ""
+    }
+
+    expect stored_rows("drains").is_empty()
+  })
+}

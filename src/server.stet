@@ -1,11 +1,13 @@
 // Receives datagrams and answers them. One task owns the Directory, so requests take effect one at
 // a time. A second task saves drains, so that a slow disk never holds up a lookup.
+import addr
 import net
 import queue
 import tasks
 import ./directory { Directory, Now }
 import ./protocol { Command, Reply, Tag }
 import ./saved { Update }
+import ./senders
 import ./silence { Uptime }
 
 const review_interval = 1s
@@ -29,6 +31,7 @@ fn save_queue(take request: queue.Request<Unsaved>) -> queue.Response<Unsaved> {
 
 type Server {
   socket: read net.Socket,
+  allowed: [addr.Net],
   directory: Directory,
   started: MonotonicTime,
   next_review: Uptime = 0s,
@@ -37,12 +40,14 @@ type Server {
 
 // Returns true once the process is told to stop, or false if the socket fails. Either way, it first
 // saves the drains that it has received.
-pub fn serve(socket: net.Socket) -> Bool {
+pub fn serve(socket: net.Socket, allowed: [addr.Net]) -> Bool {
   with SaveQueue = queue.Queue<Unsaved>.new(max_unsaved) {
     (was_told_to_stop, _) = tasks.all(
       () => {
-        was_canceled =
-          tasks.cancel_when(() => answer_requests(socket), () => { _ = Signal.wait_for_term() })
+        was_canceled = tasks.cancel_when(
+          () => answer_requests(socket, allowed),
+          () => { _ = Signal.wait_for_term() },
+        )
         queue.close(save_queue)
         was_canceled
       },
@@ -67,8 +72,8 @@ fn save_drains(socket: net.Socket) {
 }
 
 // Returns true once the task is canceled, or false if the socket fails.
-fn answer_requests(socket: net.Socket) -> Bool {
-  var server = Server { socket, directory: saved.load(), started: Clock.monotonic() }
+fn answer_requests(socket: net.Socket, allowed: [addr.Net]) -> Bool {
+  var server = Server { socket, allowed, directory: saved.load(), started: Clock.monotonic() }
   while not tasks.is_canceled() {
     server.review_if_due()
     server.sweep_if_due()
@@ -118,6 +123,7 @@ fn Server.receive(edit self) -> Bool {
 }
 
 fn Server.handle(edit self, peer: net.Peer, datagram: [u8]) {
+  if not senders.is_allowed(peer.endpoint()?.address else return, @allowed) { return }
   request = protocol.parse(datagram) else return
   sender = Sender { peer, tag: request.tag }
   reply = @run(request.command, sender) catch refusal { :refused(refusal) }

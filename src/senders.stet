@@ -1,0 +1,13 @@
+// Decides whose datagrams are read. Any such sender can announce or drain any instance. And since a
+// source address can be forged, and a reply is larger than its lookup, any such address could be
+// flooded with replies. So the default leaves out the internet.
+must not panic
+
+import addr
+
+// This machine, and the private networks.
+pub const default_networks = "127.0.0.0/8,::1/128,10.0.0.0/8,172.16.0.0/12,192.168.0.0/16,fc00::/7"
+
+pub fn is_allowed(sender: addr.Addr, networks: [addr.Net]) -> Bool {
+  networks.any(network => network.contains(sender))
+}
