@@ -1,17 +1,28 @@
 // Receives datagrams and answers them. One task owns the Directory, so requests take effect one at
 // a time. A second task saves drains, so that a slow disk never holds up a lookup.
+//
+// A lookup in a large service costs far more than a heartbeat. So lookups wait in a line of their
+// own, and an overload drops them. If it filled the socket's buffer instead, drains would be lost,
+// and live instances would seem silent.
 import addr
 import net
 import queue
 import tasks
 import ./directory { Directory, Now }
+import ./instance { Name }
 import ./protocol { Command, Reply, Tag }
 import ./saved { Update }
 import ./senders
 import ./silence { Uptime }
+import ./subset { Caller }
 
 const review_interval = 1s
 const sweep_interval = 1m
+
+// Under load, reading and answering lookups take turns of about the same length.
+const datagrams_per_turn = 256
+const lookup_turn = 1ms
+const max_waiting_lookups = 1000
 
 // These keep each change to the store small.
 const max_unsaved = 10_000
@@ -19,6 +30,8 @@ const max_forgotten_per_sweep = 10_000
 
 // Where a reply goes.
 data Sender { peer: net.Peer, tag: Tag }
+
+data Lookup { service: Name, caller: Caller, sender: Sender }
 
 // An update that has taken effect, and whoever is waiting to hear that it's on disk.
 data Unsaved { update: Update, sender: Sender? }
@@ -34,6 +47,7 @@ type Server {
   allowed: [addr.Net],
   directory: Directory,
   started: MonotonicTime,
+  lookups: Deque<Lookup> = Deque(),
   next_review: Uptime = 0s,
   next_sweep: Uptime = 0s,
 }
@@ -78,6 +92,7 @@ fn answer_requests(socket: net.Socket, allowed: [addr.Net]) -> Bool {
     server.review_if_due()
     server.sweep_if_due()
     if not server.receive() { return false }
+    server.answer_lookups()
   }
 
   true
@@ -106,20 +121,41 @@ fn Server.sweep_if_due(edit self) {
   }
 }
 
-// Handles a datagram if one arrives before the next review. Returns false if the socket failed.
+// Handles the datagrams that have arrived, after waiting for one if there's nothing else to do.
+// Returns false if the socket failed.
 fn Server.receive(edit self) -> Bool {
   var datagram = List<u8>()
-  received = tasks.limit_waits(
-    @next_review - @uptime(),
-    () => Udp.receive(@socket, edit datagram, protocol.max_datagram_size),
-  )
-  match received {
-    :ok(_, peer) => @handle(peer, datagram)
-    :refused | :timed_out | :canceled => {}
-    :closed | :malformed => return false
+  if @lookups.is_empty() {
+    received = tasks.limit_waits(
+      @next_review - @uptime(),
+      () => Udp.receive(@socket, edit datagram, protocol.max_datagram_size),
+    )
+    match received {
+      :ok(_, peer) => @handle(peer, datagram)
+      :refused | :timed_out | :canceled => return true
+      :closed | :malformed => return false
+    }
+  }
+
+  for _ in 0..datagrams_per_turn {
+    datagram.clear()
+    match Udp.receive_now(@socket, edit datagram, protocol.max_datagram_size) {
+      :ok(_, peer) => @handle(peer, datagram)
+      :empty | :refused => break
+      :closed => return false
+    }
   }
 
   true
+}
+
+// An answer is sent as soon as it's worked out, so it never misses a drain that was received.
+fn Server.answer_lookups(edit self) {
+  turn_end = @uptime() + lookup_turn
+  while @lookups.pop_front() is some(Lookup { service, caller, sender }) {
+    send(@socket, sender, :found(@directory.find(service, caller)))
+    if @uptime() >= turn_end { return }
+  }
 }
 
 fn Server.handle(edit self, peer: net.Peer, datagram: [u8]) {
@@ -130,7 +166,7 @@ fn Server.handle(edit self, peer: net.Peer, datagram: [u8]) {
   send(@socket, sender, reply else return)
 }
 
-// Returns none if the reply will be sent later.
+// Returns none if there's no reply yet.
 fn Server.run(edit self, command: Command, sender: Sender) -> Reply? {
   match command {
     :up(heartbeat) => {
@@ -141,7 +177,13 @@ fn Server.run(edit self, command: Command, sender: Sender) -> Reply? {
       update = Update.remember(@directory.drain(drain, @now()))
       if queue.try_put(save_queue, Unsaved { update, sender }) { none } else { :unsaved }
     }
-    :find(service, caller) => :found(@directory.find(service, caller))
+    :find(service, caller) => {
+      if @lookups.size < max_waiting_lookups {
+        @lookups.push_back(Lookup { service, caller, sender })
+      }
+
+      none
+    }
     :malformed => :malformed
   }
 }

@@ -1,0 +1,130 @@
+#!/usr/bin/env python3
+"""Runs the built directory on real sockets, at its largest sizes.
+
+It starts in an empty folder, with the program's path in PROGRAM and a free port in PORT.
+"""
+import contextlib
+import os
+import socket
+import subprocess
+import threading
+import time
+
+PORT = int(os.environ["PORT"])
+STARTED = int(time.time() * 1000)
+WINDOW = 100  # How many requests are in flight at once, which a socket's buffer has room for.
+
+
+@contextlib.contextmanager
+def directory(data):
+    command = [os.environ["PROGRAM"], "--listen", f"127.0.0.1:{PORT}", "--data", data]
+    process = subprocess.Popen(command, stdout=subprocess.PIPE)
+    try:
+        assert process.stdout.readline().startswith(b"listening on ")
+        yield process
+        process.terminate()
+        assert process.wait(30) == 0
+    finally:
+        process.kill()
+
+
+def connect():
+    client = socket.socket(socket.AF_INET, socket.SOCK_DGRAM)
+    client.connect(("127.0.0.1", PORT))
+    return client
+
+
+def ask(requests):
+    """Returns each request's reply, without its tag."""
+    replies = {}
+    with connect() as client:
+        client.settimeout(3)
+        for first in range(0, len(requests), WINDOW):
+            replies |= exchange(client, dict(enumerate(requests[first:first + WINDOW], first)))
+    return [replies[tag] for tag in range(len(requests))]
+
+
+def exchange(client, requests):
+    """Tries three times, since the system drops datagrams if a busy machine pauses the server."""
+    replies = {}
+    for _ in range(3):
+        for tag in requests.keys() - replies.keys():
+            verb, fields = requests[tag].split(" ", 1)
+            client.send(f"{verb} {tag:036} {fields}".encode())
+        with contextlib.suppress(TimeoutError):
+            while len(replies) < len(requests):
+                datagram = client.recv(2000)
+                assert len(datagram) <= 508
+                verb, tag, *rest = datagram.decode().split()
+                if int(tag) in requests:
+                    replies[int(tag)] = [verb, *rest]
+            return replies
+    raise AssertionError(f"{len(requests) - len(replies)} requests got no reply")
+
+
+def slot(number):
+    """The longest name and address that there can be, with 10,000 instances to a service."""
+    high, low = divmod(number, 0x1000)
+    address = f"[fd00:ffff:ffff:ffff:ffff:ffff:{0x1000 + high:x}:{0x1000 + low:x}]:65535"
+    return f"{number // 10_000:0128} {address}"
+
+
+def up(number):
+    return f"UP {slot(number)} {STARTED} {int(time.time() * 1000)} {number % 3:032} 1000000"
+
+
+def drain(number):
+    return f"DRAIN {slot(number)} {STARTED}"
+
+
+def find(service=0):
+    return f"FIND {service:0128} web {0:032} 5000000000"
+
+
+def expect_all(requests, expected):
+    wrong = [reply for reply in ask(requests) if reply != expected]
+    assert not wrong, f"{len(wrong)} wrong replies, such as {wrong[0]}"
+
+
+def check_largest_directory():
+    with directory("largest"):
+        expect_all([up(number) for number in range(100_000)], ["OK"])
+        expect_all([up(100_000)], ["ERR", "full"])
+        [[_, *offers]] = ask([find()])
+        assert offers[0] == "5" and len(set(offers[1::3])) == 5
+        expect_all([drain(number) for number in range(10_000)], ["OK"])
+        assert ask([find()])[0][1] == "0"
+
+    with directory("largest"):
+        expect_all([up(number) for number in range(10_000)], ["ERR", "drained"])
+
+
+def check_flood_of_lookups():
+    """Announcements have to get through while costly lookups arrive faster than they're answered."""
+    is_done = threading.Event()
+
+    def flood():
+        request = find().replace(" ", " flood ", 1).encode()
+        with connect() as client:
+            for _ in range(30_000):
+                for _ in range(20):
+                    client.send(request)
+                if is_done.wait(0.001):
+                    return
+
+    with directory("flooded"):
+        expect_all([up(number) for number in range(10_000)], ["OK"])
+        flooder = threading.Thread(target=flood)
+        flooder.start()
+        try:
+            time.sleep(1)
+            expect_all([up(number) for number in range(10_000)], ["OK"])
+            expect_all([drain(number) for number in range(1000)], ["OK"])
+        finally:
+            is_done.set()
+            flooder.join()
+
+
+if __name__ == "__main__":
+    check_largest_directory()
+    check_flood_of_lookups()
