@@ -24,19 +24,6 @@ pub type Subset = List<Offer> where it.size <= max_size
 // An offer, and where one caller ranks it. A lower cost comes first.
 data Ranked { cost: u64, offer: Offer }
 
-// Whether the offer is one of the listings, and has room for work.
-pub spec fn is_available(listings: Map<Address, Listing>, offer: Offer) -> Bool {
-  listings.get(offer.address) == offer.listing and offer.listing.capacity > 0
-}
-
-spec fn available_count(listings: [Listing], zone: Zone, is_local: Bool) -> Int {
-  listings.count(listing => listing.capacity > 0 and (listing.zone == zone) == is_local)
-}
-
-spec fn capacity_in(listings: [Listing], zone: Zone) -> Int {
-  listings.sum(listing => if listing.zone == zone { listing.capacity } else { 0 })
-}
-
 // Returns instances of the caller's zone, followed by any that it spills to.
 pub fn choose(listings: Map<Address, Listing>, caller: Caller) -> Subset {
   spec is_low = capacity_in(listings.values(), caller.zone) < caller.enough
@@ -53,6 +40,10 @@ pub fn choose(listings: Map<Address, Listing>, caller: Caller) -> Subset {
   claim if local_count > 0 { result.size > 0 and result[0].listing.zone == caller.zone }
   claim result.size >= min(local_count, max_size)
   claim if local_count == 0 { result.size == min(remote_count, max_size) }
+
+  // `is_steady` needs this.
+  spec spilled = best(listings, caller, false, spill(shortfall(listings, caller), caller.enough))
+  claim result == best(listings, caller, true, max_size - spilled.size) + spilled
 
   remote = best(
     listings,
@@ -100,25 +91,44 @@ fn best(
   count: Count,
 ) -> List<Offer> {
   claim every offer in result {
-    is_available(listings, offer) and (offer.listing.zone == caller.zone) == is_local
+    is_available(listings, offer) and is_candidate(offer.listing, caller.zone, is_local)
   }
 
   claim result.all_distinct(offer => offer.address)
   claim result.size == min(count, available_count(listings.values(), caller.zone, is_local))
+  claim is_in_order(caller, result)
+  claim every address, listing in listings {
+    if is_candidate(listing, caller.zone, is_local) {
+      is_in_or_outranked(caller, Offer { address, listing }, result, count)
+    }
+  }
 
   if count == 0 { return [] }
-  seed = xxh.xxh64(caller.name, 0)
+  seed = seed_of(caller)
   var leaders = List<Ranked>()
   for index in 0..listings.size {
     invariant every leader in leaders {
       is_available(listings, leader.offer)
-        and (leader.offer.listing.zone == caller.zone) == is_local
+        and is_candidate(leader.offer.listing, caller.zone, is_local)
         and listings.keys()[..index].has(leader.offer.address)
+        and leader.cost == cost_of(seed, leader.offer.address, leader.offer.listing)
     }
 
     invariant leaders.all_distinct(leader => leader.offer.address)
     invariant leaders.size
       == min(count, available_count(listings.values()[..index], caller.zone, is_local))
+    invariant every i in 0..leaders.size {
+      every j in i + 1..leaders.size { outranks(caller, leaders[i].offer, leaders[j].offer) }
+    }
+
+    invariant every done in 0..index {
+      seen = Offer { address: listings.key_at(done), listing: listings.value_at(done) }
+      if is_candidate(seen.listing, caller.zone, is_local) {
+        leaders.any(leader => leader.offer.address == seen.address)
+          or (leaders.size == count
+            and every leader in leaders { outranks(caller, leader.offer, seen) })
+      }
+    }
 
     address = listings.key_at(index)
     listing = listings.value_at(index)
@@ -140,9 +150,87 @@ fn precedes(cost: u64, address: Address, other: Ranked) -> Bool {
   cost < other.cost or (cost == other.cost and address < other.offer.address)
 }
 
+fn seed_of(caller: Caller) -> u64 { xxh.xxh64(caller.name, 0) }
+
 // Draws from an exponential distribution whose rate is the capacity, so an instance's chance of
 // coming first is its share of the capacity. The bits of positive floats sort as the floats do.
 fn cost_of(seed: u64, address: Address, listing: Listing) -> u64 {
   uniform = (F64(xxh.xxh64(address, seed) >> 12) + 0.5) / F64(1 << 52)
   (-uniform.ln() / F64(listing.capacity)).bits()
+}
+
+// ## The terms of the claims
+
+// Whether the offer is one of the listings, and has room for work.
+spec fn is_available(listings: Map<Address, Listing>, offer: Offer) -> Bool {
+  listings.get(offer.address) == offer.listing and offer.listing.capacity > 0
+}
+
+spec fn is_candidate(listing: Listing, zone: Zone, is_local: Bool) -> Bool {
+  listing.capacity > 0 and (listing.zone == zone) == is_local
+}
+
+spec fn available_count(listings: [Listing], zone: Zone, is_local: Bool) -> Int {
+  listings.count(listing => is_candidate(listing, zone, is_local))
+}
+
+spec fn capacity_in(listings: [Listing], zone: Zone) -> Int {
+  listings.sum(listing => if listing.zone == zone { listing.capacity } else { 0 })
+}
+
+spec fn outranks(caller: Caller, a: Offer, b: Offer) -> Bool {
+  seed = seed_of(caller)
+  (cost_of(seed, a.address, a.listing), a.address)
+    < (cost_of(seed, b.address, b.listing), b.address)
+}
+
+spec fn is_in_order(caller: Caller, offers: [Offer]) -> Bool {
+  every i in 0..offers.size {
+    every j in i + 1..offers.size { outranks(caller, offers[i], offers[j]) }
+  }
+}
+
+// Whether the offer was chosen, or else every place went to one that the caller ranks higher.
+spec fn is_in_or_outranked(caller: Caller, offer: Offer, chosen: [Offer], places: Int) -> Bool {
+  chosen.has(offer)
+    or (chosen.size == places and every other in chosen { outranks(caller, other, offer) })
+}
+
+// ## Steadiness
+
+// The same instances give a caller the same subset, in whatever order they came to be listed.
+pub proof fn is_steady(a: Map<Address, Listing>, b: Map<Address, Listing>, caller: Caller) {
+  require a == b
+  claim choose(a, caller) == choose(b, caller)
+
+  permutation_of_equal_maps(a, b)
+  prove shortfall(a, caller) == shortfall(b, caller)
+  spec places = spill(shortfall(a, caller), caller.enough)
+  best_is_steady(a, b, caller, false, places)
+  best_is_steady(a, b, caller, true, max_size - best(a, caller, false, places).size)
+}
+
+proof fn best_is_steady(
+  a: Map<Address, Listing>,
+  b: Map<Address, Listing>,
+  caller: Caller,
+  is_local: Bool,
+  count: Count,
+) {
+  require a == b
+  claim best(a, caller, is_local, count) == best(b, caller, is_local, count)
+
+  permutation_of_equal_maps(a, b)
+  spec xs = best(a, caller, is_local, count)
+  spec ys = best(b, caller, is_local, count)
+  leaders_agree(caller, xs, ys, count, xs.size)
+}
+
+proof fn leaders_agree(caller: Caller, xs: [Offer], ys: [Offer], places: Int, size: Int) {
+  require 0 <= size <= xs.size == ys.size, is_in_order(caller, xs), is_in_order(caller, ys)
+  require every x in xs { is_in_or_outranked(caller, x, ys, places) }
+  require every y in ys { is_in_or_outranked(caller, y, xs, places) }
+  claim every i in 0..size { xs[i] == ys[i] }
+
+  if size > 0 { leaders_agree(caller, xs, ys, places, size - 1) }
 }
