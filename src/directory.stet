@@ -38,6 +38,7 @@ pub type Directory {
   listings: Map<Name, Map<Address, Listing>> = Map(),
   pulses: Map<Slot, Pulse> = Map(),
   trust: Trust = Trust.at_start(),
+  last_turned_away: Uptime? = none,  // when a heartbeat was last refused for lack of room
   tombstones: Map<Slot, Tombstone> = Map(),
 
   // Every drain that has been accepted and not yet forgotten.
@@ -108,7 +109,10 @@ pub fn Directory.hear(edit self, heartbeat: Heartbeat, now: Now) fails Refusal {
 
   if (stamp.sent - now.date.ms()).abs() > max_clock_skew.ms() { fail :clock }
   if @pulses.get(slot) is some(pulse) and is_older(stamp, pulse.stamp) { fail :outdated }
-  if not @has_room_for(slot) { fail :full }
+  if not @has_room_for(slot) {
+    @last_turned_away = now.uptime
+    fail :full
+  }
 
   @pulses[slot] = Pulse { stamp, heard: now.uptime }
   if @listings.get(slot.service)?.get(slot.address) != listing {
@@ -200,11 +204,13 @@ pub fn Directory.forget_drains(edit self, now: Uptime, limit: Size) -> List<Slot
 pub fn Directory.review(edit self, now: Uptime) {
   spec quiet = old @pulses.count((_, pulse) => now - pulse.heard >= 5s)
   spec is_mass_silence = 2 * quiet > old @pulses.size
+  spec is_anyone_heard =
+    quiet < old @pulses.size or (old @last_turned_away is some(at) and now - at < 5s)
   spec has_doubted_long = old @trust is :doubting(since, _) and now - since >= 10m
   spec is_settling = old @trust is :doubting(_, until) and now < until
 
   claim (@trust is :doubting(_, _))
-    == if is_mass_silence { quiet == old @pulses.size or not has_doubted_long } else { is_settling }
+    == if is_mass_silence { not (is_anyone_heard and has_doubted_long) } else { is_settling }
 
   // In doubt, the last known list is kept. Otherwise exactly the silent instances are dropped.
   claim if @trust is :doubting(_, _) or not any slot: Slot { (old self).is_silent(slot, now) } {
@@ -223,6 +229,7 @@ pub fn Directory.review(edit self, now: Uptime) {
   census = Census {
     listed: @pulses.size,
     quiet: @pulses.count((_, pulse) => silence.is_quiet(pulse.heard, now)),
+    is_newcomer_heard: @last_turned_away is some(at) and not silence.is_quiet(at, now),
   }
 
   @trust = @trust.after(census, now)

@@ -42,3 +42,19 @@ test "with no room for drains, listed instances can still drain, but no more are
   for _ in 0..2 { expect directory.forget_drains(12h, limit: 1).size == 1 }
   expect directory.hear(heartbeat_of("search", 3), start) succeeds
 }
+
+test "a full list of dead instances doesn't shut out their replacements forever" {
+  var directory = Directory.new(Limits { instances: 1 })
+  directory.hear(heartbeat_of("search", 1), start)
+  for second in 1..600 {
+    expect directory.hear(heartbeat_of("search", 2), Now {
+      ..start,
+      uptime: 1s * second,
+    }) fails :full
+
+    directory.review(1s * second)
+  }
+
+  directory.review(600s)
+  expect directory.hear(heartbeat_of("search", 2), Now { ..start, uptime: 600s }) succeeds
+}

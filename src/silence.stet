@@ -19,8 +19,10 @@ pub fn is_quiet(heard: Uptime, now: Uptime) -> Bool { now - heard >= quiet_after
 
 pub fn has_expired(heard: Uptime, now: Uptime) -> Bool { now - heard >= expire_after }
 
-// Counts the instances of all services.
-pub data Census { listed: Int, quiet: Int } where 0 <= quiet <= listed
+// Counts the instances of all services. A newcomer that there's no room for isn't listed, but it
+// still shows that the network works.
+pub data Census { listed: Int, quiet: Int, is_newcomer_heard: Bool = false }
+  where 0 <= quiet <= listed
 
 // While the directory doubts its own network, it drops nobody and marks its replies stale. `since`
 // is when the doubt began, or when nobody at all was last being heard. The doubt ends at `until`,
@@ -32,7 +34,7 @@ pub fn Trust.at_start() -> Trust { :doubting(0s, settle_time) }
 
 pub fn Trust.after(self, census: Census, now: Uptime) -> Trust {
   is_mass_silence = census.quiet > census.listed / 2
-  is_anyone_heard = census.quiet < census.listed
+  is_anyone_heard = census.quiet < census.listed or census.is_newcomer_heard
   match self {
     :doubting(since, _) if is_mass_silence and is_anyone_heard => if now - since < max_doubt {
       :doubting(since, now + settle_time)
