@@ -18,3 +18,18 @@
 5. I'm only sent to another zone when mine is low on capacity, and then I am.
 6. When most instances fall silent together, I still get the last known list, and it's marked stale.
 7. An instance that falls silent on its own stops being offered.
+
+## Other rules
+- A datagram gets no reply if it's over 508 bytes, doesn't begin with a command and a valid tag, or
+  comes from a network that isn't allowed.
+- An address is shown in one spelling, with an IPv4-mapped one as IPv4. Port 0, an unspecified or
+  multicast address, and a `sent` that's before `started` are malformed.
+- A caller is known by the name that it gives, and not by its address.
+- A service that nobody has announced gets an empty list, and not an error.
+- When a zone is low and the others have too few instances, nearby ones fill the spare places.
+- A stale list still takes in new instances, and leaves out those that drain.
+- A drain is for one service, so a process that offers two drains each.
+- Only drains are saved. After a restart the list starts empty, and each drain's 12 hours start again.
+- When 1,000 lookups are waiting, more are dropped with no reply. Announcements don't wait behind them.
+- The exit code is 2 for a bad option, 3 if the data is in use, 4 if it's damaged, and 1 for any other
+  failure.
