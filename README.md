@@ -58,10 +58,10 @@ instances have been silent for 5 seconds, and for 5 seconds afterward, nobody is
 silence and replies are `STALE`. That ends early if some instances are heard for 10 minutes.
 
 **Drains.** A drain is remembered until its instance has sent nothing for 12 hours. By then, any
-heartbeat from before it is refused for its date.
+heartbeat from before it is refused for its date, as long as the directory's clock is right.
 
 ## What's proved
-These are about the directory's rules, which are in src/directory.stet and src/subset.stet.
+These are about the functions in src/directory.stet, src/subset.stet and src/protocol.stet.
 - While an accepted drain is remembered, its address is only offered for an instance that started
   later. A listed instance's drain is always accepted. A drain is only forgotten 12 hours after it
   was last renewed, and a heartbeat that's dated over an hour ago is never accepted.

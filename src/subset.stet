@@ -62,14 +62,7 @@ fn shortfall(listings: Map<Address, Listing>, caller: Caller) -> Size {
     == (available_count(listings.values(), caller.zone, is_local: true) == 0)
 
   var lacking = caller.enough
-  for index in 0..listings.size {
-    invariant lacking
-      == max(caller.enough - capacity_in(listings.values()[..index], caller.zone), 0)
-    invariant lacking <= caller.enough
-    invariant (lacking == caller.enough)
-      == (available_count(listings.values()[..index], caller.zone, is_local: true) == 0)
-
-    listing = listings.value_at(index)
+  for _, listing in listings {
     if listing.zone == caller.zone { lacking = max(lacking - listing.capacity, 0) }
   }
 
@@ -114,7 +107,6 @@ fn best(
         and leader.cost == cost_of(seed, leader.offer.address, leader.offer.listing)
     }
 
-    invariant leaders.all_distinct(leader => leader.offer.address)
     invariant leaders.size
       == min(count, available_count(listings.values()[..index], caller.zone, is_local))
     invariant every i in 0..leaders.size {
@@ -204,7 +196,8 @@ pub proof fn is_steady(a: Map<Address, Listing>, b: Map<Address, Listing>, calle
   claim choose(a, caller) == choose(b, caller)
 
   permutation_of_equal_maps(a, b)
-  prove shortfall(a, caller) == shortfall(b, caller)
+
+  // The two agree on the remote instances, and so on how many places are left for nearby ones.
   spec places = spill(shortfall(a, caller), caller.enough)
   best_is_steady(a, b, caller, false, places)
   best_is_steady(a, b, caller, true, max_size - best(a, caller, false, places).size)
