@@ -65,7 +65,22 @@ spec fn Directory.is_silent(self, slot: Slot, now: Uptime) -> Bool {
   @pulses.get(slot) is some(pulse) and now - pulse.heard >= 10s
 }
 
-pub fn Directory.new(limits: Limits = Limits {}) -> Directory { Directory { limits } }
+// Whether the other slots' listings, heartbeats and drains are all as they were, with their times.
+spec fn Directory.differs_only_in(self, slot: Slot, before: Directory) -> Bool {
+  every other: Slot {
+    other == slot
+      or (@listing_in(other) == before.listing_in(other)
+        and @pulses.get(other) == before.pulses.get(other)
+        and @tombstones.get(other) == before.tombstones.get(other))
+  }
+}
+
+pub fn Directory.new(limits: Limits = Limits {}) -> Directory {
+  claim result.pulses.is_empty() and result.tombstones.is_empty() and result.limits == limits
+  claim result.trust == :doubting(0s, 5s) and result.last_turned_away is none
+
+  Directory { limits }
+}
 
 // ## Heartbeats
 
@@ -74,27 +89,36 @@ pub fn Directory.hear(edit self, heartbeat: Heartbeat, now: Now) fails Refusal {
   spec is_timely = (heartbeat.stamp.sent - now.date.ms()).abs() <= 3_600_000
   spec has_drained =
     (old self).remembers(Drain { slot: heartbeat.slot, started: heartbeat.stamp.started })
-  spec is_outdated =
-    old @pulses.get(heartbeat.slot) is some(pulse) and is_older(heartbeat.stamp, pulse.stamp)
+  spec is_outdated = old @pulses.get(heartbeat.slot)?.stamp is some(latest)
+    and (heartbeat.stamp.started < latest.started
+      or (heartbeat.stamp.started == latest.started and heartbeat.stamp.sent < latest.sent))
+  spec is_full = old @pulses.size >= old @limits.instances
+    or (old @listings.get(heartbeat.slot.service)?.size else 0) >= old @limits.instances_per_service
+    or old @tombstones.size >= old @limits.drains
+  spec is_turned_away =
+    is_timely and not has_drained and is_full and not old @pulses.has(heartbeat.slot)
 
-  claim succeeds
-    == (is_timely
-      and not has_drained
-      and not is_outdated
-      and (old self).has_room_for(heartbeat.slot))
+  claim succeeds == (is_timely and not has_drained and not is_outdated and not is_turned_away)
   claim if succeeds {
     @listing_in(heartbeat.slot) == heartbeat.listing
       and @pulses[heartbeat.slot] == (Pulse { stamp: heartbeat.stamp, heard: now.uptime })
   }
 
-  claim every other: Slot {
-    other == heartbeat.slot or @listing_in(other) == (old self).listing_in(other)
-  }
+  // A heartbeat renews no other slot, and a refused one doesn't renew its own.
+  claim @differs_only_in(heartbeat.slot, old self)
+  claim if fails { identical(@pulses, old @pulses) }
 
-  claim @drains == old @drains
+  // Only a review decides whether the list is stale.
+  claim @trust == old @trust and @limits == old @limits and @drains == old @drains
+  claim @last_turned_away == if is_turned_away { now.uptime } else { old @last_turned_away }
 
   // An instance that goes on sending heartbeats doesn't outlast its drain.
-  claim if has_drained { @tombstones[heartbeat.slot].heard == now.uptime }
+  claim if has_drained {
+    @tombstones[heartbeat.slot]
+      == (Tombstone { ..old @tombstones[heartbeat.slot], heard: now.uptime })
+  } else {
+    identical(@tombstones, old @tombstones)
+  }
 
   // A heartbeat that has no news changes nobody's subset.
   claim if fails or (old self).listing_in(heartbeat.slot) == heartbeat.listing {
@@ -137,22 +161,21 @@ fn is_older(stamp: Stamp, other: Stamp) -> Bool {
 // drain can overtake its instance's first heartbeat. Returns the drain to save, which stands for
 // this one and the slot's earlier ones.
 pub fn Directory.drain(edit self, drain: Drain, now: Now) -> Drain fails Refusal {
+  spec is_too_early = drain.started - now.date.ms() > 3_600_000
+  spec has_room = old @tombstones.size < old @limits.drains
+    or old @tombstones.has(drain.slot)
+    or old @pulses.has(drain.slot)
+
   // A listed instance can always drain.
-  claim if old @pulses.get(drain.slot)?.stamp.started == drain.started { succeeds }
+  claim succeeds
+    == (old @pulses.get(drain.slot)?.stamp.started == drain.started
+      or (has_room and not is_too_early))
 
   claim if fails { identical(self, old self) }
   claim if succeeds {
-    @drains == old @drains + [drain]
-      and result.slot == drain.slot
-      and @tombstones[drain.slot] == (Tombstone { started: result.started, heard: now.uptime })
+    @has_buried(drain, now.uptime, old self)
+      and result == (Drain { slot: drain.slot, started: @tombstones[drain.slot].started })
   }
-
-  claim every other: Slot {
-    other == drain.slot or @listing_in(other) == (old self).listing_in(other)
-  }
-
-  // A late drain doesn't remove the instance that has taken over the slot.
-  claim if (old self).honors(drain) { identical(@listings, old @listings) }
 
   // A drain from the future would shut its slot to the instances that have yet to start.
   is_listed = @pulses.get(drain.slot)?.stamp.started == drain.started
@@ -166,9 +189,28 @@ pub fn Directory.drain(edit self, drain: Drain, now: Now) -> Drain fails Refusal
 
 // Takes up a drain that was saved before a restart.
 pub fn Directory.restore(edit self, drain: Drain) {
-  claim @drains == old @drains + [drain]
+  claim @has_buried(drain, 0s, old self)
 
   _ = @bury(drain, 0s)
+}
+
+// All that an accepted drain does. It renews nobody, and doesn't change whether the list is stale.
+spec fn Directory.has_buried(self, drain: Drain, now: Uptime, before: Directory) -> Bool {
+  latest = max(drain.started, before.tombstones.get(drain.slot)?.started else 0)
+
+  // A late drain doesn't remove the instance that has taken over the slot.
+  is_slot_right = if before.honors(drain) {
+    identical(@listings, before.listings) and identical(@pulses, before.pulses)
+  } else {
+    not @pulses.has(drain.slot)
+  }
+
+  is_slot_right
+    and @drains == before.drains + [drain]
+    and @tombstones.get(drain.slot) == (Tombstone { started: latest, heard: now })
+    and @differs_only_in(drain.slot, before)
+    and (@trust, @last_turned_away, @limits)
+      == (before.trust, before.last_turned_away, before.limits)
 }
 
 fn Directory.bury(edit self, drain: Drain, now: Uptime) -> Drain {
@@ -188,7 +230,14 @@ pub fn Directory.forget_drains(edit self, now: Uptime, limit: Size) -> List<Slot
   }
 
   claim every drain in old @drains { @drains.has(drain) or result.has(drain.slot) }
-  claim identical(@listings, old @listings)
+  claim every slot: Slot {
+    @tombstones.get(slot) == if result.has(slot) { none } else { old @tombstones.get(slot) }
+  }
+
+  claim result.size
+    == min(limit, old @tombstones.count((_, tombstone) => now - tombstone.heard >= 12h))
+  claim identical(@listings, old @listings) and identical(@pulses, old @pulses)
+  claim (@trust, @last_turned_away, @limits) == old (@trust, @last_turned_away, @limits)
 
   var slots = @tombstones.filter((_, tombstone) => now - tombstone.heard >= drain_retention).keys()
   slots.truncate(limit)
@@ -212,6 +261,16 @@ pub fn Directory.review(edit self, now: Uptime) {
   claim (@trust is :doubting(_, _))
     == if is_mass_silence { not (is_anyone_heard and has_doubted_long) } else { is_settling }
 
+  // Doubt lasts for 5 seconds after a mass silence. Its 10 minutes start again if nobody is heard.
+  claim if @trust is :doubting(since, until) {
+    if is_mass_silence {
+      until == now + 5s
+        and since == if is_anyone_heard and old @trust is :doubting(began, _) { began } else { now }
+    } else {
+      @trust == old @trust
+    }
+  }
+
   // In doubt, the last known list is kept. Otherwise exactly the silent instances are dropped.
   claim if @trust is :doubting(_, _) or not any slot: Slot { (old self).is_silent(slot, now) } {
     identical(@listings, old @listings)
@@ -224,7 +283,11 @@ pub fn Directory.review(edit self, now: Uptime) {
     }
   }
 
-  claim @drains == old @drains
+  // A review renews nobody.
+  claim every slot, pulse in @pulses { old @pulses.get(slot) == pulse }
+  claim if @trust is :doubting(_, _) { identical(@pulses, old @pulses) }
+  claim @drains == old @drains and identical(@tombstones, old @tombstones)
+  claim @last_turned_away == old @last_turned_away and @limits == old @limits
 
   census = Census {
     listed: @pulses.size,
