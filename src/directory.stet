@@ -1,6 +1,8 @@
 // The instances that are listed, and the rules for changing that list.
 must not panic
 
+part directory_runs
+
 import ./instance { Address, Drain, Heartbeat, Listing, Name, Slot, Stamp, UnixMs }
 import ./silence { Census, Trust, Uptime }
 import ./subset { Caller, Subset }

@@ -1,0 +1,150 @@
+// What must never happen to a user, over any run of events, in any order and of any length.
+//
+// The claims in directory.stet are each about one call, and restate its rule. These show that they
+// add up to the rules in NOTES.md. Nothing calls these functions, which are only here to be proved.
+part of directory
+
+// All that the server does to a directory once it has loaded it.
+pub type Action = hear(Heartbeat) | drain(Drain) | review | sweep(limit: Size)
+
+pub data Event { action: Action, now: Now }
+
+// Returns false if the action was refused.
+fn Directory.apply(edit self, event: Event) -> Bool {
+  match event.action {
+    :hear(heartbeat) => @hear(heartbeat, event.now) catch _ { return false }
+    :drain(drain) => _ = @drain(drain, event.now) catch _ { return false }
+    :review => @review(event.now.uptime)
+    :sweep(limit) => _ = @forget_drains(event.now.uptime, limit)
+  }
+
+  true
+}
+
+fn Directory.offers(self, slot: Slot, caller: Caller) -> Bool {
+  @find(slot.service, caller).offers.any(offer => offer.address == slot.address)
+}
+
+// Rule 1. A heartbeat that was sent before a drain is refused however late it is, even once the
+// drain has been forgotten. The instance's clock may be up to an hour ahead of the directory's,
+// and the directory's may lose up to ten hours.
+pub fn late_heartbeat_is_refused(
+  take directory: Directory,
+  drain: Drain,
+  drained_at: Now,
+  events: [Event],
+  late: Heartbeat,
+  arrival: Now,
+) -> Bool {
+  proved require late.slot == drain.slot and late.stamp.started <= drain.started
+  proved require late.stamp.sent <= drained_at.date.ms() + 3_600_000
+  proved require every event in events { drained_at.uptime <= event.now.uptime <= arrival.uptime }
+  proved require arrival.date.ms() - drained_at.date.ms()
+    > (arrival.uptime - drained_at.uptime - 10h).ms()
+  claim result
+
+  _ = directory.drain(drain, drained_at) catch _ { return true }
+  for event in events {
+    invariant arrival.uptime - drained_at.uptime >= 12h
+      or (directory.remembers(drain)
+        and directory.tombstones[drain.slot].heard >= drained_at.uptime)
+
+    _ = directory.apply(event)
+  }
+
+  not directory.apply(Event { action: :hear(late), now: arrival })
+}
+
+// Whether the slot's latest heartbeat came in the 5 seconds up to `cut`.
+fn is_cut_off(pulse: Pulse, cut: Uptime) -> Bool { 0s <= cut - pulse.heard <= 5s }
+
+// Rule 6, when everyone falls silent. However long that lasts, and whenever the reviews come, each
+// caller keeps its subset, and it's marked stale from 5 seconds on.
+pub fn outage_keeps_the_list(
+  take directory: Directory,
+  cut: Uptime,
+  reviews: [Uptime],
+  service: Name,
+  caller: Caller,
+) -> Bool {
+  proved require directory.pulses.size > 0
+  proved require every _, pulse in directory.pulses { is_cut_off(pulse, cut) }
+  proved require if directory.last_turned_away is some(at) { at <= cut }
+  claim result
+
+  before = copy directory
+  for now in reviews {
+    invariant identical(directory.listings, before.listings)
+    invariant directory.pulses.size > 0 and directory.last_turned_away == before.last_turned_away
+    invariant every _, pulse in directory.pulses { is_cut_off(pulse, cut) }
+
+    directory.review(now)
+    answer = directory.find(service, caller)
+    if answer.offers != before.find(service, caller).offers { return false }
+    if now - cut >= 5s and not answer.is_stale { return false }
+  }
+
+  true
+}
+
+// Rule 6, when some are still heard. For 10 minutes, while the instances that fell silent together
+// are most of the list, none of them is dropped, and a review marks it stale from 5 seconds on.
+pub fn mass_silence_drops_none_of_its_instances(
+  take directory: Directory,
+  cut: Uptime,
+  slot: Slot,
+  events: [Event],
+) -> Bool {
+  proved require directory.trust is :trusting
+  proved require directory.pulses.get(slot) is some(pulse) and is_cut_off(pulse, cut)
+  proved require every event in events {
+    0s <= event.now.uptime - cut < 10m and not is_from(event.action, slot)
+  }
+
+  claim result
+
+  for event in events {
+    invariant directory.pulses.get(slot) is some(pulse) and is_cut_off(pulse, cut)
+    invariant if directory.trust is :doubting(since, _) { since >= cut }
+
+    cut_off = directory.pulses.count((_, pulse) => is_cut_off(pulse, cut))
+    if 2 * cut_off <= directory.pulses.size { break }
+
+    _ = directory.apply(event)
+    if not directory.pulses.has(slot) { return false }
+    is_due = event.action is :review and event.now.uptime - cut >= 5s
+    if is_due and directory.trust is :trusting { return false }
+  }
+
+  true
+}
+
+spec fn is_from(action: Action, slot: Slot) -> Bool {
+  (action is :hear(heartbeat) and heartbeat.slot == slot)
+    or (action is :drain(drain) and drain.slot == slot)
+}
+
+// Rule 7. Once an instance has had no heartbeat accepted for 10 seconds, a review keeps it out of
+// every fresh reply, whatever else has been heard or refused.
+pub fn silent_instance_is_not_offered(
+  take directory: Directory,
+  slot: Slot,
+  silent_since: Uptime,
+  events: [Event],
+  now: Uptime,
+  caller: Caller,
+) -> Bool {
+  proved require if directory.pulses.get(slot) is some(pulse) { pulse.heard <= silent_since }
+  proved require now - silent_since >= 10s
+  claim result
+
+  for event in events {
+    invariant if directory.pulses.get(slot) is some(pulse) { pulse.heard <= silent_since }
+
+    was_accepted = directory.apply(event)
+    if was_accepted and event.action is :hear(heartbeat) and heartbeat.slot == slot { return true }
+  }
+
+  directory.review(now)
+  directory.find(slot.service, caller).is_stale or not directory.offers(slot, caller)
+}
