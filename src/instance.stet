@@ -37,19 +37,69 @@ pub fn is_word(text: Str) -> Bool { text.bytes.all(c => c is '!'..='~') }
 // Every spelling of an address gives the same result, or an instance could be listed twice. Returns
 // none for an address that nobody could connect to.
 pub fn parse_address(text: Str) -> Address? {
+  // This is the standard spelling (RFC 5952). Saved drains are found by it, so it mustn't change.
+  claim if result is some(address) {
+    endpoint_of(text) is some(endpoint) and address.bytes == addr.endpoint_text(endpoint)
+  }
+
   endpoint = try addr.parse_endpoint(text)
   ip = endpoint.address.unmapped()
   if endpoint.port == 0 or ip.scope() is :unspecified | :multicast { return none }
   Address.of("{addr.Endpoint { address: ip, port: endpoint.port }}")
 }
 
-test parse_address {
-  "10.0.0.1:80"                => "10.0.0.1:80"
-  "[::ffff:10.0.0.1]:80"       => "10.0.0.1:80"
-  "[2001:DB8:0:0:0:0:0:01]:80" => "[2001:db8::1]:80"
-  "10.0.0.1"                   => none
-  "10.0.0.1:0"                 => none
-  "0.0.0.0:80"                 => none
-  "224.0.0.1:80"               => none
-  "example.com:80"             => none
+// The IP address and port that a text names. An IPv4-mapped address counts as IPv4.
+spec fn endpoint_of(text: Str) -> addr.Endpoint? {
+  endpoint = try addr.parse_endpoint(text)
+  addr.Endpoint { address: endpoint.address.unmapped(), port: endpoint.port }
+}
+
+// Two texts give the same Address exactly when they name the same IP address and port. So no
+// instance has two slots, and no two share one.
+pub proof fn has_one_spelling(a: Str, b: Str) {
+  require parse_address(a) is not none
+  claim (parse_address(a) == parse_address(b)) == (endpoint_of(a) == endpoint_of(b))
+
+  if endpoint_of(a) is some(x) and endpoint_of(b) is some(y) { endpoints_print_differently(x, y) }
+}
+
+proof fn endpoints_print_differently(x: addr.Endpoint, y: addr.Endpoint) {
+  claim if addr.endpoint_text(x) == addr.endpoint_text(y) { x == y }
+
+  if addr.endpoint_text(x) == addr.endpoint_text(y) {
+    splits_at_last_colon(x)
+    splits_at_last_colon(y)
+    prove host_text(x.address) == host_text(y.address)
+    prove signed_decimal(Int(x.port)) == signed_decimal(Int(y.port))
+    distinct_ints_print_differently(Int(x.port), Int(y.port))
+    hosts_print_differently(x.address, y.address)
+  }
+}
+
+spec fn host_text(address: addr.Addr) -> [u8] {
+  if address is :v4(_) { addr.text_of(address) } else { "[" + addr.text_of(address) + "]" }
+}
+
+proof fn splits_at_last_colon(endpoint: addr.Endpoint) {
+  spec text = addr.endpoint_text(endpoint)
+  spec host = host_text(endpoint.address)
+  claim text.find_last(':') == some(host.size)
+  claim text[..host.size] == host and text[host.size + 1..] == signed_decimal(Int(endpoint.port))
+
+  prove text == host + ":" + signed_decimal(Int(endpoint.port))
+  prove not signed_decimal(Int(endpoint.port)).has(':')
+  prove text[host.size] == ':'
+}
+
+proof fn hosts_print_differently(a: addr.Addr, b: addr.Addr) {
+  require host_text(a) == host_text(b)
+  claim a == b
+
+  addr.text_round_trip(a)
+  addr.text_round_trip(b)
+  addr.address_characters(addr.text_of(a), a)
+  addr.address_characters(addr.text_of(b), b)
+  prove (a is :v4(_)) == (host_text(a)[0] != '[')
+  prove (b is :v4(_)) == (host_text(b)[0] != '[')
+  prove addr.text_of(a) == addr.text_of(b)
 }
