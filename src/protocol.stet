@@ -3,7 +3,7 @@ must not panic
 
 import ./directory { Answer, Refusal }
 import ./instance { Capacity, Drain, Heartbeat, Listing, Name, Slot, Stamp, UnixMs, Zone }
-import ./subset { Caller, Enough }
+import ./subset { Caller, Enough, Offer }
 
 // Every IP host accepts a UDP payload of this size, and every valid request is smaller.
 pub const max_datagram_size = 508
@@ -20,6 +20,12 @@ pub type Reply = ok | refused(Refusal) | malformed | unsaved | found(Answer)
 // Returns none for what isn't meant as a request. That includes every reply, since two servers that
 // answered each other's errors would never stop.
 pub fn parse(datagram: [u8]) -> Request? {
+  // No address reaches the directory in the sender's own spelling.
+  claim match result?.command {
+    :up(Heartbeat { slot, .. }) | :drain(Drain { slot, .. }) => names_slot(datagram, slot)
+    else => true
+  }
+
   words = (try datagram.utf8()).words().list()
   if words.size < 2 { return none }
   tag = try Tag.of(words[1])
@@ -31,6 +37,12 @@ pub fn parse(datagram: [u8]) -> Request? {
   }
 
   Request { tag, command: command else :malformed }
+}
+
+spec fn names_slot(datagram: [u8], slot: Slot) -> Bool {
+  text = datagram.utf8() else return false
+  words = text.words().list()
+  words.size > 3 and words[2] == slot.service and instance.parse_address(words[3]) == slot.address
 }
 
 fn parse_up(fields: [Str]) -> Command? {
@@ -74,7 +86,12 @@ fn parse_stamp(started: Str, sent: Str) -> Stamp? {
 fn parse_time(digits: Str) -> UnixMs? { UnixMs.of(try digits.parse_digits(10)) }
 
 pub fn format(tag: Tag, reply: Reply) -> Text {
-  claim result.size <= max_datagram_size
+  claim result.size <= 508
+
+  // A lookup's reply says whether it's stale, and has one line for each offer, in order.
+  claim if reply is :found(Answer { is_stale, offers }) {
+    result.bytes == heading(tag, is_stale, offers.size) + lines_of(offers)
+  }
 
   match reply {
     :ok => "OK {tag}\n"
@@ -84,11 +101,30 @@ pub fn format(tag: Tag, reply: Reply) -> Text {
     :found(Answer { is_stale, offers }) => {
       freshness = if is_stale { "STALE" } else { "FRESH" }
       var text = "{freshness} {tag} {offers.size}\n"
-      for offer in offers {
+      for at, offer in offers {
+        invariant text.bytes == heading(tag, is_stale, offers.size) + lines_of(offers[..at])
+
+        // A heading has at most 45 bytes, and a line 89.
+        invariant text.size <= 45 + 89 * at
+
         text.add("{offer.address} {offer.listing.zone} {offer.listing.capacity}\n")
       }
 
       text
     }
   }
+}
+
+spec fn heading(tag: Tag, is_stale: Bool, size: Int) -> [u8] {
+  (if is_stale { "STALE ".bytes } else { "FRESH ".bytes })
+    + tag.bytes
+    + " "
+    + signed_decimal(size)
+    + "\n"
+}
+
+spec fn lines_of(offers: [Offer]) -> [u8] {
+  Offer { address, listing } = offers.last() else return []
+  lines_of(offers[..offers.size - 1])
+    + (address.bytes + " " + listing.zone.bytes + " " + signed_decimal(listing.capacity) + "\n")
 }

@@ -34,3 +34,37 @@ test "what isn't a request is ignored" {
   expect parse([0xff, ' ', 't']) is none
   expect parse("FIND {"t".repeat(37)} search") is none
 }
+
+test "each field of a request is read into its place" (
+  tag: Tag,
+  service: Name,
+  times: (UnixMs, UnixMs),
+  listing: Listing,
+  caller: Caller,
+) {
+  slot = Slot { service, address: "[fd00::1]:80" }
+  place = "{tag} {service} [FD00:0::01]:80"
+  stamp = Stamp { started: min(times.0, times.1), sent: max(times.0, times.1) }
+
+  expect parse("UP {place} {stamp.started} {stamp.sent} {listing.zone} {listing.capacity}")
+    == Request { tag, command: :up(Heartbeat { slot, stamp, listing }) }
+  expect parse("DRAIN {place} {stamp.started}")
+    == Request { tag, command: :drain(Drain { slot, started: stamp.started }) }
+  expect parse("FIND {tag} {service} {caller.name} {caller.zone} {caller.enough}")
+    == Request { tag, command: :find(service, caller) }
+}
+
+fn accepts_lookup(tag: Int, service: Int, caller: Int, zone: Int, enough: Int) -> Bool {
+  names = [tag, service, caller, zone].map(size => "x".repeat(size))
+  parse("FIND {names.join(" ")} {enough}")?.command is :find(_, _)
+}
+
+// The numbers are the sizes of the names, and then `enough`.
+test accepts_lookup {
+  36, 128, 128, 32, 1_000_000_000_000 => true
+  37, 128, 128, 32, 1_000_000_000_000 => false
+  36, 129, 128, 32, 1_000_000_000_000 => false
+  36, 128, 129, 32, 1_000_000_000_000 => false
+  36, 128, 128, 33, 1_000_000_000_000 => false
+  36, 128, 128, 32, 1_000_000_000_001 => false
+}
