@@ -81,3 +81,55 @@ test zones_offered {
 test "a low zone fills the reply if there's nowhere to spill" {
   expect addresses(fleet(10, capacity: 1), 0).size == 5
 }
+
+// ## Upgrades
+// Nothing is remembered, so a caller only keeps its subset through an upgrade if the ranking stays
+// exactly as it is. If one of these fails, the change would move callers: don't just update them.
+// They were worked out apart from this program, with xxHash's own C library.
+
+// Sixty instances in three zones, with seven capacities. Some addresses are long enough to take the
+// hash's other path.
+fn mixed_fleet() -> Map<Address, Listing> {
+  var listings = Map<Address, Listing>()
+  for host in 1..=60 {
+    long: Address = "[fd00:1111:2222:3333:4444:5555:6666:{host}]:8080"
+    zones: List<Zone> = ["east", "west", "north"]
+    listings[if host % 4 == 0 { long } else { address_of(host) }] = Listing {
+      zone: zones[host % 3],
+      capacity: 10 * (1 + host % 7),
+    }
+  }
+
+  listings
+}
+
+fn hosts_offered(name: Name, zone: Zone, enough: Enough) -> List<Int> {
+  listings = mixed_fleet()
+  choose(listings, Caller { name, zone, enough })
+    .map(offer => 1 + (listings.keys().find(offer.address) else panic("it isn't listed")))
+}
+
+test hosts_offered {
+  "web-1", "east", 1         => [6, 30, 15, 18, 51]
+  "web-2", "east", 1         => [15, 45, 6, 36, 51]
+  "Web-1", "east", 1         => [6, 48, 42, 54, 18]
+  "a", "west", 1             => [55, 49, 34, 19, 4]
+  "web-1", "west", 1         => [10, 13, 16, 58, 19]
+  "web-1", "east", 900       => [6, 30, 15, 18, 10]
+  "web-1", "east", 1_500     => [6, 30, 10, 13, 16]
+  "web-1", "east", 1_000_000 => [6, 10, 13, 16, 58]
+  "web-1", "south", 1        => [6, 10, 13, 16, 30]
+  "checkout-7f9c6d5b8-x2k4q.payments.cluster.local", "north", 1 => [26, 47, 5, 38, 11]
+}
+
+// A small change to the weights moves only a few callers, which the table could miss.
+test "a thousand callers get the subsets that they always have" {
+  var checksum = 0
+  for caller in 0..1000 {
+    for host in hosts_offered("caller-{caller}", "east", 1500) {
+      checksum = (checksum * 61 + host) % 1_000_000_007
+    }
+  }
+
+  expect checksum == 185_418_271
+}
