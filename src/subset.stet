@@ -41,6 +41,14 @@ pub fn choose(listings: Map<Address, Listing>, caller: Caller) -> Subset {
   claim result.size >= min(local_count, max_size)
   claim if local_count == 0 { result.size == min(remote_count, max_size) }
 
+  // Other zones get their places if they can fill them, and nearby instances come first in the
+  // rest.
+  spec remote_size = min(remote_count, remote_places(listings.values(), caller))
+  claim result.size == min(local_count + remote_size, 5)
+  claim every at, offer in result {
+    (offer.listing.zone == caller.zone) == (at < result.size - remote_size)
+  }
+
   // `is_steady` needs this.
   spec spilled = best(listings, caller, false, spill(shortfall(listings, caller), caller.enough))
   claim result == best(listings, caller, true, max_size - spilled.size) + spilled
@@ -51,6 +59,7 @@ pub fn choose(listings: Map<Address, Listing>, caller: Caller) -> Subset {
     is_local: false,
     count: spill(shortfall(listings, caller), caller.enough),
   )
+  prove remote.size == remote_size
   best(listings, caller, is_local: true, count: max_size - remote.size) + remote
 }
 
@@ -72,6 +81,8 @@ fn shortfall(listings: Map<Address, Listing>, caller: Caller) -> Size {
 // How many places go to other zones. It grows with the shortfall, so that load shifts gradually,
 // and one place is kept for as long as the caller's zone has any capacity.
 fn spill(shortfall: Size, enough: Enough) -> Count {
+  claim if shortfall < enough { result == min(5 - 5 * (enough - shortfall) / enough, 4) }
+
   if shortfall >= enough { return max_size }
   min((max_size * shortfall).ceil_div(enough), max_size - 1)
 }
@@ -168,6 +179,13 @@ spec fn available_count(listings: [Listing], zone: Zone, is_local: Bool) -> Int 
 
 spec fn capacity_in(listings: [Listing], zone: Zone) -> Int {
   listings.sum(listing => if listing.zone == zone { listing.capacity } else { 0 })
+}
+
+// The missing share of the five places, rounded up. A zone that has any capacity keeps one.
+spec fn remote_places(listings: [Listing], caller: Caller) -> Int {
+  capacity = capacity_in(listings, caller.zone)
+  if capacity == 0 { return 5 }
+  (5 - 5 * capacity / caller.enough).clamp(0, 4)
 }
 
 spec fn outranks(caller: Caller, a: Offer, b: Offer) -> Bool {
