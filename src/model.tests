@@ -1,105 +1,200 @@
-// Compares the directory with a plain model that's written from README.md, and shares no code with
-// it. Both take the same generated steps, and are then asked what they offer.
-import ./directory { Directory, Now }
-import ./protocol
+// A plain model of the directory that's written from README.md, and shares no code with it. It
+// words both the requests and the replies that they should get.
+import xxh
 
-type Host = Int where 1 <= it <= 4
-type Started = Int where 1 <= it <= 3
-type Seconds = Int where 0 <= it <= 7
-type Capacity = Int where 0 <= it <= 2
+pub type Service = search | mail
+pub type Zone = east | west | north
+pub type Host = Int where 1 <= it <= 12
 
-type Step =
-  | up(host: Host, started: Started, delay: Seconds, capacity: Capacity)
-  | drain(host: Host, started: Started)
-  | pass(Seconds)
+pub data Instance { service: Service, host: Host, started: Int }
 
-data Entry { host: Host, started: Started, sent: Int, heard: Int, capacity: Capacity }
+pub data Beat { instance: Instance, sent: Int, zone: Zone, capacity: Int }
 
-// Times are in seconds. No run is long enough for doubt to run out, or a drain to be forgotten.
-type Model {
-  entries: List<Entry> = [],
-  drained: List<(Host, Started)> = [],
+pub data Lookup { service: Service, caller: Int, zone: Zone, enough: Int }
+
+// The cases that short, busy runs tend to miss.
+pub type Situation =
+  | five_of_more
+  | spill
+  | spare_places
+  | silent_dropped
+  | doubt_ran_out
+  | drain_forgotten
+  | drained_before_restart
+  | drained
+  | outdated
+  | clock
+  | full
+
+pub data Entry { beat: Beat, heard: Int }
+
+data Drained { instance: Instance, renewed: Int, is_restored: Bool = false }
+
+// `date` is in milliseconds, like an instance's times. The rest are in seconds since the start.
+pub data Model {
+  max_instances: Size = 100_000,
+  max_per_service: Size = 10_000,
+  max_drains: Size = 500_000,
+  date: Int,
   second: Int = 0,
+  entries: List<Entry> = [],
+  drains: List<Drained> = [],
+  is_stale: Bool = true,
+  doubted_since: Int = 0,
   last_mass_silence: Int = 0,
+  last_turned_away: Int = -5,
+  seen: Set<Situation> = Set(),
 }
 
-fn Model.is_stale(self) -> Bool { @second - @last_mass_silence < 5 }
+const hour_ms = 3_600_000
 
-fn Model.up(edit self, entry: Entry) {
-  if @drained.any(((host, started)) => host == entry.host and started >= entry.started) { return }
-  for other in @entries {
-    if other.host != entry.host { continue }
-    if other.started > entry.started { return }
-    if other.started == entry.started and other.sent > entry.sent { return }
+// ## Requests
+
+// The spelling varies with `started`, so instances that share an address spell it differently.
+fn Instance.words(self) -> Text {
+  ip = if @started % 2 == 0 { "[::FFFF:a00:{@host.hex(1)}]" } else { "10.0.0.{@host}" }
+  "{@service.name} {ip}:80 {@started}"
+}
+
+pub fn Instance.drain_request(self) -> Text { "DRAIN t {@words()}" }
+
+pub fn Beat.request(self) -> Text { "UP t {@instance.words()} {@sent} {@zone.name} {@capacity}" }
+
+pub fn Lookup.request(self) -> Text {
+  "FIND t {@service.name} caller-{@caller} {@zone.name} {@enough}"
+}
+
+// ## Announcements
+
+fn Instance.shares_slot(self, other: Instance) -> Bool {
+  @service == other.service and @host == other.host
+}
+
+fn Instance.is_ended_by(self, drained: Instance) -> Bool {
+  @shares_slot(drained) and @started <= drained.started
+}
+
+fn Model.refuse(edit self, reason: Situation) -> Text {
+  @seen.add(reason)
+  "ERR t {reason.name}\n"
+}
+
+pub fn Model.up(edit self, beat: Beat) -> Text {
+  instance = beat.instance
+  if @drains.find_where(drain => instance.is_ended_by(drain.instance)) is some(at) {
+    @drains[at].renewed = @second
+    if @drains[at].is_restored { @seen.add(:drained_before_restart) }
+    return @refuse(:drained)
   }
 
-  @entries.retain(other => other.host != entry.host)
-  @entries.push(entry)
+  if not (@date - hour_ms <= beat.sent <= @date + hour_ms) { return @refuse(:clock) }
+
+  if @entries.find_where(entry => entry.beat.instance.shares_slot(instance)) is some(at) {
+    latest = @entries[at].beat
+    if [beat.instance.started, beat.sent] < [latest.instance.started, latest.sent] {
+      return @refuse(:outdated)
+    }
+
+    @entries.remove(at)
+  } else if not @has_room(instance.service) {
+    @last_turned_away = @second
+    return @refuse(:full)
+  }
+
+  @entries.push(Entry { beat, heard: @second })
+  "OK t\n"
 }
 
-fn Model.drain(edit self, host: Host, started: Started) {
-  @drained.push((host, started))
-  @entries.retain(entry => entry.host != host or entry.started > started)
+fn Model.has_room(self, service: Service) -> Bool {
+  @entries.size < @max_instances
+    and @entries.count(entry => entry.beat.instance.service == service) < @max_per_service
+    and @drains.size < @max_drains
 }
 
-fn Model.pass_second(edit self) {
-  now = @second + 1
+pub fn Model.drain(edit self, instance: Instance) -> Text {
+  listed = @entries.map(entry => entry.beat.instance)
+  if instance.started > @date + hour_ms and not listed.has(instance) { return @refuse(:clock) }
+
+  earlier = @drains.map(drain => drain.instance).filter(other => other.shares_slot(instance))
+  is_known = not earlier.is_empty() or listed.any(other => other.shares_slot(instance))
+  if not is_known and @drains.size >= @max_drains { return @refuse(:full) }
+
+  latest = earlier.first_where(other => other.started > instance.started) else instance
+  @drains.retain(drain => not drain.instance.shares_slot(instance))
+  @drains.push(Drained { instance: latest, renewed: @second })
+  @entries.retain(entry => not entry.beat.instance.is_ended_by(instance))
+  "OK t\n"
+}
+
+// ## Time
+
+// Moves the clocks, and then checks once for silence and for old drains.
+pub fn Model.pass(edit self, seconds: Int) {
+  now = @second + seconds
   @second = now
-  quiet = @entries.count(entry => now - entry.heard >= 5)
-  if quiet > @entries.size - quiet { @last_mass_silence = now }
-  if not @is_stale() { @entries.retain(entry => now - entry.heard < 10) }
-}
+  @date += 1000 * seconds
 
-// With under five instances, all in the caller's zone, every one that has capacity is offered.
-fn Model.reply_lines(self) -> List<Text> {
-  offered = @entries.filter(entry => entry.capacity > 0)
-  var lines = offered.map(entry => "10.0.0.{entry.host}:80 east {entry.capacity}")
-  lines.push("{if @is_stale() { "STALE" } else { "FRESH" }} t {offered.size}")
-  lines.sorted()
-}
-
-fn date_ms(second: Int) -> Int { 1_000_000 + 1000 * second }
-
-// Returns the lines of a lookup's reply. The model doesn't say why an announcement is refused.
-fn run(edit real: Directory, request: Str, second: Int) -> List<Text> {
-  now = Now { uptime: 1s * second, date: Moment.from_ms(date_ms(second)) }
-  match protocol.parse(request)?.command else panic("not a request") {
-    :up(heartbeat) => real.hear(heartbeat, now) catch _ {}
-    :drain(drain) => _ = real.drain(drain, now)
-    :find(service, caller) => {
-      reply = protocol.format("t", :found(real.find(service, caller)))
-      return reply.lines().map(line => copy line).sorted()
-    }
-    :malformed => panic("a malformed request")
+  heard = @entries.count(entry => now - entry.heard < 5)
+  if heard < @entries.size - heard {
+    is_anyone_heard = heard > 0 or now - @last_turned_away < 5
+    if not @is_stale or not is_anyone_heard { @doubted_since = now }
+    @last_mass_silence = now
+    @is_stale = now - @doubted_since < 600
+    if not @is_stale { @seen.add(:doubt_ran_out) }
+  } else if now - @last_mass_silence >= 5 {
+    @is_stale = false
   }
 
-  []
+  (entries, drains) = (@entries.size, @drains.size)
+  if not @is_stale { @entries.retain(entry => now - entry.heard < 10) }
+  @drains.retain(drain => now - drain.renewed < 12 * 3600)
+  if @entries.size < entries { @seen.add(:silent_dropped) }
+  if @drains.size < drains { @seen.add(:drain_forgotten) }
 }
 
-test "the directory agrees with a plain list" (steps: List<Step>) {
-  var real = Directory.new(), model = Model {}
-  for step in steps {
-    second = model.second
-    match step {
-      :up(host, started, delay, capacity) => {
-        sent = second - delay
-        model.up(Entry { host, started, sent, heard: second, capacity })
-        _ = run(
-          edit real,
-          "UP t s 10.0.0.{host}:80 {started} {date_ms(sent)} east {capacity}",
-          second,
-        )
-      }
-      :drain(host, started) => {
-        model.drain(host, started)
-        _ = run(edit real, "DRAIN t s 10.0.0.{host}:80 {started}", second)
-      }
-      :pass(seconds) => for _ in 0..seconds {
-        model.pass_second()
-        real.review(1s * model.second)
-      }
-    }
-
-    expect run(edit real, "FIND t s web east 1", model.second) == model.reply_lines()
+pub fn Model.restart(edit self) {
+  self = Model {
+    max_instances: @max_instances,
+    max_per_service: @max_per_service,
+    max_drains: @max_drains,
+    date: @date,
+    drains: @drains.map(drain => Drained {
+      instance: drain.instance,
+      renewed: 0,
+      is_restored: true,
+    }),
+    seen: @seen,
   }
+}
+
+// ## Lookups
+
+fn Beat.address(self) -> Text { "10.0.0.{@instance.host}:80" }
+
+fn Beat.rank(self, caller: Int) -> F64 {
+  hash = xxh.xxh64(@address(), xxh.xxh64("caller-{caller}"))
+  -((F64(hash / 4096) + 0.5) / 4_503_599_627_370_496.0).ln() / F64(@capacity)
+}
+
+pub fn Model.find(edit self, lookup: Lookup) -> Text {
+  ranked = @entries
+    .map(entry => entry.beat)
+    .filter(beat => beat.instance.service == lookup.service and beat.capacity > 0)
+    .sorted_by(beat => beat.rank(lookup.caller))
+  near = ranked.filter(beat => beat.zone == lookup.zone)
+  far = ranked.filter(beat => beat.zone != lookup.zone)
+
+  // A nearby place is earned by each whole fifth of `enough`, and the first by any capacity at all.
+  capacity = near.sum(beat => beat.capacity)
+  var near_places = [1, 2, 3, 4, 5].count(fifths => 5 * capacity >= fifths * lookup.enough)
+  if not near.is_empty() { near_places = max(near_places, 1) }
+
+  spilled = far.first_items(5 - near_places)
+  offered = near.first_items(5 - spilled.size) + spilled
+  if near.size > 5 and spilled.is_empty() { @seen.add(:five_of_more) }
+  if not near.is_empty() and 0 < spilled.size < far.size { @seen.add(:spill) }
+  if offered.size - spilled.size > near_places { @seen.add(:spare_places) }
+
+  lines = offered.map(beat => "{beat.address()} {beat.zone.name} {beat.capacity}\n")
+  "{if @is_stale { "STALE" } else { "FRESH" }} t {offered.size}\n{lines.join("")}"
 }

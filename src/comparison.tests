@@ -1,0 +1,159 @@
+// Gives the directory and the plain model the same requests, and expects the very same replies.
+import random
+import ./directory { Directory, Limits, Now }
+import ./instance { Drain, Slot }
+import ./model { Beat, Host, Instance, Lookup, Model, Service, Situation, Zone }
+import ./protocol { Reply }
+
+type Started = Int where 1 <= it <= 3
+type Capacity = Int where 0 <= it <= 4
+type Seconds = Int where 0 <= it <= 11
+type Hours = Int where 1 <= it <= 12
+
+// How far a heartbeat's date is from the directory's.
+table Skew   | ms: Int {
+  exact      | 0
+  late       | -3000
+  hour_late  | -3_600_000
+  too_late   | -3_600_001
+  hour_early | 3_600_000
+  too_early  | 3_600_001
+}
+
+type Step =
+  | up(Service, Host, Started, Skew, Zone, Capacity)
+  | deploy(Service, last: Host, Started, Zone)  // The hosts up to `last` announce themselves.
+  | drain(Service, Host, Started)
+  | drain_by_date(Service, Host, Skew)  // `started` is the date, give or take.
+  | pass(Seconds, survivors: Host)      // The hosts below `survivors` go on being heard.
+  | pass_ten_minutes(survivors: Host)
+  | pause(Hours)
+  | restart
+
+// The limits are low enough that two services of twelve hosts reach them all.
+const limits = Limits { instances: 16, instances_per_service: 10, drains: 8 }
+
+// `saved` is what the directory has asked to have on disk.
+type Pair {
+  real: Directory = Directory.new(limits),
+  saved: Map<Slot, Drain> = Map(),
+  model: Model = Model {
+    max_instances: limits.instances,
+    max_per_service: limits.instances_per_service,
+    max_drains: limits.drains,
+    date: 1_800_000_000_000,
+  },
+}
+
+fn Pair.ask(edit self, request: Str) -> Text {
+  now = Now { uptime: 1s * @model.second, date: Moment.from_ms(@model.date) }
+  command = protocol.parse(request)?.command else panic("not a request")
+  protocol.format("t", @run(command, now) catch refusal { :refused(refusal) })
+}
+
+fn Pair.run(edit self, command: protocol.Command, now: Now) -> Reply {
+  match command {
+    :up(heartbeat) => @real.hear(heartbeat, now)
+    :drain(drain) => @saved[drain.slot] = @real.drain(drain, now)
+    :find(service, caller) => return :found(@real.find(service, caller))
+    :malformed => return :malformed
+  }
+
+  :ok
+}
+
+fn Pair.up(edit self, beat: Beat) { expect @ask(beat.request()) == @model.up(beat) }
+
+fn Pair.drain(edit self, instance: Instance) {
+  expect @ask(instance.drain_request()) == @model.drain(instance)
+}
+
+fn Pair.find(edit self, lookup: Lookup) { expect @ask(lookup.request()) == @model.find(lookup) }
+
+fn Pair.pass(edit self, seconds: Int) {
+  @model.pass(seconds)
+  now = 1s * @model.second
+  @real.review(now)
+  for slot in @real.forget_drains(now, limit: 100) { @saved.swap_remove(slot) }
+}
+
+fn Pair.keep_alive(edit self, seconds: Int, survivors: Host) {
+  beats = @model.entries.map(entry => entry.beat).filter(beat => beat.instance.host < survivors)
+  for second in 0..seconds {
+    if second % 4 == 0 {
+      for beat in beats { @up(Beat { ..beat, sent: @model.date }) }
+    }
+
+    @pass(1)
+    @find(Lookup { service: Service.all[second % 2], caller: second, zone: :east, enough: 10 })
+  }
+}
+
+fn Pair.take_step(edit self, step: Step) {
+  date = @model.date
+  match step {
+    :up(service, host, started, skew, zone, capacity) => @up(Beat {
+      instance: Instance { service, host, started },
+      sent: date + skew.ms,
+      zone,
+      capacity,
+    })
+    :deploy(service, last, started, zone) => for host in 1..=last {
+      @up(Beat {
+        instance: Instance { service, host, started },
+        sent: date,
+        zone,
+        capacity: 1 + host % 3,
+      })
+    }
+    :drain(service, host, started) => @drain(Instance { service, host, started })
+    :drain_by_date(service, host, skew) =>
+      @drain(Instance { service, host, started: date + skew.ms })
+    :pass(seconds, survivors) => @keep_alive(seconds, survivors)
+    :pass_ten_minutes(survivors) => @keep_alive(600, survivors)
+    :pause(hours) => @pass(3600 * hours)
+    :restart => {
+      @model.restart()
+      @real = Directory.new(limits)
+      for _, drain in @saved { @real.restore(drain) }
+    }
+  }
+
+  for service in Service.all {
+    for zone in Zone.all {
+      for enough in [1, 10, 25] { @find(Lookup { service, caller: enough, zone, enough }) }
+    }
+  }
+}
+
+test "the directory agrees with a plain list" (steps: List<Step>) {
+  var pair = Pair {}
+  for step in steps { pair.take_step(step) }
+}
+
+// Mostly announcements and short waits, so that the list has time to grow between the upsets.
+fn draw_step(edit rng: random.Rng) -> Step {
+  service = Service.all[rng.below(2)]
+  host = 1 + rng.below(12)
+  started = 1 + rng.below(3)
+  zone = Zone.all[rng.below(3)]
+  skew = if rng.below(2) == 0 { Skew.exact } else { Skew.all[rng.below(Skew.all.size)] }
+  match rng.below(100) {
+    0..=34 => :up(service, host, started, skew, zone, rng.below(5))
+    35..=54 => :deploy(service, host, started, zone)
+    55..=62 => :drain(service, host, started)
+    63..=64 => :drain_by_date(service, host, skew)
+    65..=90 => :pass(rng.below(12), host)
+    91..=92 => :pass_ten_minutes(1 + host / 2)
+    93..=97 => :pause(host)
+    else => :restart
+  }
+}
+
+// Generated lists are mostly short, so this makes sure that the two are compared in the rare cases.
+test "they agree over a long run, which meets every situation" {
+  var pair = Pair {}, rng = random.new(1)
+  for _ in 0..1000 { pair.take_step(draw_step(edit rng)) }
+
+  expect Situation.all.filter(situation => not pair.model.seen.has(situation)) == []
+}
