@@ -4,6 +4,7 @@ import server/scenarios {
   checkpoint, kill, move_clock, power_loss, send_sigterm, set_disk_fault, start, stored_rows,
   udp_connect_to, wait, write_bytes,
 }
+import ./model { Beat, Instance, Lookup, Model, Service, Zone }
 
 with scenarios
 
@@ -347,5 +348,60 @@ test "a sender outside the allowed networks is ignored" {
     }
 
     expect stored_rows("drains").is_empty()
+  })
+}
+
+type Host = Int where 1 <= it <= 2
+type Started = Int where 1 <= it <= 3
+type Step = up(Service, Host, Started, Zone) | drain(Service, Host, Started) | kill | power_loss
+
+// So few steps take under 5 seconds, in which the model's clock needn't move.
+type Steps = List<Step> where it.size <= 12
+
+test "through crashes, the server agrees with a plain list" (steps: Steps) {
+  scenarios.run(main, settings: ["--listen", "127.0.0.1:8090"], () => {
+    var plain = Model { date: now() }
+    for step in steps {
+      match step {
+        :up(service, host, started, zone) => {
+          instance = Instance { service, host, started }
+          beat = Beat { instance, sent: now(), zone, capacity: started }
+          expect send(beat.request()) == plain.up(beat)
+        }
+        :drain(service, host, started) => {
+          instance = Instance { service, host, started }
+          expect send(instance.drain_request()) == plain.drain(instance)
+        }
+        :kill | :power_loss => {
+          if step is :kill { kill() } else { power_loss() }
+          start([])
+          plain.restart()
+        }
+      }
+
+      for service in Service.all {
+        lookup = Lookup { service, caller: 1, zone: :east, enough: 3 }
+        expect send(lookup.request()) == plain.find(lookup)
+      }
+    }
+
+    // Whatever the steps were, exactly the drained instances are refused after a restart.
+    power_loss()
+    start([])
+    plain.restart()
+    for service in Service.all {
+      for host in 1..=2 {
+        for started in 1..=3 {
+          beat = Beat {
+            instance: Instance { service, host, started },
+            sent: now(),
+            zone: :east,
+            capacity: 1,
+          }
+
+          expect send(beat.request()) == plain.up(beat)
+        }
+      }
+    }
   })
 }
