@@ -1,8 +1,8 @@
 // These tests run the real main on a simulated network and clock.
 import tasks
 import server/scenarios {
-  checkpoint, kill, move_clock, power_loss, send_sigterm, set_disk_fault, start, stored_rows,
-  udp_connect_to, wait, write_bytes,
+  checkpoint, kill, move_clock, power_loss, read_file_bytes, run_command, send_sigterm,
+  set_disk_fault, start, stored_rows, udp_connect_to, wait, write_bytes, write_file,
 }
 import ./model { Beat, Instance, Lookup, Model, Service, Zone }
 
@@ -403,5 +403,54 @@ test "through crashes, the server agrees with a plain list" (steps: Steps) {
         }
       }
     }
+  })
+}
+
+// ## Exit codes
+
+test "a bad option exits with 2, and is named" {
+  (arguments, complaint) = each(
+    ("", "--listen is needed"),
+    ("--listen nowhere", "--listen has to be"),
+    ("--listen 127.0.0.1:8090 --loud", "--loud"),
+    ("--listen 127.0.0.1:8090 --allow 10.0.0.0/8,lan", "--allow has lan"),
+    ("--listen 127.0.0.1:8090 --allow 10.1.2.3/8", "--allow has 10.1.2.3/8"),
+    ("--listen 127.0.0.1:8090 --allow ''", "--allow has no networks"),
+  )
+  scenarios.run(main, autostart: false, () => {
+    ended = run_command(arguments)
+    expect ended.exit_code == 2 and ended.stderr.contains(complaint) and ended.stdout == ""
+  })
+}
+
+test "a second server exits with 3 for data in use or 1 for a port, and the first carries on" {
+  with_server(() => {
+    expect run_command("--listen 127.0.0.1:8091").exit_code == 3
+    expect run_command("--listen 127.0.0.1:8090 --data other").exit_code == 1
+    expect send(drain(1)) == "OK t\n"
+
+    kill()
+    start([])
+    expect send(heartbeat(1)) == "ERR t drained\n"
+  })
+}
+
+// Starting without the drain would let its instance be offered again.
+test "a damaged drain exits with 4, and the data still works once it's mended" {
+  with_server(() => {
+    for host in 1..=3 { expect send(drain(host)) == "OK t\n" }
+    send_sigterm()
+
+    path = "data/state.1"
+    intact = read_file_bytes(path) else panic("the store's log has moved")
+    var damaged = copy intact
+    damaged[intact.find_bytes("10.0.0.{each(1..=3)}:80") else panic("the drain isn't there")] = '2'
+    write_file(path, damaged)
+    ended = run_command("--listen 127.0.0.1:8090")
+    expect ended.exit_code == 4 and ended.stdout == ""
+
+    write_file(path, intact)
+    start([])
+    for host in 1..=3 { expect send(heartbeat(host)) == "ERR t drained\n" }
   })
 }
