@@ -406,6 +406,50 @@ test "through crashes, the server agrees with a plain list" (steps: Steps) {
   })
 }
 
+// ## Backlogs
+
+// Sends a drain for each of these numbered instances, and doesn't wait for the replies.
+fn drain_many(first: Int, end: Int) {
+  udp_connect_to("many", 8090)
+  for number in first..end {
+    _ = write_bytes("many", "DRAIN t s{number} 10.0.0.1:80 1", 1ms)
+  }
+}
+
+test "more old drains than one sweep takes are all forgotten, and a new one is kept" {
+  with_server(() => {
+    drain_many(0, 10_001)
+    wait(11h, jumps: 2)
+    expect stored_rows("drains").size == 10_001
+    expect send(drain(1)) == "OK t\n"
+
+    wait(2h, jumps: 1)
+    wait(2m)
+    expect stored_rows("drains").size == 1
+    expect send(heartbeat(1)) == "ERR t drained\n"
+  })
+}
+
+test "a drain that there's no room to queue for the disk takes effect, and isn't confirmed" {
+  with_server(() => {
+    // The store tidies its files a minute after it opens, and that waits for the disk on the
+    // server's own core.
+    wait(2m)
+    expect send(heartbeat(1)) == "OK t\n"
+
+    // The first drain is still being saved when 10,000 more have been sent.
+    set_disk_fault(:slow(10m))
+    drain_many(0, 10_001)
+    expect send(drain(1)) == "ERR t unsaved\n"
+    expect send(heartbeat(1)) == "ERR t drained\n"
+
+    set_disk_fault(:ok)
+    wait(10m, jumps: 10)
+    expect stored_rows("drains").size == 10_001
+    expect send(drain(1)) == "OK t\n"
+  })
+}
+
 // ## Exit codes
 
 test "a bad option exits with 2, and is named" {

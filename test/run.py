@@ -62,15 +62,16 @@ def exchange(client, requests):
     raise AssertionError(f"{len(requests) - len(replies)} requests got no reply")
 
 
-def slot(number):
-    """The longest name and address that there can be, with 10,000 instances to a service."""
+def slot(number, service=None):
+    """The longest name and address that there can be, by default with 10,000 to a service."""
     high, low = divmod(number, 0x1000)
     address = f"[fd00:ffff:ffff:ffff:ffff:ffff:{0x1000 + high:x}:{0x1000 + low:x}]:65535"
-    return f"{number // 10_000:0128} {address}"
+    return f"{number // 10_000 if service is None else service:0128} {address}"
 
 
-def up(number):
-    return f"UP {slot(number)} {STARTED} {int(time.time() * 1000)} {number % 3:032} 1000000"
+def up(number, service=None):
+    now = int(time.time() * 1000)
+    return f"UP {slot(number, service)} {STARTED} {now} {number % 3:032} 1000000"
 
 
 def drain(number):
@@ -97,6 +98,37 @@ def check_largest_directory():
 
     with directory("largest"):
         expect_all([up(number) for number in range(10_000)], ["ERR", "drained"])
+
+
+def check_largest_service():
+    with directory("service"):
+        expect_all([up(number) for number in range(10_000)], ["OK"])
+        expect_all([up(10_000, service=0)], ["ERR", "full"])
+        expect_all([up(10_000, service=1), up(0)], ["OK"])
+
+        # A drain makes room for exactly one more.
+        expect_all([drain(0)], ["OK"])
+        expect_all([up(10_000, service=0)], ["OK"])
+        expect_all([up(10_001, service=0)], ["ERR", "full"])
+
+
+def check_most_drains():
+    """The listed instance is the only one, so its silence is doubted however long this takes."""
+    listed, newcomer = 500_000, 500_001
+    with directory("drains"):
+        expect_all([up(listed)], ["OK"])
+        expect_all([drain(number) for number in range(500_000)], ["OK"])
+        expect_all([drain(newcomer), up(newcomer)], ["ERR", "full"])
+        expect_all([drain(0), up(listed)], ["OK"])
+        assert ask([find(50)])[0][1] == "1"
+
+        expect_all([drain(listed)], ["OK"])
+        assert ask([find(50)])[0][1] == "0"
+
+    # Every drain comes back, including the one that's over the limit.
+    with directory("drains"):
+        expect_all([up(number) for number in range(listed + 1)], ["ERR", "drained"])
+        expect_all([drain(newcomer), up(newcomer)], ["ERR", "full"])
 
 
 def check_flood_of_lookups():
@@ -127,4 +159,6 @@ def check_flood_of_lookups():
 
 if __name__ == "__main__":
     check_largest_directory()
+    check_largest_service()
+    check_most_drains()
     check_flood_of_lookups()
