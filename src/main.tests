@@ -2,7 +2,7 @@
 import tasks
 import server/scenarios {
   checkpoint, kill, move_clock, power_loss, read_file_bytes, run_command, send_sigterm,
-  set_disk_fault, start, stored_rows, udp_connect_to, wait, write_bytes, write_file,
+  set_disk_fault, start, start_command, stored_rows, udp_connect_to, wait, write_bytes, write_file,
 }
 import ./model { Beat, Instance, Lookup, Model, Service, Zone }
 
@@ -166,6 +166,30 @@ test "in an outage the last known list is served as stale, and a ragged recovery
 
     keep_alive([1, 2, 3, 4, 5], 4s)
     expect find() == before
+  })
+}
+
+// A long pause overflows the socket's buffer, which keeps only some instances' heartbeats. Here
+// that's the first `buffered` of five.
+test "a pause of the server itself counts as a mass silence, whatever it reads first" {
+  buffered = each(0..=5)
+  scenarios.run(main, autostart: false, () => {
+    server = start_command("--listen 127.0.0.1:8090")
+    wait(6s)
+    keep_alive([1, 2, 3, 4, 5], 2s)
+
+    server.signal(:stop)
+    expect send("FIND t mail web east 1", "early caller") == ""
+    for host in 1..=buffered { expect send(heartbeat(host), "buffered") == "" }
+    wait(10s)
+    server.signal(:cont)
+
+    expect send("", "early caller") == "STALE t 0\n"
+    wait(1s)
+    expect offered() == "STALE 1 2 3 4 5"
+
+    keep_alive([1, 2, 3, 4, 5], 6s)
+    expect offered() == "FRESH 1 2 3 4 5"
   })
 }
 

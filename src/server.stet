@@ -89,7 +89,7 @@ fn save_drains(socket: net.Socket) {
 fn answer_requests(socket: net.Socket, allowed: [addr.Net]) -> Bool {
   var server = Server { socket, allowed, directory: saved.load(), started: Clock.monotonic() }
   while not tasks.is_canceled() {
-    server.review_if_due()
+    _ = server.catch_up()
     server.sweep_if_due()
     if not server.receive() { return false }
     server.answer_lookups()
@@ -100,13 +100,17 @@ fn answer_requests(socket: net.Socket, allowed: [addr.Net]) -> Bool {
 
 fn Server.uptime(self) -> Uptime { Clock.monotonic() - @started }
 
-fn Server.now(self) -> Now { Now { uptime: @uptime(), date: Clock.now() } }
+// Returns the time, after any review that's due by then. The process can be paused at any point,
+// and the socket then keeps only some instances' heartbeats. If those were heard before the review,
+// it would miss the mass silence, and drop all the others.
+fn Server.catch_up(edit self) -> Now {
+  now = Now { uptime: @uptime(), date: Clock.now() }
+  if now.uptime >= @next_review {
+    @directory.review(now.uptime)
+    @next_review = now.uptime + review_interval
+  }
 
-fn Server.review_if_due(edit self) {
-  now = @uptime()
-  if now < @next_review { return }
-  @directory.review(now)
-  @next_review = now + review_interval
+  now
 }
 
 fn Server.sweep_if_due(edit self) {
@@ -151,7 +155,7 @@ fn Server.receive(edit self) -> Bool {
 
 // An answer is sent as soon as it's worked out, so it never misses a drain that was received.
 fn Server.answer_lookups(edit self) {
-  turn_end = @uptime() + lookup_turn
+  turn_end = @catch_up().uptime + lookup_turn
   while @lookups.pop_front() is some(Lookup { service, caller, sender }) {
     send(@socket, sender, :found(@directory.find(service, caller)))
     if @uptime() >= turn_end { return }
@@ -170,11 +174,13 @@ fn Server.handle(edit self, peer: net.Peer, datagram: [u8]) {
 fn Server.run(edit self, command: Command, sender: Sender) -> Reply? {
   match command {
     :up(heartbeat) => {
-      @directory.hear(heartbeat, @now())
+      now = @catch_up()
+      @directory.hear(heartbeat, now)
       :ok
     }
     :drain(drain) => {
-      update = Update.remember(@directory.drain(drain, @now()))
+      now = @catch_up()
+      update = Update.remember(@directory.drain(drain, now))
       if queue.try_put(save_queue, Unsaved { update, sender }) { none } else { :unsaved }
     }
     :find(service, caller) => {
