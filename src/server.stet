@@ -72,6 +72,13 @@ pub fn serve(socket: net.Socket, allowed: [addr.Net]) -> Bool {
 }
 
 fn save_drains(socket: net.Socket) {
+  // A drain is only confirmed if the latest save succeeded, and that save had its whole batch.
+  claim before send(_, _, reply) { reply is :unsaved or last saved.save returned _ }
+  claim before saved.save(updates) {
+    last queue.pop_many<Unsaved>(_, _) returned :ok(batch)
+      and updates == batch.map(unsaved => unsaved.update)
+  }
+
   while queue.pop_many(save_queue, max_unsaved) is :ok(batch) {
     var reply = Reply.ok
     saved.save(batch.map(unsaved => unsaved.update)) catch e {
@@ -104,6 +111,12 @@ fn Server.uptime(self) -> Uptime { Clock.monotonic() - @started }
 // and the socket then keeps only some instances' heartbeats. If those were heard before the review,
 // it would miss the mass silence, and drop all the others.
 fn Server.catch_up(edit self) -> Now {
+  claim if result.uptime >= old @next_review {
+    Directory.review(now: result.uptime) called and @next_review == result.uptime + 1s
+  } else {
+    @next_review == old @next_review
+  }
+
   now = Now { uptime: @uptime(), date: Clock.now() }
   if now.uptime >= @next_review {
     @directory.review(now.uptime)
@@ -172,6 +185,13 @@ fn Server.handle(edit self, peer: net.Peer, datagram: [u8]) {
 
 // Returns none if there's no reply yet.
 fn Server.run(edit self, command: Command, sender: Sender) -> Reply? {
+  // Only `save_drains` confirms a drain.
+  claim if succeeds and command is :drain(_) { result is none or result == :unsaved }
+
+  // The directory is given the time up to which it has been reviewed.
+  claim before Directory.hear(_, _, now) { last Server.catch_up returned now }
+  claim before Directory.drain(_, _, now) { last Server.catch_up returned now }
+
   match command {
     :up(heartbeat) => {
       now = @catch_up()
