@@ -61,25 +61,58 @@ silence and replies are `STALE`. That ends early if some instances are heard for
 heartbeat from before it is refused for its date, as long as the directory's clock is right.
 
 ## What's proved
-These are about the functions in src/directory.stet, src/subset.stet and src/protocol.stet.
+These are about one run of the process, and about rules that are given the time. They take std's
+word for which IP address and port a text names.
+
+**Drains** (src/directory.stet, src/directory_runs.stet)
 - While an accepted drain is remembered, its address is only offered for an instance that started
-  later. A listed instance's drain is always accepted. A drain is only forgotten 12 hours after it
-  was last renewed, and a heartbeat that's dated over an hour ago is never accepted.
+  later. A listed instance's drain is always accepted, and a drain is only forgotten 12 hours after
+  it was last renewed.
+- A heartbeat from before an accepted drain is refused however late it comes, even once the drain
+  is forgotten. That's if its instance's clock was at most an hour ahead, and the directory's has
+  lost less than ten hours since.
+
+**Silence** (the same files)
+- A heartbeat is accepted exactly when none of `drained`, `outdated`, `clock` and `full` applies.
+  Only an accepted one keeps an instance listed, and only its own.
+- Only a check for silence changes whether the list is stale, and it keeps the times given above.
+  While the list is fresh, it drops exactly those silent for 10 seconds. So after a check, no fresh
+  answer has such an instance, whatever else was heard or refused.
+- If everyone falls silent within 5 seconds of each other, no later check changes any subset, and
+  from 5 seconds on they mark it stale. If only most do, and the list was fresh, none of those is
+  dropped for 10 minutes, for as long as they're most of the list.
+
+**Subsets** (src/subset.stet)
 - The same instances give a caller the same subset, in whatever order they were listed. A heartbeat
   that repeats its zone and capacity changes no subset.
 - No address appears twice in a subset, and each is listed for that service and has capacity.
 - A caller is offered another zone exactly when its own has less than enough and another has some
-  capacity. A nearby instance comes first if there is one, and a subset is only empty if no instance
-  has capacity.
-- A check for silence that finds most instances silent marks the list stale and drops nobody, unless
-  the doubt has run out. While the list is fresh, it drops exactly those silent for 10 seconds.
-- No reply is over 508 bytes. These rules, and the reading and writing of datagrams, never panic.
+  capacity. As many places spill as is said above, if there are instances for them. Nearby
+  instances come first, and fill as many of the other places as they can.
+
+**Datagrams** (src/instance.stet, src/protocol.stet)
+- Two spellings of an accepted address count as one exactly when they name the same IP address and
+  port. `UP` and `DRAIN` are both read that way, and an address is shown as RFC 5952 has it.
+- A lookup's reply has the answer's freshness and its instances, one to a line and in order. No
+  reply is over 508 bytes.
+- None of the rules above panics, and nor does reading or writing a datagram.
+
+**The server** (src/server.stet)
+- The task that saves drains only says `OK` if its latest save succeeded, and a drain isn't
+  confirmed as it's received. That the save then has the drain on disk is only tested.
+- A check for silence that's due is made before a heartbeat or a drain is handled.
 
 ## What's only tested
-- That requests are read and replies worded correctly, and that all spellings of an address count as
-  one.
-- How long doubt lasts, how many places spill, and how evenly callers are spread.
-- The server around the rules: that it checks for silence each second, ignores other networks, and
-  keeps a confirmed drain through crashes, power failures and disk faults (src/main.tests).
-- The limits, and that announcements get through a flood of lookups (test/run.py). At the limits the
-  server uses about 200 MB, and a lookup among 10,000 instances takes about 0.6 ms.
+- That valid addresses are accepted, that a request's other fields are read correctly, and which
+  reason a refusal gives. A plain model (src/model.tests) predicts whole replies across zones,
+  services, limits, restarts and long silences.
+- Which instances a named caller gets, which is fixed so that an upgrade moves nobody, and how
+  evenly callers are spread (src/subset.tests).
+- The rest of the server: that it checks for silence each second and before lookups, ignores other
+  networks, exits with the right codes, and keeps a confirmed drain through crashes, power failures
+  and disk faults (src/main.tests). Nothing tests a socket that fails while it's in use.
+- That a long pause of the process counts as a mass silence (test/pause.py).
+- The real limits, and that announcements get through a flood of lookups (test/run.py).
+
+Measured by hand, the server uses about 200 MB at the limits, and a lookup among 10,000 instances
+takes about 0.6 ms.

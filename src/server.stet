@@ -1,5 +1,5 @@
 // Receives datagrams and answers them. One task owns the Directory, so requests take effect one at
-// a time. A second task saves drains, so that a slow disk never holds up a lookup.
+// a time. A second task saves drains, so that a slow save never holds up a lookup.
 //
 // A lookup in a large service costs far more than a heartbeat. So lookups wait in a line of their
 // own, and an overload drops them. If it filled the socket's buffer instead, drains would be lost,
