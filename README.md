@@ -68,19 +68,19 @@ word for which IP address and port a text names.
 - While an accepted drain is remembered, its address is only offered for an instance that started
   later. A listed instance's drain is always accepted, and a drain is only forgotten 12 hours after
   it was last renewed.
-- A heartbeat from before an accepted drain is refused however late it comes, even once the drain
-  is forgotten. That's if its instance's clock was at most an hour ahead, and the directory's has
-  lost less than ten hours since.
+- A heartbeat that an instance sent before its accepted drain is refused however late it comes, even
+  once the drain is forgotten. That's if the instance's clock was at most an hour ahead, and the
+  directory's has lost less than ten hours since.
 
 **Silence** (the same files)
 - A heartbeat is accepted exactly when none of `drained`, `outdated`, `clock` and `full` applies.
-  Only an accepted one keeps an instance listed, and only its own.
-- Only a check for silence changes whether the list is stale, and it keeps the times given above.
+  Only an accepted heartbeat counts as hearing from a listed instance, and only from its own.
+- Only a check for silence changes whether the list is stale, by the times given above.
   While the list is fresh, it drops exactly those silent for 10 seconds. So after a check, no fresh
   answer has such an instance, whatever else was heard or refused.
 - If everyone falls silent within 5 seconds of each other, no later check changes any subset, and
   from 5 seconds on they mark it stale. If only most do, and the list was fresh, none of those is
-  dropped for 10 minutes, for as long as they're most of the list.
+  dropped by a check for 10 minutes, for as long as they're most of the list.
 
 **Subsets** (src/subset.stet)
 - The same instances give a caller the same subset, in whatever order they were listed. A heartbeat

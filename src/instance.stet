@@ -67,11 +67,6 @@ proof fn endpoints_print_differently(x: addr.Endpoint, y: addr.Endpoint) {
   claim if addr.endpoint_text(x) == addr.endpoint_text(y) { x == y }
 
   if addr.endpoint_text(x) == addr.endpoint_text(y) {
-    splits_at_last_colon(x)
-    splits_at_last_colon(y)
-    prove host_text(x.address) == host_text(y.address)
-    prove signed_decimal(Int(x.port)) == signed_decimal(Int(y.port))
-    distinct_ints_print_differently(Int(x.port), Int(y.port))
     hosts_print_differently(x.address, y.address)
   }
 }
@@ -80,26 +75,10 @@ spec fn host_text(address: addr.Addr) -> [u8] {
   if address is :v4(_) { addr.text_of(address) } else { "[" + addr.text_of(address) + "]" }
 }
 
-proof fn splits_at_last_colon(endpoint: addr.Endpoint) {
-  spec text = addr.endpoint_text(endpoint)
-  spec host = host_text(endpoint.address)
-  claim text.find_last(':') == some(host.size)
-  claim text[..host.size] == host and text[host.size + 1..] == signed_decimal(Int(endpoint.port))
-
-  prove text == host + ":" + signed_decimal(Int(endpoint.port))
-  prove not signed_decimal(Int(endpoint.port)).has(':')
-  prove text[host.size] == ':'
-}
-
 proof fn hosts_print_differently(a: addr.Addr, b: addr.Addr) {
   require host_text(a) == host_text(b)
   claim a == b
 
   addr.text_round_trip(a)
   addr.text_round_trip(b)
-  addr.address_characters(addr.text_of(a), a)
-  addr.address_characters(addr.text_of(b), b)
-  prove (a is :v4(_)) == (host_text(a)[0] != '[')
-  prove (b is :v4(_)) == (host_text(b)[0] != '[')
-  prove addr.text_of(a) == addr.text_of(b)
 }

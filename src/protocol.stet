@@ -102,8 +102,6 @@ pub fn format(tag: Tag, reply: Reply) -> Text {
       freshness = if is_stale { "STALE" } else { "FRESH" }
       var text = "{freshness} {tag} {offers.size}\n"
       for at, offer in offers {
-        invariant text.bytes == heading(tag, is_stale, offers.size) + lines_of(offers[..at])
-
         // A heading has at most 45 bytes, and a line 89.
         invariant text.size <= 45 + 89 * at
 

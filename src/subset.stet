@@ -215,8 +215,9 @@ pub proof fn is_steady(a: Map<Address, Listing>, b: Map<Address, Listing>, calle
 
   permutation_of_equal_maps(a, b)
 
-  // The two agree on the remote instances, and so on how many places are left for nearby ones.
   spec places = spill(shortfall(a, caller), caller.enough)
+
+  // The two agree on the remote instances, and so on how many places are left for nearby ones.
   best_is_steady(a, b, caller, false, places)
   best_is_steady(a, b, caller, true, max_size - best(a, caller, false, places).size)
 }
