@@ -131,6 +131,17 @@ def check_most_drains():
         expect_all([drain(newcomer), up(newcomer)], ["ERR", "full"])
 
 
+def check_restart_with_most_drains():
+    fleet = range(700_000, 700_100)
+    with directory("restarted"):
+        expect_all([up(number) for number in fleet], ["OK"])
+        ask([drain(number) for number in range(600_000)])
+
+    with directory("restarted"):
+        expect_all([up(number) for number in fleet], ["OK"])
+        assert ask([find(70)])[0][1] == "5"
+
+
 def check_flood_of_lookups():
     """Announcements have to get through while costly lookups arrive faster than they're answered."""
     is_done = threading.Event()
@@ -161,4 +172,5 @@ if __name__ == "__main__":
     check_largest_directory()
     check_largest_service()
     check_most_drains()
+    check_restart_with_most_drains()
     check_flood_of_lookups()
