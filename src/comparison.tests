@@ -157,3 +157,23 @@ test "they agree over a long run, which meets every situation" {
 
   expect Situation.all.filter(situation => not pair.model.seen.has(situation)) == []
 }
+
+// ## Restarts
+// This doesn't go by the model's rule for room, since that could be wrong in the same way.
+
+// Whether everyone who's listed now would be listed again after a restart.
+fn Pair.survives_restart(self) -> Bool {
+  var restarted = copy self
+  restarted.take_step(:restart)
+  @model.entries.all(entry => {
+    restarted.ask(Beat { ..entry.beat, sent: @model.date }.request()) == "OK t\n"
+  })
+}
+
+test "whatever came before a restart, every instance that was listed is taken back" {
+  var pair = Pair {}, rng = random.new(each(1..=3))
+  for _ in 0..300 {
+    pair.take_step(draw_step(edit rng))
+    expect pair.survives_restart()
+  }
+}
