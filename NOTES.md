@@ -18,6 +18,7 @@
 5. I'm only sent to another zone when mine is low on capacity, and then I am.
 6. When most instances fall silent together, I still get the last known list, and it's marked stale.
 7. An instance that falls silent on its own stops being offered.
+8. However many drains are remembered, a restart leaves room for the instances that were listed.
 
 ## Other rules
 - A datagram gets no reply if it's over 508 bytes, doesn't begin with a command and a valid tag, or

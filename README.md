@@ -50,7 +50,7 @@ A request is one datagram of words, and so is its reply. Repeat a request that g
 | `drained` | This instance has drained, or a later one at its address has |
 | `outdated` | A newer heartbeat for this address has already arrived |
 | `clock` | `sent` is over an hour from the directory's time, or an unlisted drain's `started` is over an hour ahead |
-| `full` | There are 100,000 instances, 10,000 in this service, or 500,000 drains. A listed instance can still renew and drain |
+| `full` | There are 100,000 instances, 10,000 in this service, or 600,000 instances and drains together. A listed instance can still renew and drain |
 | `unsaved` | The drain has taken effect, but may not outlast a restart |
 
 **Silence.** An instance is dropped after 10 seconds of silence. But while more than half of all
@@ -113,6 +113,8 @@ word for which IP address and port a text names.
   and disk faults (src/main.tests). Nothing tests a socket that fails while it's in use.
 - That a long pause of the process counts as a mass silence (test/pause.py).
 - The real limits, and that announcements get through a flood of lookups (test/run.py).
+- That a restart leaves room for the instances that were listed (src/comparison.tests,
+  test/restart.py).
 
 Measured by hand, the server uses about 200 MB at the limits, and a lookup among 10,000 instances
 takes about 0.6 ms.

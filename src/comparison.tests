@@ -31,7 +31,7 @@ type Step =
   | restart
 
 // The limits are low enough that two services of twelve hosts reach them all.
-const limits = Limits { instances: 16, instances_per_service: 10, drains: 8 }
+const limits = Limits { instances: 16, instances_per_service: 10, instances_and_drains: 20 }
 
 // `saved` is what the directory has asked to have on disk.
 type Pair {
@@ -40,7 +40,7 @@ type Pair {
   model: Model = Model {
     max_instances: limits.instances,
     max_per_service: limits.instances_per_service,
-    max_drains: limits.drains,
+    max_with_drains: limits.instances_and_drains,
     date: 1_800_000_000_000,
   },
 }

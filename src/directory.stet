@@ -15,11 +15,12 @@ const drain_retention = 12h
 // README.md explains each of these.
 pub type Refusal = clock | drained | outdated | full
 
-// A listed instance can always drain, so `drains` may be passed by as many as `instances`.
+// Instances and drains share one limit. So a listed instance always has room to drain, and the
+// drains that a restart keeps leave room for the list that it loses.
 pub data Limits {
   instances: Size = 100_000,
   instances_per_service: Size = 10_000,
-  drains: Size = 500_000,
+  instances_and_drains: Size = 600_000,
 }
 
 // Silence is measured in uptime, and `date` is only compared with the instances' clocks.
@@ -96,7 +97,7 @@ pub fn Directory.hear(edit self, heartbeat: Heartbeat, now: Now) fails Refusal {
       or (heartbeat.stamp.started == latest.started and heartbeat.stamp.sent < latest.sent))
   spec is_full = old @pulses.size >= old @limits.instances
     or (old @listings.get(heartbeat.slot.service)?.size else 0) >= old @limits.instances_per_service
-    or old @tombstones.size >= old @limits.drains
+    or old @pulses.size + old @tombstones.size >= old @limits.instances_and_drains
   spec is_turned_away =
     is_timely and not has_drained and is_full and not old @pulses.has(heartbeat.slot)
 
@@ -150,7 +151,11 @@ fn Directory.has_room_for(self, slot: Slot) -> Bool {
   if @pulses.has(slot) { return true }
   @pulses.size < @limits.instances
     and (@listings.get(slot.service)?.size else 0) < @limits.instances_per_service
-    and @tombstones.size < @limits.drains
+    and @has_spare_room()
+}
+
+fn Directory.has_spare_room(self) -> Bool {
+  @pulses.size + @tombstones.size < @limits.instances_and_drains
 }
 
 fn is_older(stamp: Stamp, other: Stamp) -> Bool {
@@ -164,9 +169,9 @@ fn is_older(stamp: Stamp, other: Stamp) -> Bool {
 // this one and the slot's earlier ones.
 pub fn Directory.drain(edit self, drain: Drain, now: Now) -> Drain fails Refusal {
   spec is_too_early = drain.started - now.date.ms() > 3_600_000
-  spec has_room = old @tombstones.size < old @limits.drains
+  spec has_room = old @pulses.size + old @tombstones.size < old @limits.instances_and_drains
     or old @tombstones.has(drain.slot)
-    or old @pulses.has(drain.slot)
+    or not (old self).honors(drain)
 
   // A listed instance can always drain.
   claim succeeds
@@ -180,11 +185,12 @@ pub fn Directory.drain(edit self, drain: Drain, now: Now) -> Drain fails Refusal
   }
 
   // A drain from the future would shut its slot to the instances that have yet to start.
-  is_listed = @pulses.get(drain.slot)?.stamp.started == drain.started
-  if not is_listed and drain.started - now.date.ms() > max_clock_skew.ms() { fail :clock }
+  listed = @pulses.get(drain.slot)?.stamp.started
+  if listed != drain.started and drain.started - now.date.ms() > max_clock_skew.ms() { fail :clock }
 
-  is_known = @pulses.has(drain.slot) or @tombstones.has(drain.slot)
-  if not is_known and @tombstones.size >= @limits.drains { fail :full }
+  // A drain needs no more room if it takes the place of an instance or of an earlier drain.
+  ends_listing = listed is some(started) and started <= drain.started
+  if not (ends_listing or @tombstones.has(drain.slot) or @has_spare_room()) { fail :full }
 
   @bury(drain, now.uptime)
 }

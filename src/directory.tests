@@ -29,7 +29,7 @@ test "a full directory renews its instances, and takes a new one when another le
 }
 
 test "with no room for drains, listed instances can still drain, but no more are listed" {
-  var directory = Directory.new(Limits { drains: 1 })
+  var directory = Directory.new(Limits { instances_and_drains: 2 })
   directory.hear(heartbeat_of("search", 1), start)
   _ = directory.drain(drain_of("search", 2), start)
   expect directory.drain(drain_of("search", 3), start) fails :full

@@ -55,6 +55,20 @@ pub fn late_heartbeat_is_refused(
   not directory.apply(Event { action: :hear(late), now: arrival })
 }
 
+// Rule 1, when a drain is refused. Whatever kept it out keeps its instance's heartbeats out too.
+pub fn refused_drain_lets_no_heartbeat_in(
+  take directory: Directory,
+  drain: Drain,
+  late: Heartbeat,
+  now: Now,
+) -> Bool {
+  proved require late.slot == drain.slot and drain.started == late.stamp.started <= late.stamp.sent
+  claim result
+
+  directory.apply(Event { action: :drain(drain), now })
+    or not directory.apply(Event { action: :hear(late), now })
+}
+
 // Whether the slot's latest heartbeat came in the 5 seconds up to `cut`.
 fn is_cut_off(pulse: Pulse, cut: Uptime) -> Bool { 0s <= cut - pulse.heard <= 5s }
 

@@ -34,7 +34,7 @@ data Drained { instance: Instance, renewed: Int, is_restored: Bool = false }
 pub data Model {
   max_instances: Size = 100_000,
   max_per_service: Size = 10_000,
-  max_drains: Size = 500_000,
+  max_with_drains: Size = 600_000,
   date: Int,
   second: Int = 0,
   entries: List<Entry> = [],
@@ -108,7 +108,7 @@ pub fn Model.up(edit self, beat: Beat) -> Text {
 fn Model.has_room(self, service: Service) -> Bool {
   @entries.size < @max_instances
     and @entries.count(entry => entry.beat.instance.service == service) < @max_per_service
-    and @drains.size < @max_drains
+    and @entries.size + @drains.size < @max_with_drains
 }
 
 pub fn Model.drain(edit self, instance: Instance) -> Text {
@@ -116,8 +116,8 @@ pub fn Model.drain(edit self, instance: Instance) -> Text {
   if instance.started > @date + hour_ms and not listed.has(instance) { return @refuse(:clock) }
 
   earlier = @drains.map(drain => drain.instance).filter(other => other.shares_slot(instance))
-  is_known = not earlier.is_empty() or listed.any(other => other.shares_slot(instance))
-  if not is_known and @drains.size >= @max_drains { return @refuse(:full) }
+  needs_room = earlier.is_empty() and not listed.any(other => other.is_ended_by(instance))
+  if needs_room and @entries.size + @drains.size >= @max_with_drains { return @refuse(:full) }
 
   latest = earlier.first_where(other => other.started > instance.started) else instance
   @drains.retain(drain => not drain.instance.shares_slot(instance))
@@ -156,7 +156,7 @@ pub fn Model.restart(edit self) {
   self = Model {
     max_instances: @max_instances,
     max_per_service: @max_per_service,
-    max_drains: @max_drains,
+    max_with_drains: @max_with_drains,
     date: @date,
     drains: @drains.map(drain => Drained {
       instance: drain.instance,

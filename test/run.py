@@ -114,32 +114,21 @@ def check_largest_service():
 
 def check_most_drains():
     """The listed instance is the only one, so its silence is doubted however long this takes."""
-    listed, newcomer = 500_000, 500_001
+    listed, newcomer = 599_999, 600_000
     with directory("drains"):
         expect_all([up(listed)], ["OK"])
-        expect_all([drain(number) for number in range(500_000)], ["OK"])
+        expect_all([drain(number) for number in range(listed)], ["OK"])
         expect_all([drain(newcomer), up(newcomer)], ["ERR", "full"])
         expect_all([drain(0), up(listed)], ["OK"])
-        assert ask([find(50)])[0][1] == "1"
+        assert ask([find(59)])[0][1] == "1"
 
         expect_all([drain(listed)], ["OK"])
-        assert ask([find(50)])[0][1] == "0"
+        assert ask([find(59)])[0][1] == "0"
 
-    # Every drain comes back, including the one that's over the limit.
+    # Every drain comes back, including the listed instance's.
     with directory("drains"):
         expect_all([up(number) for number in range(listed + 1)], ["ERR", "drained"])
         expect_all([drain(newcomer), up(newcomer)], ["ERR", "full"])
-
-
-def check_restart_with_most_drains():
-    fleet = range(700_000, 700_100)
-    with directory("restarted"):
-        expect_all([up(number) for number in fleet], ["OK"])
-        ask([drain(number) for number in range(600_000)])
-
-    with directory("restarted"):
-        expect_all([up(number) for number in fleet], ["OK"])
-        assert ask([find(70)])[0][1] == "5"
 
 
 def check_flood_of_lookups():
@@ -172,5 +161,4 @@ if __name__ == "__main__":
     check_largest_directory()
     check_largest_service()
     check_most_drains()
-    check_restart_with_most_drains()
     check_flood_of_lookups()
