@@ -214,6 +214,21 @@ test "a mass silence is believed once the survivors have been heard for ten minu
   })
 }
 
+test "an outage isn't believed just because an earlier loss has lasted ten minutes" {
+  with_server(() => {
+    for host in 1..=4 {
+      expect send("UP t lost 10.0.0.{host}:80 1 {now()} east 100") == "OK t\n"
+    }
+
+    keep_alive([1, 2, 3], 9m + 40s)
+    keep_alive([1], 10m)
+    expect offered() == "STALE 1 2 3"
+
+    keep_alive([1], 10s)
+    expect offered() == "FRESH 1"
+  })
+}
+
 test "one service's silence is believed while most instances are heard" {
   with_server(() => {
     expect send("UP t billing 10.0.0.9:80 1 {now()} east 100") == "OK t\n"
