@@ -133,6 +133,40 @@ pub fn mass_silence_drops_none_of_its_instances(
   true
 }
 
+// Rule 6, even if the list was already in doubt. Once a review finds that most of the instances
+// heard in the last 10 seconds have fallen quiet, the list is stale and nobody is dropped for the
+// next 10 minutes, for as long as most of it is quiet.
+pub fn sudden_silence_gets_ten_minutes(
+  take directory: Directory,
+  start: Uptime,
+  slot: Slot,
+  events: [Event],
+) -> Bool {
+  proved require 2 * (directory.silent_for(5s, start) - directory.silent_for(10s, start))
+    > directory.pulses.size - directory.silent_for(10s, start)
+  proved require directory.pulses.has(slot)
+  proved require every event in events {
+    0s <= event.now.uptime - start < 10m and not is_from(event.action, slot)
+  }
+
+  claim result
+
+  directory.review(start)
+  for event in events {
+    invariant directory.pulses.has(slot)
+    invariant directory.trust is :doubting(since, _) and since >= start
+
+    if directory.silent_for(5s, event.now.uptime) <= directory.pulses.size / 2 { break }
+    _ = directory.apply(event)
+  }
+
+  directory.trust is :doubting(_, _) and directory.pulses.has(slot)
+}
+
+fn Directory.silent_for(self, time: Duration, now: Uptime) -> Size {
+  @pulses.count((_, pulse) => now - pulse.heard >= time)
+}
+
 spec fn is_from(action: Action, slot: Slot) -> Bool {
   (action is :hear(heartbeat) and heartbeat.slot == slot)
     or (action is :drain(drain) and drain.slot == slot)
