@@ -55,7 +55,8 @@ A request is one datagram of words, and so is its reply. Repeat a request that g
 
 **Silence.** An instance is dropped after 10 seconds of silence. But while more than half of all
 instances have been silent for 5 seconds, and for 5 seconds afterward, nobody is dropped for
-silence and replies are `STALE`. That ends early if some instances are heard for 10 minutes.
+silence and replies are `STALE`. That ends early if some instances are heard for 10 minutes. Those
+10 minutes start again if most of the survivors fall silent together.
 
 **Drains.** A drain is remembered until its instance has sent nothing for 12 hours. By then, any
 heartbeat from before it is refused for its date, as long as the directory's clock is right.
@@ -79,8 +80,9 @@ word for which IP address and port a text names.
   While the list is fresh, it drops exactly those silent for 10 seconds. So after a check, no fresh
   answer has such an instance, whatever else was heard or refused.
 - If everyone falls silent within 5 seconds of each other, no later check changes any subset, and
-  from 5 seconds on they mark it stale. If only most do, and the list was fresh, none of those is
-  dropped by a check for 10 minutes, for as long as they're most of the list.
+  from 5 seconds on they mark it stale.
+- Once a check finds that most of those heard in the last 10 seconds have been silent for 5, the list
+  is stale and no check drops anyone for 10 minutes, for as long as most of the list is silent.
 
 **Subsets** (src/subset.stet)
 - The same instances give a caller the same subset, in whatever order they were listed. A heartbeat

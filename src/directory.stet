@@ -263,17 +263,20 @@ pub fn Directory.review(edit self, now: Uptime) {
   spec is_mass_silence = 2 * quiet > old @pulses.size
   spec is_anyone_heard =
     quiet < old @pulses.size or (old @last_turned_away is some(at) and now - at < 5s)
+  spec overdue = old @pulses.count((_, pulse) => now - pulse.heard >= 10s)
+  spec is_old_news = is_anyone_heard and 2 * (quiet - overdue) <= old @pulses.size - overdue
   spec has_doubted_long = old @trust is :doubting(since, _) and now - since >= 10m
   spec is_settling = old @trust is :doubting(_, until) and now < until
 
   claim (@trust is :doubting(_, _))
-    == if is_mass_silence { not (is_anyone_heard and has_doubted_long) } else { is_settling }
+    == if is_mass_silence { not (is_old_news and has_doubted_long) } else { is_settling }
 
-  // Doubt lasts for 5 seconds after a mass silence. Its 10 minutes start again if nobody is heard.
+  // Doubt lasts for 5 seconds after a mass silence. Its 10 minutes start again if nobody is heard,
+  // or if most of those heard in the last 10 seconds have fallen quiet.
   claim if @trust is :doubting(since, until) {
     if is_mass_silence {
       until == now + 5s
-        and since == if is_anyone_heard and old @trust is :doubting(began, _) { began } else { now }
+        and since == if is_old_news and old @trust is :doubting(began, _) { began } else { now }
     } else {
       @trust == old @trust
     }
@@ -300,6 +303,7 @@ pub fn Directory.review(edit self, now: Uptime) {
   census = Census {
     listed: @pulses.size,
     quiet: @pulses.count((_, pulse) => silence.is_quiet(pulse.heard, now)),
+    expired: @pulses.count((_, pulse) => silence.has_expired(pulse.heard, now)),
     is_newcomer_heard: @last_turned_away is some(at) and not silence.is_quiet(at, now),
   }
 

@@ -46,7 +46,9 @@ test "with no room for drains, listed instances can still drain, but no more are
 test "a full list of dead instances doesn't shut out their replacements forever" {
   var directory = Directory.new(Limits { instances: 1 })
   directory.hear(heartbeat_of("search", 1), start)
-  for second in 1..600 {
+
+  // The silence is still sudden at 9 seconds, and the ten minutes run from then.
+  for second in 1..609 {
     expect directory.hear(heartbeat_of("search", 2), Now {
       ..start,
       uptime: 1s * second,
@@ -55,6 +57,6 @@ test "a full list of dead instances doesn't shut out their replacements forever"
     directory.review(1s * second)
   }
 
-  directory.review(600s)
-  expect directory.hear(heartbeat_of("search", 2), Now { ..start, uptime: 600s }) succeeds
+  directory.review(609s)
+  expect directory.hear(heartbeat_of("search", 2), Now { ..start, uptime: 609s }) succeeds
 }

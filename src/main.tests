@@ -209,7 +209,7 @@ test "a mass silence is believed once the survivors have been heard for ten minu
     keep_alive([1], 10m)
     expect offered() == "STALE 1 2 3"
 
-    keep_alive([1], 6s)
+    keep_alive([1], 10s)
     expect offered() == "FRESH 1"
   })
 }
@@ -226,6 +226,18 @@ test "an outage isn't believed just because an earlier loss has lasted ten minut
 
     keep_alive([1], 10s)
     expect offered() == "FRESH 1"
+  })
+}
+
+test "instances that crash one at a time don't keep a doubt going" {
+  with_server(() => {
+    keep_alive([1, 2, 3, 4, 5, 6, 7], 2s)
+    for minute in 0..12 {
+      keep_alive([1, 2, 3, 10 + minute], 2s)
+      keep_alive([1, 2, 3], 58s)
+    }
+
+    expect offered() == "FRESH 1 2 3"
   })
 }
 

@@ -137,7 +137,8 @@ pub fn Model.pass(edit self, seconds: Int) {
   heard = @entries.count(entry => now - entry.heard < 5)
   if heard < @entries.size - heard {
     is_anyone_heard = heard > 0 or now - @last_turned_away < 5
-    if not @is_stale or not is_anyone_heard { @doubted_since = now }
+    is_sudden = @entries.count(entry => 5 <= now - entry.heard < 10) > heard
+    if not @is_stale or not is_anyone_heard or is_sudden { @doubted_since = now }
     @last_mass_silence = now
     @is_stale = now - @doubted_since < 600
     if not @is_stale { @seen.add(:doubt_ran_out) }

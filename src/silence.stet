@@ -20,13 +20,13 @@ pub fn is_quiet(heard: Uptime, now: Uptime) -> Bool { now - heard >= quiet_after
 pub fn has_expired(heard: Uptime, now: Uptime) -> Bool { now - heard >= expire_after }
 
 // Counts the instances of all services. A newcomer that there's no room for isn't listed, but it
-// still shows that the network works.
-pub data Census { listed: Int, quiet: Int, is_newcomer_heard: Bool = false }
+// still shows that the network works. The expired instances count as quiet too.
+pub data Census { listed: Size, quiet: Size, expired: Size, is_newcomer_heard: Bool = false }
   where 0 <= quiet <= listed
 
 // While the directory doubts its own network, it drops nobody and marks its replies stale. `since`
-// is when the doubt began, or when nobody at all was last being heard. The doubt ends at `until`,
-// unless most instances are quiet then.
+// is when the latest sudden silence came, or when nobody at all was last being heard. The doubt
+// ends at `until`, unless most instances are quiet then.
 pub type Trust = trusting | doubting(since: Uptime, until: Uptime)
 
 // A directory that has just started hasn't had time to hear from everyone.
@@ -35,8 +35,12 @@ pub fn Trust.at_start() -> Trust { :doubting(0s, settle_time) }
 pub fn Trust.after(self, census: Census, now: Uptime) -> Trust {
   is_mass_silence = census.quiet > census.listed / 2
   is_anyone_heard = census.quiet < census.listed or census.is_newcomer_heard
+
+  // The survivors of one mass silence can have another, which gets the whole of `max_doubt` too.
+  is_sudden = census.quiet - census.expired > (census.listed - census.expired) / 2
   match self {
-    :doubting(since, _) if is_mass_silence and is_anyone_heard => if now - since < max_doubt {
+    :doubting(since, _) if is_mass_silence and is_anyone_heard and not is_sudden => if now - since
+        < max_doubt {
       :doubting(since, now + settle_time)
     } else {
       :trusting

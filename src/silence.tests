@@ -1,5 +1,6 @@
-fn after(trust: Trust, quiet: Int, listed: Int, now: Uptime) -> Trust {
-  trust.after(Census { listed, quiet }, now)
+// Of the quiet instances, all but `just_quiet` have expired.
+fn after(trust: Trust, quiet: Int, listed: Int, now: Uptime, just_quiet: Int = 0) -> Trust {
+  trust.after(Census { listed, quiet, expired: quiet - just_quiet }, now)
 }
 
 test "doubt begins when more than half are quiet" {
@@ -19,4 +20,9 @@ test "doubt only runs out while someone is heard" {
   expect after(:doubting(1m, 11m), 4, 5, 659s) == :doubting(1m, 664s)
   expect after(:doubting(1m, 11m), 4, 5, 660s) == :trusting
   expect after(:doubting(1m, 11m), 5, 5, 660s) == :doubting(660s, 665s)
+}
+
+test "doubt starts again when more than half of the survivors fall quiet" {
+  expect after(:doubting(1m, 11m), 8, 10, 660s, just_quiet: 2) == :trusting
+  expect after(:doubting(1m, 11m), 8, 10, 660s, just_quiet: 3) == :doubting(660s, 665s)
 }
