@@ -261,6 +261,25 @@ test "replies are stale just after a restart, when the list may be incomplete" {
   })
 }
 
+test "a restart during an outage doesn't make the empty list fresh" {
+  with_server(() => {
+    keep_alive([1, 2, 3], 2s)
+    wait(1m)
+    expect offered() == "STALE 1 2 3"
+
+    kill()
+    start([])
+    wait(1h)
+    expect offered() == "STALE"
+
+    keep_alive([1], 2s)
+    expect offered() == "STALE 1"
+
+    keep_alive([1, 2, 3], 4s)
+    expect offered() == "FRESH 1 2 3"
+  })
+}
+
 test "setting the clock expires nobody" {
   with_server(() => {
     keep_alive([1, 2, 3], 2s)
