@@ -172,6 +172,32 @@ spec fn is_from(action: Action, slot: Slot) -> Bool {
     or (action is :drain(drain) and drain.slot == slot)
 }
 
+// Rule 6, after a restart, which loses the list. No answer is fresh until an instance is heard.
+pub fn unheard_directory_is_stale(
+  limits: Limits,
+  saved: [Drain],
+  events: [Event],
+  service: Name,
+  caller: Caller,
+) -> Bool {
+  claim result
+
+  var directory = Directory.new(limits)
+  for drain in saved {
+    invariant directory.pulses.is_empty() and directory.trust is :doubting(_, _)
+
+    directory.restore(drain)
+  }
+
+  for event in events {
+    invariant directory.pulses.is_empty() and directory.trust is :doubting(_, _)
+
+    if directory.apply(event) and event.action is :hear(_) { return true }
+  }
+
+  directory.find(service, caller).is_stale
+}
+
 // Rule 7. Once an instance has had no heartbeat accepted for 10 seconds, a review keeps it out of
 // every fresh reply, whatever else has been heard or refused.
 pub fn silent_instance_is_not_offered(
