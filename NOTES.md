@@ -28,7 +28,8 @@
 - A caller is known by the name that it gives, and not by its address.
 - A service that nobody has announced gets an empty list, and not an error.
 - When a zone is low and the others have too few instances, nearby ones fill the spare places.
-- A stale list still takes in new instances, and leaves out those that drain.
+- A stale list still takes in new instances, and leaves out those that drain. If that empties it, it
+  stays stale until an instance is heard.
 - If the directory itself is paused, that counts as a mass silence, even if some heartbeats were
   waiting for it.
 - A caller keeps its subset through an upgrade, so the hash and the weights never change.

@@ -13,12 +13,13 @@ Then, in bash:
     now=$(date +%s)000
     ask UP a search 10.0.0.1:80 $now $now east 60     # OK a
     ask UP b search 10.0.1.1:80 $now $now west 100    # OK b
-    ask FIND c search web-1 east 50                   # FRESH c 1, and the eastern instance
-    ask FIND d search web-1 east 100                  # FRESH d 2, as 60 isn't enough
+    ask FIND c search web-1 east 50                   # STALE c 1, and the eastern instance
+    ask FIND d search web-1 east 100                  # STALE d 2, as 60 isn't enough
     ask DRAIN e search 10.0.0.1:80 $now               # OK e
     ask UP f search 10.0.0.1:80 $now $now east 60     # ERR f drained
 
-Replies say `STALE` in the server's first 5 seconds, and once these instances have been silent for 5.
+A server that has just started says `STALE`. It says `FRESH` once instances have been repeating their
+`UP` for about 5 seconds.
 
 **There's no sign-in,** so any sender that's allowed can announce or drain any instance. By default
 that's this machine and the private networks, and `--allow 10.1.0.0/16,fd00::/8` replaces those.
@@ -83,6 +84,7 @@ word for which IP address and port a text names.
   from 5 seconds on they mark it stale.
 - Once a check finds that most of those heard in the last 10 seconds have been silent for 5, the list
   is stale and no check drops anyone for 10 minutes, for as long as most of the list is silent.
+- After a start, no answer is fresh until a heartbeat has been accepted.
 
 **Subsets** (src/subset.stet)
 - The same instances give a caller the same subset, in whatever order they were listed. A heartbeat

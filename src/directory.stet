@@ -260,9 +260,10 @@ pub fn Directory.forget_drains(edit self, now: Uptime, limit: Size) -> List<Slot
 // Drops the instances that have fallen silent, unless most have. Call this about once a second.
 pub fn Directory.review(edit self, now: Uptime) {
   spec quiet = old @pulses.count((_, pulse) => now - pulse.heard >= 5s)
-  spec is_mass_silence = 2 * quiet > old @pulses.size
+  spec is_mass_silence =
+    2 * quiet > old @pulses.size or (old @pulses.is_empty() and old @trust is :doubting(_, _))
   spec is_anyone_heard =
-    quiet < old @pulses.size or (old @last_turned_away is some(at) and now - at < 5s)
+    quiet < old @pulses.size or (quiet > 0 and old @last_turned_away is some(at) and now - at < 5s)
   spec overdue = old @pulses.count((_, pulse) => now - pulse.heard >= 10s)
   spec is_old_news = is_anyone_heard and 2 * (quiet - overdue) <= old @pulses.size - overdue
   spec has_doubted_long = old @trust is :doubting(since, _) and now - since >= 10m

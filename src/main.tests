@@ -8,10 +8,17 @@ import ./model { Beat, Instance, Lookup, Model, Service, Zone }
 
 with scenarios
 
-// Runs `scenario` once the server has been up for long enough to trust its list.
+// Runs `scenario` on a server that has heard nothing and saved nothing.
+fn with_new_server(scenario: fn()) {
+  scenarios.run(main, settings: ["--listen", "127.0.0.1:8090"], scenario)
+}
+
+// Runs `scenario` once the server trusts its list, which is empty again after one instance has come
+// and gone.
 fn with_server(scenario: fn()) {
-  scenarios.run(main, settings: ["--listen", "127.0.0.1:8090"], () => {
-    wait(6s)
+  with_new_server(() => {
+    keep_alive([99], 6s)
+    expect send(drain(99)) == "OK t\n"
     scenario()
   })
 }
@@ -176,7 +183,7 @@ test "a pause of the server itself counts as a mass silence, whatever it reads f
   scenarios.run(main, autostart: false, () => {
     server = start_command("--listen 127.0.0.1:8090")
     wait(6s)
-    keep_alive([1, 2, 3, 4, 5], 2s)
+    keep_alive([1, 2, 3, 4, 5], 8s)
 
     server.signal(:stop)
     expect send("FIND t mail web east 1", "early caller") == ""
@@ -363,7 +370,7 @@ test "whatever fails, a confirmed drain is kept" {
 }
 
 test "a drain is forgotten after twelve hours, and its late heartbeat is still refused" {
-  with_server(() => {
+  with_new_server(() => {
     late = heartbeat(1)
     expect send(drain(1)) == "OK t\n"
     wait(11h)
@@ -429,7 +436,7 @@ type Step = up(Service, Host, Started, Zone) | drain(Service, Host, Started) | k
 type Steps = List<Step> where it.size <= 12
 
 test "through crashes, the server agrees with a plain list" (steps: Steps) {
-  scenarios.run(main, settings: ["--listen", "127.0.0.1:8090"], () => {
+  with_new_server(() => {
     var plain = Model { date: now() }
     for step in steps {
       match step {
@@ -487,7 +494,7 @@ fn drain_many(first: Int, end: Int) {
 }
 
 test "more old drains than one sweep takes are all forgotten, and a new one is kept" {
-  with_server(() => {
+  with_new_server(() => {
     drain_many(0, 10_001)
     wait(11h, jumps: 2)
     expect stored_rows("drains").size == 10_001
@@ -501,7 +508,7 @@ test "more old drains than one sweep takes are all forgotten, and a new one is k
 }
 
 test "a drain that there's no room to queue for the disk takes effect, and isn't confirmed" {
-  with_server(() => {
+  with_new_server(() => {
     // The store tidies its files a minute after it opens, and that waits for the disk on the
     // server's own core.
     wait(2m)

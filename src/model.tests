@@ -135,8 +135,8 @@ pub fn Model.pass(edit self, seconds: Int) {
   @date += 1000 * seconds
 
   heard = @entries.count(entry => now - entry.heard < 5)
-  if heard < @entries.size - heard {
-    is_anyone_heard = heard > 0 or now - @last_turned_away < 5
+  if heard < @entries.size - heard or (@is_stale and @entries.is_empty()) {
+    is_anyone_heard = heard > 0 or (not @entries.is_empty() and now - @last_turned_away < 5)
     is_sudden = @entries.count(entry => 5 <= now - entry.heard < 10) > heard
     if not @is_stale or not is_anyone_heard or is_sudden { @doubted_since = now }
     @last_mass_silence = now

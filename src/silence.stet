@@ -33,6 +33,9 @@ pub type Trust = trusting | doubting(since: Uptime, until: Uptime)
 pub fn Trust.at_start() -> Trust { :doubting(0s, settle_time) }
 
 pub fn Trust.after(self, census: Census, now: Uptime) -> Trust {
+  // An empty list can't end a doubt. After a restart, it's all that there is to see of an outage.
+  if census.listed == 0 and self is :doubting(_, _) { return :doubting(now, now + settle_time) }
+
   is_mass_silence = census.quiet > census.listed / 2
   is_anyone_heard = census.quiet < census.listed or census.is_newcomer_heard
 

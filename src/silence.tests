@@ -16,6 +16,10 @@ test "doubt outlasts the silence by five seconds" {
   expect after(:doubting(1m, 65s), 0, 5, 65s) == :trusting
 }
 
+test "an empty list doesn't end a doubt" {
+  expect after(Trust.at_start(), 0, 0, 1h) == :doubting(1h, 1h + 5s)
+}
+
 test "doubt only runs out while someone is heard" {
   expect after(:doubting(1m, 11m), 4, 5, 659s) == :doubting(1m, 664s)
   expect after(:doubting(1m, 11m), 4, 5, 660s) == :trusting
