@@ -55,12 +55,20 @@ def drain_until(client, has_hung):
     raise AssertionError("the store never made the call")
 
 
-def check_hung_tidying():
-    with directory("hung") as process, connect() as client, hanging(process, "fsync") as has_hung:
-        drain_until(client, has_hung)
-        expect_all([up(number) for number in FLEET], ["OK"])
-        assert ask([find()])[0][1] == "5"
+def check_only_confirmations_wait(calls):
+    with directory(f"hung at {calls.strip('%/^')}") as process, connect() as client:
+        with hanging(process, calls) as has_hung:
+            drain_until(client, has_hung)
+            expect_all([up(number) for number in FLEET], ["OK"])
+            assert ask([find()])[0][1] == "5"
+
+            send_unconfirmed(client, [drain(FLEET[0])])
+            assert ask([find()])[0][1] == "4"
+
+        expect_all([drain(FLEET[0])], ["OK"])
 
 
 if __name__ == "__main__":
-    check_hung_tidying()
+    # Each way that the store uses the disk. %file is every call that takes a file's name.
+    for calls in ["fsync", "fdatasync", "/^pwrite", "ftruncate", "%file"]:
+        check_only_confirmations_wait(calls)
