@@ -35,8 +35,7 @@
 - A caller keeps its subset through an upgrade, so the hash and the weights never change.
 - A drain is for one service, so a process that offers two drains each.
 - Only drains are saved. After a restart the list starts empty, and each drain's 12 hours start again.
-- Lookups don't wait for drains to be saved. But on a slow disk, every request waits while the store
-  tidies its files, as it does about a minute after a start.
+- Once the server has started, only a drain's `OK` waits for the disk, even if that has hung.
 - When 1,000 lookups are waiting, more are dropped with no reply. Announcements don't wait behind them.
 - The exit code is 2 for a bad option, 3 if the data is in use, 4 if it's damaged, and 1 for any other
   failure.

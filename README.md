@@ -116,6 +116,8 @@ word for which IP address and port a text names.
   networks, exits with the right codes, and keeps a confirmed drain through crashes, power failures
   and disk faults (src/main.tests). Nothing tests a socket that fails while it's in use.
 - That a long pause of the process counts as a mass silence (test/pause.py).
+- That heartbeats and lookups are answered while the disk hangs (test/hung_disk.py, which is skipped
+  without strace).
 - The real limits, and that announcements get through a flood of lookups (test/run.py).
 - That a restart leaves room for the instances that were listed (src/comparison.tests,
   test/restart.py).

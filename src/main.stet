@@ -6,7 +6,6 @@ import cli
 import net
 import serving
 import system
-import server/config
 import server/saved_state
 import ./saved { database }
 import ./senders
@@ -16,13 +15,6 @@ data Options is cli.Cli {
   listen: net.Address,                     // the UDP address to listen on
   data: cli.File?,                         // the folder where drains are saved (data by default)
   allow: Text = senders.default_networks,  // the networks to answer, separated by commas
-}
-
-fn listen_and_serve(address: net.Address, allowed: [addr.Net]) {
-  socket = net.listen_udp(address.host, address.port)
-  port = LocalPort.of_socket(socket) else panic("an open UDP socket has a port")
-  Console.line("listening on {address.line_with_port(port)}")
-  if not server.serve(socket, allowed) { fail config.exit_error(1, "the socket failed") }
 }
 
 // The exit code is 2 for a bad option, 3 if the data is in use, 4 if it's damaged, and 1 for any
@@ -39,6 +31,6 @@ fn main() {
   _serving = serving.begin()
   data: Path = options.data?.path() else "data"
   with saved_state.Store = database.open_in(data) {
-    database.upkeep().run(() => listen_and_serve(options.listen, allowed))
+    database.upkeep().run(() => server.serve(options.listen, allowed))
   }
 }

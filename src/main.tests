@@ -509,8 +509,8 @@ test "more old drains than one sweep takes are all forgotten, and a new one is k
 
 test "a drain that there's no room to queue for the disk takes effect, and isn't confirmed" {
   with_new_server(() => {
-    // The store tidies its files a minute after it opens, and that waits for the disk on the
-    // server's own core.
+    // The store tidies its files a minute after it opens. On a slow disk that blocks its core, and
+    // the scene with it.
     wait(2m)
     expect send(heartbeat(1)) == "OK t\n"
 

@@ -1,13 +1,15 @@
 // Receives datagrams and answers them. One task owns the Directory, so requests take effect one at
-// a time. A second task saves drains, so that a slow save never holds up a lookup.
+// a time. A slow disk can block the store's whole core, so the socket has a core of its own.
 //
 // A lookup in a large service costs far more than a heartbeat. So lookups wait in a line of their
 // own, and an overload drops them. If it filled the socket's buffer instead, drains would be lost,
 // and live instances would seem silent.
 import addr
+import cores
 import net
 import queue
 import tasks
+import server/config
 import ./directory { Directory, Now }
 import ./instance { Name }
 import ./protocol { Command, Reply, Tag }
@@ -36,10 +38,19 @@ data Lookup { service: Name, caller: Caller, sender: Sender }
 // An update that has taken effect, and whoever is waiting to hear that it's on disk.
 data Unsaved { update: Update, sender: Sender? }
 
-shared port SaveQueue = queue.Queue<Unsaved> { handle }
+// What to tell those who were waiting for one save.
+data Outcome { senders: List<Sender>, reply: Reply }
+
+// Drains go to the store's core by the first queue, and their outcomes come back by the second.
+locked port SaveQueue = queue.Queue<Unsaved> { handle }
+locked port OutcomeQueue = queue.Queue<Outcome> { handle }
 
 fn save_queue(take request: queue.Request<Unsaved>) -> queue.Response<Unsaved> {
   SaveQueue.handle(request)
+}
+
+fn outcome_queue(take request: queue.Request<Outcome>) -> queue.Response<Outcome> {
+  OutcomeQueue.handle(request)
 }
 
 type Server {
@@ -52,28 +63,23 @@ type Server {
   next_sweep: Uptime = 0s,
 }
 
-// Returns true once the process is told to stop, or false if the socket fails. Either way, it first
-// saves the drains that it has received.
-pub fn serve(socket: net.Socket, allowed: [addr.Net]) -> Bool {
-  with SaveQueue = queue.Queue<Unsaved>.new(max_unsaved) {
-    (was_told_to_stop, _) = tasks.all(
-      () => {
-        was_canceled = tasks.cancel_when(
-          () => answer_requests(socket, allowed),
-          () => { _ = Signal.wait_for_term() },
-        )
-        queue.close(save_queue)
-        was_canceled
-      },
-      () => save_drains(socket),
-    )
-    was_told_to_stop
+// Returns once the process is told to stop, or fails if the socket does. Either way, it first saves
+// the drains that it has received.
+pub fn serve(address: net.Address, allowed: [addr.Net]) {
+  with SaveQueue = queue.Queue<Unsaved>.new(max_unsaved),
+      OutcomeQueue = queue.Queue<Outcome>.new(1) {
+    // The store is kept up on core 0, which is main's.
+    cores.each(2, core => if core == 0 { save_drains() } else { run_socket(address, allowed) })
   }
 }
 
-fn save_drains(socket: net.Socket) {
+fn save_drains() {
   // A drain is only confirmed if the latest save succeeded, and that save had its whole batch.
-  claim before send(_, _, reply) { reply is :unsaved or last saved.save returned _ }
+  claim before report(_, reply) { reply is :unsaved or last saved.save returned _ }
+  claim before report(reported, _) {
+    last queue.pop_many<Unsaved>(_, _) returned :ok(batch) and reported == batch
+  }
+
   claim before saved.save(updates) {
     last queue.pop_many<Unsaved>(_, _) returned :ok(batch)
       and updates == batch.map(unsaved => unsaved.update)
@@ -86,9 +92,47 @@ fn save_drains(socket: net.Socket) {
       reply = :unsaved
     }
 
-    for unsaved in batch {
-      if unsaved.sender is some(sender) { send(socket, sender, reply) }
-    }
+    report(batch, reply)
+  }
+
+  queue.close(outcome_queue)
+}
+
+fn report(batch: [Unsaved], reply: Reply) {
+  claim before queue.put<Outcome>(_, outcome) { outcome.reply == reply }
+
+  senders = batch.filter_map(unsaved => unsaved.sender)
+  _ = queue.put(outcome_queue, Outcome { senders, reply })
+}
+
+fn run_socket(address: net.Address, allowed: [addr.Net]) {
+  claim never uses files
+
+  socket = net.listen_udp(address.host, address.port)
+  port = LocalPort.of_socket(socket) else panic("an open UDP socket has a port")
+  Console.line("listening on {address.line_with_port(port)}")
+
+  (was_told_to_stop, _) = tasks.all(
+    () => {
+      was_canceled = tasks.cancel_when(
+        () => answer_requests(socket, allowed),
+        () => { _ = Signal.wait_for_term() },
+      )
+      queue.close(save_queue)
+      was_canceled
+    },
+    () => send_outcomes(socket),
+  )
+  if not was_told_to_stop { fail config.exit_error(1, "the socket failed") }
+}
+
+fn send_outcomes(socket: net.Socket) {
+  claim before send(_, _, reply) {
+    last queue.pop<Outcome>(_) returned :ok(outcome) and reply == outcome.reply
+  }
+
+  while queue.pop(outcome_queue) is :ok(outcome) {
+    for sender in outcome.senders { send(socket, sender, outcome.reply) }
   }
 }
 
