@@ -114,7 +114,7 @@ word for which IP address and port a text names.
   evenly callers are spread (src/subset.tests).
 - The rest of the server: that it checks for silence each second and before lookups, ignores other
   networks, exits with the right codes, and keeps a confirmed drain through crashes, power failures
-  and disk faults (src/main.tests). Nothing tests a socket that fails while it's in use.
+  and disk faults (src/main.tests).
 - That a long pause of the process counts as a mass silence (test/pause.py).
 - That heartbeats and lookups are answered while the disk hangs (test/hung_disk.py, which is skipped
   without strace).

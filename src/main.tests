@@ -556,6 +556,24 @@ test "a second server exits with 3 for data in use or 1 for a port, and the firs
   })
 }
 
+test "a socket that fails exits with 1, after saving the drains that it received" {
+  failure: Udp.receive = each(:closed, :malformed)
+  with_server(() => {
+    set_disk_fault(:slow(5s))
+    expect send(drain(1), "first") == ""
+    expect send(drain(2), "second") == ""
+
+    since = checkpoint()
+    Udp.receive.answer_next(failure)
+    wait(30s)
+    expect since.exit_codes() == [1] and since.was_logged("the socket failed")
+
+    set_disk_fault(:ok)
+    start([])
+    for host in [1, 2] { expect send(heartbeat(host)) == "ERR t drained\n" }
+  })
+}
+
 // Starting without the drain would let its instance be offered again.
 test "a damaged drain exits with 4, and the data still works once it's mended" {
   with_server(() => {
