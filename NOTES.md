@@ -4,10 +4,26 @@
 1. **Most of which instances?** The directory suspects *its own* network, so it counts the instances
    of all services together. If one small service dies while the others are heard, it's dropped.
 2. **How long is a silence distrusted?** For as long as nobody is heard. But if a minority is heard
-   for ten minutes, the silence is believed, or a real loss would be served forever.
+   for ten minutes, the silence is believed, or a real loss would be served forever. It still is,
+   marked stale, while the survivors keep falling silent together less than ten minutes apart.
 3. **When is local capacity low?** Only a service's users know its unit, so each lookup gives the
    amount that counts as enough.
 4. **May a drained address come back?** Yes, as a new instance, which is one that started later.
+5. **Should the last known list outlast a restart?** It doesn't. So if only a minority can be heard
+   after one, that minority is served as fresh. The alternative is to save the list too.
+6. **May instances' clocks go backward?** They're assumed not to. An instance whose clock steps back
+   by about 10 seconds or more can be dropped until its next heartbeat. And one whose `started` is
+   before its drained predecessor's is refused until it takes a later one. The alternative is an id
+   for each instance and a counter for each heartbeat.
+7. **Does a refused drain count as announced?** No. After `clock` or `full`, a late heartbeat can list
+   the instance once the cause has passed, until the drain is repeated or the instance falls silent.
+   The alternative is to remember every drain, with no limit on memory or on its date.
+8. **May drains outstay their 12 hours?** They do if the directory restarts more often than that, and
+   one whose removal couldn't be saved comes back at the next restart. They take room, so near the
+   limit of 600,000 they can shut instances out, which is an exception to rule 8. The alternative is
+   to save each drain's date, and trust the directory's clock across restarts.
+9. **Should callers be kept from crowding each other out?** They aren't. All share one line of lookups,
+   so one that floods it costs the others their replies. The alternative is a share for each address.
 
 ## Rules that must always hold
 1. Once my instance has said that it's draining, nobody is sent to it, however late an older

@@ -60,7 +60,8 @@ silence and replies are `STALE`. That ends early if some instances are heard for
 10 minutes start again if most of the survivors fall silent together.
 
 **Drains.** A drain is remembered until its instance has sent nothing for 12 hours. By then, any
-heartbeat from before it is refused for its date, as long as the directory's clock is right.
+heartbeat from before it is refused for its date, as long as the directory's clock is right. A drain
+that's refused isn't remembered.
 
 ## What's proved
 These are about one run of the process, and about rules that are given the time. They take std's
@@ -104,6 +105,8 @@ word for which IP address and port a text names.
 **The server** (src/server.stet)
 - The task that saves drains only says `OK` if its latest save succeeded, and a drain isn't
   confirmed as it's received. That the save then has the drain on disk is only tested.
+- The code that reads and answers datagrams uses no files. That the store can't hold it up is only
+  tested.
 - A check for silence that's due is made before a heartbeat or a drain is handled.
 
 ## What's only tested

@@ -55,7 +55,8 @@ pub fn late_heartbeat_is_refused(
   not directory.apply(Event { action: :hear(late), now: arrival })
 }
 
-// Rule 1, when a drain is refused. Whatever kept it out keeps its instance's heartbeats out too.
+// Rule 1, when a drain is refused. Whatever kept it out keeps its instance's heartbeats out at that
+// moment too. It says nothing about later ones (NOTES.md, question 7).
 pub fn refused_drain_lets_no_heartbeat_in(
   take directory: Directory,
   drain: Drain,
