@@ -1,32 +1,23 @@
 # Notes
 
-## Open questions about the spec
-1. **Most of which instances?** The directory suspects *its own* network, so it counts the instances
-   of all services together. If one small service dies while the others are heard, it's dropped.
-2. **How long is a silence distrusted?** For as long as nobody is heard. But if a minority is heard
-   for ten minutes, the silence is believed, or a real loss would be served forever. It still is,
-   marked stale, while the survivors keep falling silent together less than ten minutes apart.
+## Questions about the spec
+None is open. The owner has settled these, and README.md gives the limits that 2 and 6 to 9 set.
+1. **Most of which instances?** Those of all services together, since the directory suspects *its
+   own* network. If one small service dies while the others are heard, it's dropped.
+2. **How long is a silence distrusted?** For as long as nobody is heard. If a minority is heard for
+   ten minutes, the silence is believed, or a real loss would be served forever.
 3. **When is local capacity low?** Only a service's users know its unit, so each lookup gives the
    amount that counts as enough.
 4. **May a drained address come back?** Yes, as a new instance, which is one that started later.
-5. **Should the last known list outlast a restart?** It doesn't. So if only a minority can be heard
-   after one, that minority is served as fresh. The alternative is to save the list too.
-6. **May instances' clocks go backward?** They're assumed not to. An instance whose clock steps back
-   by about 10 seconds or more can be dropped until its next heartbeat. And one whose `started` is
-   before its drained predecessor's is refused until it takes a later one. The alternative is an id
-   for each instance and a counter for each heartbeat.
-7. **Does a refused drain count as announced?** No. After `clock` or `full`, a late heartbeat can list
-   the instance once the cause has passed, until the drain is repeated or the instance falls silent.
-   The alternative is to remember every drain, with no limit on memory or on its date.
-8. **May drains outstay their 12 hours?** They do if the directory restarts more often than that, and
-   one whose removal couldn't be saved comes back at the next restart. They take room, so near the
-   limit of 600,000 they can shut instances out, which is an exception to rule 8. The alternative is
-   to save each drain's date, and trust the directory's clock across restarts.
-9. **Should callers be kept from crowding each other out?** They aren't. All share one line of lookups,
-   so one that floods it costs the others their replies. The alternative is a share for each address.
+5. **Should the last known list outlast a restart?** Yes.
+6. **May instances' clocks go backward?** They're assumed not to.
+7. **Does a refused drain count as announced?** No, so an instance repeats its drain until it gets `OK`.
+8. **May drains outstay their 12 hours?** Yes, across restarts. Near the limit of 600,000 they can
+   then shut instances out, which is an exception to rule 8.
+9. **Should callers be kept from crowding each other out?** No, they all share one line of lookups.
 
 ## Rules that must always hold
-1. Once my instance has said that it's draining, nobody is sent to it, however late an older
+1. Once my instance's drain has been accepted, nobody is sent to it, however late an older
    heartbeat arrives.
 2. I get the same instances each time that I ask, for as long as the instances are unchanged.
 3. No instance appears twice in a reply.

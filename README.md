@@ -31,7 +31,7 @@ A request is one datagram of words, and so is its reply. Repeat a request that g
 | Request | Reply |
 |-|-|
 | `UP tag service address started sent zone capacity` | `OK tag`. Send this every 2 seconds |
-| `DRAIN tag service address started` | `OK tag`, once it's on disk. Stop sending `UP`, and repeat this until then |
+| `DRAIN tag service address started` | `OK tag`, once it's on disk. Stop sending `UP`, and repeat this until you get `OK`, after a refusal too |
 | `FIND tag service caller zone enough` | `FRESH tag n` or `STALE tag n`, and n lines of `address zone capacity` |
 
 - `tag` (up to 36 characters) is yours to choose. `service` and `caller` (up to 128) and `zone` (up
@@ -54,6 +54,10 @@ A request is one datagram of words, and so is its reply. Repeat a request that g
 | `full` | There are 100,000 instances, 10,000 in this service, or 600,000 instances and drains together. A listed instance can still renew and drain |
 | `unsaved` | The drain has taken effect, but may not outlast a restart |
 
+**Using a reply.** Take its instances in turn, and don't weight them by capacity again, since the
+choice of subsets has already done that. With capacities of 4 to 1, taking turns gave loads of 3.5
+to 1, and weighting again gave 11.9 to 1.
+
 **Silence.** An instance is dropped after 10 seconds of silence. But while more than half of all
 instances have been silent for 5 seconds, and for 5 seconds afterward, nobody is dropped for
 silence and replies are `STALE`. That ends early if some instances are heard for 10 minutes. Those
@@ -61,7 +65,20 @@ silence and replies are `STALE`. That ends early if some instances are heard for
 
 **Drains.** A drain is remembered until its instance has sent nothing for 12 hours. By then, any
 heartbeat from before it is refused for its date, as long as the directory's clock is right. A drain
-that's refused isn't remembered.
+that's refused isn't remembered, so repeat a `DRAIN` until it gets `OK`, whatever else it gets first.
+
+## Limits
+- **Repeated silences.** Dead instances stay listed, marked stale, for as long as the survivors keep
+  falling silent together less than 10 minutes apart.
+- **Instances' clocks mustn't go back.** One whose clock steps back by about 10 seconds or more can be
+  dropped until its next heartbeat. One whose `started` is before its drained predecessor's is
+  refused until it takes a later one.
+- **A refused drain protects nobody.** After `clock` or `full`, a late heartbeat can list the instance
+  once the cause has passed, until the drain is repeated or the instance falls silent.
+- **Drains can outstay their 12 hours.** Those start again at each restart, and a drain whose removal
+  couldn't be saved comes back at the next one. Drains take room, so near 600,000 they can shut
+  instances out.
+- **Callers share one line of lookups.** One that floods it costs the others their replies.
 
 ## What's proved
 These are about one run of the process, and about rules that are given the time. They take std's
