@@ -76,7 +76,7 @@ that's refused isn't remembered, so repeat a `DRAIN` until it gets `OK`, whateve
 - **A refused drain protects nobody.** After `clock` or `full`, a late heartbeat can list the instance
   once the cause has passed, until the drain is repeated or the instance falls silent.
 - **Drains can outstay their 12 hours.** Those start again at each restart, and a drain whose removal
-  couldn't be saved comes back at the next one. Drains take room, so near 600,000 they can shut
+  hasn't been saved by then comes back. Drains take room, so near 600,000 they can shut
   instances out.
 - **Callers share one line of lookups.** One that floods it costs the others their replies.
 

@@ -1,7 +1,7 @@
 // Gives the directory and the plain model the same requests, and expects the very same replies.
 import random
 import ./directory { Directory, Limits, Now }
-import ./instance { Drain, Slot }
+import ./instance { Drain, Record, Slot }
 import ./model { Beat, Host, Instance, Lookup, Model, Service, Situation, Zone }
 import ./protocol { Reply }
 
@@ -36,7 +36,7 @@ const limits = Limits { instances: 16, instances_per_service: 10, instances_and_
 // `saved` is what the directory has asked to have on disk.
 type Pair {
   real: Directory = Directory.new(limits),
-  saved: Map<Slot, Drain> = Map(),
+  saved: Map<Slot, Record> = Map(),
   model: Model = Model {
     max_instances: limits.instances,
     max_per_service: limits.instances_per_service,
@@ -54,13 +54,18 @@ fn Pair.ask(edit self, request: Str) -> Text {
 fn Pair.run(edit self, command: protocol.Command, now: Now) -> Reply {
   match command {
     :up(heartbeat) => @real.hear(heartbeat, now)
-    :drain(drain) => @saved[drain.slot] = @real.drain(drain, now)
+    :drain(drain) => {
+      @real.drain(drain, now)
+      @save(drain.slot)
+    }
     :find(service, caller) => return :found(@real.find(service, caller))
     :malformed => return :malformed
   }
 
   :ok
 }
+
+fn Pair.save(edit self, slot: Slot) { @saved[slot] = @real.record_of(slot) }
 
 fn Pair.up(edit self, beat: Beat) { expect @ask(beat.request()) == @model.up(beat) }
 
@@ -74,7 +79,7 @@ fn Pair.pass(edit self, seconds: Int) {
   @model.pass(seconds)
   now = 1s * @model.second
   @real.review(now)
-  for slot in @real.forget_drains(now, limit: 100) { @saved.swap_remove(slot) }
+  for slot in @real.forget_drains(now, limit: 100) { @save(slot) }
 }
 
 fn Pair.keep_alive(edit self, seconds: Int, survivors: Host) {
@@ -115,7 +120,9 @@ fn Pair.take_step(edit self, step: Step) {
     :restart => {
       @model.restart()
       @real = Directory.new(limits)
-      for _, drain in @saved { @real.restore(drain) }
+      for slot, record in @saved {
+        if record.drained is some(started) { @real.restore(Drain { slot, started }) }
+      }
     }
   }
 

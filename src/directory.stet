@@ -3,7 +3,7 @@ must not panic
 
 part directory_runs
 
-import ./instance { Address, Drain, Heartbeat, Listing, Name, Slot, Stamp, UnixMs }
+import ./instance { Address, Drain, Heartbeat, Listing, Name, Record, Slot, Stamp, UnixMs }
 import ./silence { Census, Trust, Uptime }
 import ./subset { Caller, Subset }
 
@@ -165,9 +165,8 @@ fn is_older(stamp: Stamp, other: Stamp) -> Bool {
 // ## Drains
 
 // Stops offering an instance, and any that held its slot before it. It needn't be listed, since a
-// drain can overtake its instance's first heartbeat. Returns the drain to save, which stands for
-// this one and the slot's earlier ones.
-pub fn Directory.drain(edit self, drain: Drain, now: Now) -> Drain fails Refusal {
+// drain can overtake its instance's first heartbeat.
+pub fn Directory.drain(edit self, drain: Drain, now: Now) fails Refusal {
   spec is_too_early = drain.started - now.date.ms() > 3_600_000
   spec has_room = old @pulses.size + old @tombstones.size < old @limits.instances_and_drains
     or old @tombstones.has(drain.slot)
@@ -179,10 +178,7 @@ pub fn Directory.drain(edit self, drain: Drain, now: Now) -> Drain fails Refusal
       or (has_room and not is_too_early))
 
   claim if fails { identical(self, old self) }
-  claim if succeeds {
-    @has_buried(drain, now.uptime, old self)
-      and result == (Drain { slot: drain.slot, started: @tombstones[drain.slot].started })
-  }
+  claim if succeeds { @has_buried(drain, now.uptime, old self) }
 
   // A drain from the future would shut its slot to the instances that have yet to start.
   listed = @pulses.get(drain.slot)?.stamp.started
@@ -199,7 +195,7 @@ pub fn Directory.drain(edit self, drain: Drain, now: Now) -> Drain fails Refusal
 pub fn Directory.restore(edit self, drain: Drain) {
   claim @has_buried(drain, 0s, old self)
 
-  _ = @bury(drain, 0s)
+  @bury(drain, 0s)
 }
 
 // All that an accepted drain does. It renews nobody, and doesn't change whether the list is stale.
@@ -221,14 +217,13 @@ spec fn Directory.has_buried(self, drain: Drain, now: Uptime, before: Directory)
       == (before.trust, before.last_turned_away, before.limits)
 }
 
-fn Directory.bury(edit self, drain: Drain, now: Uptime) -> Drain {
+fn Directory.bury(edit self, drain: Drain, now: Uptime) {
   Drain { slot, started } = drain
   if @pulses.get(slot) is some(pulse) and pulse.stamp.started <= started { @unlist(slot) }
 
   latest = max(started, @tombstones.get(slot)?.started else started)
   @tombstones[slot] = Tombstone { started: latest, heard: now }
   @drains = proof_only(@drains + [drain])
-  Drain { slot, started: latest }
 }
 
 // Forgets up to `limit` drains whose instances are long gone, and returns their slots.
@@ -328,6 +323,12 @@ fn Directory.unlist(edit self, slot: Slot) {
   edit service = @listings.get(slot.service) else return
   service.swap_remove(slot.address)
   if service.is_empty() { @listings.swap_remove(slot.service) }
+}
+
+// ## Saving
+
+pub fn Directory.record_of(self, slot: Slot) -> Record {
+  Record { drained: @tombstones.get(slot)?.started }
 }
 
 // ## Lookups

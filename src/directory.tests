@@ -23,7 +23,7 @@ test "a full directory renews its instances, and takes a new one when another le
   expect directory.hear(heartbeat_of("mail", 2), start) fails :full
   expect directory.hear(heartbeat_of("search", 1), start) succeeds
 
-  _ = directory.drain(drain_of("mail", 1), start)
+  directory.drain(drain_of("mail", 1), start)
   expect directory.hear(heartbeat_of("billing", 1), start) succeeds
   expect directory.listings.keys().sorted() == ["billing", "search"]
 }
@@ -31,7 +31,7 @@ test "a full directory renews its instances, and takes a new one when another le
 test "with no room for drains, listed instances can still drain, but no more are listed" {
   var directory = Directory.new(Limits { instances_and_drains: 2 })
   directory.hear(heartbeat_of("search", 1), start)
-  _ = directory.drain(drain_of("search", 2), start)
+  directory.drain(drain_of("search", 2), start)
   expect directory.drain(drain_of("search", 3), start) fails :full
   expect directory.hear(heartbeat_of("search", 3), start) fails :full
   for host in [1, 2] {

@@ -13,7 +13,7 @@ pub data Event { action: Action, now: Now }
 fn Directory.apply(edit self, event: Event) -> Bool {
   match event.action {
     :hear(heartbeat) => @hear(heartbeat, event.now) catch _ { return false }
-    :drain(drain) => _ = @drain(drain, event.now) catch _ { return false }
+    :drain(drain) => @drain(drain, event.now) catch _ { return false }
     :review => @review(event.now.uptime)
     :sweep(limit) => _ = @forget_drains(event.now.uptime, limit)
   }
@@ -43,7 +43,7 @@ pub fn late_heartbeat_is_refused(
     > (arrival.uptime - drained_at.uptime - 10h).ms()
   claim result
 
-  _ = directory.drain(drain, drained_at) catch _ { return true }
+  directory.drain(drain, drained_at) catch _ { return true }
   for event in events {
     invariant arrival.uptime - drained_at.uptime >= 12h
       or (directory.remembers(drain)

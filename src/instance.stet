@@ -32,6 +32,9 @@ pub data Heartbeat { slot: Slot, stamp: Stamp, listing: Listing }
 
 pub data Drain { slot: Slot, started: UnixMs }
 
+// All that outlasts a restart in one slot. `drained` is the `started` of its latest drain.
+pub data Record { drained: UnixMs? = none }
+
 pub fn is_word(text: Str) -> Bool { text.bytes.all(c => c is '!'..='~') }
 
 // Every spelling of an address gives the same result, or an instance could be listed twice. Returns

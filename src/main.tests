@@ -1,7 +1,7 @@
 // These tests run the real main on a simulated network and clock.
 import tasks
 import server/scenarios {
-  checkpoint, kill, move_clock, power_loss, read_file_bytes, run_command, send_sigterm,
+  DiskFault, checkpoint, kill, move_clock, power_loss, read_file_bytes, run_command, send_sigterm,
   set_disk_fault, start, start_command, stored_rows, udp_connect_to, wait, write_bytes, write_file,
 }
 import ./model { Beat, Instance, Lookup, Model, Service, Zone }
@@ -342,6 +342,35 @@ test "a drain that can't be saved still takes effect, and is confirmed when a re
   })
 }
 
+test "once the disk works again, a drain that couldn't be saved is saved without a repeat" {
+  fault: DiskFault = each(:full, :error)
+  with_server(() => {
+    set_disk_fault(fault)
+    expect send(drain(1)) == "ERR t unsaved\n"
+    wait(1m)
+
+    set_disk_fault(:ok)
+    wait(5s)
+    power_loss()
+    start([])
+    expect send(heartbeat(1)) == "ERR t drained\n"
+  })
+}
+
+test "a drain that's forgotten during a disk fault leaves the disk afterward" {
+  with_new_server(() => {
+    expect send(drain(1)) == "OK t\n"
+    wait(11h, jumps: 2)
+    set_disk_fault(:error)
+    wait(2h, jumps: 2)
+    wait(2m)
+
+    set_disk_fault(:ok)
+    wait(5s)
+    expect stored_rows("drains").is_empty()
+  })
+}
+
 test "a slow disk doesn't hold up lookups, and a shutdown waits for it" {
   with_server(() => {
     keep_alive([1, 2, 3], 2s)
@@ -522,7 +551,8 @@ test "a drain that there's no room to queue for the disk takes effect, and isn't
 
     set_disk_fault(:ok)
     wait(10m, jumps: 10)
-    expect stored_rows("drains").size == 10_001
+    wait(2s)
+    expect stored_rows("drains").size == 10_002
     expect send(drain(1)) == "OK t\n"
   })
 }

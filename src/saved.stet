@@ -3,6 +3,7 @@
 import server/rules
 import server/saved_state
 import server/store
+import ./backlog { Change }
 import ./directory { Directory }
 import ./instance { Address, Drain, Name, Slot, UnixMs }
 
@@ -28,19 +29,19 @@ pub fn load() -> Directory {
   directory
 }
 
-// What `Directory.drain` or `Directory.forget_drains` returned.
-pub type Update = remember(Drain) | forget(List<Slot>)
-
-// Returns once the updates are on disk. They have to come in the order that they were made.
-pub fn save(updates: [Update]) {
+// Returns once the changes are on disk.
+pub fn save(changes: [Change]) {
   database.change(rules.no_caller(), (state, _) => {
-    for update in updates {
-      match update {
-        :remember(Drain { slot, started }) => state.drains.put(key_of(slot), Drained { started })
-        :forget(slots) => for slot in slots { state.drains.remove(key_of(slot)) }
-      }
-    }
+    for change in changes { state.apply(change) }
   })
+}
+
+fn State.apply(edit self, change: Change) {
+  key = key_of(change.slot)
+  match change.record.drained {
+    some(started) => @drains.put(key, Drained { started })
+    none => @drains.remove(key)
+  }
 }
 
 fn key_of(slot: Slot) -> (Name, Address) { (slot.service, slot.address) }

@@ -10,16 +10,19 @@ import net
 import queue
 import tasks
 import server/config
+import ./backlog { Backlog, Change }
 import ./directory { Directory, Now }
-import ./instance { Name }
+import ./instance { Name, Slot }
 import ./protocol { Command, Reply, Tag }
-import ./saved { Update }
+import ./saved
+import ./saver { Inbox, Saver }
 import ./senders
 import ./silence { Uptime }
 import ./subset { Caller }
 
 const review_interval = 1s
 const sweep_interval = 1m
+const save_interval = 1s
 
 // Under load, reading and answering lookups take turns of about the same length.
 const datagrams_per_turn = 256
@@ -35,8 +38,8 @@ data Sender { peer: net.Peer, tag: Tag }
 
 data Lookup { service: Name, caller: Caller, sender: Sender }
 
-// An update that has taken effect, and whoever is waiting to hear that it's on disk.
-data Unsaved { update: Update, sender: Sender? }
+// A drain that has taken effect, and who is waiting to hear that it's on disk.
+data Unsaved { slot: Slot, sender: Sender }
 
 // What to tell those who were waiting for one save.
 data Outcome { senders: List<Sender>, reply: Reply }
@@ -64,44 +67,55 @@ type Server {
 }
 
 // Returns once the process is told to stop, or fails if the socket does. Either way, it first saves
-// the drains that it has received.
+// what has changed.
 pub fn serve(address: net.Address, allowed: [addr.Net]) {
   with SaveQueue = queue.Queue<Unsaved>.new(max_unsaved),
-      OutcomeQueue = queue.Queue<Outcome>.new(1) {
+      OutcomeQueue = queue.Queue<Outcome>.new(1),
+      Inbox = Backlog.new() {
     // The store is kept up on core 0, which is main's.
-    cores.each(2, core => if core == 0 { save_drains() } else { run_socket(address, allowed) })
+    cores.each(2, core => if core == 0 { keep_saving() } else { run_socket(address, allowed) })
   }
 }
 
-fn save_drains() {
-  // A drain is only confirmed if the latest save succeeded, and that save had its whole batch.
-  claim before report(_, reply) { reply is :unsaved or last saved.save returned _ }
-  claim before report(reported, _) {
-    last queue.pop_many<Unsaved>(_, _) returned :ok(batch) and reported == batch
+// Saves drains as they come, and any other changes once a second. A large backlog is saved a part
+// at a time, and drains get their turn between the parts.
+fn keep_saving() {
+  claim before save_drains(_, drains) {
+    last queue.pop_many<Unsaved>(_, _) returned :ok(batch) and drains == batch
   }
 
-  claim before saved.save(updates) {
-    last queue.pop_many<Unsaved>(_, _) returned :ok(batch)
-      and updates == batch.map(unsaved => unsaved.update)
-  }
-
-  while queue.pop_many(save_queue, max_unsaved) is :ok(batch) {
-    var reply = Reply.ok
-    saved.save(batch.map(unsaved => unsaved.update)) catch e {
-      Log.line("couldn't save drains: {e}")
-      reply = :unsaved
+  var saver = Saver.new(), next_save = Clock.monotonic() + save_interval
+  while not tasks.is_canceled() {
+    // With no time at all, this wouldn't even take the drains that are waiting.
+    time_left = max(next_save - Clock.monotonic(), 1ms)
+    match tasks.limit_waits(time_left, () => queue.pop_many(save_queue, max_unsaved)) {
+      :ok(batch) => save_drains(edit saver, batch)
+      :not_yet => {}
+      :done => break
     }
 
-    report(batch, reply)
+    now = Clock.monotonic()
+    if now >= next_save and not saver.save_some() { next_save = now + save_interval }
   }
 
+  while saver.save_some() {}
   queue.close(outcome_queue)
+}
+
+fn save_drains(edit saver: Saver, batch: [Unsaved]) {
+  // A drain is only confirmed if the latest save succeeded, and that save had its whole batch.
+  claim before report(_, reply) { reply is :unsaved or last Saver.save returned true }
+  claim before report(reported, _) { reported == batch }
+  claim before Saver.save(_, slots) { slots == batch.map(unsaved => unsaved.slot) }
+
+  is_saved = saver.save(batch.map(unsaved => unsaved.slot))
+  report(batch, if is_saved { :ok } else { :unsaved })
 }
 
 fn report(batch: [Unsaved], reply: Reply) {
   claim before queue.put<Outcome>(_, outcome) { outcome.reply == reply }
 
-  senders = batch.filter_map(unsaved => unsaved.sender)
+  senders = batch.map(unsaved => unsaved.sender)
   _ = queue.put(outcome_queue, Outcome { senders, reply })
 }
 
@@ -173,13 +187,12 @@ fn Server.catch_up(edit self) -> Now {
 fn Server.sweep_if_due(edit self) {
   now = @uptime()
   if now < @next_sweep { return }
-  slots = @directory.forget_drains(now, max_forgotten_per_sweep)
+  for slot in @directory.forget_drains(now, max_forgotten_per_sweep) { @note_change(slot) }
   @next_sweep = now + sweep_interval
+}
 
-  // If this isn't saved, the rows stay on disk, and are forgotten again after the next restart.
-  if not slots.is_empty() {
-    _ = queue.try_put(save_queue, Unsaved { update: :forget(slots), sender: none })
-  }
+fn Server.note_change(self, slot: Slot) {
+  Inbox.add(Change { slot, record: @directory.record_of(slot) })
 }
 
 // Handles the datagrams that have arrived, after waiting for one if there's nothing else to do.
@@ -244,8 +257,9 @@ fn Server.run(edit self, command: Command, sender: Sender) -> Reply? {
     }
     :drain(drain) => {
       now = @catch_up()
-      update = Update.remember(@directory.drain(drain, now))
-      if queue.try_put(save_queue, Unsaved { update, sender }) { none } else { :unsaved }
+      @directory.drain(drain, now)
+      @note_change(drain.slot)
+      if queue.try_put(save_queue, Unsaved { slot: drain.slot, sender }) { none } else { :unsaved }
     }
     :find(service, caller) => {
       if @lookups.size < max_waiting_lookups {
