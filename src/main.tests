@@ -512,6 +512,90 @@ test "through crashes, the server agrees with a plain list" (steps: Steps) {
   })
 }
 
+// ## Keeping the list through a restart
+
+const fleet: List<Int> = List.filled_by(30, i => i + 1)
+
+// Like `keep_alive`, but doesn't wait for the replies, which a large fleet has no time for.
+fn hear_from(hosts: [Int], duration: Duration) {
+  udp_connect_to("fleet", 8090)
+  end = now() + duration.ms()
+  while now() < end {
+    next = min(now() + 2000, end)
+    for host in hosts { _ = write_bytes("fleet", heartbeat(host), 1ms) }
+    wait(Duration.from_ms(max(next - now(), 0)))
+  }
+}
+
+// Runs `scenario` once the fleet has been heard for 15 seconds, with the lines that web-1 then
+// gets.
+fn with_fleet(scenario: fn(Text)) {
+  with_new_server(() => {
+    hear_from(fleet, 15s)
+    five = find("web-1").strip_prefix("FRESH t 5\n") else panic("the fleet isn't trusted")
+    scenario(five)
+  })
+}
+
+type Stop = sigterm | sigkill | power_failure
+
+fn stop(how: Stop) {
+  match how {
+    :sigterm => send_sigterm()
+    :sigkill => kill()
+    :power_failure => power_loss()
+  }
+}
+
+fn restart(how: Stop) {
+  stop(how)
+  start([])
+}
+
+test "a restart of a healthy directory changes nobody's instances" {
+  how = each(Stop.all)
+  with_fleet(five => {
+    restart(how)
+    started = now()
+    expect find("web-1") == "STALE t 5\n{five}"
+
+    while now() - started < 6500 {
+      for some_hosts in fleet.chunks(6) {
+        hear_from(some_hosts, 100ms)
+        expect find("web-1").cut('\n').1 == five
+      }
+    }
+
+    expect now() - started <= 7000 and find("web-1") == "FRESH t 5\n{five}"
+  })
+}
+
+test "after a restart in a partial outage, the list is kept for another ten minutes" {
+  with_fleet(five => {
+    hear_from([1, 2, 3], 12s)
+    restart(:sigterm)
+    hear_from([1, 2, 3], 12s)
+    expect find("web-1") == "STALE t 5\n{five}"
+
+    hear_from([1, 2, 3], 9m - 12s)
+    expect find("web-1") == "STALE t 5\n{five}"
+
+    hear_from([1, 2, 3], 2m)
+    expect offered() == "FRESH 1 2 3"
+  })
+}
+
+test "restarts in a long outage keep the list" {
+  with_fleet(five => {
+    wait(2h)
+    for _ in 0..2 { restart(:sigkill) }
+    expect find("web-1") == "STALE t 5\n{five}"
+
+    wait(20m)
+    expect find("web-1") == "STALE t 5\n{five}"
+  })
+}
+
 // ## Backlogs
 
 // Sends a drain for each of these numbered instances, and doesn't wait for the replies.
