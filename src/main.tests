@@ -596,6 +596,67 @@ test "restarts in a long outage keep the list" {
   })
 }
 
+type Upset =
+  | up(Service, Host, Started, Zone)
+  | drain(Service, Host)
+  | silence(Service)
+  | restart(Stop)
+
+type History = List<Upset> where it.size <= 12
+
+// The instances that a caller in each zone gets for each service, whether or not they're stale.
+fn all_subsets() -> List<Text> {
+  Service.all.flat_map(service => Zone.all.map(zone => {
+    reply = send(Lookup { service, caller: 1, zone, enough: 3 }.request())
+    copy reply.cut(' ').1 else panic("no reply")
+  }))
+}
+
+// Keeps these instances heard until any drops for silence are over 5 seconds old, and then
+// restarts.
+fn expect_steady_restart(live: [Beat], how: Stop) {
+  udp_connect_to("fleet", 8090)
+  for _ in 0..9 {
+    for beat in live {
+      _ = write_bytes("fleet", Beat { ..beat, sent: now() }.request(), 1ms)
+    }
+
+    wait(2s)
+  }
+
+  before = all_subsets()
+  restart(how)
+  expect all_subsets() == before
+}
+
+// This doesn't go by the model, which could be wrong about a restart in the same way.
+test "whatever came before, no restart changes a caller's instances" (
+  history: History,
+  last: Stop,
+) {
+  with_new_server(() => {
+    var live = List<Beat>()
+    for upset in history {
+      match upset {
+        :up(service, host, started, zone) => {
+          instance = Instance { service, host, started }
+          beat = Beat { instance, sent: now(), zone, capacity: started }
+          if send(beat.request()) != "OK t\n" { continue }
+          live.retain(other => (other.instance.service, other.instance.host) != (service, host))
+          live.push(beat)
+        }
+        :drain(service, host) => {
+          expect send(Instance { service, host, started: 2 }.drain_request()) == "OK t\n"
+        }
+        :silence(service) => live.retain(beat => beat.instance.service != service)
+        :restart(how) => expect_steady_restart(live, how)
+      }
+    }
+
+    expect_steady_restart(live, last)
+  })
+}
+
 // ## Backlogs
 
 // Sends a drain for each of these numbered instances, and doesn't wait for the replies.
