@@ -23,7 +23,7 @@ A server that has just started says `STALE`. It says `FRESH` once instances have
 
 **There's no sign-in,** so any sender that's allowed can announce or drain any instance. By default
 that's this machine and the private networks, and `--allow 10.1.0.0/16,fd00::/8` replaces those.
-`--data` is the folder where drains are saved.
+`--data` is the folder where the list and the drains are saved.
 
 ## The protocol
 A request is one datagram of words, and so is its reply. Repeat a request that gets no reply.
@@ -66,6 +66,11 @@ silence and replies are `STALE`. That ends early if some instances are heard for
 **Drains.** A drain is remembered until its instance has sent nothing for 12 hours. By then, any
 heartbeat from before it is refused for its date, as long as the directory's clock is right. A drain
 that's refused isn't remembered, so repeat a `DRAIN` until it gets `OK`, whatever else it gets first.
+
+**Restarts.** A directory that starts on the same data has its list back before its first reply. After
+SIGTERM that's exactly the list that it had. After a crash or a power failure it may lack the changes
+of the last 5 seconds, but never a confirmed drain. Both assume a working disk, and after a disk fault
+saving catches up by itself. Silence is counted from the start, so the 10 minutes begin again.
 
 ## Limits
 - **Repeated silences.** Dead instances stay listed, marked stale, for as long as the survivors keep

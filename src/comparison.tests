@@ -53,7 +53,7 @@ fn Pair.ask(edit self, request: Str) -> Text {
 
 fn Pair.run(edit self, command: protocol.Command, now: Now) -> Reply {
   match command {
-    :up(heartbeat) => @real.hear(heartbeat, now)
+    :up(heartbeat) => if @real.hear(heartbeat, now) { @save(heartbeat.slot) }
     :drain(drain) => {
       @real.drain(drain, now)
       @save(drain.slot)
@@ -78,7 +78,7 @@ fn Pair.find(edit self, lookup: Lookup) { expect @ask(lookup.request()) == @mode
 fn Pair.pass(edit self, seconds: Int) {
   @model.pass(seconds)
   now = 1s * @model.second
-  @real.review(now)
+  for slot in @real.review(now) { @save(slot) }
   for slot in @real.forget_drains(now, limit: 100) { @save(slot) }
 }
 
@@ -122,6 +122,7 @@ fn Pair.take_step(edit self, step: Step) {
       @real = Directory.new(limits)
       for slot, record in @saved {
         if record.drained is some(started) { @real.restore(Drain { slot, started }) }
+        if record.listed is some(listed) { @real.relist(slot, listed) }
       }
     }
   }

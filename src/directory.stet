@@ -3,7 +3,7 @@ must not panic
 
 part directory_runs
 
-import ./instance { Address, Drain, Heartbeat, Listing, Name, Record, Slot, Stamp, UnixMs }
+import ./instance { Address, Drain, Heartbeat, Listed, Listing, Name, Record, Slot, Stamp, UnixMs }
 import ./silence { Census, Trust, Uptime }
 import ./subset { Caller, Subset }
 
@@ -16,7 +16,7 @@ const drain_retention = 12h
 pub type Refusal = clock | drained | outdated | full
 
 // Instances and drains share one limit. So a listed instance always has room to drain, and the
-// drains that a restart keeps leave room for the list that it loses.
+// drains that a restart keeps leave room for the list, even if that has to be heard again.
 pub data Limits {
   instances: Size = 100_000,
   instances_per_service: Size = 10_000,
@@ -87,8 +87,8 @@ pub fn Directory.new(limits: Limits = Limits {}) -> Directory {
 
 // ## Heartbeats
 
-// Lists an instance, or renews it.
-pub fn Directory.hear(edit self, heartbeat: Heartbeat, now: Now) fails Refusal {
+// Lists an instance, or renews it. Returns true if that has changed the slot's record.
+pub fn Directory.hear(edit self, heartbeat: Heartbeat, now: Now) -> Bool fails Refusal {
   spec is_timely = (heartbeat.stamp.sent - now.date.ms()).abs() <= 3_600_000
   spec has_drained =
     (old self).remembers(Drain { slot: heartbeat.slot, started: heartbeat.stamp.started })
@@ -141,10 +141,16 @@ pub fn Directory.hear(edit self, heartbeat: Heartbeat, now: Now) fails Refusal {
     fail :full
   }
 
-  @pulses[slot] = Pulse { stamp, heard: now.uptime }
-  if @listings.get(slot.service)?.get(slot.address) != listing {
-    @listings.get_or_insert(slot.service, Map()).put(slot.address, listing)
-  }
+  @list(slot, Pulse { stamp, heard: now.uptime }, listing)
+}
+
+// Returns true if the slot now has another instance or another listing.
+fn Directory.list(edit self, slot: Slot, pulse: Pulse, listing: Listing) -> Bool {
+  is_same_instance = @pulses.get(slot)?.stamp.started == pulse.stamp.started
+  @pulses[slot] = pulse
+  if @listings.get(slot.service)?.get(slot.address) == listing { return not is_same_instance }
+  @listings.get_or_insert(slot.service, Map()).put(slot.address, listing)
+  true
 }
 
 fn Directory.has_room_for(self, slot: Slot) -> Bool {
@@ -252,8 +258,9 @@ pub fn Directory.forget_drains(edit self, now: Uptime, limit: Size) -> List<Slot
 
 // ## Silence
 
-// Drops the instances that have fallen silent, unless most have. Call this about once a second.
-pub fn Directory.review(edit self, now: Uptime) {
+// Drops the instances that have fallen silent, unless most have, and returns their slots. Call this
+// about once a second.
+pub fn Directory.review(edit self, now: Uptime) -> List<Slot> {
   spec quiet = old @pulses.count((_, pulse) => now - pulse.heard >= 5s)
   spec is_mass_silence =
     2 * quiet > old @pulses.size or (old @pulses.is_empty() and old @trust is :doubting(_, _))
@@ -304,7 +311,7 @@ pub fn Directory.review(edit self, now: Uptime) {
   }
 
   @trust = @trust.after(census, now)
-  if @trust is :doubting(_, _) { return }
+  if @trust is :doubting(_, _) { return [] }
 
   expired = @pulses.filter((_, pulse) => silence.has_expired(pulse.heard, now)).keys()
   for at, slot in expired {
@@ -316,6 +323,8 @@ pub fn Directory.review(edit self, now: Uptime) {
 
     @unlist(slot)
   }
+
+  expired
 }
 
 fn Directory.unlist(edit self, slot: Slot) {
@@ -328,7 +337,22 @@ fn Directory.unlist(edit self, slot: Slot) {
 // ## Saving
 
 pub fn Directory.record_of(self, slot: Slot) -> Record {
-  Record { drained: @tombstones.get(slot)?.started }
+  Record { listed: @listed_in(slot), drained: @tombstones.get(slot)?.started }
+}
+
+fn Directory.listed_in(self, slot: Slot) -> Listed? {
+  Listed {
+    started: (try @pulses.get(slot)).stamp.started,
+    listing: try @listings.get(slot.service)?.get(slot.address),
+  }
+}
+
+// Takes up an instance that was saved before a restart, and counts its silence from the start. It
+// had room when it was listed, so it isn't asked for room again.
+pub fn Directory.relist(edit self, slot: Slot, listed: Listed) {
+  Listed { started, listing } = listed
+  if @tombstones.get(slot) is some(tombstone) and started <= tombstone.started { return }
+  _ = @list(slot, Pulse { stamp: Stamp { started, sent: 0 }, heard: 0s }, listing)
 }
 
 // ## Lookups

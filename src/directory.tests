@@ -16,10 +16,10 @@ fn drain_of(service: Name, host: Int) -> Drain {
 
 test "a full directory renews its instances, and takes a new one when another leaves" {
   var directory = Directory.new(Limits { instances: 3, instances_per_service: 2 })
-  for host in [1, 2] { directory.hear(heartbeat_of("search", host), start) }
+  for host in [1, 2] { _ = directory.hear(heartbeat_of("search", host), start) }
   expect directory.hear(heartbeat_of("search", 3), start) fails :full
 
-  directory.hear(heartbeat_of("mail", 1), start)
+  _ = directory.hear(heartbeat_of("mail", 1), start)
   expect directory.hear(heartbeat_of("mail", 2), start) fails :full
   expect directory.hear(heartbeat_of("search", 1), start) succeeds
 
@@ -30,7 +30,7 @@ test "a full directory renews its instances, and takes a new one when another le
 
 test "with no room for drains, listed instances can still drain, but no more are listed" {
   var directory = Directory.new(Limits { instances_and_drains: 2 })
-  directory.hear(heartbeat_of("search", 1), start)
+  _ = directory.hear(heartbeat_of("search", 1), start)
   directory.drain(drain_of("search", 2), start)
   expect directory.drain(drain_of("search", 3), start) fails :full
   expect directory.hear(heartbeat_of("search", 3), start) fails :full
@@ -45,7 +45,7 @@ test "with no room for drains, listed instances can still drain, but no more are
 
 test "a full list of dead instances doesn't shut out their replacements forever" {
   var directory = Directory.new(Limits { instances: 1 })
-  directory.hear(heartbeat_of("search", 1), start)
+  _ = directory.hear(heartbeat_of("search", 1), start)
 
   // The silence is still sudden at 9 seconds, and the ten minutes run from then.
   for second in 1..609 {
@@ -54,9 +54,9 @@ test "a full list of dead instances doesn't shut out their replacements forever"
       uptime: 1s * second,
     }) fails :full
 
-    directory.review(1s * second)
+    _ = directory.review(1s * second)
   }
 
-  directory.review(609s)
+  _ = directory.review(609s)
   expect directory.hear(heartbeat_of("search", 2), Now { ..start, uptime: 609s }) succeeds
 }

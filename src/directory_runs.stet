@@ -12,9 +12,9 @@ pub data Event { action: Action, now: Now }
 // Returns false if the action was refused.
 fn Directory.apply(edit self, event: Event) -> Bool {
   match event.action {
-    :hear(heartbeat) => @hear(heartbeat, event.now) catch _ { return false }
+    :hear(heartbeat) => _ = @hear(heartbeat, event.now) catch _ { return false }
     :drain(drain) => @drain(drain, event.now) catch _ { return false }
-    :review => @review(event.now.uptime)
+    :review => _ = @review(event.now.uptime)
     :sweep(limit) => _ = @forget_drains(event.now.uptime, limit)
   }
 
@@ -93,7 +93,7 @@ pub fn outage_keeps_the_list(
     invariant directory.pulses.size > 0 and directory.last_turned_away == before.last_turned_away
     invariant every _, pulse in directory.pulses { is_cut_off(pulse, cut) }
 
-    directory.review(now)
+    _ = directory.review(now)
     answer = directory.find(service, caller)
     if answer.offers != before.find(service, caller).offers { return false }
     if now - cut >= 5s and not answer.is_stale { return false }
@@ -152,7 +152,7 @@ pub fn sudden_silence_gets_ten_minutes(
 
   claim result
 
-  directory.review(start)
+  _ = directory.review(start)
   for event in events {
     invariant directory.pulses.has(slot)
     invariant directory.trust is :doubting(since, _) and since >= start
@@ -220,6 +220,6 @@ pub fn silent_instance_is_not_offered(
     if was_accepted and event.action is :hear(heartbeat) and heartbeat.slot == slot { return true }
   }
 
-  directory.review(now)
+  _ = directory.review(now)
   directory.find(slot.service, caller).is_stale or not directory.offers(slot, caller)
 }

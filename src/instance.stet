@@ -32,8 +32,10 @@ pub data Heartbeat { slot: Slot, stamp: Stamp, listing: Listing }
 
 pub data Drain { slot: Slot, started: UnixMs }
 
+pub data Listed { started: UnixMs, listing: Listing }
+
 // All that outlasts a restart in one slot. `drained` is the `started` of its latest drain.
-pub data Record { drained: UnixMs? = none }
+pub data Record { listed: Listed? = none, drained: UnixMs? = none }
 
 pub fn is_word(text: Str) -> Bool { text.bytes.all(c => c is '!'..='~') }
 

@@ -13,7 +13,7 @@ import ./server
 
 data Options is cli.Cli {
   listen: net.Address,                     // the UDP address to listen on
-  data: cli.File?,                         // the folder where drains are saved (data by default)
+  data: cli.File?,                         // the folder where the list is saved (data by default)
   allow: Text = senders.default_networks,  // the networks to answer, separated by commas
 }
 

@@ -268,12 +268,8 @@ test "replies are stale just after a restart, when the list may be incomplete" {
   })
 }
 
-test "a restart during an outage doesn't make the empty list fresh" {
+test "a restart during an outage doesn't make an empty list fresh" {
   with_server(() => {
-    keep_alive([1, 2, 3], 2s)
-    wait(1m)
-    expect offered() == "STALE 1 2 3"
-
     kill()
     start([])
     wait(1h)
@@ -459,10 +455,20 @@ test "a sender outside the allowed networks is ignored" {
 
 type Host = Int where 1 <= it <= 2
 type Started = Int where 1 <= it <= 3
-type Step = up(Service, Host, Started, Zone) | drain(Service, Host, Started) | kill | power_loss
+type Step = up(Service, Host, Started, Zone) | drain(Service, Host, Started) | restart(Stop)
 
 // So few steps take under 5 seconds, in which the model's clock needn't move.
 type Steps = List<Step> where it.size <= 12
+
+// A crash may lose the latest heartbeats, so after one the listed instances repeat theirs.
+fn restart_both(how: Stop, edit plain: Model) {
+  restart(how)
+  plain.restart()
+  if how is :sigterm { return }
+  for beat in plain.entries.map(entry => Beat { ..entry.beat, sent: now() }) {
+    expect send(beat.request()) == plain.up(beat)
+  }
+}
 
 test "through crashes, the server agrees with a plain list" (steps: Steps) {
   with_new_server(() => {
@@ -478,11 +484,7 @@ test "through crashes, the server agrees with a plain list" (steps: Steps) {
           instance = Instance { service, host, started }
           expect send(instance.drain_request()) == plain.drain(instance)
         }
-        :kill | :power_loss => {
-          if step is :kill { kill() } else { power_loss() }
-          start([])
-          plain.restart()
-        }
+        :restart(how) => restart_both(how, edit plain)
       }
 
       for service in Service.all {
@@ -492,9 +494,7 @@ test "through crashes, the server agrees with a plain list" (steps: Steps) {
     }
 
     // Whatever the steps were, exactly the drained instances are refused after a restart.
-    power_loss()
-    start([])
-    plain.restart()
+    restart_both(:power_failure, edit plain)
     for service in Service.all {
       for host in 1..=2 {
         for started in 1..=3 {
@@ -516,22 +516,12 @@ test "through crashes, the server agrees with a plain list" (steps: Steps) {
 
 const fleet: List<Int> = List.filled_by(30, i => i + 1)
 
-// Like `keep_alive`, but doesn't wait for the replies, which a large fleet has no time for.
-fn hear_from(hosts: [Int], duration: Duration) {
-  udp_connect_to("fleet", 8090)
-  end = now() + duration.ms()
-  while now() < end {
-    next = min(now() + 2000, end)
-    for host in hosts { _ = write_bytes("fleet", heartbeat(host), 1ms) }
-    wait(Duration.from_ms(max(next - now(), 0)))
-  }
-}
-
 // Runs `scenario` once the fleet has been heard for 15 seconds, with the lines that web-1 then
 // gets.
 fn with_fleet(scenario: fn(Text)) {
   with_new_server(() => {
-    hear_from(fleet, 15s)
+    keep_alive(fleet, 14s)
+    wait(1s)
     five = find("web-1").strip_prefix("FRESH t 5\n") else panic("the fleet isn't trusted")
     scenario(five)
   })
@@ -559,28 +549,29 @@ test "a restart of a healthy directory changes nobody's instances" {
     started = now()
     expect find("web-1") == "STALE t 5\n{five}"
 
-    while now() - started < 6500 {
+    for _ in 0..3 {
       for some_hosts in fleet.chunks(6) {
-        hear_from(some_hosts, 100ms)
+        for host in some_hosts { expect send(heartbeat(host)) == "OK t\n" }
         expect find("web-1").cut('\n').1 == five
       }
     }
 
-    expect now() - started <= 7000 and find("web-1") == "FRESH t 5\n{five}"
+    wait(Duration.from_ms(started + 7000 - now()))
+    expect find("web-1") == "FRESH t 5\n{five}"
   })
 }
 
 test "after a restart in a partial outage, the list is kept for another ten minutes" {
   with_fleet(five => {
-    hear_from([1, 2, 3], 12s)
+    keep_alive([1, 2, 3], 12s)
     restart(:sigterm)
-    hear_from([1, 2, 3], 12s)
+    keep_alive([1, 2, 3], 12s)
     expect find("web-1") == "STALE t 5\n{five}"
 
-    hear_from([1, 2, 3], 9m - 12s)
+    keep_alive([1, 2, 3], 9m - 12s)
     expect find("web-1") == "STALE t 5\n{five}"
 
-    hear_from([1, 2, 3], 2m)
+    keep_alive([1, 2, 3], 2m)
     expect offered() == "FRESH 1 2 3"
   })
 }

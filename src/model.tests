@@ -159,6 +159,7 @@ pub fn Model.restart(edit self) {
     max_per_service: @max_per_service,
     max_with_drains: @max_with_drains,
     date: @date,
+    entries: @entries.map(entry => Entry { beat: Beat { ..entry.beat, sent: 0 }, heard: 0 }),
     drains: @drains.map(drain => Drained {
       instance: drain.instance,
       renewed: 0,

@@ -1,15 +1,19 @@
-// A copy of the directory's drains on disk, so that a late heartbeat is refused after a restart
-// too. Listings aren't saved, since heartbeats bring them back.
+// A copy of the directory on disk, so that a restart changes nobody's subset, and a late heartbeat
+// is refused after one too. A slot's instance and its drain are always saved together.
 import server/rules
 import server/saved_state
 import server/store
 import ./backlog { Change }
 import ./directory { Directory }
-import ./instance { Address, Drain, Name, Slot, UnixMs }
+import ./instance { Address, Drain, Listed, Name, Slot, UnixMs }
 
 data Drained { started: UnixMs }
 
-pub type State { drains: store.Table<(Name, Address), Drained> = store.Table() }
+pub type State {
+  drains: store.Table<(Name, Address), Drained> = store.Table(),
+  instances: store.Table<(Name, Address), Listed> = store.Table(),
+}
+
 pub State is store.Tables
 
 pub State is saved_state.Stored {
@@ -22,9 +26,10 @@ pub fn load() -> Directory {
   var directory = Directory.new()
   state = database.state()
   for row in state.drains.all() {
-    (service, address) = row.key()
-    directory.restore(Drain { slot: Slot { service, address }, started: row.value().started })
+    directory.restore(Drain { slot: slot_of(row.key()), started: row.value().started })
   }
+
+  for row in state.instances.all() { directory.relist(slot_of(row.key()), row.value()) }
 
   directory
 }
@@ -38,6 +43,11 @@ pub fn save(changes: [Change]) {
 
 fn State.apply(edit self, change: Change) {
   key = key_of(change.slot)
+  match change.record.listed {
+    some(listed) => @instances.put(key, listed)
+    none => @instances.remove(key)
+  }
+
   match change.record.drained {
     some(started) => @drains.put(key, Drained { started })
     none => @drains.remove(key)
@@ -45,3 +55,5 @@ fn State.apply(edit self, change: Change) {
 }
 
 fn key_of(slot: Slot) -> (Name, Address) { (slot.service, slot.address) }
+
+fn slot_of(key: (Name, Address)) -> Slot { Slot { service: key.0, address: key.1 } }

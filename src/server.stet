@@ -177,7 +177,7 @@ fn Server.catch_up(edit self) -> Now {
 
   now = Now { uptime: @uptime(), date: Clock.now() }
   if now.uptime >= @next_review {
-    @directory.review(now.uptime)
+    for slot in @directory.review(now.uptime) { @note_change(slot) }
     @next_review = now.uptime + review_interval
   }
 
@@ -252,7 +252,7 @@ fn Server.run(edit self, command: Command, sender: Sender) -> Reply? {
   match command {
     :up(heartbeat) => {
       now = @catch_up()
-      @directory.hear(heartbeat, now)
+      if @directory.hear(heartbeat, now) { @note_change(heartbeat.slot) }
       :ok
     }
     :drain(drain) => {
