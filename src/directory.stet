@@ -41,6 +41,7 @@ pub type Directory {
   listings: Map<Name, Map<Address, Listing>> = Map(),
   pulses: Map<Slot, Pulse> = Map(),
   trust: Trust = Trust.at_start(),
+  has_heard: Bool = false,           // whether a heartbeat has been accepted since the start
   last_turned_away: Uptime? = none,  // when a heartbeat was last refused for lack of room
   tombstones: Map<Slot, Tombstone> = Map(),
 
@@ -141,6 +142,7 @@ pub fn Directory.hear(edit self, heartbeat: Heartbeat, now: Now) -> Bool fails R
     fail :full
   }
 
+  @has_heard = true
   @list(slot, Pulse { stamp, heard: now.uptime }, listing)
 }
 
@@ -358,7 +360,7 @@ pub fn Directory.relist(edit self, slot: Slot, listed: Listed) {
 // ## Lookups
 
 pub fn Directory.find(self, service: Name, caller: Caller) -> Answer {
-  claim result.is_stale == (@trust is :doubting(_, _))
+  claim result.is_stale == (@trust is :doubting(_, _) or not @has_heard)
   claim if @listings.get(service) is some(listings) {
     result.offers == subset.choose(listings, caller)
   } else {
@@ -374,8 +376,9 @@ pub fn Directory.find(self, service: Name, caller: Caller) -> Answer {
     }
   }
 
+  // Newcomers that a restored list has no room for can end a doubt before any is accepted.
   Answer {
-    is_stale: @trust is :doubting(_, _),
+    is_stale: @trust is :doubting(_, _) or not @has_heard,
     offers: if @listings.get(service) is some(listings) {
       subset.choose(listings, caller)
     } else {

@@ -60,3 +60,18 @@ test "a full list of dead instances doesn't shut out their replacements forever"
   _ = directory.review(609s)
   expect directory.hear(heartbeat_of("search", 2), Now { ..start, uptime: 609s }) succeeds
 }
+
+test "a restored list that's full and dead gives way, but isn't fresh before anyone is accepted" {
+  var directory = Directory.new(Limits { instances: 1 })
+  caller = Caller { name: "web", zone: "east", enough: 1 }
+  newcomer = heartbeat_of("search", 2)
+  directory.relist(slot_of("search", 1), Listed { started: 1, listing: newcomer.listing })
+  for second in 0..=609 {
+    expect directory.hear(newcomer, Now { ..start, uptime: 1s * second }) fails :full
+    _ = directory.review(1s * second)
+  }
+
+  expect directory.find("search", caller) == Answer { is_stale: true, offers: [] }
+  expect directory.hear(newcomer, Now { ..start, uptime: 610s }) succeeds
+  expect not directory.find("search", caller).is_stale
+}

@@ -40,6 +40,7 @@ pub data Model {
   entries: List<Entry> = [],
   drains: List<Drained> = [],
   is_stale: Bool = true,
+  accepted: Int = 0,
   doubted_since: Int = 0,
   last_mass_silence: Int = 0,
   last_turned_away: Int = -5,
@@ -102,6 +103,7 @@ pub fn Model.up(edit self, beat: Beat) -> Text {
   }
 
   @entries.push(Entry { beat, heard: @second })
+  @accepted += 1
   "OK t\n"
 }
 
@@ -198,5 +200,5 @@ pub fn Model.find(edit self, lookup: Lookup) -> Text {
   if offered.size - spilled.size > near_places { @seen.add(:spare_places) }
 
   lines = offered.map(beat => "{beat.address()} {beat.zone.name} {beat.capacity}\n")
-  "{if @is_stale { "STALE" } else { "FRESH" }} t {offered.size}\n{lines.join("")}"
+  "{if @is_stale or @accepted == 0 { "STALE" } else { "FRESH" }} t {offered.size}\n{lines.join("")}"
 }
