@@ -27,7 +27,7 @@ None is open. The owner has settled these, and README.md gives the limits that 2
 7. An instance that falls silent on its own stops being offered.
 8. However many drains are remembered, a restart leaves room for the instances that were listed.
 9. If no instance has changed, I get the same instances after a restart as before it, also in the
-   middle of an outage.
+   middle of an outage, unless the list is too old.
 10. Once my drain is confirmed, no restart or crash puts my instance back on offer, even after the
     drain is forgotten.
 11. A restored list is never called fresh while most of it goes unheard, until the ten minutes have
@@ -47,6 +47,8 @@ None is open. The owner has settled these, and README.md gives the limits that 2
   waiting for it.
 - A caller keeps its subset through an upgrade, so the hash and the weights never change.
 - A drain is for one service, so a process that offers two drains each.
+- While there's a list, the date is saved once a minute. A list is too old 61 minutes after its last
+  save, so a start that can't listen, or a disk fault that lasts until the stop, counts as downtime.
 - Once the server has started, only a drain's `OK` waits for the disk, even if that has hung.
 - When 1,000 lookups are waiting, more are dropped with no reply. Announcements don't wait behind them.
 - The exit code is 2 for a bad option, 3 if the data is in use, 4 if it's damaged, and 1 for any other

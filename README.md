@@ -72,6 +72,9 @@ SIGTERM that's exactly the list that it had. After a crash or a power failure it
 of the last 5 seconds, but never a confirmed drain. Both assume a working disk, and after a disk fault
 saving catches up by itself. Silence is counted from the start, so the 10 minutes begin again.
 
+If the directory was down for over an hour by its own clock, give or take two minutes, the list is too
+old. It's discarded for good, and the drains are kept. If the clock has gone back, the list is kept.
+
 ## Limits
 - **Repeated silences.** Dead instances stay listed, marked stale, for as long as the survivors keep
   falling silent together less than 10 minutes apart.

@@ -648,6 +648,93 @@ test "whatever came before, no restart changes a caller's instances" (
   })
 }
 
+// ## A list that's too old
+
+fn start_after(downtime: Duration) {
+  move_clock(downtime)
+  start([])
+}
+
+test "the list is discarded after an hour's downtime, and the drains are kept" {
+  how = each(Stop.all)
+  (downtime, is_kept) =
+    each((-48h, true), (50m, true), (59m, true), (62m, false), (70m, false), (24h * 365, false))
+  with_fleet(five => {
+    expect not five.contains("10.0.0.1:80") and send(drain(1)) == "OK t\n"
+    wait(55s)
+    stop(how)
+    start_after(downtime)
+    for _ in 0..2 {
+      expect find("web-1") == if is_kept { "STALE t 5\n{five}" } else { "STALE t 0\n" }
+      expect send(heartbeat(1)) == "ERR t drained\n"
+      restart(how)
+    }
+  })
+}
+
+test "a discarded list doesn't come back with the clock" {
+  with_fleet(_ => {
+    kill()
+    start_after(70m)
+    power_loss()
+    start_after(-70m)
+    expect offered() == "STALE"
+  })
+}
+
+test "a discarded list doesn't come back if the disk was failing at the start" {
+  with_fleet(_ => {
+    kill()
+    set_disk_fault(:full)
+    start_after(70m)
+    expect offered() == "STALE"
+    keep_alive([31], 2s)
+
+    set_disk_fault(:ok)
+    expect send(drain(32)) == "OK t\n"
+    keep_alive([31, 33], 6s)
+    restart(:power_failure)
+    expect offered() == "STALE 31 33"
+  })
+}
+
+test "downtimes don't add up, however short the runs between them" {
+  with_fleet(five => {
+    for _ in 0..3 {
+      power_loss()
+      start_after(50m)
+    }
+
+    expect find("web-1") == "STALE t 5\n{five}"
+  })
+}
+
+test "setting the clock while the directory runs doesn't count toward its downtime" {
+  jump = each(-3h, 3h)
+  downtime = each(50m, 70m)
+  with_fleet(five => {
+    move_clock(jump)
+    wait(5s)
+    kill()
+    start_after(downtime)
+    expect find("web-1") == if downtime < 1h { "STALE t 5\n{five}" } else { "STALE t 0\n" }
+  })
+}
+
+test "a start that can't listen counts as downtime" {
+  with_fleet(_ => {
+    kill()
+    move_clock(50m)
+    squatter = start_command("--listen 127.0.0.1:8090 --data other")
+    wait(1s)
+    expect run_command("--listen 127.0.0.1:8090").exit_code == 1
+
+    squatter.signal(:kill)
+    start_after(20m)
+    expect offered() == "STALE"
+  })
+}
+
 // ## Backlogs
 
 // Sends a drain for each of these numbered instances, and doesn't wait for the replies.

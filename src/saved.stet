@@ -7,11 +7,17 @@ import ./backlog { Change }
 import ./directory { Directory }
 import ./instance { Address, Drain, Listed, Name, Slot, UnixMs }
 
+// While there's a list, the date is saved this often, so that a start can tell how long it was
+// down.
+const dating_interval = 1m
+const max_downtime = 1h
+
 data Drained { started: UnixMs }
 
 pub type State {
   drains: store.Table<(Name, Address), Drained> = store.Table(),
   instances: store.Table<(Name, Address), Listed> = store.Table(),
+  last_saved: Moment = Moment.epoch(),
 }
 
 pub State is store.Tables
@@ -22,22 +28,40 @@ pub State is saved_state.Stored {
 
 pub const database = saved_state.Database<State>.new()
 
-pub fn load() -> Directory {
+pub fn has_list() -> Bool { database.state().instances.size() > 0 }
+
+pub fn last_saved() -> Moment { database.state().last_saved }
+
+// A clock that has been set back needs saving too, or the next downtime would seem shorter.
+pub fn is_date_due(last_saved: Moment, now: Moment) -> Bool {
+  now - last_saved >= dating_interval or last_saved - now >= dating_interval
+}
+
+// The directory may have gone on running for up to `dating_interval` after its last save.
+pub fn is_too_old(last_saved: Moment, now: Moment) -> Bool {
+  now - last_saved > max_downtime + dating_interval
+}
+
+pub fn load(discards_list: Bool) -> Directory {
   var directory = Directory.new()
   state = database.state()
   for row in state.drains.all() {
     directory.restore(Drain { slot: slot_of(row.key()), started: row.value().started })
   }
 
+  if discards_list { return directory }
   for row in state.instances.all() { directory.relist(slot_of(row.key()), row.value()) }
 
   directory
 }
 
-// Returns once the changes are on disk.
-pub fn save(changes: [Change]) {
-  database.change(rules.no_caller(), (state, _) => {
+// Returns once the changes and the date are on disk. If `discards_list`, the list that was there
+// goes.
+pub fn save(changes: [Change], discards_list: Bool) {
+  database.change(rules.no_caller(), (state, tx) => {
+    if discards_list { state.instances.clear() }
     for change in changes { state.apply(change) }
+    state.last_saved = tx.now
   })
 }
 

@@ -1,6 +1,7 @@
 // Brings the disk up to date with the directory. The socket's core notes each change, which never
 // waits, and one Saver on the store's core writes them.
 import ./backlog { Backlog, Change }
+import ./directory { Directory }
 import ./instance { Slot }
 import ./saved
 
@@ -10,16 +11,34 @@ const max_changes_per_save = 10_000
 // The changes that the Saver has yet to pick up.
 pub locked port Inbox = Backlog { add, take_all }
 
-pub type Saver { backlog: Backlog = Backlog.new(), is_failing: Bool = false }
+pub type Saver {
+  backlog: Backlog = Backlog.new(),
+  is_failing: Bool = false,
 
-pub fn Saver.new() -> Saver { Saver {} }
+  // The disk still has a list that's too old. The next save has to remove it, or its date would
+  // make that list new again.
+  discards_list: Bool,
+}
+
+// Loads what was saved. Before anyone is answered, the disk is told whether its list was kept, so
+// that a crash can't reverse that. If the disk fails, the directory starts anyway.
+pub fn resume() -> (Directory, Saver) {
+  discards_list = saved.has_list() and saved.is_too_old(saved.last_saved(), Clock.now())
+  if discards_list {
+    Log.line("discarding the list, which was saved over an hour ago")
+  }
+
+  var saver = Saver { discards_list }
+  if saved.has_list() { _ = saver.save([]) }
+  (saved.load(discards_list), saver)
+}
 
 // Returns true once all that has been noted of these slots is on disk.
 pub fn Saver.save(edit self, slots: [Slot]) -> Bool {
   claim if result { last saved.save returned _ }
 
   @backlog.add_all(Inbox.take_all())
-  saved.save(@backlog.changes_in(slots)) catch e {
+  saved.save(@backlog.changes_in(slots), @discards_list) catch e {
     if not @is_failing { Log.line("couldn't save, and will keep trying: {e}") }
     @is_failing = true
     return false
@@ -27,12 +46,17 @@ pub fn Saver.save(edit self, slots: [Slot]) -> Bool {
 
   @backlog.finish_saving(slots)
   @is_failing = false
+  @discards_list = false
   true
 }
 
-// Saves the changes that have waited longest. Returns true if that worked, and more are waiting.
+// Saves the changes that have waited longest, or else the date if that's due. Returns true if that
+// worked, and more are waiting.
 pub fn Saver.save_some(edit self) -> Bool {
   @backlog.add_all(Inbox.take_all())
   slots = @backlog.oldest(max_changes_per_save)
-  not slots.is_empty() and @save(slots) and not @backlog.is_empty()
+  is_date_due = saved.has_list() and saved.is_date_due(saved.last_saved(), Clock.now())
+  (not slots.is_empty() or is_date_due or @discards_list)
+    and @save(slots)
+    and not @backlog.is_empty()
 }

@@ -14,7 +14,6 @@ import ./backlog { Backlog, Change }
 import ./directory { Directory, Now }
 import ./instance { Name, Slot }
 import ./protocol { Command, Reply, Tag }
-import ./saved
 import ./saver { Inbox, Saver }
 import ./senders
 import ./silence { Uptime }
@@ -48,12 +47,20 @@ data Outcome { senders: List<Sender>, reply: Reply }
 locked port SaveQueue = queue.Queue<Unsaved> { handle }
 locked port OutcomeQueue = queue.Queue<Outcome> { handle }
 
+// The Saver goes to the store's core once the socket is open. So a start that can't listen saves
+// nothing, and counts as downtime.
+locked port Handover = queue.Queue<Saver> { handle }
+
 fn save_queue(take request: queue.Request<Unsaved>) -> queue.Response<Unsaved> {
   SaveQueue.handle(request)
 }
 
 fn outcome_queue(take request: queue.Request<Outcome>) -> queue.Response<Outcome> {
   OutcomeQueue.handle(request)
+}
+
+fn handover(take request: queue.Request<Saver>) -> queue.Response<Saver> {
+  Handover.handle(request)
 }
 
 type Server {
@@ -71,9 +78,10 @@ type Server {
 pub fn serve(address: net.Address, allowed: [addr.Net]) {
   with SaveQueue = queue.Queue<Unsaved>.new(max_unsaved),
       OutcomeQueue = queue.Queue<Outcome>.new(1),
+      Handover = queue.Queue<Saver>.new(1),
       Inbox = Backlog.new() {
     // The store is kept up on core 0, which is main's.
-    cores.each(2, core => if core == 0 { keep_saving() } else { run_socket(address, allowed) })
+    cores.each(2, core => if core == 0 { keep_saving() } else { start(address, allowed) })
   }
 }
 
@@ -84,7 +92,8 @@ fn keep_saving() {
     last queue.pop_many<Unsaved>(_, _) returned :ok(batch) and drains == batch
   }
 
-  var saver = Saver.new(), next_save = Clock.monotonic() + save_interval
+  :ok(resumed) = take queue.pop(handover) else return
+  var saver = resumed, next_save = Clock.monotonic() + save_interval
   while not tasks.is_canceled() {
     // With no time at all, this wouldn't even take the drains that are waiting.
     time_left = max(next_save - Clock.monotonic(), 1ms)
@@ -119,19 +128,24 @@ fn report(batch: [Unsaved], reply: Reply) {
   _ = queue.put(outcome_queue, Outcome { senders, reply })
 }
 
-fn run_socket(address: net.Address, allowed: [addr.Net]) {
-  claim never uses files
-
+fn start(address: net.Address, allowed: [addr.Net]) {
   socket = net.listen_udp(address.host, address.port)
   port = LocalPort.of_socket(socket) else panic("an open UDP socket has a port")
-  Console.line("listening on {address.line_with_port(port)}")
+  (directory, resumed) = saver.resume()
+  _ = queue.put(handover, resumed)
 
+  Console.line("listening on {address.line_with_port(port)}")
+  run_socket(socket, allowed, directory)
+}
+
+fn run_socket(socket: net.Socket, allowed: [addr.Net], take directory: Directory) {
+  claim never uses files
+
+  var server = Server { socket, allowed, directory, started: Clock.monotonic() }
   (was_told_to_stop, _) = tasks.all(
     () => {
-      was_canceled = tasks.cancel_when(
-        () => answer_requests(socket, allowed),
-        () => { _ = Signal.wait_for_term() },
-      )
+      was_canceled =
+        tasks.cancel_when(() => server.answer_requests(), () => { _ = Signal.wait_for_term() })
       queue.close(save_queue)
       was_canceled
     },
@@ -151,13 +165,12 @@ fn send_outcomes(socket: net.Socket) {
 }
 
 // Returns true once the task is canceled, or false if the socket fails.
-fn answer_requests(socket: net.Socket, allowed: [addr.Net]) -> Bool {
-  var server = Server { socket, allowed, directory: saved.load(), started: Clock.monotonic() }
+fn Server.answer_requests(edit self) -> Bool {
   while not tasks.is_canceled() {
-    _ = server.catch_up()
-    server.sweep_if_due()
-    if not server.receive() { return false }
-    server.answer_lookups()
+    _ = @catch_up()
+    @sweep_if_due()
+    if not @receive() { return false }
+    @answer_lookups()
   }
 
   true
