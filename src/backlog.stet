@@ -6,37 +6,54 @@ must not panic
 
 import ./instance { Record, Slot }
 
-// All that's now to be saved of a slot.
-pub data Change { slot: Slot, record: Record }
+// `record` is all that's now to be saved of the slot. `was_vacant` says that there was nothing
+// before.
+pub data Change { slot: Slot, record: Record, was_vacant: Bool = false }
 
-// The slots are in the order that they began to wait.
-pub type Backlog { records: Map<Slot, Record> = Map() }
+data Entry { record: Record, was_vacant: Bool }
+
+// No slot is moved back in the line while it waits.
+pub type Backlog { entries: Map<Slot, Entry> = Map() }
 
 pub fn Backlog.new() -> Backlog { Backlog {} }
 
-pub fn Backlog.is_empty(self) -> Bool { @records.is_empty() }
+pub fn Backlog.is_empty(self) -> Bool { @entries.is_empty() }
 
-pub fn Backlog.add(edit self, take change: Change) {
-  Change { slot, record } = take change
-  @records[slot] = record
+// An instance that comes and goes between two saves leaves nothing behind. Otherwise the backlog
+// would grow for as long as the disk was out.
+pub fn Backlog.add(edit self, change: Change) {
+  was_vacant = @entries.get(change.slot)?.was_vacant else change.was_vacant
+  if was_vacant and change.record == (Record {}) {
+    @entries.swap_remove(change.slot)
+  } else {
+    @entries[change.slot] = Entry { record: change.record, was_vacant }
+  }
 }
 
 pub fn Backlog.take_all(edit self) -> Backlog { replace(edit self, Backlog {}) }
 
 pub fn Backlog.add_all(edit self, later: Backlog) {
-  for slot, record in later.records { @add(Change { slot, record }) }
+  for slot, entry in later.entries {
+    @add(Change { slot, record: entry.record, was_vacant: entry.was_vacant })
+  }
 }
 
 pub fn Backlog.oldest(self, limit: Size) -> List<Slot> {
-  List.filled_by(min(limit, @records.size), at => copy @records.key_at(at))
+  List.filled_by(min(limit, @entries.size), at => copy @entries.key_at(at))
 }
 
 // Returns what's waiting for these slots. It stays in the backlog until `finish_saving`.
-pub fn Backlog.changes_in(self, slots: [Slot]) -> List<Change> {
-  slots.filter_map(slot => Change { slot, record: try @records.get(slot) })
+pub fn Backlog.begin_saving(edit self, slots: [Slot]) -> Map<Slot, Record> {
+  var records = Map<Slot, Record>()
+  for slot in slots {
+    edit entry = @entries.get(slot) else continue
+    entry.was_vacant = false  // Even a save that fails may reach the disk.
+    records[slot] = entry.record
+  }
+
+  records
 }
 
-pub fn Backlog.finish_saving(edit self, slots: [Slot]) {
-  saved = Set.of(slots)
-  @records.retain((slot, _) => not saved.has(slot))
+pub fn Backlog.finish_saving(edit self, saved: Map<Slot, Record>) {
+  @entries.retain((slot, _) => not saved.has(slot))
 }

@@ -342,6 +342,10 @@ pub fn Directory.record_of(self, slot: Slot) -> Record {
   Record { listed: @listed_in(slot), drained: @tombstones.get(slot)?.started }
 }
 
+pub fn Directory.is_vacant(self, slot: Slot) -> Bool {
+  not @pulses.has(slot) and not @tombstones.has(slot)
+}
+
 fn Directory.listed_in(self, slot: Slot) -> Listed? {
   Listed {
     started: (try @pulses.get(slot)).stamp.started,

@@ -3,9 +3,8 @@
 import server/rules
 import server/saved_state
 import server/store
-import ./backlog { Change }
 import ./directory { Directory }
-import ./instance { Address, Drain, Listed, Name, Slot, UnixMs }
+import ./instance { Address, Drain, Listed, Name, Record, Slot, UnixMs }
 
 // While there's a list, the date is saved this often, so that a start can tell how long it was
 // down.
@@ -55,24 +54,24 @@ pub fn load(discards_list: Bool) -> Directory {
   directory
 }
 
-// Returns once the changes and the date are on disk. If `discards_list`, the list that was there
+// Returns once the records and the date are on disk. If `discards_list`, the list that was there
 // goes.
-pub fn save(changes: [Change], discards_list: Bool) {
+pub fn save(records: Map<Slot, Record>, discards_list: Bool) {
   database.change(rules.no_caller(), (state, tx) => {
     if discards_list { state.instances.clear() }
-    for change in changes { state.apply(change) }
+    for slot, record in records { state.put(slot, record) }
     state.last_saved = tx.now
   })
 }
 
-fn State.apply(edit self, change: Change) {
-  key = key_of(change.slot)
-  match change.record.listed {
+fn State.put(edit self, slot: Slot, record: Record) {
+  key = key_of(slot)
+  match record.listed {
     some(listed) => @instances.put(key, listed)
     none => @instances.remove(key)
   }
 
-  match change.record.drained {
+  match record.drained {
     some(started) => @drains.put(key, Drained { started })
     none => @drains.remove(key)
   }

@@ -1,6 +1,6 @@
 // Brings the disk up to date with the directory. The socket's core notes each change, which never
 // waits, and one Saver on the store's core writes them.
-import ./backlog { Backlog, Change }
+import ./backlog { Backlog }
 import ./directory { Directory }
 import ./instance { Slot }
 import ./saved
@@ -38,13 +38,14 @@ pub fn Saver.save(edit self, slots: [Slot]) -> Bool {
   claim if result { last saved.save returned _ }
 
   @backlog.add_all(Inbox.take_all())
-  saved.save(@backlog.changes_in(slots), @discards_list) catch e {
+  records = @backlog.begin_saving(slots)
+  saved.save(records, @discards_list) catch e {
     if not @is_failing { Log.line("couldn't save, and will keep trying: {e}") }
     @is_failing = true
     return false
   }
 
-  @backlog.finish_saving(slots)
+  @backlog.finish_saving(records)
   @is_failing = false
   @discards_list = false
   true

@@ -204,8 +204,8 @@ fn Server.sweep_if_due(edit self) {
   @next_sweep = now + sweep_interval
 }
 
-fn Server.note_change(self, slot: Slot) {
-  Inbox.add(Change { slot, record: @directory.record_of(slot) })
+fn Server.note_change(self, slot: Slot, was_vacant: Bool = false) {
+  Inbox.add(Change { slot, record: @directory.record_of(slot), was_vacant })
 }
 
 // Handles the datagrams that have arrived, after waiting for one if there's nothing else to do.
@@ -265,13 +265,15 @@ fn Server.run(edit self, command: Command, sender: Sender) -> Reply? {
   match command {
     :up(heartbeat) => {
       now = @catch_up()
-      if @directory.hear(heartbeat, now) { @note_change(heartbeat.slot) }
+      was_vacant = @directory.is_vacant(heartbeat.slot)
+      if @directory.hear(heartbeat, now) { @note_change(heartbeat.slot, was_vacant) }
       :ok
     }
     :drain(drain) => {
       now = @catch_up()
+      was_vacant = @directory.is_vacant(drain.slot)
       @directory.drain(drain, now)
-      @note_change(drain.slot)
+      @note_change(drain.slot, was_vacant)
       if queue.try_put(save_queue, Unsaved { slot: drain.slot, sender }) { none } else { :unsaved }
     }
     :find(service, caller) => {
