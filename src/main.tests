@@ -1,8 +1,9 @@
 // These tests run the real main on a simulated network and clock.
 import tasks
 import server/scenarios {
-  DiskFault, checkpoint, kill, move_clock, power_loss, read_file_bytes, run_command, send_sigterm,
-  set_disk_fault, start, start_command, stored_rows, udp_connect_to, wait, write_bytes, write_file,
+  DiskFault, checkpoint, count_writes_containing, kill, move_clock, power_loss, read_file_bytes,
+  run_command, send_sigterm, set_disk_fault, start, start_command, stored_rows, udp_connect_to,
+  wait, write_bytes, write_file,
 }
 import ./model { Beat, Instance, Lookup, Model, Service, Zone }
 
@@ -584,6 +585,126 @@ test "restarts in a long outage keep the list" {
 
     wait(20m)
     expect find("web-1") == "STALE t 5\n{five}"
+  })
+}
+
+fn first_host(lines: Str) -> Int {
+  lines.trim_prefix("10.0.0.").cut(':').0.to_int() else panic("not an instance's line")
+}
+
+test "an instance whose drain was confirmed just before a crash isn't restored" {
+  how: Stop = each(:sigkill, :power_failure)
+  with_fleet(five => {
+    host = first_host(five)
+    late = heartbeat(host)
+    expect send(drain(host)) == "OK t\n"
+    restart(how)
+
+    reply = find("web-1")
+    expect reply.starts_with("STALE t 5\n{five.cut('\n').1 else panic("five lines")}")
+    expect not reply.contains("10.0.0.{host}:80")
+    expect send(late) == "ERR t drained\n"
+  })
+}
+
+test "an instance that dies during a restart is dropped, and stays dropped" {
+  with_fleet(five => {
+    dead = first_host(five)
+    restart(:sigterm)
+    expect find("web-1") == "STALE t 5\n{five}"
+
+    keep_alive(fleet.filter(host => host != dead), 12s)
+    reply = find("web-1")
+    expect reply.starts_with("FRESH t 5\n") and not reply.contains("10.0.0.{dead}:80")
+
+    restart(:sigterm)
+    expect find("web-1") == reply.replace("FRESH", "STALE")
+  })
+}
+
+test "an instance is restored with its latest zone, capacity and start" {
+  with_fleet(_ => {
+    expect send(heartbeat(1, zone: "west", capacity: 7)) == "OK t\n"
+    expect send(heartbeat(2, started: 5)) == "OK t\n"
+    keep_alive(fleet[2..], 6s)
+    restart(:sigkill)
+
+    expect send("FIND t search web-1 west 1") == "STALE t 1\n10.0.0.1:80 west 7\n"
+    expect send(heartbeat(1, started: 0)) == "ERR t outdated\n"
+    expect send(heartbeat(2, started: 4)) == "ERR t outdated\n"
+  })
+}
+
+test "an instance that arrives during a disk fault is offered at once, and saved afterward" {
+  fault: DiskFault = each(:slow(20s), :full, :error)
+  with_fleet(_ => {
+    set_disk_fault(fault)
+    for second in 0..13 {
+      if second == 10 { set_disk_fault(:ok) }
+      expect send("UP t mail 10.0.1.1:25 1 {now()} east 10") == "OK t\n"
+      expect send("FIND t mail web-1 east 1") == "FRESH t 1\n10.0.1.1:25 east 10\n"
+      keep_alive(fleet, 2s)
+    }
+
+    restart(:sigkill)
+    expect send("FIND t mail web-1 east 1") == "STALE t 1\n10.0.1.1:25 east 10\n"
+  })
+}
+
+test "a stop saves what a disk fault has held back" {
+  with_server(() => {
+    keep_alive([1, 2], 2s)
+    set_disk_fault(:error)
+    expect send(drain(1)) == "ERR t unsaved\n"
+    keep_alive([2, 3], 2s)
+
+    set_disk_fault(:ok)
+    restart(:sigterm)
+    expect offered() == "STALE 2 3"
+  })
+}
+
+test "a heartbeat that changes nothing writes nothing" {
+  with_server(() => {
+    keep_alive([1], 2s)
+    writes = count_writes_containing("")
+    expect count_writes_containing("10.0.0.1:80") == 1
+
+    keep_alive([1], 40s)
+    expect count_writes_containing("") == writes
+  })
+}
+
+test "a drained instance isn't restored once its drain is forgotten" {
+  was_saved = each(true, false)
+  with_new_server(() => {
+    keep_alive([1, 2], 2s)
+    if not was_saved { set_disk_fault(:error) }
+    expect send(drain(1)) == if was_saved { "OK t\n" } else { "ERR t unsaved\n" }
+    wait(13h, jumps: 10)
+
+    set_disk_fault(:ok)
+    wait(5s)
+    expect stored_rows("drains").is_empty()
+    restart(:power_failure)
+    expect offered() == "STALE 2"
+  })
+}
+
+// This runs many times, with a crash, a power loss or a disk fault at each step of the saves.
+test "whatever fails, the list is kept, and a confirmed drain's instance stays off it" {
+  with_new_server(() => {
+    keep_alive([1, 2], 2s)
+    replies = simulate(() => {
+      requests = [heartbeat(1, capacity: 7), drain(1), heartbeat(2, capacity: 7)]
+      sent = tasks.map_index(3, i => send(requests[i], "client-{i}"))
+      wait(1s)
+      sent
+    })
+
+    restart(:power_failure)
+    listed = offered()
+    expect listed == "STALE 2" or (listed == "STALE 1 2" and replies[1] != "OK t\n")
   })
 }
 
