@@ -9,6 +9,7 @@ import pathlib
 import shutil
 import subprocess
 import sys
+import time
 
 from run import ask, connect, directory, drain, expect_all, find, up
 
@@ -68,7 +69,27 @@ def check_only_confirmations_wait(calls):
         expect_all([drain(FLEET[0])], ["OK"])
 
 
+def check_saving_catches_up():
+    with directory("caught up", is_killed=True) as process:
+        with hanging(process, "fsync,fdatasync") as has_hung:
+            expect_all([up(FLEET[0])], ["OK"])
+            for _ in range(100):
+                if has_hung():
+                    break
+                time.sleep(0.1)
+            assert has_hung()
+
+            expect_all([up(number) for number in FLEET], ["OK"])
+            assert ask([find()])[0][1] == "5"
+
+        time.sleep(6)
+
+    with directory("caught up"):
+        assert ask([find()])[0][:2] == ["STALE", "5"]
+
+
 if __name__ == "__main__":
     # Each way that the store uses the disk. %file is every call that takes a file's name.
     for calls in ["fsync", "fdatasync", "/^pwrite", "ftruncate", "%file"]:
         check_only_confirmations_wait(calls)
+    check_saving_catches_up()

@@ -16,16 +16,18 @@ WINDOW = 100  # How many requests are in flight at once, which a socket's buffer
 
 
 @contextlib.contextmanager
-def directory(data):
+def directory(data, is_killed=False):
     command = [os.environ["PROGRAM"], "--listen", f"127.0.0.1:{PORT}", "--data", data]
     process = subprocess.Popen(command, stdout=subprocess.PIPE)
     try:
         assert process.stdout.readline().startswith(b"listening on ")
         yield process
-        process.terminate()
-        assert process.wait(30) == 0
+        if not is_killed:
+            process.terminate()
+            assert process.wait(30) == 0
     finally:
         process.kill()
+        process.wait()
 
 
 def connect():
@@ -69,9 +71,9 @@ def slot(number, service=None):
     return f"{number // 10_000 if service is None else service:0128} {address}"
 
 
-def up(number, service=None):
+def up(number, service=None, started=STARTED):
     now = int(time.time() * 1000)
-    return f"UP {slot(number, service)} {STARTED} {now} {number % 3:032} 1000000"
+    return f"UP {slot(number, service)} {started} {now} {number % 3:032} 1000000"
 
 
 def drain(number):
