@@ -50,6 +50,8 @@ None is open. The owner has settled these, and README.md gives the limits that 2
 - While there's a list, the date is saved once a minute. A list is too old 61 minutes after its last
   save, so a start that can't listen, or a disk fault that lasts until the stop, counts as downtime.
 - Once the server has started, only a drain's `OK` waits for the disk, even if that has hung.
+- Every listed instance can wait for its drain's `OK` at once. But while 10,000 other drains, such as
+  repeats, are waiting for the disk, a drain gets `unsaved`. It's saved later all the same.
 - When 1,000 lookups are waiting, more are dropped with no reply. Announcements don't wait behind them.
 - The exit code is 2 for a bad option, 3 if the data is in use, 4 if it's damaged, and 1 for any other
   failure.

@@ -199,6 +199,11 @@ pub fn Directory.drain(edit self, drain: Drain, now: Now) fails Refusal {
   @bury(drain, now.uptime)
 }
 
+// Whether the drain's own instance is listed.
+pub fn Directory.is_listed(self, drain: Drain) -> Bool {
+  @pulses.get(drain.slot)?.stamp.started == drain.started
+}
+
 // Takes up a drain that was saved before a restart.
 pub fn Directory.restore(edit self, drain: Drain) {
   claim @has_buried(drain, 0s, old self)

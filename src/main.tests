@@ -901,6 +901,27 @@ test "a drain that there's no room to queue for the disk takes effect, and isn't
   })
 }
 
+test "more listed instances than that can drain at once, and each drain is confirmed" {
+  with_new_server(() => {
+    // These come too slowly to be renewed, but a mass silence keeps most of them listed.
+    udp_connect_to("many", 8090)
+    for number in 0..10_500 {
+      _ = write_bytes("many", "UP t s{number} 10.0.0.1:80 1 {now()} east 1", 1ms)
+    }
+
+    wait(2m)
+    expect send(heartbeat(1)) == "OK t\n" and stored_rows("instances").size > 10_100
+
+    set_disk_fault(:slow(10m))
+    drain_many(0, 10_500)
+    expect send(drain(1), "last") == ""
+
+    set_disk_fault(:ok)
+    wait(10m, jumps: 10)
+    expect send("", "last") == "OK t\n"
+  })
+}
+
 // ## Exit codes
 
 test "a bad option exits with 2, and is named" {

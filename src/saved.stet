@@ -64,16 +64,17 @@ pub fn save(records: Map<Slot, Record>, discards_list: Bool) {
   })
 }
 
+// The store counts even the removal of a row that isn't there as an edit.
 fn State.put(edit self, slot: Slot, record: Record) {
   key = key_of(slot)
   match record.listed {
     some(listed) => @instances.put(key, listed)
-    none => @instances.remove(key)
+    none => if @instances.has(key) { @instances.remove(key) }
   }
 
   match record.drained {
     some(started) => @drains.put(key, Drained { started })
-    none => @drains.remove(key)
+    none => if @drains.has(key) { @drains.remove(key) }
   }
 }
 

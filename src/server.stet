@@ -11,7 +11,7 @@ import queue
 import tasks
 import server/config
 import ./backlog { Backlog, Change }
-import ./directory { Directory, Now }
+import ./directory { Directory, Limits, Now }
 import ./instance { Name, Slot }
 import ./protocol { Command, Reply, Tag }
 import ./saver { Inbox, Saver }
@@ -29,8 +29,13 @@ const lookup_turn = 1ms
 const max_waiting_lookups = 1000
 
 // These keep each change to the store small.
-const max_unsaved = 10_000
+const max_drains_per_save = 10_000
 const max_forgotten_per_sweep = 10_000
+
+// Every listed instance has room to wait for the disk at once. Other drains, such as repeats, are
+// extra, and could come in any number.
+const max_extra_drains = 10_000
+const max_unsaved = Limits {}.instances + max_extra_drains
 
 // Where a reply goes.
 data Sender { peer: net.Peer, tag: Tag }
@@ -38,7 +43,7 @@ data Sender { peer: net.Peer, tag: Tag }
 data Lookup { service: Name, caller: Caller, sender: Sender }
 
 // A drain that has taken effect, and who is waiting to hear that it's on disk.
-data Unsaved { slot: Slot, sender: Sender }
+data Unsaved { slot: Slot, sender: Sender, is_extra: Bool }
 
 // What to tell those who were waiting for one save.
 data Outcome { senders: List<Sender>, reply: Reply }
@@ -46,6 +51,15 @@ data Outcome { senders: List<Sender>, reply: Reply }
 // Drains go to the store's core by the first queue, and their outcomes come back by the second.
 locked port SaveQueue = queue.Queue<Unsaved> { handle }
 locked port OutcomeQueue = queue.Queue<Outcome> { handle }
+
+// How many of the drains in the SaveQueue are extra.
+locked port ExtraDrains = Tally { add, count }
+
+type Tally { total: Int = 0 }
+
+fn Tally.add(edit self, amount: Int) { @total += amount }
+
+fn Tally.count(self) -> Int { @total }
 
 // The Saver goes to the store's core once the socket is open. So a start that can't listen saves
 // nothing, and counts as downtime.
@@ -78,6 +92,7 @@ type Server {
 pub fn serve(address: net.Address, allowed: [addr.Net]) {
   with SaveQueue = queue.Queue<Unsaved>.new(max_unsaved),
       OutcomeQueue = queue.Queue<Outcome>.new(1),
+      ExtraDrains = Tally {},
       Handover = queue.Queue<Saver>.new(1),
       Inbox = Backlog.new() {
     // The store is kept up on core 0, which is main's.
@@ -97,7 +112,7 @@ fn keep_saving() {
   while not tasks.is_canceled() {
     // With no time at all, this wouldn't even take the drains that are waiting.
     time_left = max(next_save - Clock.monotonic(), 1ms)
-    match tasks.limit_waits(time_left, () => queue.pop_many(save_queue, max_unsaved)) {
+    match tasks.limit_waits(time_left, () => queue.pop_many(save_queue, max_drains_per_save)) {
       :ok(batch) => save_drains(edit saver, batch)
       :not_yet => {}
       :done => break
@@ -117,6 +132,7 @@ fn save_drains(edit saver: Saver, batch: [Unsaved]) {
   claim before report(reported, _) { reported == batch }
   claim before Saver.save(_, slots) { slots == batch.map(unsaved => unsaved.slot) }
 
+  ExtraDrains.add(-batch.count(unsaved => unsaved.is_extra))
   is_saved = saver.save(batch.map(unsaved => unsaved.slot))
   report(batch, if is_saved { :ok } else { :unsaved })
 }
@@ -272,9 +288,10 @@ fn Server.run(edit self, command: Command, sender: Sender) -> Reply? {
     :drain(drain) => {
       now = @catch_up()
       was_vacant = @directory.is_vacant(drain.slot)
+      is_extra = not @directory.is_listed(drain)
       @directory.drain(drain, now)
       @note_change(drain.slot, was_vacant)
-      if queue.try_put(save_queue, Unsaved { slot: drain.slot, sender }) { none } else { :unsaved }
+      if queue_drain(Unsaved { slot: drain.slot, sender, is_extra }) { none } else { :unsaved }
     }
     :find(service, caller) => {
       if @lookups.size < max_waiting_lookups {
@@ -285,6 +302,16 @@ fn Server.run(edit self, command: Command, sender: Sender) -> Reply? {
     }
     :malformed => :malformed
   }
+}
+
+// Returns false if too many drains are waiting already.
+fn queue_drain(unsaved: Unsaved) -> Bool {
+  if ExtraDrains.count() >= max_extra_drains or not queue.try_put(save_queue, unsaved) {
+    return false
+  }
+
+  if unsaved.is_extra { ExtraDrains.add(1) }
+  true
 }
 
 // A reply that can't be sent is like one that the network lost, and its sender will ask again.
