@@ -1,7 +1,13 @@
 # Notes
 
 ## Questions about the spec
-None is open. The owner has settled these, and README.md gives the limits that 2 and 6 to 9 set.
+One is open:
+- **Do newcomers count toward "most" of a restored list (rule 11)?** They do, as in the usual rules for
+  silence. So if 27 of 30 restored instances go unheard and 24 or more new ones are heard, replies turn
+  fresh and the 27 are dropped. The alternative is to count only the restored ones, which would offer
+  dead instances for ten minutes whenever a fleet is replaced during a restart.
+
+The owner has settled the rest, and README.md gives the limits that 2 and 6 to 9 set.
 1. **Most of which instances?** Those of all services together, since the directory suspects *its
    own* network. If one small service dies while the others are heard, it's dropped.
 2. **How long is a silence distrusted?** For as long as nobody is heard. If a minority is heard for
@@ -52,6 +58,8 @@ None is open. The owner has settled these, and README.md gives the limits that 2
 - Once the server has started, only a drain's `OK` waits for the disk, even if that has hung.
 - Every listed instance can wait for its drain's `OK` at once. But while 10,000 other drains, such as
   repeats, are waiting for the disk, a drain gets `unsaved`. It's saved later all the same.
+- If the list's discard or its last changes can't be saved, the directory still starts or stops as
+  usual, and logs that it couldn't save.
 - When 1,000 lookups are waiting, more are dropped with no reply. Announcements don't wait behind them.
 - The exit code is 2 for a bad option, 3 if the data is in use, 4 if it's damaged, and 1 for any other
   failure.

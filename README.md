@@ -89,8 +89,8 @@ old. It's discarded for good, and the drains are kept. If the clock has gone bac
 - **Callers share one line of lookups.** One that floods it costs the others their replies.
 
 ## What's proved
-These are about one run of the process, and about rules that are given the time. They take std's
-word for which IP address and port a text names.
+These are about rules that are given the time, and apart from those on restarts, about one run of the
+process. They take std's word for which IP address and port a text names.
 
 **Drains** (src/directory.stet, src/directory_runs.stet)
 - While an accepted drain is remembered, its address is only offered for an instance that started
@@ -103,14 +103,26 @@ word for which IP address and port a text names.
 **Silence** (the same files)
 - A heartbeat is accepted exactly when none of `drained`, `outdated`, `clock` and `full` applies.
   Only an accepted heartbeat counts as hearing from a listed instance, and only from its own.
-- Only a check for silence changes whether the list is stale, by the times given above.
-  While the list is fresh, it drops exactly those silent for 10 seconds. So after a check, no fresh
+- Once a heartbeat has been accepted, only a check for silence changes whether the list is stale, by
+  the times given above. While the list is fresh, it drops exactly those silent for 10 seconds. So after a check, no fresh
   answer has such an instance, whatever else was heard or refused.
 - If everyone falls silent within 5 seconds of each other, no later check changes any subset, and
   from 5 seconds on they mark it stale.
 - Once a check finds that most of those heard in the last 10 seconds have been silent for 5, the list
   is stale and no check drops anyone for 10 minutes, for as long as most of the list is silent.
-- After a start, no answer is fresh until a heartbeat has been accepted.
+
+**Restarts** (the same files, and src/saved.stet)
+- The rules report every change to an instance's `started`, zone or capacity, every arrival and drop,
+  and every drain that's made or forgotten. A heartbeat that changes none of those isn't reported.
+- Given an exact copy of those, in any order, a restart gives each caller the same subset.
+- From a drain on, what there is to save of its address doesn't have its instance, even once the drain
+  is forgotten, unless a heartbeat from that instance is accepted.
+- After a start, no answer is fresh for 5 seconds, nor until a heartbeat has been accepted. For 10
+  minutes none is fresh for as long as most of the listed instances haven't been heard since the start.
+- A list that was last saved up to 61 minutes ago, or in the future, doesn't count as too old. One that
+  was last saved 62 minutes ago or more does.
+
+That the disk gets the copy and the date, and that a start reads them, is only tested.
 
 **Subsets** (src/subset.stet)
 - The same instances give a caller the same subset, in whatever order they were listed. A heartbeat
@@ -130,6 +142,8 @@ word for which IP address and port a text names.
 **The server** (src/server.stet)
 - The task that saves drains only says `OK` if its latest save succeeded, and a drain isn't
   confirmed as it's received. That the save then has the drain on disk is only tested.
+- A drain or a heartbeat's news is noted for saving, and a change only leaves the backlog as saved
+  after a save that had it has succeeded.
 - The code that reads and answers datagrams uses no files. That the store can't hold it up is only
   tested.
 - A check for silence that's due is made before a heartbeat or a drain is handled.
@@ -143,6 +157,9 @@ word for which IP address and port a text names.
 - The rest of the server: that it checks for silence each second and before lookups, ignores other
   networks, exits with the right codes, and keeps a confirmed drain through crashes, power failures
   and disk faults (src/main.tests).
+- That the list outlasts SIGTERM, crashes and disk faults, that saving catches up, that a list that's
+  too old goes for good, and that a repeated heartbeat writes nothing (src/main.tests,
+  src/backlog.tests). test/saved_list.py restarts the real build at the full limits.
 - That a long pause of the process counts as a mass silence (test/pause.py).
 - That heartbeats and lookups are answered while the disk hangs (test/hung_disk.py, which is skipped
   without strace).
@@ -150,5 +167,6 @@ word for which IP address and port a text names.
 - That a restart leaves room for the instances that were listed (src/comparison.tests,
   test/restart.py).
 
-Measured by hand, the server uses about 200 MB at the limits, and a lookup among 10,000 instances
-takes about 0.6 ms.
+Measured by hand, the server uses about 250 MB at the limits and starts in about 2 seconds, and a
+lookup among 10,000 instances takes about 0.6 ms. Data from the build that only saved drains opens with
+its drains and an empty list. That build refuses data that this one has saved to.

@@ -22,6 +22,12 @@ pub fn Backlog.is_empty(self) -> Bool { @entries.is_empty() }
 // An instance that comes and goes between two saves leaves nothing behind. Otherwise the backlog
 // would grow for as long as the disk was out.
 pub fn Backlog.add(edit self, change: Change) {
+  claim @entries.get(change.slot)?.record == change.record
+    or (change.record == (Record {}) and not @entries.has(change.slot))
+  claim every slot: Slot {
+    slot == change.slot or @entries.get(slot) == old @entries.get(slot)
+  }
+
   was_vacant = @entries.get(change.slot)?.was_vacant else change.was_vacant
   if was_vacant and change.record == (Record {}) {
     @entries.swap_remove(change.slot)
@@ -44,6 +50,10 @@ pub fn Backlog.oldest(self, limit: Size) -> List<Slot> {
 
 // Returns what's waiting for these slots. It stays in the backlog until `finish_saving`.
 pub fn Backlog.begin_saving(edit self, slots: [Slot]) -> Map<Slot, Record> {
+  claim every slot: Slot {
+    result.get(slot) == if slots.has(slot) { old @entries.get(slot)?.record } else { none }
+  }
+
   var records = Map<Slot, Record>()
   for slot in slots {
     edit entry = @entries.get(slot) else continue

@@ -50,6 +50,7 @@ pub type Directory {
 }
   claim every slot: Slot { (@listing_in(slot) is not none) == @pulses.has(slot) }
   claim every drain in @drains { @remembers(drain) and @honors(drain) }
+  claim every slot, tombstone in @tombstones { @honors(Drain { slot, started: tombstone.started }) }
 
 spec fn Directory.listing_in(self, slot: Slot) -> Listing? {
   (try @listings.get(slot.service)).get(slot.address)
@@ -82,6 +83,7 @@ spec fn Directory.differs_only_in(self, slot: Slot, before: Directory) -> Bool {
 pub fn Directory.new(limits: Limits = Limits {}) -> Directory {
   claim result.pulses.is_empty() and result.tombstones.is_empty() and result.limits == limits
   claim result.trust == :doubting(0s, 5s) and result.last_turned_away is none
+  claim not result.has_heard
 
   Directory { limits }
 }
@@ -112,7 +114,13 @@ pub fn Directory.hear(edit self, heartbeat: Heartbeat, now: Now) -> Bool fails R
   claim @differs_only_in(heartbeat.slot, old self)
   claim if fails { identical(@pulses, old @pulses) }
 
-  // Only a review decides whether the list is stale.
+  // So a heartbeat with news is saved, and one without isn't.
+  claim if succeeds {
+    result == (@record_of(heartbeat.slot) != (old self).record_of(heartbeat.slot))
+  }
+
+  // Once one heartbeat has been accepted, only a review decides whether the list is stale.
+  claim @has_heard == (succeeds or old @has_heard)
   claim @trust == old @trust and @limits == old @limits and @drains == old @drains
   claim @last_turned_away == if is_turned_away { now.uptime } else { old @last_turned_away }
 
@@ -148,6 +156,8 @@ pub fn Directory.hear(edit self, heartbeat: Heartbeat, now: Now) -> Bool fails R
 
 // Returns true if the slot now has another instance or another listing.
 fn Directory.list(edit self, slot: Slot, pulse: Pulse, listing: Listing) -> Bool {
+  proved require not @remembers(Drain { slot, started: pulse.stamp.started })
+
   is_same_instance = @pulses.get(slot)?.stamp.started == pulse.stamp.started
   @pulses[slot] = pulse
   if @listings.get(slot.service)?.get(slot.address) == listing { return not is_same_instance }
@@ -226,8 +236,8 @@ spec fn Directory.has_buried(self, drain: Drain, now: Uptime, before: Directory)
     and @drains == before.drains + [drain]
     and @tombstones.get(drain.slot) == (Tombstone { started: latest, heard: now })
     and @differs_only_in(drain.slot, before)
-    and (@trust, @last_turned_away, @limits)
-      == (before.trust, before.last_turned_away, before.limits)
+    and (@trust, @has_heard, @last_turned_away, @limits)
+      == (before.trust, before.has_heard, before.last_turned_away, before.limits)
 }
 
 fn Directory.bury(edit self, drain: Drain, now: Uptime) {
@@ -254,6 +264,7 @@ pub fn Directory.forget_drains(edit self, now: Uptime, limit: Size) -> List<Slot
     == min(limit, old @tombstones.count((_, tombstone) => now - tombstone.heard >= 12h))
   claim identical(@listings, old @listings) and identical(@pulses, old @pulses)
   claim (@trust, @last_turned_away, @limits) == old (@trust, @last_turned_away, @limits)
+  claim @has_heard == old @has_heard
 
   var slots = @tombstones.filter((_, tombstone) => now - tombstone.heard >= drain_retention).keys()
   slots.truncate(limit)
@@ -304,11 +315,16 @@ pub fn Directory.review(edit self, now: Uptime) -> List<Slot> {
     }
   }
 
+  claim every slot: Slot {
+    result.has(slot) == (old @pulses.has(slot) and not @pulses.has(slot))
+  }
+
   // A review renews nobody.
   claim every slot, pulse in @pulses { old @pulses.get(slot) == pulse }
   claim if @trust is :doubting(_, _) { identical(@pulses, old @pulses) }
   claim @drains == old @drains and identical(@tombstones, old @tombstones)
   claim @last_turned_away == old @last_turned_away and @limits == old @limits
+  claim @has_heard == old @has_heard
 
   census = Census {
     listed: @pulses.size,
@@ -344,6 +360,10 @@ fn Directory.unlist(edit self, slot: Slot) {
 // ## Saving
 
 pub fn Directory.record_of(self, slot: Slot) -> Record {
+  claim result.listed?.started == @pulses.get(slot)?.stamp.started
+  claim result.listed?.listing == @listing_in(slot)
+  claim result.drained == @tombstones.get(slot)?.started
+
   Record { listed: @listed_in(slot), drained: @tombstones.get(slot)?.started }
 }
 
@@ -361,6 +381,16 @@ fn Directory.listed_in(self, slot: Slot) -> Listed? {
 // Takes up an instance that was saved before a restart, and counts its silence from the start. It
 // had room when it was listed, so it isn't asked for room again.
 pub fn Directory.relist(edit self, slot: Slot, listed: Listed) {
+  claim if (old self).remembers(Drain { slot, started: listed.started }) {
+    identical(self, old self)
+  } else {
+    @listing_in(slot) == listed.listing
+      and @pulses[slot] == (Pulse { stamp: Stamp { started: listed.started, sent: 0 }, heard: 0s })
+  }
+
+  claim @differs_only_in(slot, old self) and identical(@tombstones, old @tombstones)
+  claim @trust == old @trust and @has_heard == old @has_heard
+
   Listed { started, listing } = listed
   if @tombstones.get(slot) is some(tombstone) and started <= tombstone.started { return }
   _ = @list(slot, Pulse { stamp: Stamp { started, sent: 0 }, heard: 0s }, listing)

@@ -173,32 +173,6 @@ spec fn is_from(action: Action, slot: Slot) -> Bool {
     or (action is :drain(drain) and drain.slot == slot)
 }
 
-// Rule 6, after a restart, which loses the list. No answer is fresh until an instance is heard.
-pub fn unheard_directory_is_stale(
-  limits: Limits,
-  saved: [Drain],
-  events: [Event],
-  service: Name,
-  caller: Caller,
-) -> Bool {
-  claim result
-
-  var directory = Directory.new(limits)
-  for drain in saved {
-    invariant directory.pulses.is_empty() and directory.trust is :doubting(_, _)
-
-    directory.restore(drain)
-  }
-
-  for event in events {
-    invariant directory.pulses.is_empty() and directory.trust is :doubting(_, _)
-
-    if directory.apply(event) and event.action is :hear(_) { return true }
-  }
-
-  directory.find(service, caller).is_stale
-}
-
 // Rule 7. Once an instance has had no heartbeat accepted for 10 seconds, a review keeps it out of
 // every fresh reply, whatever else has been heard or refused.
 pub fn silent_instance_is_not_offered(
@@ -222,4 +196,175 @@ pub fn silent_instance_is_not_offered(
 
   _ = directory.review(now)
   directory.find(slot.service, caller).is_stale or not directory.offers(slot, caller)
+}
+
+// ## Restarts
+
+// Returns the slots that the server saves after an event.
+fn Directory.apply_and_report(edit self, event: Event) -> List<Slot> {
+  match event.action {
+    :hear(heartbeat) => {
+      has_news = @hear(heartbeat, event.now) catch _ { return [] }
+      if has_news { [copy heartbeat.slot] } else { [] }
+    }
+    :drain(drain) => {
+      @drain(drain, event.now) catch _ { return [] }
+      [copy drain.slot]
+    }
+    :review => @review(event.now.uptime)
+    :sweep(limit) => @forget_drains(event.now.uptime, limit)
+  }
+}
+
+// Rule 9. No record changes without being reported, so saving those keeps the disk's copy exact.
+pub fn every_change_is_reported(take directory: Directory, event: Event, slot: Slot) -> Bool {
+  claim result
+
+  before = directory.record_of(slot)
+  directory.apply_and_report(event).has(slot) or directory.record_of(slot) == before
+}
+
+// Does what a start does with the saved rows.
+fn restored(limits: Limits, drains: Map<Slot, UnixMs>, list: Map<Slot, Listed>) -> Directory {
+  claim result.trust == :doubting(0s, 5s) and not result.has_heard
+  claim every _, pulse in result.pulses { pulse.heard == 0s }
+  claim every slot: Slot {
+    result.tombstones.get(slot)?.started == drains.get(slot)
+      and result.listing_in(slot)
+        == if is_restorable(slot, drains, list) { list.get(slot)?.listing } else { none }
+  }
+
+  var directory = Directory.new(limits)
+  for slot, started in drains {
+    invariant directory.pulses.is_empty()
+    invariant directory.trust == :doubting(0s, 5s) and not directory.has_heard
+    invariant every each: Slot {
+      directory.tombstones.get(each)?.started
+        == if _rest.has(each) { none } else { drains.get(each) }
+    }
+
+    directory.restore(Drain { slot, started })
+  }
+
+  for slot, listed in list {
+    invariant directory.trust == :doubting(0s, 5s) and not directory.has_heard
+    invariant every _, pulse in directory.pulses { pulse.heard == 0s }
+    invariant every each: Slot { directory.tombstones.get(each)?.started == drains.get(each) }
+    invariant every each: Slot {
+      directory.listing_in(each)
+        == if not _rest.has(each) and is_restorable(each, drains, list) {
+          list.get(each)?.listing
+        } else {
+          none
+        }
+    }
+
+    directory.relist(slot, listed)
+  }
+
+  directory
+}
+
+spec fn is_restorable(slot: Slot, drains: Map<Slot, UnixMs>, list: Map<Slot, Listed>) -> Bool {
+  listed = list.get(slot) else return false
+  not (drains.get(slot) is some(drained) and listed.started <= drained)
+}
+
+// Rule 9. From an exact copy, whose rows may be in any order, each caller gets the same subset.
+pub fn restart_keeps_each_subset(
+  before: Directory,
+  drains: Map<Slot, UnixMs>,
+  list: Map<Slot, Listed>,
+  service: Name,
+  caller: Caller,
+) -> Bool {
+  proved require every slot: Slot {
+    before.record_of(slot) == (Record { listed: list.get(slot), drained: drains.get(slot) })
+  }
+
+  claim result
+
+  after = restored(before.limits, drains, list)
+  prove every address: Address {
+    after.listing_in(Slot { service, address }) == before.listing_in(Slot { service, address })
+  } by {
+    spec slot = Slot { service, address }
+    prove before.record_of(slot) == (Record { listed: list.get(slot), drained: drains.get(slot) })
+    prove is_restorable(slot, drains, list) == list.has(slot)
+  }
+
+  if before.listings.get(service) is some(a) and after.listings.get(service) is some(b) {
+    proof subset.is_steady(a, b, caller)
+  }
+
+  after.find(service, caller).offers == before.find(service, caller).offers
+}
+
+// Rule 10. From a drain on, no record of its slot has its instance, even once the drain has been
+// forgotten. That's unless a heartbeat is accepted from it, which rule 1 covers.
+pub fn drained_instance_is_never_saved(
+  take directory: Directory,
+  drain: Drain,
+  drained_at: Now,
+  events: [Event],
+) -> Bool {
+  claim result
+
+  directory.drain(drain, drained_at) catch _ { return true }
+  for event in events {
+    invariant directory.honors(drain)
+
+    if directory.apply(event) and event.action is :hear(heartbeat) {
+      if heartbeat.slot == drain.slot and heartbeat.stamp.started <= drain.started { return true }
+    }
+  }
+
+  listed = directory.record_of(drain.slot).listed else return true
+  listed.started > drain.started
+}
+
+// Rule 6, after a restart. No answer is fresh until an instance is heard.
+pub fn unheard_directory_is_stale(
+  limits: Limits,
+  drains: Map<Slot, UnixMs>,
+  list: Map<Slot, Listed>,
+  events: [Event],
+  service: Name,
+  caller: Caller,
+) -> Bool {
+  claim result
+
+  var directory = restored(limits, drains, list)
+  for event in events {
+    invariant not directory.has_heard
+
+    if directory.apply(event) and event.action is :hear(_) { return true }
+  }
+
+  directory.find(service, caller).is_stale
+}
+
+// Rule 11. For 10 minutes from a start, the list is stale for as long as most of it hasn't been
+// heard since then. For the first 5 seconds, it's stale whoever is heard.
+pub fn unheard_list_is_stale(
+  limits: Limits,
+  drains: Map<Slot, UnixMs>,
+  list: Map<Slot, Listed>,
+  events: [Event],
+  service: Name,
+  caller: Caller,
+) -> Bool {
+  proved require every event in events { 0s <= event.now.uptime < 10m }
+  claim result
+
+  var directory = restored(limits, drains, list)
+  for event in events {
+    invariant directory.trust is :doubting(since, until) and since >= 0s and until >= 5s
+
+    unheard = directory.pulses.count((_, pulse) => pulse.heard == 0s)
+    if event.now.uptime >= 5s and unheard <= directory.pulses.size / 2 { break }
+    _ = directory.apply(event)
+  }
+
+  directory.find(service, caller).is_stale
 }

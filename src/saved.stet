@@ -38,6 +38,9 @@ pub fn is_date_due(last_saved: Moment, now: Moment) -> Bool {
 
 // The directory may have gone on running for up to `dating_interval` after its last save.
 pub fn is_too_old(last_saved: Moment, now: Moment) -> Bool {
+  claim if now - last_saved <= 61m { not result }
+  claim if now - last_saved >= 62m { result }
+
   now - last_saved > max_downtime + dating_interval
 }
 

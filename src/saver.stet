@@ -36,6 +36,15 @@ pub fn resume() -> (Directory, Saver) {
 // Returns true once all that has been noted of these slots is on disk.
 pub fn Saver.save(edit self, slots: [Slot]) -> Bool {
   claim if result { last saved.save returned _ }
+  claim before saved.save(to_save, _) {
+    last Backlog.begin_saving(_, begun) returned waiting
+      and begun == slots
+      and identical(to_save, waiting)
+  }
+
+  claim before Backlog.finish_saving(_, finished) {
+    last saved.save(written, _) returned _ and identical(finished, written)
+  }
 
   @backlog.add_all(Inbox.take_all())
   records = @backlog.begin_saving(slots)

@@ -271,6 +271,12 @@ fn Server.handle(edit self, peer: net.Peer, datagram: [u8]) {
 
 // Returns none if there's no reply yet.
 fn Server.run(edit self, command: Command, sender: Sender) -> Reply? {
+  // A drain is in the Inbox before the Saver is asked for it, and so is a heartbeat's news.
+  claim before queue_drain(unsaved) { Server.note_change(slot: unsaved.slot) called }
+  claim after Directory.hear(_, heartbeat, _) returned true {
+    Server.note_change(slot: heartbeat.slot) called
+  }
+
   // Only `save_drains` confirms a drain.
   claim if succeeds and command is :drain(_) { result is none or result == :unsaved }
 
