@@ -17,7 +17,8 @@ The owner has settled the rest, and README.md gives the limits that 2 and 6 to 9
 4. **May a drained address come back?** Yes, as a new instance, which is one that started later.
 5. **Should the last known list outlast a restart?** Yes.
 6. **May instances' clocks go backward?** They're assumed not to.
-7. **Does a refused drain count as announced?** No, so an instance repeats its drain until it gets `OK`.
+7. **Does a refused drain count as announced?** No, so an instance repeats its drain until it gets
+   `OK`.
 8. **May drains outstay their 12 hours?** Yes, across restarts. Near the limit of 600,000 they can
    then shut instances out, which is an exception to rule 8.
 9. **Should callers be kept from crowding each other out?** No, they all share one line of lookups.

@@ -104,8 +104,8 @@ process. They take std's word for which IP address and port a text names.
 - A heartbeat is accepted exactly when none of `drained`, `outdated`, `clock` and `full` applies.
   Only an accepted heartbeat counts as hearing from a listed instance, and only from its own.
 - Once a heartbeat has been accepted, only a check for silence changes whether the list is stale, by
-  the times given above. While the list is fresh, it drops exactly those silent for 10 seconds. So after a check, no fresh
-  answer has such an instance, whatever else was heard or refused.
+  the times given above. While the list is fresh, it drops exactly those silent for 10 seconds. So
+  after a check, no fresh answer has such an instance, whatever else was heard or refused.
 - If everyone falls silent within 5 seconds of each other, no later check changes any subset, and
   from 5 seconds on they mark it stale.
 - Once a check finds that most of those heard in the last 10 seconds have been silent for 5, the list

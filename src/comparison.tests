@@ -28,7 +28,7 @@ type Step =
   | pass(Seconds, survivors: Host)      // The hosts below `survivors` go on being heard.
   | pass_ten_minutes(survivors: Host)
   | pause(Hours)
-  | restart
+  | restart(is_list_too_old: Bool)
 
 // The limits are low enough that two services of twelve hosts reach them all.
 const limits = Limits { instances: 16, instances_per_service: 10, instances_and_drains: 20 }
@@ -117,13 +117,15 @@ fn Pair.take_step(edit self, step: Step) {
     :pass(seconds, survivors) => @keep_alive(seconds, survivors)
     :pass_ten_minutes(survivors) => @keep_alive(600, survivors)
     :pause(hours) => @pass(3600 * hours)
-    :restart => {
-      @model.restart()
+    :restart(is_list_too_old) => {
+      @model.restart(is_list_too_old)
       @real = Directory.new(limits)
       for slot, record in @saved {
         if record.drained is some(started) { @real.restore(Drain { slot, started }) }
-        if record.listed is some(listed) { @real.relist(slot, listed) }
+        if record.listed is some(listed) and not is_list_too_old { @real.relist(slot, listed) }
       }
+
+      for slot in @saved.keys() { @save(slot) }
     }
   }
 
@@ -154,7 +156,7 @@ fn draw_step(edit rng: random.Rng) -> Step {
     65..=90 => :pass(rng.below(12), host)
     91..=92 => :pass_ten_minutes(1 + host / 2)
     93..=97 => :pause(host)
-    else => :restart
+    else => :restart(is_list_too_old: host > 8)
   }
 }
 
@@ -170,9 +172,9 @@ test "they agree over a long run, which meets every situation" {
 // This doesn't go by the model's rule for room, since that could be wrong in the same way.
 
 // Whether everyone who's listed now would be listed again after a restart.
-fn Pair.survives_restart(self) -> Bool {
+fn Pair.survives_restart(self, is_list_too_old: Bool) -> Bool {
   var restarted = copy self
-  restarted.take_step(:restart)
+  restarted.take_step(:restart(is_list_too_old))
   @model.entries.all(entry => {
     restarted.ask(Beat { ..entry.beat, sent: @model.date }.request()) == "OK t\n"
   })
@@ -182,6 +184,6 @@ test "whatever came before a restart, every instance that was listed is taken ba
   var pair = Pair {}, rng = random.new(each(1..=3))
   for _ in 0..300 {
     pair.take_step(draw_step(edit rng))
-    expect pair.survives_restart()
+    for is_list_too_old in [false, true] { expect pair.survives_restart(is_list_too_old) }
   }
 }

@@ -651,6 +651,21 @@ test "an instance that arrives during a disk fault is offered at once, and saved
   })
 }
 
+test "an instance that came and went while saves were failing isn't restored" {
+  how = each(Stop.all)
+  with_server(() => {
+    keep_alive([1, 2], 2s)
+    set_disk_fault(:error)
+    keep_alive([1, 2, 3], 2s)
+    keep_alive([1, 2], 12s)
+
+    set_disk_fault(:ok)
+    keep_alive([1, 2], 4s)
+    restart(how)
+    expect offered() == "STALE 1 2"
+  })
+}
+
 test "a stop saves what a disk fault has held back" {
   with_server(() => {
     keep_alive([1, 2], 2s)

@@ -155,7 +155,8 @@ pub fn Model.pass(edit self, seconds: Int) {
   if @drains.size < drains { @seen.add(:drain_forgotten) }
 }
 
-pub fn Model.restart(edit self) {
+pub fn Model.restart(edit self, is_list_too_old: Bool = false) {
+  if is_list_too_old { @entries.clear() }
   self = Model {
     max_instances: @max_instances,
     max_per_service: @max_per_service,
