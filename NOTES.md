@@ -2,10 +2,11 @@
 
 ## Questions about the spec
 One is open:
-- **Do newcomers count toward "most" of a restored list (rule 11)?** They do, as in the usual rules for
-  silence. So if 27 of 30 restored instances go unheard and 24 or more new ones are heard, replies turn
-  fresh and the 27 are dropped. The alternative is to count only the restored ones, which would offer
-  dead instances for ten minutes whenever a fleet is replaced during a restart.
+- **Should an `OPEN` be able to undo a `CLOSE` from the far future?** It can't, since `clock` comes
+  first and the latest `sent` wins. So a zone that was closed while the directory's clock and the
+  operator's were both a day ahead stays closed for 23 hours after they're put right. The alternative
+  is to let any order replace one that's over an hour ahead, but a late `OPEN` could then undo a
+  confirmed closing whenever the directory's clock was set back.
 
 The owner has settled the rest, and README.md gives the limits that 2 and 6 to 9 set.
 1. **Most of which instances?** Those of all services together, since the directory suspects *its
@@ -22,6 +23,8 @@ The owner has settled the rest, and README.md gives the limits that 2 and 6 to 9
 8. **May drains outstay their 12 hours?** Yes, across restarts. Near the limit of 600,000 they can
    then shut instances out, which is an exception to rule 8.
 9. **Should callers be kept from crowding each other out?** No, they all share one line of lookups.
+10. **Do newcomers count toward "most" of a restored list?** Yes. "Most" is always of the list as it
+    stands.
 
 ## Rules that must always hold
 1. Once my instance's drain has been accepted, nobody is sent to it, however late an older
@@ -39,6 +42,14 @@ The owner has settled the rest, and README.md gives the limits that 2 and 6 to 9
     drain is forgotten.
 11. A restored list is never called fresh while most of it goes unheard, until the ten minutes have
     passed.
+12. Once a closing is confirmed, I'm not sent to that zone while my service has anything to offer in
+    an open one, whatever arrives late or restarts, until a later `OPEN`.
+13. Closing a zone never leaves me with nothing, and only moves me if I was offered one of its
+    instances.
+14. Paging shows each instance that stays listed exactly once, whatever else comes or goes.
+
+In rules 2, 6 and 9, a `CLOSE`, an `OPEN` or a `GONE` counts as a change to the instances that it
+affects. In rule 5, a closed zone has no capacity, unless the service has none in an open one.
 
 ## Other rules
 - A datagram gets no reply if it's over 508 bytes, doesn't begin with a command and a valid tag, or
@@ -56,11 +67,16 @@ The owner has settled the rest, and README.md gives the limits that 2 and 6 to 9
 - A drain is for one service, so a process that offers two drains each.
 - While there's a list, the date is saved once a minute. A list is too old 61 minutes after its last
   save, so a start that can't listen, or a disk fault that lasts until the stop, counts as downtime.
-- Once the server has started, only a drain's `OK` waits for the disk, even if that has hung.
+- Once the server has started, only the `OK` of a drain, a `CLOSE` or an `OPEN` waits for the disk, even
+  if that has hung.
 - Every listed instance can wait for its drain's `OK` at once. But while 10,000 other drains, such as
-  repeats, are waiting for the disk, a drain gets `unsaved`. It's saved later all the same.
+  repeats, are waiting for the disk, a drain gets `unsaved`. It's saved later all the same. A `CLOSE`
+  or an `OPEN` counts as one of those other drains.
 - If the list's discard or its last changes can't be saved, the directory still starts or stops as
   usual, and logs that it couldn't save.
 - When 1,000 lookups are waiting, more are dropped with no reply. Announcements don't wait behind them.
+- An opened zone's 12 hours start again at each accepted `OPEN` and each restart, but not at a refusal.
+- An `after` that couldn't be a service's name, an instance's address or a zone's name is malformed.
+- An empty `--operators` is a bad option, as an empty `--allow` is.
 - The exit code is 2 for a bad option, 3 if the data is in use, 4 if it's damaged, and 1 for any other
   failure.
