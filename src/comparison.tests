@@ -10,10 +10,14 @@ type Capacity = Int where 0 <= it <= 4
 type Seconds = Int where 0 <= it <= 11
 type Hours = Int where 1 <= it <= 12
 
-// How far a heartbeat's date is from the directory's.
+// How far a request's date is from the directory's.
 table Skew   | ms: Int {
   exact      | 0
   late       | -3000
+  just_late  | -5000
+  over_late  | -5001
+  just_early | 5000
+  over_early | 5001
   hour_late  | -3_600_000
   too_late   | -3_600_001
   hour_early | 3_600_000
@@ -29,6 +33,7 @@ type Step =
   | pass_ten_minutes(survivors: Host)
   | pause(Hours)
   | restart(is_list_too_old: Bool)
+  | gone(Service, Skew)
 
 // The limits are low enough that two services of twelve hosts reach them all.
 const limits = Limits { instances: 16, instances_per_service: 10, instances_and_drains: 20 }
@@ -59,6 +64,11 @@ fn Pair.run(edit self, command: protocol.Command, now: Now) -> Reply {
       @save(drain.slot)
     }
     :find(service, caller) => return :found(@real.find(service, caller))
+    :gone(service, sent) => {
+      dropped = @real.believe_silence(service, sent, now)
+      for slot in dropped { @save(slot) }
+      return :dropped(dropped.size)
+    }
     :malformed => return :malformed
   }
 
@@ -116,6 +126,10 @@ fn Pair.take_step(edit self, step: Step) {
       @drain(Instance { service, host, started: date + skew.ms })
     :pass(seconds, survivors) => @keep_alive(seconds, survivors)
     :pass_ten_minutes(survivors) => @keep_alive(600, survivors)
+    :gone(service, skew) => {
+      sent = date + skew.ms
+      expect @ask("GONE t {service.name} {sent}") == @model.gone(service, sent)
+    }
     :pause(hours) => @pass(3600 * hours)
     :restart(is_list_too_old) => {
       @model.restart(is_list_too_old)
@@ -148,7 +162,7 @@ fn draw_step(edit rng: random.Rng) -> Step {
   started = 1 + rng.below(3)
   zone = Zone.all[rng.below(3)]
   skew = if rng.below(2) == 0 { Skew.exact } else { Skew.all[rng.below(Skew.all.size)] }
-  match rng.below(100) {
+  match rng.below(104) {
     0..=34 => :up(service, host, started, skew, zone, rng.below(5))
     35..=54 => :deploy(service, host, started, zone)
     55..=62 => :drain(service, host, started)
@@ -156,7 +170,8 @@ fn draw_step(edit rng: random.Rng) -> Step {
     65..=90 => :pass(rng.below(12), host)
     91..=92 => :pass_ten_minutes(1 + host / 2)
     93..=97 => :pause(host)
-    else => :restart(is_list_too_old: host > 8)
+    98..=99 => :restart(is_list_too_old: host > 8)
+    else => :gone(service, skew)
   }
 }
 

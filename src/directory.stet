@@ -12,6 +12,9 @@ import ./subset { Caller, Subset }
 const max_clock_skew = 1h
 const drain_retention = 12h
 
+// A late copy of an operator's request mustn't end a doubt about some later silence.
+const max_gone_skew = 5s
+
 // README.md explains each of these.
 pub type Refusal = clock | drained | outdated | full
 
@@ -346,6 +349,39 @@ pub fn Directory.review(edit self, now: Uptime) -> List<Slot> {
 
     @unlist(slot)
   }
+
+  expired
+}
+
+// Drops a service's silent instances on an operator's word, even during a doubt, and returns their
+// slots.
+pub fn Directory.believe_silence(edit self, service: Name, sent: UnixMs, now: Now) -> List<Slot>
+    fails Refusal {
+  claim succeeds == ((sent - now.date.ms()).abs() <= 5000)
+  claim if fails { identical(self, old self) }
+  claim if succeeds {
+    every slot: Slot {
+      result.has(slot) == (slot.service == service and (old self).is_silent(slot, now.uptime))
+    }
+  }
+
+  claim if succeeds {
+    every slot: Slot {
+      @pulses.get(slot) == (if result.has(slot) { none } else { old @pulses.get(slot) })
+        and @listing_in(slot) == if result.has(slot) { none } else { (old self).listing_in(slot) }
+    }
+  }
+
+  // It's still the next review that decides whether the list is stale.
+  claim (@trust, @has_heard, @last_turned_away) == old (@trust, @has_heard, @last_turned_away)
+  claim @drains == old @drains and identical(@tombstones, old @tombstones)
+
+  if (sent - now.date.ms()).abs() > max_gone_skew.ms() { fail :clock }
+  listings = @listings.get(service) else return []
+  expired = listings
+    .map((address, _) => Slot { service, address })
+    .filter(slot => silence.has_expired(@pulses[slot].heard, now.uptime))
+  for slot in expired { @unlist(slot) }
 
   expired
 }

@@ -1,4 +1,4 @@
-// directory --listen HOST:PORT [--data DIR] [--allow NETWORKS]
+// directory --listen HOST:PORT [--data DIR] [--allow NETWORKS] [--operators NETWORKS]
 //
 // A UDP directory of service instances. README.md describes its protocol.
 import addr
@@ -8,13 +8,14 @@ import serving
 import system
 import server/saved_state
 import ./saved { database }
-import ./senders
+import ./senders { Access }
 import ./server
 
 data Options is cli.Cli {
-  listen: net.Address,                     // the UDP address to listen on
-  data: cli.File?,                         // the folder where the list is saved (data by default)
+  listen: net.Address,  // the UDP address to listen on
+  data: cli.File?,  // the folder where the list is saved (data by default)
   allow: Text = senders.default_networks,  // the networks to answer, separated by commas
+  operators: Text = senders.default_operators,  // those of them that may see and steer
 }
 
 // The exit code is 2 for a bad option, 3 if the data is in use, 4 if it's damaged, and 1 for any
@@ -22,15 +23,26 @@ data Options is cli.Cli {
 fn main() {
   system.private_file_modes()
   options = cli.read<Options>("directory")
-  allowed = addr.parse_nets(options.allow) catch e {
-    fail cli.invalid("directory", "--allow has {e.entry}, which isn't a network such as 10.0.0.0/8")
+  access = Access {
+    allowed: parse_networks("--allow", options.allow),
+    operators: parse_networks("--operators", options.operators),
   }
-
-  if allowed.is_empty() { fail cli.invalid("directory", "--allow has no networks") }
 
   _serving = serving.begin()
   data: Path = options.data?.path() else "data"
   with saved_state.Store = database.open_in(data) {
-    database.upkeep().run(() => server.serve(options.listen, allowed))
+    database.upkeep().run(() => server.serve(options.listen, access))
   }
+}
+
+fn parse_networks(option: LogLine, text: Str) -> List<addr.Net> {
+  networks = addr.parse_nets(text) catch e {
+    fail cli.invalid(
+      "directory",
+      "{option} has {e.entry}, which isn't a network such as 10.0.0.0/8",
+    )
+  }
+
+  if networks.is_empty() { fail cli.invalid("directory", "{option} has no networks") }
+  networks
 }

@@ -947,6 +947,8 @@ test "a bad option exits with 2, and is named" {
     ("--listen 127.0.0.1:8090 --allow 10.0.0.0/8,lan", "--allow has lan"),
     ("--listen 127.0.0.1:8090 --allow 10.1.2.3/8", "--allow has 10.1.2.3/8"),
     ("--listen 127.0.0.1:8090 --allow ''", "--allow has no networks"),
+    ("--listen 127.0.0.1:8090 --operators banana", "--operators has banana"),
+    ("--listen 127.0.0.1:8090 --operators ''", "--operators has no networks"),
   )
   scenarios.run(main, autostart: false, () => {
     ended = run_command(arguments)
@@ -1001,5 +1003,118 @@ test "a damaged drain exits with 4, and the data still works once it's mended" {
     write_file(path, intact)
     start([])
     for host in 1..=3 { expect send(heartbeat(host)) == "ERR t drained\n" }
+  })
+}
+
+// ## Operators
+
+data Member { service: Text, address: Text, zone: Text = "east", capacity: Int = 100 }
+
+fn searcher(host: Int) -> Member {
+  Member { service: "search", address: "10.0.0.{host}:80", zone: Zone.all[(host - 1) / 3 % 3].name }
+}
+
+// One instance of mail, and then three of search in each of east, west and north.
+const zoned_fleet: List<Member> = [Member { service: "mail", address: "10.0.1.1:25", capacity: 10 }]
+  + List.filled_by(9, i => searcher(i + 1))
+
+const batch: List<Member> =
+  List.filled_by(30, i => Member { service: "batch", address: "10.0.2.{i + 1}:80" })
+
+fn announce(members: [Member]) {
+  for member in members {
+    Member { service, address, zone, capacity } = member
+    expect send("UP t {service} {address} 1700000000000 {now()} {zone} {capacity}") == "OK t\n"
+  }
+}
+
+// Has these instances send a heartbeat every 2 seconds, for exactly `duration`.
+fn keep_heard(members: [Member], duration: Duration) {
+  end = now() + duration.ms()
+  while now() < end {
+    next = min(now() + 2000, end)
+    announce(members)
+    wait(Duration.from_ms(next - now()))
+  }
+}
+
+// Runs `scenario` once the zoned fleet has been heard for 15 seconds, with the time then.
+fn with_zoned_fleet(scenario: fn(Int)) {
+  with_new_server(() => {
+    keep_heard(zoned_fleet, 15s)
+    scenario(now())
+  })
+}
+
+fn operator_requests() -> List<Text> { ["GONE t search {now()}", "GONE t search 1", "GONE t"] }
+
+test "other senders are forbidden an operator's requests, before any other refusal" {
+  settings = ["--listen", "127.0.0.1:8090", "--operators", "10.9.0.0/16"]
+  scenarios.run(main, settings: settings, () => {
+    keep_alive([1, 2], 2s)
+    expect send(heartbeat(3, zone: "west")) == "OK t\n"
+    wait(12s)
+    for request in operator_requests() { expect send(request) == "ERR t forbidden\n" }
+
+    expect send(drain(2)) == "OK t\n"
+    expect send("UP t") == "ERR t malformed\n"
+    expect offered() == "STALE 1"
+  })
+}
+
+test "an operator outside the allowed networks is ignored" {
+  scenarios.run(main, settings: ["--listen", "127.0.0.1:8090", "--allow", "10.0.0.0/8"], () => {
+    for request in operator_requests() { expect send(request) == "" }
+  })
+}
+
+// ## Believing a silence
+
+test "an operator can believe one service's silence, and the usual rules then end the doubt" {
+  with_zoned_fleet(_ => {
+    survivors = zoned_fleet[..7]
+    announce(batch + zoned_fleet)
+    keep_heard(survivors, 7s)
+    expect send("GONE t batch {now()}") == "OK t 0\n"
+
+    keep_heard(survivors, 5s)
+    expect send("GONE t batch {now() - 10_000}") == "ERR t clock\n"
+    expect send("GONE t batch {now()}") == "OK t 30\n"
+    expect send("GONE t batch {now()}") == "OK t 0\n"
+    expect send("FIND t search web-1 north 100").starts_with("STALE t 3\n")
+
+    keep_heard(survivors, 7s)
+    reply = send("FIND t search web-1 north 100")
+    expect reply.starts_with("FRESH t 5\n") and not reply.contains("north")
+
+    announce(batch[..1])
+    expect send("FIND t batch web-1 east 100") == "FRESH t 1\n10.0.2.1:80 east 100\n"
+  })
+}
+
+test "instances that an operator has dropped stay dropped after a restart" {
+  how = each(Stop.all)
+  with_zoned_fleet(_ => {
+    wait(10s)
+    expect send("GONE t search {now()}") == "OK t 9\n"
+    if how is not :sigterm { wait(5s) }
+    restart(how)
+    expect offered() == "STALE"
+    expect send("FIND t mail web-1 east 1") == "STALE t 1\n10.0.1.1:25 east 10\n"
+  })
+}
+
+test "a silence is believed at once during a disk fault, and saved afterward" {
+  fault: DiskFault = each(:slow(3s), :full, :error)
+  with_zoned_fleet(_ => {
+    wait(10s)
+    set_disk_fault(fault)
+    expect send("GONE t search {now()}") == "OK t 9\n"
+    wait(5s)
+
+    set_disk_fault(:ok)
+    wait(5s)
+    restart(:power_failure)
+    expect offered() == "STALE"
   })
 }

@@ -19,6 +19,7 @@ pub type Situation =
   | spare_places
   | silent_dropped
   | doubt_ran_out
+  | silence_believed
   | drain_forgotten
   | drained_before_restart
   | drained
@@ -126,6 +127,18 @@ pub fn Model.drain(edit self, instance: Instance) -> Text {
   @drains.push(Drained { instance: latest, renewed: @second })
   @entries.retain(entry => not entry.beat.instance.is_ended_by(instance))
   "OK t\n"
+}
+
+// ## Operators
+
+pub fn Model.gone(edit self, service: Service, sent: Int) -> Text {
+  if not (@date - 5000 <= sent <= @date + 5000) { return @refuse(:clock) }
+
+  before = @entries.size
+  now = @second
+  @entries.retain(entry => entry.beat.instance.service != service or now - entry.heard < 10)
+  if @entries.size < before { @seen.add(:silence_believed) }
+  "OK t {before - @entries.size}\n"
 }
 
 // ## Time

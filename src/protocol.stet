@@ -11,11 +11,24 @@ pub const max_datagram_size = 508
 // The sender chooses a tag, and the reply repeats it.
 pub type Tag = Text where 1 <= it.size <= 36 and instance.is_word(it)
 
-pub type Command = up(Heartbeat) | drain(Drain) | find(service: Name, caller: Caller) | malformed
+pub type Command =
+  | up(Heartbeat)
+  | drain(Drain)
+  | find(service: Name, caller: Caller)
+  | gone(service: Name, sent: UnixMs)
+  | malformed
 
-pub data Request { tag: Tag, command: Command }
+// Even a malformed request can be one that only an operator may send.
+pub data Request { tag: Tag, command: Command, needs_operator: Bool = false }
 
-pub type Reply = ok | refused(Refusal) | malformed | unsaved | found(Answer)
+pub type Reply =
+  | ok
+  | refused(Refusal)
+  | malformed
+  | forbidden
+  | unsaved
+  | found(Answer)
+  | dropped(count: Size)
 
 // Returns none for what isn't meant as a request. That includes every reply, since two servers that
 // answered each other's errors would never stop.
@@ -26,6 +39,10 @@ pub fn parse(datagram: [u8]) -> Request? {
     else => true
   }
 
+  claim if result is some(request) and request.command is not :malformed {
+    request.needs_operator == (request.command is not :up(_) | :drain(_) | :find(_, _))
+  }
+
   words = (try datagram.utf8()).words().list()
   if words.size < 2 { return none }
   tag = try Tag.of(words[1])
@@ -33,10 +50,12 @@ pub fn parse(datagram: [u8]) -> Request? {
     "UP" => parse_up(words[2..])
     "DRAIN" => parse_drain(words[2..])
     "FIND" => parse_find(words[2..])
+    "GONE" => parse_gone(words[2..])
     else => return none
   }
 
-  Request { tag, command: command else :malformed }
+  needs_operator = words[0] is not "UP" | "DRAIN" | "FIND"
+  Request { tag, command: command else :malformed, needs_operator }
 }
 
 spec fn names_slot(datagram: [u8], slot: Slot) -> Bool {
@@ -73,6 +92,11 @@ fn parse_find(fields: [Str]) -> Command? {
   :find(try Name.of(service), caller)
 }
 
+fn parse_gone(fields: [Str]) -> Command? {
+  [service, sent] = fields else return none
+  :gone(try Name.of(service), try parse_time(sent))
+}
+
 fn parse_slot(service: Str, address: Str) -> Slot? {
   Slot { service: try Name.of(service), address: try instance.parse_address(address) }
 }
@@ -95,8 +119,10 @@ pub fn format(tag: Tag, reply: Reply) -> Text {
 
   match reply {
     :ok => "OK {tag}\n"
+    :dropped(count) => "OK {tag} {count}\n"
     :refused(refusal) => "ERR {tag} {refusal.name}\n"
     :malformed => "ERR {tag} malformed\n"
+    :forbidden => "ERR {tag} forbidden\n"
     :unsaved => "ERR {tag} unsaved\n"
     :found(Answer { is_stale, offers }) => {
       freshness = if is_stale { "STALE" } else { "FRESH" }

@@ -29,6 +29,11 @@ test "a request with a bad field is malformed" {
   expect parse(request) == Request { tag: "t", command: :malformed }
 }
 
+test "an operator's request with a bad field is malformed, and still needs an operator" {
+  request = each("GONE t", "GONE t search", "GONE t search -1", "GONE t search 7 more")
+  expect parse(request) == Request { tag: "t", command: :malformed, needs_operator: true }
+}
+
 test "what isn't a request is ignored" {
   expect parse(each("", "FIND", "GET / HTTP/1.1", "OK t", "ERR t malformed", "FRESH t 0")) is none
   expect parse([0xff, ' ', 't']) is none

@@ -12,4 +12,8 @@ test allows {
   "8.8.8.8", "10.0.0.0/8,8.8.8.0/24"   => true
   "::ffff:10.1.2.3", "10.0.0.0/8"      => true
   "127.0.0.1", "10.0.0.0/8"            => false
+  "127.0.0.1", default_operators       => true
+  "::1", default_operators             => true
+  "10.1.2.3", default_operators        => false
+  "fd00::1", default_operators         => false
 }

@@ -4,7 +4,6 @@
 // A lookup in a large service costs far more than a heartbeat. So lookups wait in a line of their
 // own, and an overload drops them. If it filled the socket's buffer instead, drains would be lost,
 // and live instances would seem silent.
-import addr
 import cores
 import net
 import queue
@@ -15,7 +14,7 @@ import ./directory { Directory, Limits, Now }
 import ./instance { Name, Slot }
 import ./protocol { Command, Reply, Tag }
 import ./saver { Inbox, Saver }
-import ./senders
+import ./senders { Access }
 import ./silence { Uptime }
 import ./subset { Caller }
 
@@ -79,7 +78,7 @@ fn handover(take request: queue.Request<Saver>) -> queue.Response<Saver> {
 
 type Server {
   socket: read net.Socket,
-  allowed: [addr.Net],
+  access: Access,
   directory: Directory,
   started: MonotonicTime,
   lookups: Deque<Lookup> = Deque(),
@@ -89,14 +88,14 @@ type Server {
 
 // Returns once the process is told to stop, or fails if the socket does. Either way, it first saves
 // what has changed.
-pub fn serve(address: net.Address, allowed: [addr.Net]) {
+pub fn serve(address: net.Address, access: Access) {
   with SaveQueue = queue.Queue<Unsaved>.new(max_unsaved),
       OutcomeQueue = queue.Queue<Outcome>.new(1),
       ExtraDrains = Tally {},
       Handover = queue.Queue<Saver>.new(1),
       Inbox = Backlog.new() {
     // The store is kept up on core 0, which is main's.
-    cores.each(2, core => if core == 0 { keep_saving() } else { start(address, allowed) })
+    cores.each(2, core => if core == 0 { keep_saving() } else { start(address, access) })
   }
 }
 
@@ -144,20 +143,20 @@ fn report(batch: [Unsaved], reply: Reply) {
   _ = queue.put(outcome_queue, Outcome { senders, reply })
 }
 
-fn start(address: net.Address, allowed: [addr.Net]) {
+fn start(address: net.Address, access: Access) {
   socket = net.listen_udp(address.host, address.port)
   port = LocalPort.of_socket(socket) else panic("an open UDP socket has a port")
   (directory, resumed) = saver.resume()
   _ = queue.put(handover, resumed)
 
   Console.line("listening on {address.line_with_port(port)}")
-  run_socket(socket, allowed, directory)
+  run_socket(socket, access, directory)
 }
 
-fn run_socket(socket: net.Socket, allowed: [addr.Net], take directory: Directory) {
+fn run_socket(socket: net.Socket, access: Access, take directory: Directory) {
   claim never uses files
 
-  var server = Server { socket, allowed, directory, started: Clock.monotonic() }
+  var server = Server { socket, access, directory, started: Clock.monotonic() }
   (was_told_to_stop, _) = tasks.all(
     () => {
       was_canceled =
@@ -262,9 +261,15 @@ fn Server.answer_lookups(edit self) {
 }
 
 fn Server.handle(edit self, peer: net.Peer, datagram: [u8]) {
-  if not senders.is_allowed(peer.endpoint()?.address else return, @allowed) { return }
+  source = peer.endpoint()?.address else return
+  if not senders.is_allowed(source, @access.allowed) { return }
   request = protocol.parse(datagram) else return
   sender = Sender { peer, tag: request.tag }
+  if request.needs_operator and not senders.is_allowed(source, @access.operators) {
+    send(@socket, sender, :forbidden)
+    return
+  }
+
   reply = @run(request.command, sender) catch refusal { :refused(refusal) }
   send(@socket, sender, reply else return)
 }
@@ -283,6 +288,7 @@ fn Server.run(edit self, command: Command, sender: Sender) -> Reply? {
   // The directory is given the time up to which it has been reviewed.
   claim before Directory.hear(_, _, now) { last Server.catch_up returned now }
   claim before Directory.drain(_, _, now) { last Server.catch_up returned now }
+  claim before Directory.believe_silence(_, _, _, now) { last Server.catch_up returned now }
 
   match command {
     :up(heartbeat) => {
@@ -305,6 +311,12 @@ fn Server.run(edit self, command: Command, sender: Sender) -> Reply? {
       }
 
       none
+    }
+    :gone(service, sent) => {
+      now = @catch_up()
+      dropped = @directory.believe_silence(service, sent, now)
+      for slot in dropped { @note_change(slot) }
+      :dropped(dropped.size)
     }
     :malformed => :malformed
   }
