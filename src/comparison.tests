@@ -4,6 +4,7 @@ import ./directory { Directory, Limits, Now }
 import ./instance { Drain, Record, Slot }
 import ./model { Beat, Host, Instance, Lookup, Model, Service, Situation, Zone }
 import ./protocol { Reply }
+import ./server
 
 type Started = Int where 1 <= it <= 3
 type Capacity = Int where 0 <= it <= 4
@@ -63,7 +64,7 @@ fn Pair.run(edit self, command: protocol.Command, now: Now) -> Reply {
       @real.drain(drain, now)
       @save(drain.slot)
     }
-    :find(service, caller) => return :found(@real.find(service, caller))
+    :query(query) => return server.answer(@real, query, now.uptime)
     :gone(service, sent) => {
       dropped = @real.believe_silence(service, sent, now)
       for slot in dropped { @save(slot) }
@@ -146,6 +147,17 @@ fn Pair.take_step(edit self, step: Step) {
   for service in Service.all {
     for zone in Zone.all {
       for enough in [1, 10, 25] { @find(Lookup { service, caller: enough, zone, enough }) }
+    }
+  }
+
+  @compare_pages()
+}
+
+fn Pair.compare_pages(edit self) {
+  for after in ["", "mail", "n"] { expect @ask("SERVICES t {after}") == @model.services(after) }
+  for service in Service.all {
+    for after in ["", "10.0.0.1:80"] {
+      expect @ask("LIST t {service.name} {after}") == @model.list(service, after)
     }
   }
 }

@@ -4,6 +4,7 @@ must not panic
 part directory_runs
 
 import ./instance { Address, Drain, Heartbeat, Listed, Listing, Name, Record, Slot, Stamp, UnixMs }
+import ./paging { Page, Row }
 import ./silence { Census, Trust, Uptime }
 import ./subset { Caller, Subset }
 
@@ -451,13 +452,46 @@ pub fn Directory.find(self, service: Name, caller: Caller) -> Answer {
     }
   }
 
-  // Newcomers that a restored list has no room for can end a doubt before any is accepted.
   Answer {
-    is_stale: @trust is :doubting(_, _) or not @has_heard,
+    is_stale: @is_stale(),
     offers: if @listings.get(service) is some(listings) {
       subset.choose(listings, caller)
     } else {
       []
     },
   }
+}
+
+// Newcomers that a restored list has no room for can end a doubt before any is accepted.
+fn Directory.is_stale(self) -> Bool { @trust is :doubting(_, _) or not @has_heard }
+
+// ## Pages
+
+pub fn Directory.services_page(self, after: Name?, now: Uptime) -> Page {
+  services = paging.next_keys(@listings, after)
+
+  // One pass over all the pulses is quicker than looking up those of a few large services.
+  var quiet = Map.of(services, service => (copy service, 0))
+  for slot, pulse in @pulses {
+    if silence.is_quiet(pulse.heard, now) and edit quiet.get(slot.service) is some(count) {
+      count += 1
+    }
+  }
+
+  rows = services.map(service => Row.service(service, @listings[service].size, quiet[service]))
+  Page { is_stale: @is_stale(), rows }
+}
+
+pub fn Directory.instances_page(self, service: Name, after: Address?, now: Uptime) -> Page {
+  listings = @listings.get(service) else return Page { is_stale: @is_stale(), rows: [] }
+  rows = paging.next_keys(listings, after).map(address => {
+    Pulse { stamp, heard } = @pulses[Slot { service, address }]
+    Row.instance(
+      address,
+      Listed { started: stamp.started, listing: listings[address] },
+      now - heard,
+    )
+  })
+
+  Page { is_stale: @is_stale(), rows }
 }

@@ -1046,7 +1046,9 @@ fn with_zoned_fleet(scenario: fn(Int)) {
   })
 }
 
-fn operator_requests() -> List<Text> { ["GONE t search {now()}", "GONE t search 1", "GONE t"] }
+fn operator_requests() -> List<Text> {
+  ["GONE t search {now()}", "GONE t search 1", "GONE t", "LIST t search", "SERVICES t"]
+}
 
 test "other senders are forbidden an operator's requests, before any other refusal" {
   settings = ["--listen", "127.0.0.1:8090", "--operators", "10.9.0.0/16"]
@@ -1078,12 +1080,14 @@ test "an operator can believe one service's silence, and the usual rules then en
     expect send("GONE t batch {now()}") == "OK t 0\n"
 
     keep_heard(survivors, 5s)
+    expect send("SERVICES t") == "STALE t 3 end\nbatch 30 30\nmail 1 0\nsearch 9 3\n"
     expect send("GONE t batch {now() - 10_000}") == "ERR t clock\n"
     expect send("GONE t batch {now()}") == "OK t 30\n"
     expect send("GONE t batch {now()}") == "OK t 0\n"
     expect send("FIND t search web-1 north 100").starts_with("STALE t 3\n")
 
     keep_heard(survivors, 7s)
+    expect send("SERVICES t") == "FRESH t 2 end\nmail 1 0\nsearch 6 0\n"
     reply = send("FIND t search web-1 north 100")
     expect reply.starts_with("FRESH t 5\n") and not reply.contains("north")
 
@@ -1116,5 +1120,68 @@ test "a silence is believed at once during a disk fault, and saved afterward" {
     wait(5s)
     restart(:power_failure)
     expect offered() == "STALE"
+  })
+}
+
+// ## Seeing
+
+test "an operator sees each service" {
+  with_zoned_fleet(_ => {
+    expect send("SERVICES t") == "FRESH t 2 end\nmail 1 0\nsearch 9 0\n"
+    expect send("SERVICES t mail") == "FRESH t 1 end\nsearch 9 0\n"
+    expect send("SERVICES t search") == "FRESH t 0 end\n"
+  })
+}
+
+test "an operator sees each listed instance, offered or not, and how long it has been silent" {
+  with_zoned_fleet(_ => {
+    announce(zoned_fleet)
+    expect send("LIST t mail") == "FRESH t 1 end\n10.0.1.1:25 1700000000000 east 10 0\n"
+    expect send("LIST t nothing") == "FRESH t 0 end\n"
+    expect send("LIST t search banana") == "ERR t malformed\n"
+
+    announce([Member { ..zoned_fleet[0], capacity: 0 }])
+    wait(12.9s)
+    expect send("LIST t mail") == "STALE t 1 end\n10.0.1.1:25 1700000000000 east 0 12\n"
+  })
+}
+
+// Returns a reply's heading, and the last byte of each address.
+fn summary(reply: Str) -> Text {
+  lines = reply.lines()
+  hosts = lines[1..].map(line => line.cut(':').0.cut_last('.').1 else panic("not an address"))
+  "{lines[0]}: {hosts.join(" ")}"
+}
+
+test "a page has as many instances as fit, and the next begins past any spelling of its last" {
+  with_zoned_fleet(_ => {
+    announce(batch)
+    expect summary(send("LIST t batch")) == "FRESH t 12 more: 10 11 12 13 14 15 16 17 18 19 1 20"
+
+    expect send("DRAIN t batch 10.0.2.20:80 1700000000000") == "OK t\n"
+    expect summary(send("LIST t batch [::ffff:10.0.2.20]:80"))
+      == "FRESH t 13 more: 21 22 23 24 25 26 27 28 29 2 30 3 4"
+    expect summary(send("LIST t batch 10.0.2.4:80")) == "FRESH t 5 end: 5 6 7 8 9"
+  })
+}
+
+test "paging shows each instance that stays exactly once, while others come and go" {
+  with_new_server(() => {
+    stayers = List.filled_by(150, i => "10.0.0.{i + 1}:80")
+    announce(stayers.map(address => Member { service: "search", address }))
+
+    var seen = List<Text>()
+    for round in 1..100 {
+      lines = send("LIST t search {seen.last() else ""}").lines().map(line => copy line)
+      seen.append(lines[1..].map(line => copy line.cut(' ').0))
+      if lines[0].ends_with("end") { break }
+
+      for host in 1..150 by 15 {
+        announce([Member { service: "search", address: "10.0.0.{host + round}:{round + 1}" }])
+        expect send("DRAIN t search 10.0.0.{host + round - 1}:{round} 1700000000000") == "OK t\n"
+      }
+    }
+
+    expect seen.size > 150 and seen.filter(address => stayers.has(address)) == stayers.sorted()
   })
 }

@@ -214,5 +214,41 @@ pub fn Model.find(edit self, lookup: Lookup) -> Text {
   if offered.size - spilled.size > near_places { @seen.add(:spare_places) }
 
   lines = offered.map(beat => "{beat.address()} {beat.zone.name} {beat.capacity}\n")
-  "{if @is_stale or @accepted == 0 { "STALE" } else { "FRESH" }} t {offered.size}\n{lines.join("")}"
+  "{@freshness()} t {offered.size}\n{lines.join("")}"
+}
+
+fn Model.freshness(self) -> Str {
+  if @is_stale or @accepted == 0 { "STALE" } else { "FRESH" }
+}
+
+// ## Pages
+
+// Starts with all the lines past `after`, and takes off the last until the reply fits.
+fn Model.page(self, lines: [Text], after: Str) -> Text {
+  var shown = lines.filter(line => line.cut(' ').0 > after).sorted(), ending = "end"
+  loop {
+    reply = "{@freshness()} t {shown.size} {ending}\n{shown.join("")}"
+    if reply.size <= 508 { return reply }
+    _ = shown.pop()
+    ending = "more"
+  }
+}
+
+pub fn Model.services(self, after: Str) -> Text {
+  lines = Service.all.filter_map(service => {
+    entries = @entries.filter(entry => entry.beat.instance.service == service)
+    quiet = entries.count(entry => @second - entry.heard >= 5)
+    if entries.is_empty() { none } else { "{service.name} {entries.size} {quiet}\n" }
+  })
+
+  @page(lines, after)
+}
+
+pub fn Model.list(self, service: Service, after: Str) -> Text {
+  lines = @entries.filter(entry => entry.beat.instance.service == service).map(entry => {
+    Beat { instance, zone, capacity, .. } = entry.beat
+    "{entry.beat.address()} {instance.started} {zone.name} {capacity} {@second - entry.heard}\n"
+  })
+
+  @page(lines, after)
 }

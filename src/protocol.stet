@@ -2,7 +2,10 @@
 must not panic
 
 import ./directory { Answer, Refusal }
-import ./instance { Capacity, Drain, Heartbeat, Listing, Name, Slot, Stamp, UnixMs, Zone }
+import ./instance {
+  Address, Capacity, Drain, Heartbeat, Listed, Listing, Name, Slot, Stamp, UnixMs, Zone,
+}
+import ./paging { Page, Row }
 import ./subset { Caller, Enough, Offer }
 
 // Every IP host accepts a UDP payload of this size, and every valid request is smaller.
@@ -11,10 +14,16 @@ pub const max_datagram_size = 508
 // The sender chooses a tag, and the reply repeats it.
 pub type Tag = Text where 1 <= it.size <= 36 and instance.is_word(it)
 
+// A request that changes nothing.
+pub type Query =
+  | find(service: Name, caller: Caller)
+  | services(after: Name?)
+  | list(service: Name, after: Address?)
+
 pub type Command =
   | up(Heartbeat)
   | drain(Drain)
-  | find(service: Name, caller: Caller)
+  | query(Query)
   | gone(service: Name, sent: UnixMs)
   | malformed
 
@@ -28,6 +37,7 @@ pub type Reply =
   | forbidden
   | unsaved
   | found(Answer)
+  | page(Page)
   | dropped(count: Size)
 
 // Returns none for what isn't meant as a request. That includes every reply, since two servers that
@@ -40,7 +50,7 @@ pub fn parse(datagram: [u8]) -> Request? {
   }
 
   claim if result is some(request) and request.command is not :malformed {
-    request.needs_operator == (request.command is not :up(_) | :drain(_) | :find(_, _))
+    request.needs_operator == (request.command is not :up(_) | :drain(_) | :query(_))
   }
 
   words = (try datagram.utf8()).words().list()
@@ -50,6 +60,8 @@ pub fn parse(datagram: [u8]) -> Request? {
     "UP" => parse_up(words[2..])
     "DRAIN" => parse_drain(words[2..])
     "FIND" => parse_find(words[2..])
+    "SERVICES" => parse_services(words[2..])
+    "LIST" => parse_list(words[2..])
     "GONE" => parse_gone(words[2..])
     else => return none
   }
@@ -89,7 +101,23 @@ fn parse_find(fields: [Str]) -> Command? {
     enough: try Enough.of(try enough.parse_digits(10)),
   }
 
-  :find(try Name.of(service), caller)
+  :query(:find(try Name.of(service), caller))
+}
+
+fn parse_services(fields: [Str]) -> Command? {
+  match fields {
+    [] => :query(:services(none))
+    [after] => :query(:services(try Name.of(after)))
+    else => none
+  }
+}
+
+fn parse_list(fields: [Str]) -> Command? {
+  match fields {
+    [service] => :query(:list(try Name.of(service), none))
+    [service, after] => :query(:list(try Name.of(service), try instance.parse_address(after)))
+    else => none
+  }
 }
 
 fn parse_gone(fields: [Str]) -> Command? {
@@ -125,8 +153,7 @@ pub fn format(tag: Tag, reply: Reply) -> Text {
     :forbidden => "ERR {tag} forbidden\n"
     :unsaved => "ERR {tag} unsaved\n"
     :found(Answer { is_stale, offers }) => {
-      freshness = if is_stale { "STALE" } else { "FRESH" }
-      var text = "{freshness} {tag} {offers.size}\n"
+      var text = "{freshness(is_stale)} {tag} {offers.size}\n"
       for at, offer in offers {
         // A heading has at most 45 bytes, and a line 89.
         invariant text.size <= 45 + 89 * at
@@ -136,6 +163,42 @@ pub fn format(tag: Tag, reply: Reply) -> Text {
 
       text
     }
+    :page(page) => format_page(tag, page, rows_that_fit(tag, page))
+  }
+}
+
+fn freshness(is_stale: Bool) -> Str {
+  if is_stale { "STALE" } else { "FRESH" }
+}
+
+// The heading's size depends on the count, and on whether that's all the rows.
+pub fn rows_that_fit(tag: Tag, page: Page) -> Size {
+  var size = 0
+  for at, row in page.rows {
+    size += format_row(row).size
+    if page_heading(tag, page, at + 1).size + size > max_datagram_size { return at }
+  }
+
+  page.rows.size
+}
+
+fn format_page(tag: Tag, page: Page, count: Size) -> Text {
+  var text = page_heading(tag, page, count)
+  for row in page.rows[..count] { text.add(format_row(row)) }
+
+  text
+}
+
+fn page_heading(tag: Tag, page: Page, count: Size) -> Text {
+  ending = if count == page.rows.size { "end" } else { "more" }
+  "{freshness(page.is_stale)} {tag} {count} {ending}\n"
+}
+
+fn format_row(row: Row) -> Text {
+  match row {
+    :service(name, listed, quiet) => "{name} {listed} {quiet}\n"
+    :instance(address, Listed { started, listing }, silence) =>
+      "{address} {started} {listing.zone} {listing.capacity} {silence.seconds()}\n"
   }
 }
 

@@ -30,7 +30,18 @@ test "a request with a bad field is malformed" {
 }
 
 test "an operator's request with a bad field is malformed, and still needs an operator" {
-  request = each("GONE t", "GONE t search", "GONE t search -1", "GONE t search 7 more")
+  request = each(
+    "GONE t",
+    "GONE t search",
+    "GONE t search -1",
+    "GONE t search 7 more",
+    "SERVICES t sök",
+    "SERVICES t mail more",
+    "LIST t",
+    "LIST t search 10.0.0.1",
+    "LIST t search 0.0.0.0:0",
+    "LIST t search 10.0.0.1:80 more",
+  )
   expect parse(request) == Request { tag: "t", command: :malformed, needs_operator: true }
 }
 
@@ -56,12 +67,12 @@ test "each field of a request is read into its place" (
   expect parse("DRAIN {place} {stamp.started}")
     == Request { tag, command: :drain(Drain { slot, started: stamp.started }) }
   expect parse("FIND {tag} {service} {caller.name} {caller.zone} {caller.enough}")
-    == Request { tag, command: :find(service, caller) }
+    == Request { tag, command: :query(:find(service, caller)) }
 }
 
 fn accepts_lookup(tag: Int, service: Int, caller: Int, zone: Int, enough: Int) -> Bool {
   names = [tag, service, caller, zone].map(size => "x".repeat(size))
-  parse("FIND {names.join(" ")} {enough}")?.command is :find(_, _)
+  parse("FIND {names.join(" ")} {enough}")?.command is :query(:find(_, _))
 }
 
 // The numbers are the sizes of the names, and then `enough`.
@@ -72,4 +83,26 @@ test accepts_lookup {
   36, 128, 129, 32, 1_000_000_000_000 => false
   36, 128, 128, 33, 1_000_000_000_000 => false
   36, 128, 128, 32, 1_000_000_000_001 => false
+}
+
+// Returns the heading and the size of a reply, when the first line has `first_size` bytes and each
+// of the others has 49.
+fn page_of(lines: Size, first_size: Size) -> (Text, Size) {
+  rows = List.filled_by(lines, at => {
+    zone: Zone = "z".repeat((if at == 0 { first_size } else { 49 }) - 33)
+    listed = Listed { started: 1_700_000_000_000, listing: Listing { zone, capacity: 100 } }
+    Row.instance("10.0.0.1:80", listed, 1999ms)
+  })
+
+  reply = format("t", :page(Page { is_stale: false, rows }))
+  (copy reply.cut('\n').0, reply.size)
+}
+
+// The tenth line makes the heading a byte longer, and `end` makes it a byte shorter.
+test page_of {
+  0, 49  => ("FRESH t 0 end", 14)
+  10, 52 => ("FRESH t 10 end", 508)
+  10, 53 => ("FRESH t 9 more", 460)
+  11, 51 => ("FRESH t 10 more", 508)
+  11, 52 => ("FRESH t 9 more", 459)
 }

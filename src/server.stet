@@ -11,12 +11,11 @@ import tasks
 import server/config
 import ./backlog { Backlog, Change }
 import ./directory { Directory, Limits, Now }
-import ./instance { Name, Slot }
-import ./protocol { Command, Reply, Tag }
+import ./instance { Slot }
+import ./protocol { Command, Query, Reply, Tag }
 import ./saver { Inbox, Saver }
 import ./senders { Access }
 import ./silence { Uptime }
-import ./subset { Caller }
 
 const review_interval = 1s
 const sweep_interval = 1m
@@ -39,7 +38,7 @@ const max_unsaved = Limits {}.instances + max_extra_drains
 // Where a reply goes.
 data Sender { peer: net.Peer, tag: Tag }
 
-data Lookup { service: Name, caller: Caller, sender: Sender }
+data Lookup { query: Query, sender: Sender }
 
 // A drain that has taken effect, and who is waiting to hear that it's on disk.
 data Unsaved { slot: Slot, sender: Sender, is_extra: Bool }
@@ -253,10 +252,18 @@ fn Server.receive(edit self) -> Bool {
 
 // An answer is sent as soon as it's worked out, so it never misses a drain that was received.
 fn Server.answer_lookups(edit self) {
-  turn_end = @catch_up().uptime + lookup_turn
-  while @lookups.pop_front() is some(Lookup { service, caller, sender }) {
-    send(@socket, sender, :found(@directory.find(service, caller)))
-    if @uptime() >= turn_end { return }
+  now = @catch_up().uptime
+  while @lookups.pop_front() is some(Lookup { query, sender }) {
+    send(@socket, sender, answer(@directory, query, now))
+    if @uptime() >= now + lookup_turn { return }
+  }
+}
+
+pub fn answer(directory: Directory, query: Query, now: Uptime) -> Reply {
+  match query {
+    :find(service, caller) => :found(directory.find(service, caller))
+    :services(after) => :page(directory.services_page(after, now))
+    :list(service, after) => :page(directory.instances_page(service, after, now))
   }
 }
 
@@ -305,10 +312,8 @@ fn Server.run(edit self, command: Command, sender: Sender) -> Reply? {
       @note_change(drain.slot, was_vacant)
       if queue_drain(Unsaved { slot: drain.slot, sender, is_extra }) { none } else { :unsaved }
     }
-    :find(service, caller) => {
-      if @lookups.size < max_waiting_lookups {
-        @lookups.push_back(Lookup { service, caller, sender })
-      }
+    :query(query) => {
+      if @lookups.size < max_waiting_lookups { @lookups.push_back(Lookup { query, sender }) }
 
       none
     }
