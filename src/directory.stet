@@ -438,7 +438,7 @@ pub fn Directory.relist(edit self, slot: Slot, listed: Listed) {
 pub fn Directory.find(self, service: Name, caller: Caller) -> Answer {
   claim result.is_stale == (@trust is :doubting(_, _) or not @has_heard)
   claim if @listings.get(service) is some(listings) {
-    result.offers == subset.choose(listings, caller)
+    result.offers == subset.choose(listings, Set(), caller)
   } else {
     result.offers.is_empty()
   }
@@ -455,7 +455,7 @@ pub fn Directory.find(self, service: Name, caller: Caller) -> Answer {
   Answer {
     is_stale: @is_stale(),
     offers: if @listings.get(service) is some(listings) {
-      subset.choose(listings, caller)
+      subset.choose(listings, Set(), caller)
     } else {
       []
     },

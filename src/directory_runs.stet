@@ -294,7 +294,7 @@ pub fn restart_keeps_each_subset(
   }
 
   if before.listings.get(service) is some(a) and after.listings.get(service) is some(b) {
-    proof subset.is_steady(a, b, caller)
+    proof subset.is_steady(a, b, Set(), caller)
   }
 
   after.find(service, caller).offers == before.find(service, caller).offers

@@ -10,6 +10,8 @@ import ./instance { Address, Listing, Name, Zone }
 
 pub const max_size = 5
 
+const no_zones = Set<Zone>()
+
 type Count = Int where 0 <= it <= max_size
 
 // The total capacity below which a caller counts its zone as low.
@@ -24,13 +26,37 @@ pub type Subset = List<Offer> where it.size <= max_size
 // An offer, and where one caller ranks it. A lower cost comes first.
 data Ranked { cost: u64, offer: Offer }
 
-// Returns instances of the caller's zone, followed by any that it spills to.
-pub fn choose(listings: Map<Address, Listing>, caller: Caller) -> Subset {
-  spec is_low = capacity_in(listings.values(), caller.zone) < caller.enough
-  spec local_count = available_count(listings.values(), caller.zone, is_local: true)
-  spec remote_count = available_count(listings.values(), caller.zone, is_local: false)
-
+// Keeps the caller out of the closed zones, unless that would leave it with nothing.
+pub fn choose(listings: Map<Address, Listing>, closed: Set<Zone>, caller: Caller) -> Subset {
+  claim result == choose_open(
+    listings,
+    if has_open_offer(listings, closed) { closed } else { no_zones },
+    caller,
+  )
   claim every offer in result { is_available(listings, offer) }
+  claim result.all_distinct(offer => offer.address)
+
+  claim if has_open_offer(listings, closed) {
+    every offer in result { not closed.has(offer.listing.zone) }
+  }
+
+  claim result.is_empty() == listings.values().all(listing => listing.capacity == 0)
+
+  offers = choose_open(listings, closed, caller)
+  if offers.is_empty() { choose_open(listings, no_zones, caller) } else { offers }
+}
+
+// Returns instances of the caller's zone, followed by any that it spills to. Those in closed
+// zones count as having no capacity.
+fn choose_open(listings: Map<Address, Listing>, closed: Set<Zone>, caller: Caller) -> Subset {
+  spec is_low = capacity_in(listings.values(), closed, caller.zone) < caller.enough
+  spec local_count = available_count(listings.values(), closed, caller.zone, is_local: true)
+  spec remote_count = available_count(listings.values(), closed, caller.zone, is_local: false)
+
+  claim every offer in result {
+    is_available(listings, offer) and not closed.has(offer.listing.zone)
+  }
+
   claim result.all_distinct(offer => offer.address)
 
   // A caller leaves its zone exactly when that's low and there's somewhere to go.
@@ -43,33 +69,36 @@ pub fn choose(listings: Map<Address, Listing>, caller: Caller) -> Subset {
 
   // Other zones get their places if they can fill them, and nearby instances come first in the
   // rest.
-  spec remote_size = min(remote_count, remote_places(listings.values(), caller))
+  spec remote_size = min(remote_count, remote_places(listings.values(), closed, caller))
   claim result.size == min(local_count + remote_size, 5)
   claim every at, offer in result {
     (offer.listing.zone == caller.zone) == (at < result.size - remote_size)
   }
 
   // `is_steady` needs this.
-  spec spilled = best(listings, caller, false, spill(shortfall(listings, caller), caller.enough))
-  claim result == best(listings, caller, true, max_size - spilled.size) + spilled
+  spec spilled =
+    best(listings, closed, caller, false, spill(shortfall(listings, closed, caller), caller.enough))
+  claim result == best(listings, closed, caller, true, max_size - spilled.size) + spilled
 
   remote = best(
     listings,
+    closed,
     caller,
     is_local: false,
-    count: spill(shortfall(listings, caller), caller.enough),
+    count: spill(shortfall(listings, closed, caller), caller.enough),
   )
   prove remote.size == remote_size
-  best(listings, caller, is_local: true, count: max_size - remote.size) + remote
+  best(listings, closed, caller, is_local: true, count: max_size - remote.size) + remote
 }
 
 // How much capacity the caller's zone lacks.
-fn shortfall(listings: Map<Address, Listing>, caller: Caller) -> Size {
-  claim result == max(caller.enough - capacity_in(listings.values(), caller.zone), 0)
+fn shortfall(listings: Map<Address, Listing>, closed: Set<Zone>, caller: Caller) -> Size {
+  claim result == max(caller.enough - capacity_in(listings.values(), closed, caller.zone), 0)
   claim result <= caller.enough
   claim (result == caller.enough)
-    == (available_count(listings.values(), caller.zone, is_local: true) == 0)
+    == (available_count(listings.values(), closed, caller.zone, is_local: true) == 0)
 
+  if closed.has(caller.zone) { return caller.enough }
   var lacking = caller.enough
   for _, listing in listings {
     if listing.zone == caller.zone { lacking = max(lacking - listing.capacity, 0) }
@@ -90,19 +119,20 @@ fn spill(shortfall: Size, enough: Enough) -> Count {
 // Returns the available instances that the caller ranks first, inside its zone or outside it.
 fn best(
   listings: Map<Address, Listing>,
+  closed: Set<Zone>,
   caller: Caller,
   is_local: Bool,
   count: Count,
 ) -> List<Offer> {
   claim every offer in result {
-    is_available(listings, offer) and is_candidate(offer.listing, caller.zone, is_local)
+    is_available(listings, offer) and is_candidate(offer.listing, closed, caller.zone, is_local)
   }
 
   claim result.all_distinct(offer => offer.address)
-  claim result.size == min(count, available_count(listings.values(), caller.zone, is_local))
+  claim result.size == min(count, available_count(listings.values(), closed, caller.zone, is_local))
   claim is_in_order(caller, result)
   claim every address, listing in listings {
-    if is_candidate(listing, caller.zone, is_local) {
+    if is_candidate(listing, closed, caller.zone, is_local) {
       is_in_or_outranked(caller, Offer { address, listing }, result, count)
     }
   }
@@ -113,20 +143,20 @@ fn best(
   for index in 0..listings.size {
     invariant every leader in leaders {
       is_available(listings, leader.offer)
-        and is_candidate(leader.offer.listing, caller.zone, is_local)
+        and is_candidate(leader.offer.listing, closed, caller.zone, is_local)
         and listings.keys()[..index].has(leader.offer.address)
         and leader.cost == cost_of(seed, leader.offer.address, leader.offer.listing)
     }
 
     invariant leaders.size
-      == min(count, available_count(listings.values()[..index], caller.zone, is_local))
+      == min(count, available_count(listings.values()[..index], closed, caller.zone, is_local))
     invariant every i in 0..leaders.size {
       every j in i + 1..leaders.size { outranks(caller, leaders[i].offer, leaders[j].offer) }
     }
 
     invariant every done in 0..index {
       seen = Offer { address: listings.key_at(done), listing: listings.value_at(done) }
-      if is_candidate(seen.listing, caller.zone, is_local) {
+      if is_candidate(seen.listing, closed, caller.zone, is_local) {
         leaders.any(leader => leader.offer.address == seen.address)
           or (leaders.size == count
             and every leader in leaders { outranks(caller, leader.offer, seen) })
@@ -136,6 +166,7 @@ fn best(
     address = listings.key_at(index)
     listing = listings.value_at(index)
     if listing.capacity == 0 or (listing.zone == caller.zone) != is_local { continue }
+    if closed.has(listing.zone) { continue }
 
     cost = cost_of(seed, address, listing)
     at = leaders.find_where(leader => precedes(cost, address, leader)) else leaders.size
@@ -169,21 +200,26 @@ spec fn is_available(listings: Map<Address, Listing>, offer: Offer) -> Bool {
   listings.get(offer.address) == offer.listing and offer.listing.capacity > 0
 }
 
-spec fn is_candidate(listing: Listing, zone: Zone, is_local: Bool) -> Bool {
-  listing.capacity > 0 and (listing.zone == zone) == is_local
+pub spec fn has_open_offer(listings: Map<Address, Listing>, closed: Set<Zone>) -> Bool {
+  listings.values().any(listing => listing.capacity > 0 and not closed.has(listing.zone))
 }
 
-spec fn available_count(listings: [Listing], zone: Zone, is_local: Bool) -> Int {
-  listings.count(listing => is_candidate(listing, zone, is_local))
+spec fn is_candidate(listing: Listing, closed: Set<Zone>, zone: Zone, is_local: Bool) -> Bool {
+  listing.capacity > 0 and not closed.has(listing.zone) and (listing.zone == zone) == is_local
 }
 
-spec fn capacity_in(listings: [Listing], zone: Zone) -> Int {
+spec fn available_count(listings: [Listing], closed: Set<Zone>, zone: Zone, is_local: Bool) -> Int {
+  listings.count(listing => is_candidate(listing, closed, zone, is_local))
+}
+
+spec fn capacity_in(listings: [Listing], closed: Set<Zone>, zone: Zone) -> Int {
+  if closed.has(zone) { return 0 }
   listings.sum(listing => if listing.zone == zone { listing.capacity } else { 0 })
 }
 
 // The missing share of the five places, rounded up. A zone that has any capacity keeps one.
-spec fn remote_places(listings: [Listing], caller: Caller) -> Int {
-  capacity = capacity_in(listings, caller.zone)
+spec fn remote_places(listings: [Listing], closed: Set<Zone>, caller: Caller) -> Int {
+  capacity = capacity_in(listings, closed, caller.zone)
   if capacity == 0 { return 5 }
   (5 - 5 * capacity / caller.enough).clamp(0, 4)
 }
@@ -209,32 +245,51 @@ spec fn is_in_or_outranked(caller: Caller, offer: Offer, chosen: [Offer], places
 // ## Steadiness
 
 // The same instances give a caller the same subset, in whatever order they came to be listed.
-pub proof fn is_steady(a: Map<Address, Listing>, b: Map<Address, Listing>, caller: Caller) {
+pub proof fn is_steady(
+  a: Map<Address, Listing>,
+  b: Map<Address, Listing>,
+  closed: Set<Zone>,
+  caller: Caller,
+) {
   require a == b
-  claim choose(a, caller) == choose(b, caller)
+  claim choose(a, closed, caller) == choose(b, closed, caller)
+
+  open_choice_is_steady(a, b, closed, caller)
+  open_choice_is_steady(a, b, no_zones, caller)
+}
+
+proof fn open_choice_is_steady(
+  a: Map<Address, Listing>,
+  b: Map<Address, Listing>,
+  closed: Set<Zone>,
+  caller: Caller,
+) {
+  require a == b
+  claim choose_open(a, closed, caller) == choose_open(b, closed, caller)
 
   permutation_of_equal_maps(a, b)
 
-  spec places = spill(shortfall(a, caller), caller.enough)
+  spec places = spill(shortfall(a, closed, caller), caller.enough)
 
   // The two agree on the remote instances, and so on how many places are left for nearby ones.
-  best_is_steady(a, b, caller, false, places)
-  best_is_steady(a, b, caller, true, max_size - best(a, caller, false, places).size)
+  best_is_steady(a, b, closed, caller, false, places)
+  best_is_steady(a, b, closed, caller, true, max_size - best(a, closed, caller, false, places).size)
 }
 
 proof fn best_is_steady(
   a: Map<Address, Listing>,
   b: Map<Address, Listing>,
+  closed: Set<Zone>,
   caller: Caller,
   is_local: Bool,
   count: Count,
 ) {
   require a == b
-  claim best(a, caller, is_local, count) == best(b, caller, is_local, count)
+  claim best(a, closed, caller, is_local, count) == best(b, closed, caller, is_local, count)
 
   permutation_of_equal_maps(a, b)
-  spec xs = best(a, caller, is_local, count)
-  spec ys = best(b, caller, is_local, count)
+  spec xs = best(a, closed, caller, is_local, count)
+  spec ys = best(b, closed, caller, is_local, count)
   leaders_agree(caller, xs, ys, count, xs.size)
 }
 

@@ -8,7 +8,7 @@ fn fleet(size: Int, capacity: instance.Capacity = 100) -> Map<Address, Listing> 
 }
 
 fn addresses(listings: Map<Address, Listing>, caller: Int) -> List<Address> {
-  choose(listings, Caller { name: "caller-{caller}", zone: "east", enough: 100 })
+  choose(listings, Set(), Caller { name: "caller-{caller}", zone: "east", enough: 100 })
     .map(offer => offer.address)
 }
 
@@ -61,7 +61,7 @@ fn zones_offered(local_size: Int, local_capacity: instance.Capacity) -> Text {
     listings[address_of(host)] = Listing { zone: "west", capacity: 1000 }
   }
 
-  choose(listings, Caller { name: "web", zone: "east", enough: 1000 })
+  choose(listings, Set(), Caller { name: "web", zone: "east", enough: 1000 })
     .map(offer => offer.listing.zone)
     .join(" ")
 }
@@ -80,6 +80,36 @@ test zones_offered {
 
 test "a low zone fills the reply if there's nowhere to spill" {
   expect addresses(fleet(10, capacity: 1), 0).size == 5
+}
+
+// ## Closed zones
+
+type Place = Int where 0 <= it <= 3
+type Amount = Int where 0 <= it <= 4
+
+fn zone_of(place: Place) -> Zone { "zone-{place}" }
+
+fn listings_of(hosts: [(Place, Amount)]) -> Map<Address, Listing> {
+  var listings = Map<Address, Listing>()
+  for host, (place, capacity) in hosts {
+    listings[address_of(host)] = Listing { zone: zone_of(place), capacity }
+  }
+
+  listings
+}
+
+test "a closed zone's instances count as having no capacity, unless that leaves nothing" (
+  hosts: List<(Place, Amount)>,
+  places: List<Place>,
+  amount: Amount,
+) {
+  caller = Caller { name: "web", zone: zone_of(0), enough: 1 + 3 * amount }
+  zeroed: List<(Place, Amount)> =
+    hosts.map(((place, capacity)) => (place, if places.has(place) { 0 } else { capacity }))
+  var expected = choose(listings_of(zeroed), Set(), caller)
+  if expected.is_empty() { expected = choose(listings_of(hosts), Set(), caller) }
+
+  expect choose(listings_of(hosts), Set.of(places.map(zone_of)), caller) == expected
 }
 
 // ## Upgrades
@@ -105,7 +135,7 @@ fn mixed_fleet() -> Map<Address, Listing> {
 
 fn hosts_offered(name: Name, zone: Zone, enough: Enough) -> List<Int> {
   listings = mixed_fleet()
-  choose(listings, Caller { name, zone, enough })
+  choose(listings, Set(), Caller { name, zone, enough })
     .map(offer => 1 + (listings.keys().find(offer.address) else panic("it isn't listed")))
 }
 
