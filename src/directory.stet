@@ -3,10 +3,13 @@ must not panic
 
 part directory_runs
 
-import ./instance { Address, Drain, Heartbeat, Listed, Listing, Name, Record, Slot, Stamp, UnixMs }
+import ./instance {
+  Address, Drain, Heartbeat, Listed, Listing, Name, Record, Slot, Stamp, UnixMs, Zone,
+}
 import ./paging { Page, Row }
 import ./silence { Census, Trust, Uptime }
 import ./subset { Caller, Subset }
+import ./zones { Order, Zones }
 
 // A drain is kept for much longer than the clocks may differ. By the time that it's forgotten, any
 // heartbeat from before it is refused for its date.
@@ -25,6 +28,7 @@ pub data Limits {
   instances: Size = 100_000,
   instances_per_service: Size = 10_000,
   instances_and_drains: Size = 600_000,
+  zones: Size = 1000,
 }
 
 // Silence is measured in uptime, and `date` is only compared with the instances' clocks.
@@ -43,6 +47,8 @@ pub type Directory {
 
   // A subset depends only on these, and a repeated heartbeat leaves them alone.
   listings: Map<Name, Map<Address, Listing>> = Map(),
+  pub readonly zones: Zones = Zones.new(),
+
   pulses: Map<Slot, Pulse> = Map(),
   trust: Trust = Trust.at_start(),
   has_heard: Bool = false,           // whether a heartbeat has been accepted since the start
@@ -394,6 +400,40 @@ fn Directory.unlist(edit self, slot: Slot) {
   if service.is_empty() { @listings.swap_remove(slot.service) }
 }
 
+// ## Zones
+
+// Closes or opens a zone, for all services.
+pub fn Directory.steer(edit self, zone: Zone, order: Order, now: Now) fails Refusal {
+  spec is_timely = (order.sent - now.date.ms()).abs() <= 3_600_000
+  spec is_outdated = old @zones.orders.get(zone) is some(latest)
+    and (order.sent < latest.sent
+      or (order.sent == latest.sent and latest.closes and not order.closes))
+  spec has_room = old @zones.orders.has(zone) or old @zones.orders.size < old @limits.zones
+
+  claim succeeds == (is_timely and not is_outdated and has_room)
+  claim every each: Zone {
+    @zones.orders.get(each)
+      == if succeeds and each == zone { order } else { old @zones.orders.get(each) }
+  }
+
+  // The zone's instances stay listed, and it renews none of them.
+  claim identical(self, Directory { ..old self, zones: @zones })
+
+  if (order.sent - now.date.ms()).abs() > max_clock_skew.ms() { fail :clock }
+  match @zones.orders.get(zone) {
+    some(latest) => if order.loses_to(latest) { fail :outdated }
+    none => if @zones.orders.size >= @limits.zones { fail :full }
+  }
+
+  @zones.put(zone, order, now.uptime)
+}
+
+// Takes up an order that was saved before a restart.
+pub fn Directory.restore_order(edit self, zone: Zone, order: Order) { @zones.put(zone, order, 0s) }
+
+// Returns true if any zone was forgotten.
+pub fn Directory.forget_openings(edit self, now: Uptime) -> Bool { @zones.forget_openings(now) }
+
 // ## Saving
 
 pub fn Directory.record_of(self, slot: Slot) -> Record {
@@ -438,7 +478,7 @@ pub fn Directory.relist(edit self, slot: Slot, listed: Listed) {
 pub fn Directory.find(self, service: Name, caller: Caller) -> Answer {
   claim result.is_stale == (@trust is :doubting(_, _) or not @has_heard)
   claim if @listings.get(service) is some(listings) {
-    result.offers == subset.choose(listings, Set(), caller)
+    result.offers == subset.choose(listings, @zones.closed, caller)
   } else {
     result.offers.is_empty()
   }
@@ -455,7 +495,7 @@ pub fn Directory.find(self, service: Name, caller: Caller) -> Answer {
   Answer {
     is_stale: @is_stale(),
     offers: if @listings.get(service) is some(listings) {
-      subset.choose(listings, Set(), caller)
+      subset.choose(listings, @zones.closed, caller)
     } else {
       []
     },

@@ -75,3 +75,38 @@ test "a restored list that's full and dead gives way, but isn't fresh before any
   expect directory.hear(newcomer, Now { ..start, uptime: 610s }) succeeds
   expect not directory.find("search", caller).is_stale
 }
+
+test "an opened zone keeps its room for 12 hours from its last OPEN, and a closed one for good" {
+  (closing, opening) = (Order { sent: 1, closes: true }, Order { sent: 2, closes: false })
+  var directory = Directory.new(Limits { zones: 2 })
+  directory.steer("east", closing, start)
+  directory.steer("west", opening, start)
+  directory.steer("west", opening, Now { ..start, uptime: 1m })
+  expect directory.steer("west", closing, Now { ..start, uptime: 2m }) fails :outdated
+
+  expect not directory.forget_openings(12h + 1m - 1ms)
+  expect directory.steer("north", closing, start) fails :full
+  expect directory.forget_openings(12h + 1m)
+  expect directory.steer("north", closing, start) succeeds
+
+  expect not directory.forget_openings(24h * 365)
+  expect directory.zones.closed.keys().sorted() == ["east", "north"]
+}
+
+test "a lookup avoids a zone while its latest order closes it, in whatever order they came" (
+  given: List<(u8, Bool)>,
+) {
+  var directory = Directory.new()
+  _ = directory.hear(heartbeat_of("search", 1), start)
+  west = Listing { zone: "west", capacity: 1 }
+  _ = directory.hear(Heartbeat { ..heartbeat_of("search", 2), listing: west }, start)
+
+  orders = given.map(((sent, closes)) => Order { sent: sent % 4, closes })
+  for order in orders {
+    directory.steer("east", order, start) catch :outdated {}
+  }
+
+  is_closed = orders.any(order => order.closes and orders.all(other => other.sent <= order.sent))
+  offers = directory.find("search", Caller { name: "web", zone: "east", enough: 1 }).offers
+  expect offers.size == 1 and offers[0].listing.zone == if is_closed { "west" } else { "east" }
+}
