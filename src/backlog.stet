@@ -4,7 +4,8 @@
 // slot back to how it was before a drain.
 must not panic
 
-import ./instance { Record, Slot }
+import ./instance { Record, Slot, Zone }
+import ./zones { Order }
 
 // `record` is all that's now to be saved of the slot. `was_vacant` says that there was nothing
 // before.
@@ -12,12 +13,17 @@ pub data Change { slot: Slot, record: Record, was_vacant: Bool = false }
 
 data Entry { record: Record, was_vacant: Bool }
 
-// No slot is moved back in the line while it waits.
-pub type Backlog { entries: Map<Slot, Entry> = Map() }
+pub type Backlog {
+  // No slot is moved back in the line while it waits.
+  entries: Map<Slot, Entry> = Map(),
+
+  // Every zone's order, if any has changed. They're few, so they go with the very next save.
+  pub readonly orders: Map<Zone, Order>? = none,
+}
 
 pub fn Backlog.new() -> Backlog { Backlog {} }
 
-pub fn Backlog.is_empty(self) -> Bool { @entries.is_empty() }
+pub fn Backlog.is_empty(self) -> Bool { @entries.is_empty() and @orders is none }
 
 // An instance that comes and goes between two saves leaves nothing behind. Otherwise the backlog
 // would grow for as long as the disk was out.
@@ -36,9 +42,14 @@ pub fn Backlog.add(edit self, change: Change) {
   }
 }
 
+pub fn Backlog.set_orders(edit self, take orders: Map<Zone, Order>) { @orders = orders }
+
 pub fn Backlog.take_all(edit self) -> Backlog { replace(edit self, Backlog {}) }
 
 pub fn Backlog.add_all(edit self, later: Backlog) {
+  claim @orders == (later.orders else old @orders)
+
+  if later.orders is some(orders) { @set_orders(orders) }
   for slot, entry in later.entries {
     @add(Change { slot, record: entry.record, was_vacant: entry.was_vacant })
   }
@@ -64,6 +75,8 @@ pub fn Backlog.begin_saving(edit self, slots: [Slot]) -> Map<Slot, Record> {
   records
 }
 
+// Call this after a save that had these records and the orders.
 pub fn Backlog.finish_saving(edit self, saved: Map<Slot, Record>) {
   @entries.retain((slot, _) => not saved.has(slot))
+  @orders = none
 }

@@ -2,9 +2,10 @@
 import random
 import ./directory { Directory, Limits, Now }
 import ./instance { Drain, Record, Slot }
-import ./model { Beat, Host, Instance, Lookup, Model, Service, Situation, Zone }
+import ./model { Beat, Host, Instance, Lookup, Model, Service, Situation, Verb, Zone }
 import ./protocol { Reply }
 import ./server
+import ./zones { Zones }
 
 type Started = Int where 1 <= it <= 3
 type Capacity = Int where 0 <= it <= 4
@@ -35,18 +36,26 @@ type Step =
   | pause(Hours)
   | restart(is_list_too_old: Bool)
   | gone(Service, Skew)
+  | steer(Verb, Zone, Skew)
 
 // The limits are low enough that two services of twelve hosts reach them all.
-const limits = Limits { instances: 16, instances_per_service: 10, instances_and_drains: 20 }
+const limits = Limits {
+  instances: 16,
+  instances_per_service: 10,
+  instances_and_drains: 20,
+  zones: 2,
+}
 
-// `saved` is what the directory has asked to have on disk.
+// `saved` and `saved_zones` are what the directory has asked to have on disk.
 type Pair {
   real: Directory = Directory.new(limits),
   saved: Map<Slot, Record> = Map(),
+  saved_zones: Zones = Zones.new(),
   model: Model = Model {
     max_instances: limits.instances,
     max_per_service: limits.instances_per_service,
     max_with_drains: limits.instances_and_drains,
+    max_zones: limits.zones,
     date: 1_800_000_000_000,
   },
 }
@@ -65,6 +74,10 @@ fn Pair.run(edit self, command: protocol.Command, now: Now) -> Reply {
       @save(drain.slot)
     }
     :query(query) => return server.answer(@real, query, now.uptime)
+    :steer(zone, order) => {
+      @real.steer(zone, order, now)
+      @saved_zones = @real.zones
+    }
     :gone(service, sent) => {
       dropped = @real.believe_silence(service, sent, now)
       for slot in dropped { @save(slot) }
@@ -91,6 +104,7 @@ fn Pair.pass(edit self, seconds: Int) {
   now = 1s * @model.second
   for slot in @real.review(now) { @save(slot) }
   for slot in @real.forget_drains(now, limit: 100) { @save(slot) }
+  if @real.forget_openings(now) { @saved_zones = @real.zones }
 }
 
 fn Pair.keep_alive(edit self, seconds: Int, survivors: Host) {
@@ -131,10 +145,15 @@ fn Pair.take_step(edit self, step: Step) {
       sent = date + skew.ms
       expect @ask("GONE t {service.name} {sent}") == @model.gone(service, sent)
     }
+    :steer(verb, zone, skew) => {
+      sent = date + skew.ms
+      expect @ask(verb.request(zone, sent)) == @model.steer(verb, zone, sent)
+    }
     :pause(hours) => @pass(3600 * hours)
     :restart(is_list_too_old) => {
       @model.restart(is_list_too_old)
       @real = Directory.new(limits)
+      for zone, order in @saved_zones.orders { @real.restore_order(zone, order) }
       for slot, record in @saved {
         if record.drained is some(started) { @real.restore(Drain { slot, started }) }
         if record.listed is some(listed) and not is_list_too_old { @real.relist(slot, listed) }
@@ -174,7 +193,7 @@ fn draw_step(edit rng: random.Rng) -> Step {
   started = 1 + rng.below(3)
   zone = Zone.all[rng.below(3)]
   skew = if rng.below(2) == 0 { Skew.exact } else { Skew.all[rng.below(Skew.all.size)] }
-  match rng.below(104) {
+  match rng.below(112) {
     0..=34 => :up(service, host, started, skew, zone, rng.below(5))
     35..=54 => :deploy(service, host, started, zone)
     55..=62 => :drain(service, host, started)
@@ -183,7 +202,8 @@ fn draw_step(edit rng: random.Rng) -> Step {
     91..=92 => :pass_ten_minutes(1 + host / 2)
     93..=97 => :pause(host)
     98..=99 => :restart(is_list_too_old: host > 8)
-    else => :gone(service, skew)
+    100..=103 => :gone(service, skew)
+    else => :steer(Verb.all[rng.below(2)], zone, skew)
   }
 }
 

@@ -1047,7 +1047,17 @@ fn with_zoned_fleet(scenario: fn(Int)) {
 }
 
 fn operator_requests() -> List<Text> {
-  ["GONE t search {now()}", "GONE t search 1", "GONE t", "LIST t search", "SERVICES t"]
+  [
+    "SERVICES t",
+    "LIST t search",
+    "CLOSE t east {now()}",
+    "OPEN t west {now()}",
+    "GONE t search {now()}",
+    "CLOSE t",
+    "GONE t",
+    "CLOSE t east 1",
+    "GONE t search 1",
+  ]
 }
 
 test "other senders are forbidden an operator's requests, before any other refusal" {
@@ -1060,6 +1070,7 @@ test "other senders are forbidden an operator's requests, before any other refus
 
     expect send(drain(2)) == "OK t\n"
     expect send("UP t") == "ERR t malformed\n"
+    expect stored_rows("zones").is_empty()
     expect offered() == "STALE 1"
   })
 }
@@ -1183,5 +1194,87 @@ test "paging shows each instance that stays exactly once, while others come and 
     }
 
     expect seen.size > 150 and seen.filter(address => stayers.has(address)) == stayers.sorted()
+  })
+}
+
+// ## Closing a zone
+
+fn lookup(zone: Str = "east") -> Text { summary(send("FIND t search web-1 {zone} 100")) }
+
+test "lookups avoid closed zones, unless their service has nothing elsewhere" {
+  with_zoned_fleet(t => {
+    expect lookup() == "FRESH t 3: 1 2 3" and lookup("west") == "FRESH t 3: 6 4 5"
+    expect send("CLOSE t east {t}") == "OK t\n"
+    expect lookup() == "FRESH t 5: 6 4 8 7 9" and lookup("west") == "FRESH t 3: 6 4 5"
+    expect send("FIND t mail web-1 west 1") == "FRESH t 1\n10.0.1.1:25 east 10\n"
+
+    expect send("CLOSE t west {t}") == "OK t\n"
+    expect lookup() == "FRESH t 3: 8 7 9"
+    expect send("CLOSE t north {t}") == "OK t\n"
+    expect lookup() == "FRESH t 3: 1 2 3"
+  })
+}
+
+test "a zone's latest order wins, and 1,000 zones are remembered" {
+  with_zoned_fleet(t => {
+    expect send("CLOSE t east {t + 2}") == "OK t\n"
+    for sent in [t + 1, t + 2] { expect send("OPEN t east {sent}") == "ERR t outdated\n" }
+    expect send("CLOSE t east {t + 2}") == "OK t\n"
+    expect send("OPEN t east {t + 3}") == "OK t\n"
+    expect send("CLOSE t east {t + 2}") == "ERR t outdated\n"
+
+    expect send("OPEN t west {t + 5}") == "OK t\n"
+    expect send("CLOSE t west {t + 4}") == "ERR t outdated\n"
+    restart(:power_failure)
+    expect send("CLOSE t west {t + 4}") == "ERR t outdated\n"
+    expect send("CLOSE t west {t - 2h.ms()}") == "ERR t clock\n"
+
+    for number in 1..=998 { expect send("CLOSE t z{number} {t}") == "OK t\n" }
+    for verb in ["CLOSE", "OPEN"] { expect send("{verb} t north {t}") == "ERR t full\n" }
+    expect send("CLOSE t north 1") == "ERR t clock\n"
+    expect send("CLOSE t east {t + 9}") == "OK t\n"
+  })
+}
+
+test "a closing outlasts a crash, and a discarded list" {
+  how = each(Stop.all)
+  with_zoned_fleet(t => {
+    expect send("CLOSE t east {t}") == "OK t\n"
+    restart(how)
+    expect lookup() == "STALE t 5: 6 4 8 7 9"
+
+    send_sigterm()
+    start_after(70m)
+    expect send("SERVICES t") == "STALE t 0 end\n"
+    keep_heard(zoned_fleet, 8s)
+    expect lookup() == "FRESH t 5: 6 4 8 7 9"
+  })
+}
+
+test "instances still come and go in a closed zone" {
+  with_zoned_fleet(t => {
+    expect send("CLOSE t east {t}") == "OK t\n"
+    expect send(drain(1, started: 1_700_000_000_000)) == "OK t\n"
+    keep_heard(zoned_fleet[..1] + zoned_fleet[3..] + [searcher(10)], 12s)
+    expect lookup() == "FRESH t 5: 6 4 8 7 9"
+    expect summary(send("LIST t search")) == "FRESH t 8 end: 10 3 4 5 6 7 8 9"
+
+    expect send("OPEN t east {t + 1}") == "OK t\n"
+    expect lookup() == "FRESH t 2: 10 3"
+  })
+}
+
+test "a closing that can't be saved takes effect, isn't confirmed, and is saved later" {
+  fault: DiskFault = each(:full, :error)
+  is_repeated = each(true, false)
+  with_zoned_fleet(t => {
+    set_disk_fault(fault)
+    for _ in 0..2 { expect send("CLOSE t east {t}") == "ERR t unsaved\n" }
+    expect lookup() == "FRESH t 5: 6 4 8 7 9"
+
+    set_disk_fault(:ok)
+    if is_repeated { expect send("CLOSE t east {t}") == "OK t\n" } else { wait(3s) }
+    restart(:power_failure)
+    expect lookup() == "STALE t 5: 6 4 8 7 9"
   })
 }

@@ -4,6 +4,7 @@ import xxh
 
 pub type Service = search | mail
 pub type Zone = east | west | north
+pub type Verb = close | open
 pub type Host = Int where 1 <= it <= 12
 
 pub data Instance { service: Service, host: Host, started: Int }
@@ -20,6 +21,9 @@ pub type Situation =
   | silent_dropped
   | doubt_ran_out
   | silence_believed
+  | steered_away
+  | only_closed_zones
+  | opening_forgotten
   | drain_forgotten
   | drained_before_restart
   | drained
@@ -31,15 +35,19 @@ pub data Entry { beat: Beat, heard: Int }
 
 data Drained { instance: Instance, renewed: Int, is_restored: Bool = false }
 
+data Steered { zone: Zone, verb: Verb, sent: Int, renewed: Int }
+
 // `date` is in milliseconds, like an instance's times. The rest are in seconds since the start.
 pub data Model {
   max_instances: Size = 100_000,
   max_per_service: Size = 10_000,
   max_with_drains: Size = 600_000,
+  max_zones: Size = 1000,
   date: Int,
   second: Int = 0,
   entries: List<Entry> = [],
   drains: List<Drained> = [],
+  zones: List<Steered> = [],
   is_stale: Bool = true,
   accepted: Int = 0,
   doubted_since: Int = 0,
@@ -64,6 +72,10 @@ pub fn Beat.request(self) -> Text { "UP t {@instance.words()} {@sent} {@zone.nam
 
 pub fn Lookup.request(self) -> Text {
   "FIND t {@service.name} caller-{@caller} {@zone.name} {@enough}"
+}
+
+pub fn Verb.request(self, zone: Zone, sent: Int) -> Text {
+  "{@name.upper_ascii()} t {zone.name} {sent}"
 }
 
 // ## Announcements
@@ -131,6 +143,21 @@ pub fn Model.drain(edit self, instance: Instance) -> Text {
 
 // ## Operators
 
+pub fn Model.steer(edit self, verb: Verb, zone: Zone, sent: Int) -> Text {
+  if not (@date - hour_ms <= sent <= @date + hour_ms) { return @refuse(:clock) }
+
+  if @zones.find_where(known => known.zone == zone) is some(at) {
+    loses_tie = sent == @zones[at].sent and verb is :open and @zones[at].verb is :close
+    if sent < @zones[at].sent or loses_tie { return @refuse(:outdated) }
+    @zones.remove(at)
+  } else if @zones.size == @max_zones {
+    return @refuse(:full)
+  }
+
+  @zones.push(Steered { zone, verb, sent, renewed: @second })
+  "OK t\n"
+}
+
 pub fn Model.gone(edit self, service: Service, sent: Int) -> Text {
   if not (@date - 5000 <= sent <= @date + 5000) { return @refuse(:clock) }
 
@@ -166,6 +193,10 @@ pub fn Model.pass(edit self, seconds: Int) {
   @drains.retain(drain => now - drain.renewed < 12 * 3600)
   if @entries.size < entries { @seen.add(:silent_dropped) }
   if @drains.size < drains { @seen.add(:drain_forgotten) }
+
+  zones = @zones.size
+  @zones.retain(known => known.verb is :close or now - known.renewed < 12 * 3600)
+  if @zones.size < zones { @seen.add(:opening_forgotten) }
 }
 
 pub fn Model.restart(edit self, is_list_too_old: Bool = false) {
@@ -174,6 +205,7 @@ pub fn Model.restart(edit self, is_list_too_old: Bool = false) {
     max_instances: @max_instances,
     max_per_service: @max_per_service,
     max_with_drains: @max_with_drains,
+    max_zones: @max_zones,
     date: @date,
     entries: @entries.map(entry => Entry { beat: Beat { ..entry.beat, sent: 0 }, heard: 0 }),
     drains: @drains.map(drain => Drained {
@@ -181,6 +213,7 @@ pub fn Model.restart(edit self, is_list_too_old: Bool = false) {
       renewed: 0,
       is_restored: true,
     }),
+    zones: @zones.map(known => Steered { ..known, renewed: 0 }),
     seen: @seen,
   }
 }
@@ -195,10 +228,18 @@ fn Beat.rank(self, caller: Int) -> F64 {
 }
 
 pub fn Model.find(edit self, lookup: Lookup) -> Text {
-  ranked = @entries
+  anywhere = @entries
     .map(entry => entry.beat)
     .filter(beat => beat.instance.service == lookup.service and beat.capacity > 0)
     .sorted_by(beat => beat.rank(lookup.caller))
+  open = anywhere.filter(
+    beat => not @zones.any(known => known.zone == beat.zone and known.verb is :close)
+  )
+  if open.size < anywhere.size {
+    @seen.add(if open.is_empty() { :only_closed_zones } else { :steered_away })
+  }
+
+  ranked = if open.is_empty() { anywhere } else { open }
   near = ranked.filter(beat => beat.zone == lookup.zone)
   far = ranked.filter(beat => beat.zone != lookup.zone)
 

@@ -7,6 +7,7 @@ import ./instance {
 }
 import ./paging { Page, Row }
 import ./subset { Caller, Enough, Offer }
+import ./zones { Order }
 
 // Every IP host accepts a UDP payload of this size, and every valid request is smaller.
 pub const max_datagram_size = 508
@@ -24,6 +25,7 @@ pub type Command =
   | up(Heartbeat)
   | drain(Drain)
   | query(Query)
+  | steer(Zone, Order)
   | gone(service: Name, sent: UnixMs)
   | malformed
 
@@ -62,6 +64,8 @@ pub fn parse(datagram: [u8]) -> Request? {
     "FIND" => parse_find(words[2..])
     "SERVICES" => parse_services(words[2..])
     "LIST" => parse_list(words[2..])
+    "CLOSE" => parse_order(words[2..], closes: true)
+    "OPEN" => parse_order(words[2..], closes: false)
     "GONE" => parse_gone(words[2..])
     else => return none
   }
@@ -118,6 +122,11 @@ fn parse_list(fields: [Str]) -> Command? {
     [service, after] => :query(:list(try Name.of(service), try instance.parse_address(after)))
     else => none
   }
+}
+
+fn parse_order(fields: [Str], closes: Bool) -> Command? {
+  [zone, sent] = fields else return none
+  :steer(try Zone.of(zone), Order { sent: try parse_time(sent), closes })
 }
 
 fn parse_gone(fields: [Str]) -> Command? {

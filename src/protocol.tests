@@ -31,6 +31,11 @@ test "a request with a bad field is malformed" {
 
 test "an operator's request with a bad field is malformed, and still needs an operator" {
   request = each(
+    "CLOSE t",
+    "CLOSE t east",
+    "CLOSE t öst 7",
+    "OPEN t east soon",
+    "OPEN t east 7 more",
     "GONE t",
     "GONE t search",
     "GONE t search -1",

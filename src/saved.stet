@@ -4,7 +4,8 @@ import server/rules
 import server/saved_state
 import server/store
 import ./directory { Directory }
-import ./instance { Address, Drain, Listed, Name, Record, Slot, UnixMs }
+import ./instance { Address, Drain, Listed, Name, Record, Slot, UnixMs, Zone }
+import ./zones { Order }
 
 // While there's a list, the date is saved this often, so that a start can tell how long it was
 // down.
@@ -17,6 +18,7 @@ pub type State {
   drains: store.Table<(Name, Address), Drained> = store.Table(),
   instances: store.Table<(Name, Address), Listed> = store.Table(),
   last_saved: Moment = Moment.epoch(),
+  zones: store.Table<Zone, Order> = store.Table(),
 }
 
 pub State is store.Tables
@@ -51,18 +53,21 @@ pub fn load(discards_list: Bool) -> Directory {
     directory.restore(Drain { slot: slot_of(row.key()), started: row.value().started })
   }
 
+  for row in state.zones.all() { directory.restore_order(row.key(), row.value()) }
+
   if discards_list { return directory }
   for row in state.instances.all() { directory.relist(slot_of(row.key()), row.value()) }
 
   directory
 }
 
-// Returns once the records and the date are on disk. If `discards_list`, the list that was there
-// goes.
-pub fn save(records: Map<Slot, Record>, discards_list: Bool) {
+// Returns once the records, the orders and the date are on disk. Any `orders` replace all that were
+// there. If `discards_list`, the list that was there goes.
+pub fn save(records: Map<Slot, Record>, orders: Map<Zone, Order>?, discards_list: Bool) {
   database.change(rules.no_caller(), (state, tx) => {
     if discards_list { state.instances.clear() }
     for slot, record in records { state.put(slot, record) }
+    if orders is some(latest) { state.replace_orders(latest) }
     state.last_saved = tx.now
   })
 }
@@ -78,6 +83,16 @@ fn State.put(edit self, slot: Slot, record: Record) {
   match record.drained {
     some(started) => @drains.put(key, Drained { started })
     none => if @drains.has(key) { @drains.remove(key) }
+  }
+}
+
+fn State.replace_orders(edit self, orders: Map<Zone, Order>) {
+  for zone in @zones.all().map(row => copy row.key()) {
+    if not orders.has(zone) { @zones.remove(zone) }
+  }
+
+  for zone, order in orders {
+    if @zones.get(zone) != order { @zones.put(zone, order) }
   }
 }
 

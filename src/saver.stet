@@ -9,7 +9,7 @@ import ./saved
 const max_changes_per_save = 10_000
 
 // The changes that the Saver has yet to pick up.
-pub locked port Inbox = Backlog { add, take_all }
+pub locked port Inbox = Backlog { add, set_orders, take_all }
 
 pub type Saver {
   backlog: Backlog = Backlog.new(),
@@ -33,22 +33,22 @@ pub fn resume() -> (Directory, Saver) {
   (saved.load(discards_list), saver)
 }
 
-// Returns true once all that has been noted of these slots is on disk.
+// Returns true once all that has been noted of these slots and of the zones is on disk.
 pub fn Saver.save(edit self, slots: [Slot]) -> Bool {
   claim if result { last saved.save returned _ }
-  claim before saved.save(to_save, _) {
+  claim before saved.save(to_save, _, _) {
     last Backlog.begin_saving(_, begun) returned waiting
       and begun == slots
       and identical(to_save, waiting)
   }
 
   claim before Backlog.finish_saving(_, finished) {
-    last saved.save(written, _) returned _ and identical(finished, written)
+    last saved.save(written, _, _) returned _ and identical(finished, written)
   }
 
   @backlog.add_all(Inbox.take_all())
   records = @backlog.begin_saving(slots)
-  saved.save(records, @discards_list) catch e {
+  saved.save(records, @backlog.orders, @discards_list) catch e {
     if not @is_failing { Log.line("couldn't save, and will keep trying: {e}") }
     @is_failing = true
     return false
@@ -66,7 +66,7 @@ pub fn Saver.save_some(edit self) -> Bool {
   @backlog.add_all(Inbox.take_all())
   slots = @backlog.oldest(max_changes_per_save)
   is_date_due = saved.has_list() and saved.is_date_due(saved.last_saved(), Clock.now())
-  (not slots.is_empty() or is_date_due or @discards_list)
+  (not @backlog.is_empty() or is_date_due or @discards_list)
     and @save(slots)
     and not @backlog.is_empty()
 }

@@ -31,7 +31,7 @@ const max_drains_per_save = 10_000
 const max_forgotten_per_sweep = 10_000
 
 // Every listed instance has room to wait for the disk at once. Other drains, such as repeats, are
-// extra, and could come in any number.
+// extra, and could come in any number. A zone's order waits for the disk as an extra drain does.
 const max_extra_drains = 10_000
 const max_unsaved = Limits {}.instances + max_extra_drains
 
@@ -40,8 +40,9 @@ data Sender { peer: net.Peer, tag: Tag }
 
 data Lookup { query: Query, sender: Sender }
 
-// A drain that has taken effect, and who is waiting to hear that it's on disk.
-data Unsaved { slot: Slot, sender: Sender, is_extra: Bool }
+// A drain that has taken effect, and who is waiting to hear that it's on disk. A zone's order has
+// no slot, since every save takes the orders.
+data Unsaved { slot: Slot?, sender: Sender, is_extra: Bool }
 
 // What to tell those who were waiting for one save.
 data Outcome { senders: List<Sender>, reply: Reply }
@@ -128,10 +129,10 @@ fn save_drains(edit saver: Saver, batch: [Unsaved]) {
   // A drain is only confirmed if the latest save succeeded, and that save had its whole batch.
   claim before report(_, reply) { reply is :unsaved or last Saver.save returned true }
   claim before report(reported, _) { reported == batch }
-  claim before Saver.save(_, slots) { slots == batch.map(unsaved => unsaved.slot) }
+  claim before Saver.save(_, slots) { slots == batch.filter_map(unsaved => unsaved.slot) }
 
   ExtraDrains.add(-batch.count(unsaved => unsaved.is_extra))
-  is_saved = saver.save(batch.map(unsaved => unsaved.slot))
+  is_saved = saver.save(batch.filter_map(unsaved => unsaved.slot))
   report(batch, if is_saved { :ok } else { :unsaved })
 }
 
@@ -215,12 +216,17 @@ fn Server.sweep_if_due(edit self) {
   now = @uptime()
   if now < @next_sweep { return }
   for slot in @directory.forget_drains(now, max_forgotten_per_sweep) { @note_change(slot) }
+  if @directory.forget_openings(now) { @note_orders() }
   @next_sweep = now + sweep_interval
 }
 
 fn Server.note_change(self, slot: Slot, was_vacant: Bool = false) {
   Inbox.add(Change { slot, record: @directory.record_of(slot), was_vacant })
 }
+
+// This copies up to 1,000 orders, so that the disk never has a mix of old and new that exceeds
+// that.
+fn Server.note_orders(self) { Inbox.set_orders(@directory.zones.orders) }
 
 // Handles the datagrams that have arrived, after waiting for one if there's nothing else to do.
 // Returns false if the socket failed.
@@ -283,14 +289,22 @@ fn Server.handle(edit self, peer: net.Peer, datagram: [u8]) {
 
 // Returns none if there's no reply yet.
 fn Server.run(edit self, command: Command, sender: Sender) -> Reply? {
-  // A drain is in the Inbox before the Saver is asked for it, and so is a heartbeat's news.
-  claim before queue_drain(unsaved) { Server.note_change(slot: unsaved.slot) called }
+  // A drain or an order is in the Inbox before the Saver is asked for it, and so is a heartbeat's
+  // news.
+  claim before queue_drain(unsaved) {
+    if unsaved.slot is some(drained) {
+      Server.note_change(slot: drained) called
+    } else {
+      Server.note_orders called
+    }
+  }
+
   claim after Directory.hear(_, heartbeat, _) returned true {
     Server.note_change(slot: heartbeat.slot) called
   }
 
-  // Only `save_drains` confirms a drain.
-  claim if succeeds and command is :drain(_) { result is none or result == :unsaved }
+  // Only `save_drains` confirms a drain or an order.
+  claim if succeeds and command is :drain(_) | :steer(_, _) { result is none or result == :unsaved }
 
   // The directory is given the time up to which it has been reviewed.
   claim before Directory.hear(_, _, now) { last Server.catch_up returned now }
@@ -316,6 +330,12 @@ fn Server.run(edit self, command: Command, sender: Sender) -> Reply? {
       if @lookups.size < max_waiting_lookups { @lookups.push_back(Lookup { query, sender }) }
 
       none
+    }
+    :steer(zone, order) => {
+      now = @catch_up()
+      @directory.steer(zone, order, now)
+      @note_orders()
+      if queue_drain(Unsaved { slot: none, sender, is_extra: true }) { none } else { :unsaved }
     }
     :gone(service, sent) => {
       now = @catch_up()
