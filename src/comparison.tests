@@ -174,6 +174,7 @@ fn Pair.take_step(edit self, step: Step) {
 
 fn Pair.compare_pages(edit self) {
   for after in ["", "mail", "n"] { expect @ask("SERVICES t {after}") == @model.services(after) }
+  for after in ["", "east"] { expect @ask("ZONES t {after}") == @model.closed_zones(after) }
   for service in Service.all {
     for after in ["", "10.0.0.1:80"] {
       expect @ask("LIST t {service.name} {after}") == @model.list(service, after)

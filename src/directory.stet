@@ -535,3 +535,9 @@ pub fn Directory.instances_page(self, service: Name, after: Address?, now: Uptim
 
   Page { is_stale: @is_stale(), rows }
 }
+
+pub fn Directory.zones_page(self, after: Zone?) -> Page {
+  closings = @zones.orders.filter((_, order) => order.closes)
+  rows = paging.next_keys(closings, after).map(zone => Row.zone(zone, closings[zone].sent))
+  Page { is_stale: @is_stale(), rows }
+}

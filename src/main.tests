@@ -1050,6 +1050,7 @@ fn operator_requests() -> List<Text> {
   [
     "SERVICES t",
     "LIST t search",
+    "ZONES t",
     "CLOSE t east {now()}",
     "OPEN t west {now()}",
     "GONE t search {now()}",
@@ -1236,6 +1237,18 @@ test "a zone's latest order wins, and 1,000 zones are remembered" {
   })
 }
 
+test "an operator sees the closed zones, and not the opened ones" {
+  with_zoned_fleet(t => {
+    expect send("ZONES t") == "FRESH t 0 end\n"
+    expect send("CLOSE t east {t}") == "OK t\n" and send("OPEN t north {t}") == "OK t\n"
+    expect send("ZONES t") == "FRESH t 1 end\neast {t}\n"
+
+    expect send("CLOSE t West {t + 1}") == "OK t\n"
+    expect send("ZONES t") == "FRESH t 2 end\nWest {t + 1}\neast {t}\n"
+    expect send("ZONES t a") == "FRESH t 1 end\neast {t}\n"
+  })
+}
+
 test "a closing outlasts a crash, and a discarded list" {
   how = each(Stop.all)
   with_zoned_fleet(t => {
@@ -1246,6 +1259,7 @@ test "a closing outlasts a crash, and a discarded list" {
     send_sigterm()
     start_after(70m)
     expect send("SERVICES t") == "STALE t 0 end\n"
+    expect send("ZONES t") == "STALE t 1 end\neast {t}\n"
     keep_heard(zoned_fleet, 8s)
     expect lookup() == "FRESH t 5: 6 4 8 7 9"
   })

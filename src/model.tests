@@ -293,3 +293,8 @@ pub fn Model.list(self, service: Service, after: Str) -> Text {
 
   @page(lines, after)
 }
+
+pub fn Model.closed_zones(self, after: Str) -> Text {
+  closed = @zones.filter(known => known.verb is :close)
+  @page(closed.map(known => "{known.zone.name} {known.sent}\n"), after)
+}

@@ -4,7 +4,7 @@
 // comes or goes meanwhile doesn't shift the rest.
 must not panic
 
-import ./instance { Address, Listed, Name }
+import ./instance { Address, Listed, Name, UnixMs, Zone }
 
 // This is more than a datagram has room for. So a reply that fits all its rows is the last page.
 pub const max_rows = 128
@@ -12,6 +12,7 @@ pub const max_rows = 128
 pub type Row =
   | service(Name, listed: Size, quiet: Size)
   | instance(Address, Listed, silence: Duration)
+  | zone(Zone, sent: UnixMs)
 
 // The rows that come next, in order. A reply has as many of them as fit.
 pub data Page { is_stale: Bool, rows: List<Row> }

@@ -20,6 +20,7 @@ pub type Query =
   | find(service: Name, caller: Caller)
   | services(after: Name?)
   | list(service: Name, after: Address?)
+  | zones(after: Zone?)
 
 pub type Command =
   | up(Heartbeat)
@@ -64,6 +65,7 @@ pub fn parse(datagram: [u8]) -> Request? {
     "FIND" => parse_find(words[2..])
     "SERVICES" => parse_services(words[2..])
     "LIST" => parse_list(words[2..])
+    "ZONES" => parse_zones(words[2..])
     "CLOSE" => parse_order(words[2..], closes: true)
     "OPEN" => parse_order(words[2..], closes: false)
     "GONE" => parse_gone(words[2..])
@@ -120,6 +122,14 @@ fn parse_list(fields: [Str]) -> Command? {
   match fields {
     [service] => :query(:list(try Name.of(service), none))
     [service, after] => :query(:list(try Name.of(service), try instance.parse_address(after)))
+    else => none
+  }
+}
+
+fn parse_zones(fields: [Str]) -> Command? {
+  match fields {
+    [] => :query(:zones(none))
+    [after] => :query(:zones(try Zone.of(after)))
     else => none
   }
 }
@@ -208,6 +218,7 @@ fn format_row(row: Row) -> Text {
     :service(name, listed, quiet) => "{name} {listed} {quiet}\n"
     :instance(address, Listed { started, listing }, silence) =>
       "{address} {started} {listing.zone} {listing.capacity} {silence.seconds()}\n"
+    :zone(zone, sent) => "{zone} {sent}\n"
   }
 }
 

@@ -42,6 +42,8 @@ test "an operator's request with a bad field is malformed, and still needs an op
     "GONE t search 7 more",
     "SERVICES t sök",
     "SERVICES t mail more",
+    "ZONES t {"z".repeat(33)}",
+    "ZONES t east more",
     "LIST t",
     "LIST t search 10.0.0.1",
     "LIST t search 0.0.0.0:0",

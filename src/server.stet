@@ -270,6 +270,7 @@ pub fn answer(directory: Directory, query: Query, now: Uptime) -> Reply {
     :find(service, caller) => :found(directory.find(service, caller))
     :services(after) => :page(directory.services_page(after, now))
     :list(service, after) => :page(directory.instances_page(service, after, now))
+    :zones(after) => :page(directory.zones_page(after))
   }
 }
 
