@@ -5,7 +5,7 @@ import server/scenarios {
   run_command, send_sigterm, set_disk_fault, start, start_command, stored_rows, udp_connect_to,
   wait, write_bytes, write_file,
 }
-import ./model { Beat, Instance, Lookup, Model, Service, Zone }
+import ./model { Beat, Instance, Lookup, Model, Service, Verb, Zone }
 
 with scenarios
 
@@ -727,6 +727,8 @@ type Upset =
   | up(Service, Host, Started, Zone)
   | drain(Service, Host)
   | silence(Service)
+  | steer(Verb, Zone)
+  | gone(Service)
   | restart(Stop)
 
 type History = List<Upset> where it.size <= 12
@@ -775,6 +777,8 @@ test "whatever came before, no restart changes a caller's instances" (
         :drain(service, host) => {
           expect send(Instance { service, host, started: 2 }.drain_request()) == "OK t\n"
         }
+        :steer(verb, zone) => _ = send(verb.request(zone, now()))
+        :gone(service) => expect send("GONE t {service.name} {now()}").starts_with("OK t ")
         :silence(service) => live.retain(beat => beat.instance.service != service)
         :restart(how) => expect_steady_restart(live, how)
       }
@@ -1290,5 +1294,53 @@ test "a closing that can't be saved takes effect, isn't confirmed, and is saved 
     if is_repeated { expect send("CLOSE t east {t}") == "OK t\n" } else { wait(3s) }
     restart(:power_failure)
     expect lookup() == "STALE t 5: 6 4 8 7 9"
+  })
+}
+
+test "on a slow disk a closing takes effect at once, and neither it nor a repeat is confirmed early" {
+  with_zoned_fleet(t => {
+    announce(zoned_fleet)
+    set_disk_fault(:slow(5s))
+    for client in ["first", "repeat"] { expect send("CLOSE t east {t}", client) == "" }
+    expect lookup() == "FRESH t 5: 6 4 8 7 9"
+
+    set_disk_fault(:ok)
+    wait(10s)
+    for client in ["first", "repeat"] { expect send("", client) == "OK t\n" }
+  })
+}
+
+// This runs many times, with a crash, a power loss or a disk fault at each step of the saves.
+test "whatever fails while operators race, the latest order is kept if it was confirmed" {
+  (winner, loser) = each(("CLOSE", "OPEN"), ("OPEN", "CLOSE"))
+  with_new_server(() => {
+    t = now()
+    expect send("{loser} t east {t}") == "OK t\n"
+    requests = ["{loser} t east {t + 1}", "{winner} t east {t + 2}", drain(1)]
+    replies = simulate(() => {
+      raced = tasks.map_index(3, i => send(requests[i], "client-{i}"))
+      [raced[1], send(requests[1], "repeat")]
+    })
+
+    restart(:power_failure)
+    if replies.has("OK t\n") {
+      expect send(requests[0]) == "ERR t outdated\n"
+      expect send("ZONES t").contains("east") == (winner == "CLOSE")
+    }
+  })
+}
+
+test "an opened zone is forgotten after twelve hours, and its late closing is still refused" {
+  with_new_server(() => {
+    t = now()
+    expect send("CLOSE t east {t}") == "OK t\n" and send("OPEN t west {t}") == "OK t\n"
+    wait(11h + 58m, jumps: 10)
+    expect stored_rows("zones").size == 2
+
+    wait(4m)
+    expect stored_rows("zones").size == 1
+    expect send("CLOSE t west {t - 1}") == "ERR t clock\n"
+    restart(:power_failure)
+    expect send("ZONES t") == "STALE t 1 end\neast {t}\n"
   })
 }
