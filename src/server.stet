@@ -181,11 +181,16 @@ fn send_outcomes(socket: net.Socket) {
 
 // Returns true once the task is canceled, or false if the socket fails.
 fn Server.answer_requests(edit self) -> Bool {
+  var turns = 1
   while not tasks.is_canceled() {
     _ = @catch_up()
     @sweep_if_due()
-    if not @receive() { return false }
+    if not @receive(limit: turns * datagrams_per_turn) { return false }
+
+    // One page of very many services can take several turns, and then reading gets as many.
+    began = @uptime()
     @answer_lookups()
+    turns = max((@uptime() - began) / lookup_turn, 1)
   }
 
   true
@@ -230,7 +235,7 @@ fn Server.note_orders(self) { Inbox.set_orders(@directory.zones.orders) }
 
 // Handles the datagrams that have arrived, after waiting for one if there's nothing else to do.
 // Returns false if the socket failed.
-fn Server.receive(edit self) -> Bool {
+fn Server.receive(edit self, limit: Int) -> Bool {
   var datagram = List<u8>()
   if @lookups.is_empty() {
     received = tasks.limit_waits(
@@ -244,7 +249,7 @@ fn Server.receive(edit self) -> Bool {
     }
   }
 
-  for _ in 0..datagrams_per_turn {
+  for _ in 0..limit {
     datagram.clear()
     match Udp.receive_now(@socket, edit datagram, protocol.max_datagram_size) {
       :ok(_, peer) => @handle(peer, datagram)

@@ -1,8 +1,11 @@
 #!/usr/bin/env python3
 """Sends the built directory an operator's requests, at its largest sizes."""
+import os
+import signal
+import socket
 import time
 
-from run import ask, directory, expect_all, find, slot, up
+from run import ask, connect, directory, expect_all, find, slot, up
 
 
 def now():
@@ -57,15 +60,36 @@ def check_largest_services_and_most_zones():
         assert zones_offered(0) == [] and zones_offered(1) == [zone(2)] * 5
 
 
+def expect_heartbeats_between_pages(process):
+    """A page of these services takes many times a lookup's turn, so reading has to get as long."""
+    with connect() as client:
+        client.setsockopt(socket.SOL_SOCKET, socket.SO_RCVBUF, 1 << 20)
+        client.settimeout(10)
+        process.send_signal(signal.SIGSTOP)
+        os.waitpid(process.pid, os.WUNTRACED)
+        for _ in range(2):
+            client.send(b"SERVICES t")
+        for _ in range(600):
+            client.send(f"UP t newcomer 10.0.0.1:80 1 {now()} east 1".encode())
+        process.send_signal(signal.SIGCONT)
+
+        for _ in range(2):
+            while client.recv(2000) == b"ERR t full\n":
+                pass
+        client.send(b"FIND t newcomer web east 1")
+        assert client.recv(2000) == b"STALE t 0\n", "a heartbeat waited behind both pages"
+
+
 def check_most_services():
     with directory("services"):
         expect_all([up(number, service=number) for number in reversed(range(100_000))], ["OK"])
 
-    with directory("services"):
+    with directory("services") as process:
         names = [f"{number:0128}" for number in range(100_000)]
         [[_, count, ending, *words]] = ask(["SERVICES "])
         assert (count, ending, words[::3]) == ("3", "more", names[:3])
         assert first_words("SERVICES", 3, after=names[-101]) == names[-100:]
+        expect_heartbeats_between_pages(process)
 
 
 if __name__ == "__main__":
