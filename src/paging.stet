@@ -19,8 +19,34 @@ pub data Page { is_stale: Bool, rows: List<Row> }
 
 // Returns the first `max_rows` keys past `after`, in order, without sorting the rest.
 pub fn next_keys<K: Key + Ordered + Copy, V>(entries: Map<K, V>, after: K?) -> List<K> {
+  claim every key in result { entries.has(key) and is_past(key, after) }
+  claim every i in 0..result.size {
+    every j in i + 1..result.size { result[i] < result[j] }
+  }
+
+  // No key is passed over.
+  claim every key, _ in entries {
+    if is_past(key, after) {
+      result.has(key) or (result.size == max_rows and result[max_rows - 1] < key)
+    }
+  }
+
   var leaders = List<Size>()
   for index in 0..entries.size {
+    invariant leaders.size <= max_rows
+    invariant every leader in leaders { leader < index and is_past(entries.key_at(leader), after) }
+    invariant every i in 0..leaders.size {
+      every j in i + 1..leaders.size { entries.key_at(leaders[i]) < entries.key_at(leaders[j]) }
+    }
+
+    invariant every done in 0..index {
+      if is_past(entries.key_at(done), after) {
+        leaders.has(done)
+          or (leaders.size == max_rows
+            and entries.key_at(leaders[max_rows - 1]) < entries.key_at(done))
+      }
+    }
+
     key = entries.key_at(index)
     if after is some(start) and key <= start { continue }
     if leaders.size == max_rows and entries.key_at(leaders[max_rows - 1]) < key { continue }
@@ -30,4 +56,8 @@ pub fn next_keys<K: Key + Ordered + Copy, V>(entries: Map<K, V>, after: K?) -> L
   }
 
   leaders.map(leader => copy entries.key_at(leader))
+}
+
+pub spec fn is_past<K: Ordered + Exact>(key: K, after: K?) -> Bool {
+  if after is some(start) { start < key } else { true }
 }

@@ -53,7 +53,7 @@ pub fn parse(datagram: [u8]) -> Request? {
   }
 
   claim if result is some(request) and request.command is not :malformed {
-    request.needs_operator == (request.command is not :up(_) | :drain(_) | :query(_))
+    request.needs_operator == (request.command is not :up(_) | :drain(_) | :query(:find(_, _)))
   }
 
   words = (try datagram.utf8()).words().list()
@@ -164,6 +164,10 @@ pub fn format(tag: Tag, reply: Reply) -> Text {
     result.bytes == heading(tag, is_stale, offers.size) + lines_of(offers)
   }
 
+  claim if reply is :page(page) {
+    result.bytes == page_text(tag, page, rows_that_fit(tag, page))
+  }
+
   match reply {
     :ok => "OK {tag}\n"
     :dropped(count) => "OK {tag} {count}\n"
@@ -192,8 +196,17 @@ fn freshness(is_stale: Bool) -> Str {
 
 // The heading's size depends on the count, and on whether that's all the rows.
 pub fn rows_that_fit(tag: Tag, page: Page) -> Size {
+  claim result <= page.rows.size and page_text(tag, page, result).size <= 508
+  claim result == page.rows.size or page_text(tag, page, result + 1).size > 508
+
+  // So paging always gets further, and rows that were cut off at `max_rows` never seem to end.
+  claim (result > 0 or page.rows.is_empty()) and result < paging.max_rows
+
   var size = 0
   for at, row in page.rows {
+    invariant size == text_of(page.rows[..at]).size and size >= 4 * at
+    invariant page_text(tag, page, at).size <= 508
+
     size += format_row(row).size
     if page_heading(tag, page, at + 1).size + size > max_datagram_size { return at }
   }
@@ -202,6 +215,9 @@ pub fn rows_that_fit(tag: Tag, page: Page) -> Size {
 }
 
 fn format_page(tag: Tag, page: Page, count: Size) -> Text {
+  proved require count <= page.rows.size and page_text(tag, page, count).size <= 508
+  claim result.bytes == page_text(tag, page, count)
+
   var text = page_heading(tag, page, count)
   for row in page.rows[..count] { text.add(format_row(row)) }
 
@@ -214,6 +230,8 @@ fn page_heading(tag: Tag, page: Page, count: Size) -> Text {
 }
 
 fn format_row(row: Row) -> Text {
+  claim result.bytes == line_of(row) and 4 <= result.size <= 200
+
   match row {
     :service(name, listed, quiet) => "{name} {listed} {quiet}\n"
     :instance(address, Listed { started, listing }, silence) =>
@@ -234,4 +252,37 @@ spec fn lines_of(offers: [Offer]) -> [u8] {
   Offer { address, listing } = offers.last() else return []
   lines_of(offers[..offers.size - 1])
     + (address.bytes + " " + listing.zone.bytes + " " + signed_decimal(listing.capacity) + "\n")
+}
+
+// The reply that has a page's first `count` rows.
+spec fn page_text(tag: Tag, page: Page, count: Int) -> [u8] {
+  (if page.is_stale { "STALE ".bytes } else { "FRESH ".bytes })
+    + tag.bytes
+    + " "
+    + signed_decimal(count)
+    + (if count == page.rows.size { " end\n".bytes } else { " more\n".bytes })
+    + text_of(page.rows.first_items(count))
+}
+
+spec fn text_of(rows: [Row]) -> [u8] {
+  last = rows.last() else return []
+  text_of(rows[..rows.size - 1]) + line_of(last)
+}
+
+spec fn line_of(row: Row) -> [u8] {
+  match row {
+    :service(name, listed, quiet) =>
+      name.bytes + " " + signed_decimal(listed) + " " + signed_decimal(quiet) + "\n"
+    :instance(address, Listed { started, listing }, silence) => address.bytes
+      + " "
+      + signed_decimal(started)
+      + " "
+      + listing.zone.bytes
+      + " "
+      + signed_decimal(listing.capacity)
+      + " "
+      + signed_decimal(silence.seconds())
+      + "\n"
+    :zone(zone, sent) => zone.bytes + " " + signed_decimal(sent) + "\n"
+  }
 }
