@@ -93,7 +93,7 @@ spec fn Directory.differs_only_in(self, slot: Slot, before: Directory) -> Bool {
 pub fn Directory.new(limits: Limits = Limits {}) -> Directory {
   claim result.pulses.is_empty() and result.tombstones.is_empty() and result.limits == limits
   claim result.trust == :doubting(0s, 5s) and result.last_turned_away is none
-  claim not result.has_heard
+  claim not result.has_heard and result.zones.orders.is_empty()
 
   Directory { limits }
 }

@@ -225,7 +225,13 @@ pub fn every_change_is_reported(take directory: Directory, event: Event, slot: S
 }
 
 // Does what a start does with the saved rows.
-fn restored(limits: Limits, drains: Map<Slot, UnixMs>, list: Map<Slot, Listed>) -> Directory {
+fn restored(
+  limits: Limits,
+  drains: Map<Slot, UnixMs>,
+  list: Map<Slot, Listed>,
+  orders: Map<Zone, Order>,
+) -> Directory {
+  claim every zone: Zone { result.zones.orders.get(zone) == orders.get(zone) }
   claim result.trust == :doubting(0s, 5s) and not result.has_heard
   claim every _, pulse in result.pulses { pulse.heard == 0s }
   claim every slot: Slot {
@@ -244,6 +250,14 @@ fn restored(limits: Limits, drains: Map<Slot, UnixMs>, list: Map<Slot, Listed>) 
     }
 
     directory.restore(Drain { slot, started })
+  }
+
+  for zone, order in orders {
+    invariant every each: Zone {
+      directory.zones.orders.get(each) == if _rest.has(each) { none } else { orders.get(each) }
+    }
+
+    directory.restore_order(zone, order)
   }
 
   for slot, listed in list {
@@ -275,6 +289,7 @@ pub fn restart_keeps_each_subset(
   before: Directory,
   drains: Map<Slot, UnixMs>,
   list: Map<Slot, Listed>,
+  orders: Map<Zone, Order>,
   service: Name,
   caller: Caller,
 ) -> Bool {
@@ -282,9 +297,10 @@ pub fn restart_keeps_each_subset(
     before.record_of(slot) == (Record { listed: list.get(slot), drained: drains.get(slot) })
   }
 
+  proved require before.zones.orders == orders
   claim result
 
-  after = restored(before.limits, drains, list)
+  after = restored(before.limits, drains, list, orders)
   prove every address: Address {
     after.listing_in(Slot { service, address }) == before.listing_in(Slot { service, address })
   } by {
@@ -294,7 +310,7 @@ pub fn restart_keeps_each_subset(
   }
 
   if before.listings.get(service) is some(a) and after.listings.get(service) is some(b) {
-    proof subset.is_steady(a, b, Set(), caller)
+    proof subset.is_steady(a, b, before.zones.closed, after.zones.closed, caller)
   }
 
   after.find(service, caller).offers == before.find(service, caller).offers
@@ -328,13 +344,14 @@ pub fn unheard_directory_is_stale(
   limits: Limits,
   drains: Map<Slot, UnixMs>,
   list: Map<Slot, Listed>,
+  orders: Map<Zone, Order>,
   events: [Event],
   service: Name,
   caller: Caller,
 ) -> Bool {
   claim result
 
-  var directory = restored(limits, drains, list)
+  var directory = restored(limits, drains, list, orders)
   for event in events {
     invariant not directory.has_heard
 
@@ -350,6 +367,7 @@ pub fn unheard_list_is_stale(
   limits: Limits,
   drains: Map<Slot, UnixMs>,
   list: Map<Slot, Listed>,
+  orders: Map<Zone, Order>,
   events: [Event],
   service: Name,
   caller: Caller,
@@ -357,7 +375,7 @@ pub fn unheard_list_is_stale(
   proved require every event in events { 0s <= event.now.uptime < 10m }
   claim result
 
-  var directory = restored(limits, drains, list)
+  var directory = restored(limits, drains, list, orders)
   for event in events {
     invariant directory.trust is :doubting(since, until) and since >= 0s and until >= 5s
 

@@ -244,57 +244,92 @@ spec fn is_in_or_outranked(caller: Caller, offer: Offer, chosen: [Offer], places
 
 // ## Steadiness
 
-// The same instances give a caller the same subset, in whatever order they came to be listed.
+// The same instances and closed zones give a caller the same subset, in whatever order they came.
 pub proof fn is_steady(
   a: Map<Address, Listing>,
   b: Map<Address, Listing>,
-  closed: Set<Zone>,
+  closed_a: Set<Zone>,
+  closed_b: Set<Zone>,
   caller: Caller,
 ) {
-  require a == b
-  claim choose(a, closed, caller) == choose(b, closed, caller)
+  require a == b, closed_a == closed_b
+  claim choose(a, closed_a, caller) == choose(b, closed_b, caller)
 
-  open_choice_is_steady(a, b, closed, caller)
-  open_choice_is_steady(a, b, no_zones, caller)
+  open_choice_is_steady(a, b, closed_a, closed_b, caller)
+  open_choice_is_steady(a, b, no_zones, no_zones, caller)
 }
 
 proof fn open_choice_is_steady(
   a: Map<Address, Listing>,
   b: Map<Address, Listing>,
-  closed: Set<Zone>,
+  closed_a: Set<Zone>,
+  closed_b: Set<Zone>,
   caller: Caller,
 ) {
-  require a == b
-  claim choose_open(a, closed, caller) == choose_open(b, closed, caller)
+  require a == b, closed_a == closed_b
+  claim choose_open(a, closed_a, caller) == choose_open(b, closed_b, caller)
 
   permutation_of_equal_maps(a, b)
 
-  spec places = spill(shortfall(a, closed, caller), caller.enough)
+  spec places = spill(shortfall(a, closed_a, caller), caller.enough)
 
   // The two agree on the remote instances, and so on how many places are left for nearby ones.
-  best_is_steady(a, b, closed, caller, false, places)
-  best_is_steady(a, b, closed, caller, true, max_size - best(a, closed, caller, false, places).size)
+  best_is_steady(a, b, closed_a, closed_b, caller, false, places)
+  best_is_steady(
+    a,
+    b,
+    closed_a,
+    closed_b,
+    caller,
+    true,
+    max_size - best(a, closed_a, caller, false, places).size,
+  )
 }
 
+// A ranking doesn't depend on whether a zone is closed, unless that zone is in it.
 proof fn best_is_steady(
   a: Map<Address, Listing>,
   b: Map<Address, Listing>,
-  closed: Set<Zone>,
+  closed_a: Set<Zone>,
+  closed_b: Set<Zone>,
   caller: Caller,
   is_local: Bool,
   count: Count,
 ) {
-  require a == b
-  claim best(a, closed, caller, is_local, count) == best(b, closed, caller, is_local, count)
+  spec xs = best(a, closed_a, caller, is_local, count)
+  spec ys = best(b, closed_b, caller, is_local, count)
 
-  permutation_of_equal_maps(a, b)
-  spec xs = best(a, closed, caller, is_local, count)
-  spec ys = best(b, closed, caller, is_local, count)
-  leaders_agree(caller, xs, ys, count, xs.size)
+  require a == b
+  require every x in xs { not closed_b.has(x.listing.zone) }
+  require every y in ys { not closed_a.has(y.listing.zone) }
+
+  claim xs == ys
+
+  prove every x in xs { is_in_or_outranked(caller, x, ys, count) } by {
+    prove b.get(x.address) == x.listing
+  }
+
+  prove every y in ys { is_in_or_outranked(caller, y, xs, count) } by {
+    prove a.get(y.address) == y.listing
+  }
+
+  same_leaders(caller, xs, ys, count)
+}
+
+// Two rankings are the same if neither has an offer that the other wrongly left out.
+proof fn same_leaders(caller: Caller, xs: [Offer], ys: [Offer], places: Int) {
+  require xs.size <= places, ys.size <= places, is_in_order(caller, xs), is_in_order(caller, ys)
+  require every x in xs { is_in_or_outranked(caller, x, ys, places) }
+  require every y in ys { is_in_or_outranked(caller, y, xs, places) }
+  claim xs == ys
+
+  leaders_agree(caller, xs, ys, places, min(xs.size, ys.size))
+  prove if xs.size > ys.size { not ys.has(xs[ys.size]) }
+  prove if ys.size > xs.size { not xs.has(ys[xs.size]) }
 }
 
 proof fn leaders_agree(caller: Caller, xs: [Offer], ys: [Offer], places: Int, size: Int) {
-  require 0 <= size <= xs.size == ys.size, is_in_order(caller, xs), is_in_order(caller, ys)
+  require 0 <= size <= min(xs.size, ys.size), is_in_order(caller, xs), is_in_order(caller, ys)
   require every x in xs { is_in_or_outranked(caller, x, ys, places) }
   require every y in ys { is_in_or_outranked(caller, y, xs, places) }
   claim every i in 0..size { xs[i] == ys[i] }

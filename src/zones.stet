@@ -49,7 +49,16 @@ pub fn Zones.forget_openings(edit self, now: Uptime) -> Bool {
   claim identical(@closed, old @closed)
 
   due = @opened_at.filter((_, at) => now - at >= opening_retention).keys()
-  for zone in due {
+  for at, zone in due {
+    invariant identical(@closed, old @closed) and (at > 0 or identical(@orders, old @orders))
+    invariant every each: Zone {
+      @orders.get(each) == if due[..at].has(each) { none } else { old @orders.get(each) }
+    }
+
+    invariant every each: Zone {
+      @opened_at.has(each) == (old @opened_at.has(each) and not due[..at].has(each))
+    }
+
     @orders.swap_remove(zone)
     @opened_at.swap_remove(zone)
   }
