@@ -379,6 +379,8 @@ pub fn Directory.believe_silence(edit self, service: Name, sent: UnixMs, now: No
     }
   }
 
+  claim if succeeds { result.size == old @pulses.size - @pulses.size }
+
   // It's still the next review that decides whether the list is stale.
   claim (@trust, @has_heard, @last_turned_away) == old (@trust, @has_heard, @last_turned_away)
   claim @drains == old @drains and identical(@tombstones, old @tombstones)

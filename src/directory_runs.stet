@@ -5,7 +5,14 @@
 part of directory
 
 // All that the server does to a directory once it has loaded it.
-pub type Action = hear(Heartbeat) | drain(Drain) | review | sweep(limit: Size)
+pub type Action =
+  | hear(Heartbeat)
+  | drain(Drain)
+  | review
+  | sweep(limit: Size)
+  | steer(Zone, Order)
+  | forget_openings
+  | gone(service: Name, sent: UnixMs)
 
 pub data Event { action: Action, now: Now }
 
@@ -16,6 +23,9 @@ fn Directory.apply(edit self, event: Event) -> Bool {
     :drain(drain) => @drain(drain, event.now) catch _ { return false }
     :review => _ = @review(event.now.uptime)
     :sweep(limit) => _ = @forget_drains(event.now.uptime, limit)
+    :steer(zone, order) => @steer(zone, order, event.now) catch _ { return false }
+    :forget_openings => _ = @forget_openings(event.now.uptime)
+    :gone(service, sent) => _ = @believe_silence(service, sent, event.now) catch _ { return false }
   }
 
   true
@@ -113,7 +123,7 @@ pub fn mass_silence_drops_none_of_its_instances(
   proved require directory.trust is :trusting
   proved require directory.pulses.get(slot) is some(pulse) and is_cut_off(pulse, cut)
   proved require every event in events {
-    0s <= event.now.uptime - cut < 10m and not is_from(event.action, slot)
+    0s <= event.now.uptime - cut < 10m and not is_about(event.action, slot)
   }
 
   claim result
@@ -147,7 +157,7 @@ pub fn sudden_silence_gets_ten_minutes(
     > directory.pulses.size - directory.silent_for(10s, start)
   proved require directory.pulses.has(slot)
   proved require every event in events {
-    0s <= event.now.uptime - start < 10m and not is_from(event.action, slot)
+    0s <= event.now.uptime - start < 10m and not is_about(event.action, slot)
   }
 
   claim result
@@ -168,9 +178,11 @@ fn Directory.silent_for(self, time: Duration, now: Uptime) -> Size {
   @pulses.count((_, pulse) => now - pulse.heard >= time)
 }
 
-spec fn is_from(action: Action, slot: Slot) -> Bool {
+// Whether the slot's instance, or an operator who speaks for its service, has said something.
+spec fn is_about(action: Action, slot: Slot) -> Bool {
   (action is :hear(heartbeat) and heartbeat.slot == slot)
     or (action is :drain(drain) and drain.slot == slot)
+    or (action is :gone(service, _) and service == slot.service)
 }
 
 // Rule 7. Once an instance has had no heartbeat accepted for 10 seconds, a review keeps it out of
@@ -213,6 +225,11 @@ fn Directory.apply_and_report(edit self, event: Event) -> List<Slot> {
     }
     :review => @review(event.now.uptime)
     :sweep(limit) => @forget_drains(event.now.uptime, limit)
+    :gone(service, sent) => @believe_silence(service, sent, event.now) catch _ { [] }
+    :steer(_, _) | :forget_openings => {
+      _ = @apply(event)
+      []
+    }
   }
 }
 
