@@ -403,3 +403,78 @@ pub fn unheard_list_is_stale(
 
   directory.find(service, caller).is_stale
 }
+
+// ## Zones
+
+// A restart may find any drains and any list, as it does after a crash or a long downtime.
+pub type Upset = event(Event) | restart(drains: Map<Slot, UnixMs>, list: Map<Slot, Listed>)
+
+// Rule 12. From a closing until a later opening, no caller is sent to the zone while its service
+// has anything to offer in an open one.
+pub fn closed_zone_is_not_offered(
+  take directory: Directory,
+  zone: Zone,
+  sent: UnixMs,
+  closed_at: Now,
+  upsets: [Upset],
+  elsewhere: Slot,
+  caller: Caller,
+) -> Bool {
+  proved require every upset in upsets { not opens_after(upset, zone, sent) }
+  claim result
+
+  directory.steer(zone, Order { sent, closes: true }, closed_at) catch _ { return true }
+  for upset in upsets {
+    invariant directory.zones.orders.get(zone) is some(order)
+      and order.closes
+      and order.sent >= sent
+
+    match upset {
+      :event(event) => _ = directory.apply(event)
+      :restart(drains, list) =>
+        directory = restored(directory.limits, drains, list, directory.zones.orders)
+    }
+  }
+
+  Listed { listing, .. } = directory.listed_in(elsewhere) else return true
+  listing.capacity == 0
+    or directory.zones.orders.get(listing.zone)?.closes == true
+    or not directory.find(elsewhere.service, caller).has_zone(zone)
+}
+
+spec fn opens_after(upset: Upset, zone: Zone, sent: UnixMs) -> Bool {
+  upset is :event(Event { action: :steer(named, order), .. })
+    and named == zone
+    and not order.closes
+    and order.sent > sent
+}
+
+fn Answer.has_zone(self, zone: Zone) -> Bool { @offers.any(offer => offer.listing.zone == zone) }
+
+// Rule 13. A closing leaves nobody with nothing, and moves only those who were offered its zone.
+pub fn closing_is_harmless(
+  take directory: Directory,
+  zone: Zone,
+  sent: UnixMs,
+  now: Now,
+  service: Name,
+  caller: Caller,
+) -> Bool {
+  claim result
+
+  before = directory.find(service, caller)
+  spec closed_before = directory.zones.closed
+  directory.steer(zone, Order { sent, closes: true }, now) catch _ {
+    return directory.find(service, caller) == before
+  }
+
+  after = directory.find(service, caller)
+  if before.has_zone(zone) { return not after.offers.is_empty() }
+  if directory.listings.get(service) is some(listings) {
+    proof subset.closing_moves_no_others(
+      listings, closed_before, directory.zones.closed, zone, caller,
+    )
+  }
+
+  after == before
+}

@@ -286,6 +286,27 @@ proof fn open_choice_is_steady(
   )
 }
 
+// Closing a zone only moves a caller that was offered one of its instances.
+pub proof fn closing_moves_no_others(
+  listings: Map<Address, Listing>,
+  before: Set<Zone>,
+  after: Set<Zone>,
+  zone: Zone,
+  caller: Caller,
+) {
+  require every each: Zone { after.has(each) == (before.has(each) or each == zone) }
+  require every offer in choose(listings, before, caller) { offer.listing.zone != zone }
+  claim choose(listings, after, caller) == choose(listings, before, caller)
+
+  if has_open_offer(listings, before) {
+    prove shortfall(listings, after, caller) == shortfall(listings, before, caller)
+    spec places = spill(shortfall(listings, before, caller), caller.enough)
+    spec places_left = max_size - best(listings, before, caller, false, places).size
+    best_is_steady(listings, listings, before, after, caller, false, places)
+    best_is_steady(listings, listings, before, after, caller, true, places_left)
+  }
+}
+
 // A ranking doesn't depend on whether a zone is closed, unless that zone is in it.
 proof fn best_is_steady(
   a: Map<Address, Listing>,
