@@ -7,6 +7,7 @@ import ./instance {
   Address, Drain, Heartbeat, Listed, Listing, Name, Record, Slot, Stamp, UnixMs, Zone,
 }
 import ./paging { Page, Row }
+import ./protocol { Tag }
 import ./silence { Census, Trust, Uptime }
 import ./subset { Caller, Subset }
 import ./zones { Order, Zones }
@@ -525,6 +526,13 @@ pub fn Directory.services_page(self, after: Name?, now: Uptime) -> Page {
 }
 
 pub fn Directory.instances_page(self, service: Name, after: Address?, now: Uptime) -> Page {
+  claim result.is_stale == @is_stale()
+  claim every row in result.rows {
+    row is :instance(address, listed, silence)
+      and @record_of(Slot { service, address }).listed == listed
+      and silence == now - @pulses[Slot { service, address }].heard
+  }
+
   listings = @listings.get(service) else return Page { is_stale: @is_stale(), rows: [] }
   rows = paging.next_keys(listings, after).map(address => {
     Pulse { stamp, heard } = @pulses[Slot { service, address }]

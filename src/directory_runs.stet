@@ -478,3 +478,46 @@ pub fn closing_is_harmless(
 
   after == before
 }
+
+// ## Paging
+
+// Rule 14. Each page is asked of a directory that may have nothing in common with the one before,
+// except that the slot is listed. No page shows the slot again, and one has by the last.
+pub fn paging_shows_instance_once(
+  directories: [Directory],
+  slot: Slot,
+  tag: Tag,
+  now: Uptime,
+) -> Bool {
+  proved require every directory in directories { directory.pulses.has(slot) }
+  claim result
+
+  var after: Address? = none, was_shown = false
+  for directory in directories {
+    invariant was_shown == not paging.is_past(slot.address, after)
+
+    page = directory.instances_page(slot.service, after, now)
+    count = protocol.rows_that_fit(tag, page)
+    spec keys = paging.next_keys(directory.listings[slot.service], after)
+    for at, row in page.rows[..count] {
+      invariant was_shown == not paging.is_past(slot.address, after)
+      invariant if at > 0 {
+        after == keys[at - 1]
+      } else {
+        keys == paging.next_keys(directory.listings[slot.service], after)
+      }
+
+      :instance(address, _, _) = row else return false
+      if address == slot.address {
+        if was_shown { return false }
+        was_shown = true
+      }
+
+      after = address
+    }
+
+    if count == page.rows.size { return was_shown }
+  }
+
+  true
+}
