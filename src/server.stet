@@ -280,6 +280,13 @@ pub fn answer(directory: Directory, query: Query, now: Uptime) -> Reply {
 }
 
 fn Server.handle(edit self, peer: net.Peer, datagram: [u8]) {
+  // Only an operator gets to see or to steer.
+  claim before Server.run(_, command, _) {
+    command is :up(_) | :drain(_) | :query(:find(_, _)) | :malformed
+      or (peer.endpoint()?.address is some(address)
+        and old @access.operators.any(network => network.contains(address)))
+  }
+
   source = peer.endpoint()?.address else return
   if not senders.is_allowed(source, @access.allowed) { return }
   request = protocol.parse(datagram) else return
