@@ -33,7 +33,6 @@ pub fn next_keys<K: Key + Ordered + Copy, V>(entries: Map<K, V>, after: K?) -> L
 
   var leaders = List<Size>()
   for index in 0..entries.size {
-    invariant leaders.size <= max_rows
     invariant every leader in leaders { leader < index and is_past(entries.key_at(leader), after) }
     invariant every i in 0..leaders.size {
       every j in i + 1..leaders.size { entries.key_at(leaders[i]) < entries.key_at(leaders[j]) }

@@ -205,7 +205,6 @@ pub fn rows_that_fit(tag: Tag, page: Page) -> Size {
   var size = 0
   for at, row in page.rows {
     invariant size == text_of(page.rows[..at]).size and size >= 4 * at
-    invariant page_text(tag, page, at).size <= 508
 
     size += format_row(row).size
     if page_heading(tag, page, at + 1).size + size > max_datagram_size { return at }

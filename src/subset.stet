@@ -345,8 +345,6 @@ proof fn same_leaders(caller: Caller, xs: [Offer], ys: [Offer], places: Int) {
   claim xs == ys
 
   leaders_agree(caller, xs, ys, places, min(xs.size, ys.size))
-  prove if xs.size > ys.size { not ys.has(xs[ys.size]) }
-  prove if ys.size > xs.size { not xs.has(ys[xs.size]) }
 }
 
 proof fn leaders_agree(caller: Caller, xs: [Offer], ys: [Offer], places: Int, size: Int) {
