@@ -2,6 +2,7 @@
 A UDP server that tells a program where to find a service. Instances announce themselves in repeated
 datagrams, and each lookup gets a steady subset of up to five, from the caller's zone if that has
 enough capacity. If most instances fall silent together, it serves the last known list, marked stale.
+An operator can see what's listed, close a failing zone, and say that a silence is real.
 
 ## Running it
     stet build
@@ -23,7 +24,8 @@ A server that has just started says `STALE`. It says `FRESH` once instances have
 
 **There's no sign-in,** so any sender that's allowed can announce or drain any instance. By default
 that's this machine and the private networks, and `--allow 10.1.0.0/16,fd00::/8` replaces those.
-`--data` is the folder where the list and the drains are saved.
+`--operators` takes networks the same way, and says which of the allowed senders are operators. By
+default that's this machine. `--data` is the folder where the list, the drains and the zones are saved.
 
 ## The protocol
 A request is one datagram of words, and so is its reply. Repeat a request that gets no reply.
@@ -73,7 +75,70 @@ of the last 5 seconds, but never a confirmed drain. Both assume a working disk, 
 saving catches up by itself. Silence is counted from the start, so the 10 minutes begin again.
 
 If the directory was down for over an hour by its own clock, give or take two minutes, the list is too
-old. It's discarded for good, and the drains are kept. If the clock has gone back, the list is kept.
+old. It's discarded for good, and the drains and zones are kept. If the clock has gone back, the list
+is kept.
+
+## For operators
+| Request | Reply |
+|-|-|
+| `SERVICES tag [after]` | A page of `service listed quiet`: its number of instances, and how many have been silent for 5 seconds |
+| `LIST tag service [after]` | A page of `address started zone capacity silence`, for each listed instance, offered or not. Silence is in whole seconds, rounded down |
+| `ZONES tag [after]` | A page of `zone sent`, for each closed zone |
+| `CLOSE tag zone sent`, `OPEN tag zone sent` | `OK tag`, once it's on disk. It takes effect at once, for all services |
+| `GONE tag service sent` | `OK tag n` at once, where n is how many instances it dropped |
+
+| `ERR tag …` | Means |
+|-|-|
+| `forbidden` | The sender isn't an operator. This comes before any other refusal |
+| `malformed` | A field is missing, extra or out of range |
+| `clock` | `sent` is over an hour from the directory's time, or for `GONE`, over 5 seconds. This comes before the rest |
+| `outdated` | The zone has had a `CLOSE` or an `OPEN` with a later `sent`. `CLOSE` wins a tie, and a repeat gets `OK` |
+| `full` | 1,000 other zones are remembered, closed or opened |
+| `unsaved` | The `CLOSE` or `OPEN` has taken effect, but may not outlast a restart. Repeat it |
+
+**Pages.** A page begins `FRESH tag n` or `STALE tag n`, and then `more`, or `end` if it's the last. It
+has as many lines as fit 508 bytes, in byte order of their first words. For the next page, give the
+last line's first word as `after`. That needn't still be listed, and an address may have any spelling.
+These requests wait in the lookups' line, and change nothing.
+
+**Closed zones.** Lookups treat a closed zone's instances, newcomers too, as having capacity 0, whether
+fresh or stale. But a service that would then have nothing to offer is answered as if no zone were
+closed. The instances still take room, renew, drain and count toward silence. A closing never expires.
+An opened zone is remembered for 12 hours, so an `OPEN` counts even if it overtakes its `CLOSE`.
+
+**`GONE`** drops a service's instances that have been silent for 10 seconds, even while replies are
+stale. It's saved like any drop for silence, and a heartbeat lists them again. The usual rules then
+decide, from what's left, whether replies are stale.
+
+### A failing zone
+The instances in `east` are still heard, but their callers get errors. With `ask` from above:
+
+    ask LIST a search                   # which instances are in east, and what's left elsewhere
+    ask CLOSE b east $(date +%s)000     # OK b. Repeat it until you get that
+    ask ZONES c                         # FRESH c 1 end, and east
+    ask FIND d search web-1 east 100    # instances of the other zones
+
+Only the callers that were offered an instance in `east` move. Check first that the other zones can
+take them, since they're sent there however little capacity it has. A service that only runs in `east`
+is still offered there. Once the zone is mended, open it with a later `sent` than `ZONES` shows:
+
+    ask OPEN e east $(date +%s)000      # OK e, and its callers come back
+
+### A real loss
+Replies have turned `STALE`, and callers are being sent to dead instances. See who's silent:
+
+    ask SERVICES a                      # STALE a 3 end, batch 30 30, mail 1 0 and search 9 3
+    ask LIST b batch                    # each has been silent for 10 seconds or more
+
+Most instances are quiet, so the directory doubts its network, and keeps even the three dead ones of
+`search`. Find out some other way that the batch has really ended. If it's only cut off, `GONE` leaves
+its callers with nothing until it's heard again. Then:
+
+    ask GONE c batch $(date +%s)000     # OK c 30. A repeat needs a new time, and gets OK c 0
+    sleep 7
+    ask SERVICES d                      # FRESH d 2 end, mail 1 0 and search 6 0
+
+Most of what's left is heard, so the doubt has ended, and every service's silent instances are dropped.
 
 ## Limits
 - **Repeated silences.** Dead instances stay listed, marked stale, for as long as the survivors keep
@@ -87,6 +152,7 @@ old. It's discarded for good, and the drains are kept. If the clock has gone bac
   hasn't been saved by then comes back. Drains take room, so near 600,000 they can shut
   instances out.
 - **Callers share one line of lookups.** One that floods it costs the others their replies.
+  With tens of thousands of services, an operator who pages through them slows the others too.
 
 ## What's proved
 These are about rules that are given the time, and apart from those on restarts, about one run of the
@@ -109,12 +175,30 @@ process. They take std's word for which IP address and port a text names.
 - If everyone falls silent within 5 seconds of each other, no later check changes any subset, and
   from 5 seconds on they mark it stale.
 - Once a check finds that most of those heard in the last 10 seconds have been silent for 5, the list
-  is stale and no check drops anyone for 10 minutes, for as long as most of the list is silent.
+  is stale and no check drops anyone for 10 minutes, for as long as most of the list is silent. That
+  leaves out a service for which a `GONE` is sent meanwhile.
+- A `GONE` is accepted exactly when its `sent` is within 5 seconds. It drops exactly that service's
+  instances that have been silent for 10 seconds, and counts them.
+
+**Zones** (the same files, and src/zones.stet)
+- A `CLOSE` or an `OPEN` is accepted exactly when none of `clock`, `outdated` and `full` applies, and
+  changes nothing but its own zone's order. Only an opening is ever forgotten, after 12 hours.
+- From an accepted closing until an `OPEN` with a later `sent`, no caller is offered that zone while its
+  service lists any capacity in an open one. That's whatever else arrives, and through restarts that
+  are given an exact copy of the zones' orders, whatever becomes of the list.
+- A closing leaves no caller with nothing, and changes no answer that had none of the zone's instances.
+
+**Pages** (the same files, src/paging.stet and src/protocol.stet)
+- Following `LIST` from its first page to `end` shows each instance that stays listed exactly once,
+  however the rest of the list changes. Each line has what the directory holds for that instance.
+- A page has as many of its lines as fit, and at least one if there are any. Which lines `SERVICES` and
+  `ZONES` have, and their numbers, is only tested.
 
 **Restarts** (the same files, and src/saved.stet)
 - The rules report every change to an instance's `started`, zone or capacity, every arrival and drop,
   and every drain that's made or forgotten. A heartbeat that changes none of those isn't reported.
-- Given an exact copy of those, in any order, a restart gives each caller the same subset.
+- Given an exact copy of those and of the zones' orders, in any order, a restart gives each caller the
+  same subset.
 - From a drain on, what there is to save of its address doesn't have its instance, even once the drain
   is forgotten, unless a heartbeat from that instance is accepted.
 - After a start, no answer is fresh for 5 seconds, nor until a heartbeat has been accepted. For 10
@@ -125,12 +209,13 @@ process. They take std's word for which IP address and port a text names.
 That the disk gets the copy and the date, and that a start reads them, is only tested.
 
 **Subsets** (src/subset.stet)
-- The same instances give a caller the same subset, in whatever order they were listed. A heartbeat
-  that repeats its zone and capacity changes no subset.
+- The same instances and closed zones give a caller the same subset, in whatever order they came. A
+  heartbeat that repeats its zone and capacity changes no subset.
 - No address appears twice in a subset, and each is listed for that service and has capacity.
 - A caller is offered another zone exactly when its own has less than enough and another has some
   capacity. As many places spill as is said above, if there are instances for them. Nearby
-  instances come first, and fill as many of the other places as they can.
+  instances come first, and fill as many of the other places as they can. Here a closed zone has no
+  capacity, unless the service has none in an open one.
 
 **Datagrams** (src/instance.stet, src/protocol.stet)
 - Two spellings of an accepted address count as one exactly when they name the same IP address and
@@ -140,13 +225,15 @@ That the disk gets the copy and the date, and that a start reads them, is only t
 - None of the rules above panics, and nor does reading or writing a datagram.
 
 **The server** (src/server.stet)
-- The task that saves drains only says `OK` if its latest save succeeded, and a drain isn't
-  confirmed as it's received. That the save then has the drain on disk is only tested.
+- The task that saves drains, closings and openings only says `OK` if its latest save succeeded, and
+  none is confirmed as it's received. That the save then has it on disk is only tested.
 - A drain or a heartbeat's news is noted for saving, and a change only leaves the backlog as saved
   after a save that had it has succeeded.
 - The code that reads and answers datagrams uses no files. That the store can't hold it up is only
   tested.
-- A check for silence that's due is made before a heartbeat or a drain is handled.
+- A check for silence that's due is made before a heartbeat, a drain or a `GONE` is handled.
+- No request but `UP`, `DRAIN` and `FIND` is carried out for a sender outside the operators' networks.
+  That it gets `forbidden` is only tested.
 
 ## What's only tested
 - That valid addresses are accepted, that a request's other fields are read correctly, and which
@@ -160,6 +247,8 @@ That the disk gets the copy and the date, and that a start reads them, is only t
 - That the list outlasts SIGTERM, crashes and disk faults, that saving catches up, that a list that's
   too old goes for good, and that a repeated heartbeat writes nothing (src/main.tests,
   src/backlog.tests). test/saved_list.py restarts the real build at the full limits.
+- That a confirmed closing outlasts crashes, power failures, disk faults and a discarded list, and that
+  a `GONE` is saved (src/main.tests). test/operators.py sends an operator's requests at the full limits.
 - That a long pause of the process counts as a mass silence (test/pause.py).
 - That heartbeats and lookups are answered while the disk hangs (test/hung_disk.py, which is skipped
   without strace).
@@ -168,5 +257,7 @@ That the disk gets the copy and the date, and that a start reads them, is only t
   test/restart.py).
 
 Measured by hand, the server uses about 250 MB at the limits and starts in about 2 seconds, and a
-lookup among 10,000 instances takes about 0.6 ms. Data from the build that only saved drains opens with
-its drains and an empty list. That build refuses data that this one has saved to.
+lookup among 10,000 instances takes under 1 ms. A page of 100,000 services takes 10 to 30 ms, and a
+`GONE` that drops 10,000 instances about 25 ms. Data from the build before zones could be closed opens
+with every zone open, and that build refuses data that remembers a zone. Data from the build that only
+saved drains opens with its drains and an empty list. That build refuses data that this one has saved to.
