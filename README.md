@@ -119,7 +119,7 @@ The instances in `east` are still heard, but their callers get errors. With `ask
     ask FIND d search web-1 east 100    # instances of the other zones
 
 Only the callers that were offered an instance in `east` move. Check first that the other zones can
-take them, since they're sent there however little capacity it has. A service that only runs in `east`
+take them, since they're sent there however little capacity is left. A service that only runs in `east`
 is still offered there. Once the zone is mended, open it with a later `sent` than `ZONES` shows:
 
     ask OPEN e east $(date +%s)000      # OK e, and its callers come back
@@ -134,7 +134,7 @@ Most instances are quiet, so the directory doubts its network, and keeps even th
 `search`. Find out some other way that the batch has really ended. If it's only cut off, `GONE` leaves
 its callers with nothing until it's heard again. Then:
 
-    ask GONE c batch $(date +%s)000     # OK c 30. A repeat needs a new time, and gets OK c 0
+    ask GONE c batch $(date +%s)000     # OK c 30, and OK c 0 if you ask again
     sleep 7
     ask SERVICES d                      # FRESH d 2 end, mail 1 0 and search 6 0
 
