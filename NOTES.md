@@ -2,13 +2,16 @@
 
 ## Questions about the spec
 One is open:
-- **Should an `OPEN` be able to undo a `CLOSE` from the far future?** It can't, since `clock` comes
-  first and the latest `sent` wins. So a zone that was closed while the directory's clock and the
-  operator's were both a day ahead stays closed for 23 hours after they're put right. The alternative
-  is to let any order replace one that's over an hour ahead, but a late `OPEN` could then undo a
-  confirmed closing whenever the directory's clock was set back.
+- **What should a caller get when its `places` don't fit one packet?** Sixteen lines can take 1,424
+  bytes, and rule 4 allows 508. The rule is kept, so the caller gets the answer for fewer places, and
+  never for fewer than five. Two more rules shape that cut, and can cost a line that would have fitted:
+  - Room is left for the longest tag, or the tag would change the instances (rule 2).
+  - If the line that doesn't fit is from a zone that I'm not offered, closing that zone doesn't give
+    its place to a shorter line (rule 13).
 
-The owner has settled the rest, and README.md gives the limits that 2 and 6 to 9 set.
+  The alternative is a larger packet, which some networks would split or drop.
+
+The owner has settled the rest, and README.md gives the limits that 2, 6 to 9 and 11 set.
 1. **Most of which instances?** Those of all services together, since the directory suspects *its
    own* network. If one small service dies while the others are heard, it's dropped.
 2. **How long is a silence distrusted?** For as long as nobody is heard. If a minority is heard for
@@ -25,6 +28,7 @@ The owner has settled the rest, and README.md gives the limits that 2 and 6 to 9
 9. **Should callers be kept from crowding each other out?** No, they all share one line of lookups.
 10. **Do newcomers count toward "most" of a restored list?** Yes. "Most" is always of the list as it
     stands.
+11. **Can an `OPEN` undo a `CLOSE` from the far future?** No.
 
 ## Rules that must always hold
 1. Once my instance's drain has been accepted, nobody is sent to it, however late an older
@@ -47,9 +51,12 @@ The owner has settled the rest, and README.md gives the limits that 2 and 6 to 9
 13. Closing a zone never leaves me with nothing, and only moves me if I was offered one of its
     instances.
 14. Paging shows each instance that stays listed exactly once, whatever else comes or goes.
+15. If I leave `places` out, or give 5, I get exactly the answer that I got before there was such a field.
+16. Asking for more places never takes away an instance that I get with fewer.
 
 In rules 2, 6 and 9, a `CLOSE`, an `OPEN` or a `GONE` counts as a change to the instances that it
-affects. In rule 5, a closed zone has no capacity, unless the service has none in an open one.
+affects. In rule 5, a closed zone has no capacity, unless the service has none in an open one. In
+rules 2, 6, 9 and 13, a lookup with another `enough` or `places` is another lookup.
 
 ## Other rules
 - A datagram gets no reply if it's over 508 bytes, doesn't begin with a command and a valid tag, or
