@@ -74,7 +74,7 @@ test "each field of a request is read into its place" (
   expect parse("DRAIN {place} {stamp.started}")
     == Request { tag, command: :drain(Drain { slot, started: stamp.started }) }
   expect parse("FIND {tag} {service} {caller.name} {caller.zone} {caller.enough}")
-    == Request { tag, command: :query(:find(service, caller)) }
+    == Request { tag, command: :query(:find(service, Caller { ..caller, places: 5 })) }
 }
 
 fn accepts_lookup(tag: Int, service: Int, caller: Int, zone: Int, enough: Int) -> Bool {

@@ -8,20 +8,24 @@ must not panic
 import xxh
 import ./instance { Address, Listing, Name, Zone }
 
-pub const max_size = 5
+pub const default_places = 5
+const max_places = 16
 
 const no_zones = Set<Zone>()
 
-type Count = Int where 0 <= it <= max_size
+type Count = Int where 0 <= it <= max_places
+
+// How many instances a caller wants. A low zone needs two, to keep one and spill one.
+pub type Places = Int where 2 <= it <= max_places
 
 // The total capacity below which a caller counts its zone as low.
 pub type Enough = Int where 1 <= it <= 1_000_000_000_000
 
-pub data Caller { name: Name, zone: Zone, enough: Enough }
+pub data Caller { name: Name, zone: Zone, enough: Enough, places: Places = default_places }
 
 pub data Offer { address: Address, listing: Listing }
 
-pub type Subset = List<Offer> where it.size <= max_size
+pub type Subset = List<Offer> where it.size <= max_places
 
 // An offer, and where one caller ranks it. A lower cost comes first.
 data Ranked { cost: u64, offer: Offer }
@@ -64,31 +68,36 @@ fn choose_open(listings: Map<Address, Listing>, closed: Set<Zone>, caller: Calle
 
   // A nearby instance comes first if there is one, and nobody is left with nothing needlessly.
   claim if local_count > 0 { result.size > 0 and result[0].listing.zone == caller.zone }
-  claim result.size >= min(local_count, max_size)
-  claim if local_count == 0 { result.size == min(remote_count, max_size) }
+  claim result.size >= min(local_count, caller.places)
+  claim if local_count == 0 { result.size == min(remote_count, caller.places) }
 
   // Other zones get their places if they can fill them, and nearby instances come first in the
   // rest.
   spec remote_size = min(remote_count, remote_places(listings.values(), closed, caller))
-  claim result.size == min(local_count + remote_size, 5)
+  claim result.size == min(local_count + remote_size, caller.places)
   claim every at, offer in result {
     (offer.listing.zone == caller.zone) == (at < result.size - remote_size)
   }
 
   // `is_steady` needs this.
-  spec spilled =
-    best(listings, closed, caller, false, spill(shortfall(listings, closed, caller), caller.enough))
-  claim result == best(listings, closed, caller, true, max_size - spilled.size) + spilled
+  spec spilled = best(
+    listings,
+    closed,
+    caller,
+    false,
+    spill(shortfall(listings, closed, caller), caller.enough, caller.places),
+  )
+  claim result == best(listings, closed, caller, true, caller.places - spilled.size) + spilled
 
   remote = best(
     listings,
     closed,
     caller,
     is_local: false,
-    count: spill(shortfall(listings, closed, caller), caller.enough),
+    count: spill(shortfall(listings, closed, caller), caller.enough, caller.places),
   )
   prove remote.size == remote_size
-  best(listings, closed, caller, is_local: true, count: max_size - remote.size) + remote
+  best(listings, closed, caller, is_local: true, count: caller.places - remote.size) + remote
 }
 
 // How much capacity the caller's zone lacks.
@@ -109,11 +118,13 @@ fn shortfall(listings: Map<Address, Listing>, closed: Set<Zone>, caller: Caller)
 
 // How many places go to other zones. It grows with the shortfall, so that load shifts gradually,
 // and one place is kept for as long as the caller's zone has any capacity.
-fn spill(shortfall: Size, enough: Enough) -> Count {
-  claim if shortfall < enough { result == min(5 - 5 * (enough - shortfall) / enough, 4) }
+fn spill(shortfall: Size, enough: Enough, places: Places) -> Count {
+  claim if shortfall < enough {
+    result == min(places - places * (enough - shortfall) / enough, places - 1)
+  }
 
-  if shortfall >= enough { return max_size }
-  min((max_size * shortfall).ceil_div(enough), max_size - 1)
+  if shortfall >= enough { return places }
+  min((places * shortfall).ceil_div(enough), places - 1)
 }
 
 // Returns the available instances that the caller ranks first, inside its zone or outside it.
@@ -217,11 +228,11 @@ spec fn capacity_in(listings: [Listing], closed: Set<Zone>, zone: Zone) -> Int {
   listings.sum(listing => if listing.zone == zone { listing.capacity } else { 0 })
 }
 
-// The missing share of the five places, rounded up. A zone that has any capacity keeps one.
+// The missing share of the places, rounded up. A zone that has any capacity keeps one.
 spec fn remote_places(listings: [Listing], closed: Set<Zone>, caller: Caller) -> Int {
   capacity = capacity_in(listings, closed, caller.zone)
-  if capacity == 0 { return 5 }
-  (5 - 5 * capacity / caller.enough).clamp(0, 4)
+  if capacity == 0 { return caller.places }
+  (caller.places - caller.places * capacity / caller.enough).clamp(0, caller.places - 1)
 }
 
 spec fn outranks(caller: Caller, a: Offer, b: Offer) -> Bool {
@@ -271,7 +282,7 @@ proof fn open_choice_is_steady(
 
   permutation_of_equal_maps(a, b)
 
-  spec places = spill(shortfall(a, closed_a, caller), caller.enough)
+  spec places = spill(shortfall(a, closed_a, caller), caller.enough, caller.places)
 
   // The two agree on the remote instances, and so on how many places are left for nearby ones.
   best_is_steady(a, b, closed_a, closed_b, caller, false, places)
@@ -282,7 +293,7 @@ proof fn open_choice_is_steady(
     closed_b,
     caller,
     true,
-    max_size - best(a, closed_a, caller, false, places).size,
+    caller.places - best(a, closed_a, caller, false, places).size,
   )
 }
 
@@ -300,8 +311,8 @@ pub proof fn closing_moves_no_others(
 
   if has_open_offer(listings, before) {
     prove shortfall(listings, after, caller) == shortfall(listings, before, caller)
-    spec places = spill(shortfall(listings, before, caller), caller.enough)
-    spec places_left = max_size - best(listings, before, caller, false, places).size
+    spec places = spill(shortfall(listings, before, caller), caller.enough, caller.places)
+    spec places_left = caller.places - best(listings, before, caller, false, places).size
     best_is_steady(listings, listings, before, after, caller, false, places)
     best_is_steady(listings, listings, before, after, caller, true, places_left)
   }

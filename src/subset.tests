@@ -103,13 +103,51 @@ test "a closed zone's instances count as having no capacity, unless that leaves 
   places: List<Place>,
   amount: Amount,
 ) {
-  caller = Caller { name: "web", zone: zone_of(0), enough: 1 + 3 * amount }
+  caller = Caller { name: "web", zone: zone_of(0), enough: 1 + 3 * amount, places: each(2, 5, 16) }
   zeroed: List<(Place, Amount)> =
     hosts.map(((place, capacity)) => (place, if places.has(place) { 0 } else { capacity }))
   var expected = choose(listings_of(zeroed), Set(), caller)
   if expected.is_empty() { expected = choose(listings_of(hosts), Set(), caller) }
 
   expect choose(listings_of(hosts), Set.of(places.map(zone_of)), caller) == expected
+}
+
+// ## Places
+
+// Returns how many instances an eastern caller is offered in the east, and how many in the west.
+fn shares(local_size: Int, remote_size: Int, enough: Enough, places: Places) -> (Int, Int) {
+  var listings = fleet(local_size, capacity: 10)
+  for host in 100..100 + remote_size {
+    listings[address_of(host)] = Listing { zone: "west", capacity: 10 }
+  }
+
+  offers = choose(listings, Set(), Caller { name: "web", zone: "east", enough, places })
+  local = offers.count(offer => offer.listing.zone == "east")
+  (local, offers.size - local)
+}
+
+test shares {
+  20, 20, 200, 2     => (2, 0)
+  20, 20, 200, 16    => (16, 0)
+  3, 20, 30, 16      => (3, 0)
+  20, 20, 201, 2     => (1, 1)
+  20, 20, 201, 16    => (15, 1)
+  20, 20, 400, 16    => (8, 8)
+  20, 20, 401, 16    => (7, 9)
+  20, 20, 999_999, 2 => (1, 1)
+  1, 20, 999_999, 16 => (1, 15)
+  20, 3, 400, 16     => (13, 3)
+  3, 20, 60, 16      => (3, 8)
+  0, 20, 1, 16       => (0, 16)
+}
+
+test "more places never take an instance away" (hosts: List<(Place, Amount)>, amount: Amount) {
+  caller = Caller { name: "web", zone: zone_of(0), enough: 1 + 3 * amount }
+  for places in 2..16 {
+    fewer = choose(listings_of(hosts), Set(), Caller { ..caller, places })
+    more = choose(listings_of(hosts), Set(), Caller { ..caller, places: places + 1 })
+    expect fewer.all(offer => more.has(offer))
+  }
 }
 
 // ## Upgrades
