@@ -7,7 +7,7 @@ import addr
 // The name of a service or a caller.
 pub type Name = Text where 1 <= it.size <= 128 and is_word(it)
 
-// This and Address are short enough that a full reply fits one packet.
+// This and Address are short enough that a reply of five always fits one packet.
 pub type Zone = Text where 1 <= it.size <= 32 and is_word(it)
 
 // An IP address and a port, in the one spelling that `parse_address` gives them.

@@ -12,8 +12,10 @@ import ./zones { Order }
 // Every IP host accepts a UDP payload of this size, and every valid request is smaller.
 pub const max_datagram_size = 508
 
+const max_tag_size = 36
+
 // The sender chooses a tag, and the reply repeats it.
-pub type Tag = Text where 1 <= it.size <= 36 and instance.is_word(it)
+pub type Tag = Text where 1 <= it.size <= max_tag_size and instance.is_word(it)
 
 // A request that changes nothing.
 pub type Query =
@@ -177,12 +179,7 @@ pub fn format(tag: Tag, reply: Reply) -> Text {
     :unsaved => "ERR {tag} unsaved\n"
     :found(Answer { is_stale, offers }) => {
       var text = "{freshness(is_stale)} {tag} {offers.size}\n"
-      for at, offer in offers {
-        // A heading has at most 45 bytes, and a line 89.
-        invariant text.size <= 45 + 89 * at
-
-        text.add("{offer.address} {offer.listing.zone} {offer.listing.capacity}\n")
-      }
+      for offer in offers { text.add(format_offer(offer)) }
 
       text
     }
@@ -192,6 +189,16 @@ pub fn format(tag: Tag, reply: Reply) -> Text {
 
 fn freshness(is_stale: Bool) -> Str {
   if is_stale { "STALE" } else { "FRESH" }
+}
+
+// Leaves room for the longest tag, so that a caller's instances don't depend on its tag.
+pub fn offers_fit(offers: [Offer]) -> Bool {
+  heading_size = "FRESH  {offers.size}\n".size + max_tag_size
+  heading_size + offers.sum(offer => format_offer(offer).size) <= max_datagram_size
+}
+
+fn format_offer(offer: Offer) -> Text {
+  "{offer.address} {offer.listing.zone} {offer.listing.capacity}\n"
 }
 
 // The heading's size depends on the count, and on whether that's all the rows.

@@ -7,6 +7,7 @@ must not panic
 
 import xxh
 import ./instance { Address, Listing, Name, Zone }
+import ./protocol
 
 pub const default_places = 5
 const max_places = 16
@@ -25,10 +26,14 @@ pub data Caller { name: Name, zone: Zone, enough: Enough, places: Places = defau
 
 pub data Offer { address: Address, listing: Listing }
 
-pub type Subset = List<Offer> where it.size <= max_places
+pub type Subset = List<Offer> where it.size <= max_places and protocol.offers_fit(it)
 
 // An offer, and where one caller ranks it. A lower cost comes first.
 data Ranked { cost: u64, offer: Offer }
+
+// The instances that a caller ranks first, inside its zone and outside it. There are enough for its
+// places, and so for any fewer.
+data Ranking { local: List<Offer>, remote: List<Offer>, shortfall: Size, enough: Enough }
 
 // Keeps the caller out of the closed zones, unless that would leave it with nothing.
 pub fn choose(listings: Map<Address, Listing>, closed: Set<Zone>, caller: Caller) -> Subset {
@@ -52,6 +57,9 @@ pub fn choose(listings: Map<Address, Listing>, closed: Set<Zone>, caller: Caller
 
 // Returns instances of the caller's zone, followed by any that it spills to. Those in closed
 // zones count as having no capacity.
+//
+// If one packet can't hold them, this is the answer for fewer places. Cutting lines off its end
+// instead would lose those that it spills to.
 fn choose_open(listings: Map<Address, Listing>, closed: Set<Zone>, caller: Caller) -> Subset {
   spec is_low = capacity_in(listings.values(), closed, caller.zone) < caller.enough
   spec local_count = available_count(listings.values(), closed, caller.zone, is_local: true)
@@ -89,15 +97,24 @@ fn choose_open(listings: Map<Address, Listing>, closed: Set<Zone>, caller: Calle
   )
   claim result == best(listings, closed, caller, true, caller.places - spilled.size) + spilled
 
-  remote = best(
-    listings,
-    closed,
-    caller,
-    is_local: false,
-    count: spill(shortfall(listings, closed, caller), caller.enough, caller.places),
-  )
-  prove remote.size == remote_size
-  best(listings, closed, caller, is_local: true, count: caller.places - remote.size) + remote
+  ranking = rank(listings, closed, caller)
+  var places = min(caller.places, default_places)
+  while places < caller.places and protocol.offers_fit(ranking.offers(places + 1)) { places += 1 }
+
+  ranking.offers(places)
+}
+
+fn rank(listings: Map<Address, Listing>, closed: Set<Zone>, caller: Caller) -> Ranking {
+  lacking = shortfall(listings, closed, caller)
+  spilled = spill(lacking, caller.enough, caller.places)
+  remote = best(listings, closed, caller, is_local: false, count: spilled)
+  local = best(listings, closed, caller, is_local: true, count: caller.places - remote.size)
+  Ranking { local, remote, shortfall: lacking, enough: caller.enough }
+}
+
+fn Ranking.offers(self, places: Places) -> List<Offer> {
+  remote = @remote.first_items(spill(@shortfall, @enough, places))
+  @local.first_items(places - remote.size) + remote
 }
 
 // How much capacity the caller's zone lacks.

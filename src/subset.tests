@@ -1,3 +1,5 @@
+import ./directory
+
 fn address_of(host: Int) -> Address { "10.0.0.{host}:80" }
 
 fn fleet(size: Int, capacity: instance.Capacity = 100) -> Map<Address, Listing> {
@@ -148,6 +150,53 @@ test "more places never take an instance away" (hosts: List<(Place, Amount)>, am
     more = choose(listings_of(hosts), Set(), Caller { ..caller, places: places + 1 })
     expect fewer.all(offer => more.has(offer))
   }
+}
+
+// ## One packet
+
+// An instance whose line in a reply has `size` bytes, from 55 to 89 if its zone has 32.
+fn sized_offer(host: Int, zone: Zone, size: Int) -> Offer {
+  Offer {
+    address: "{host}".pad_start(size - zone.size - 10, '0'),
+    listing: Listing { zone, capacity: 1_000_000 },
+  }
+}
+
+fn listed(offers: [Offer]) -> Map<Address, Listing> {
+  Map.of(offers, offer => (copy offer.address, copy offer.listing))
+}
+
+// Returns how many lines a caller gets with 16 places, and the size of its reply with the longest
+// tag. One line has `first_size` bytes, and each of the others has `size`.
+fn reply_of(instances: Size, first_size: Int, size: Int) -> (Size, Size) {
+  lines = List.filled_by(
+    instances,
+    host => sized_offer(host, "e", if host == 0 { first_size } else { size }),
+  )
+  offers = choose(listed(lines), Set(), Caller { name: "web", zone: "e", enough: 1, places: 16 })
+  answer = directory.Answer { is_stale: false, offers }
+  (offers.size, protocol.format("t".repeat(36), :found(answer)).size)
+}
+
+// The tenth line makes the heading a byte longer.
+test reply_of {
+  16, 42, 28 => (16, 508)
+  16, 43, 28 => (15, 481)
+  10, 48, 46 => (10, 508)
+  10, 49, 46 => (9, 462)
+  9, 55, 51  => (9, 508)
+  9, 56, 51  => (8, 458)
+  20, 58, 58 => (7, 451)
+}
+
+test "with the longest lines, more places give the answer for five, and a low zone still spills" {
+  zones: List<Zone> = ["e".repeat(32), "w".repeat(32)]
+  listings = listed(List.filled_by(40, host => sized_offer(host, zones[host % 2], 89)))
+  caller = Caller { name: "web", zone: zones[0], enough: 20_000_001 }
+  five = choose(listings, Set(), caller)
+
+  expect five.size == 5 and five[4].listing.zone == zones[1]
+  expect choose(listings, Set(), Caller { ..caller, places: each(6..=16) }) == five
 }
 
 // ## Upgrades
