@@ -35,7 +35,8 @@ pub data Limits {
 // Silence is measured in uptime, and `date` is only compared with the instances' clocks.
 pub data Now { uptime: Uptime, date: Moment }
 
-pub data Answer { is_stale: Bool, offers: Subset }
+pub type Answer { pub readonly is_stale: Bool, pub readonly offers: Subset }
+  claim protocol.fits(@offers)
 
 // The latest heartbeat in a slot.
 data Pulse { stamp: Stamp, heard: Uptime }

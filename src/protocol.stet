@@ -191,13 +191,18 @@ fn freshness(is_stale: Bool) -> Str {
   if is_stale { "STALE" } else { "FRESH" }
 }
 
-// Leaves room for the longest tag, so that a caller's instances don't depend on its tag.
-pub fn offers_fit(offers: [Offer]) -> Bool {
-  heading_size = "FRESH  {offers.size}\n".size + max_tag_size
-  heading_size + offers.sum(offer => format_offer(offer).size) <= max_datagram_size
+// How many bytes are left beside these offers, in a lookup's reply that has `lines` in all. It
+// allows for the longest tag, so that a caller's instances don't depend on its tag.
+pub fn room_left(offers: [Offer], lines: Size) -> Int {
+  claim result == 508 - reply_size(offers, lines)
+
+  var room = max_datagram_size - "FRESH  {lines}\n".size - max_tag_size
+  for offer in offers { room -= format_offer(offer).size }
+
+  room
 }
 
-fn format_offer(offer: Offer) -> Text {
+pub fn format_offer(offer: Offer) -> Text {
   "{offer.address} {offer.listing.zone} {offer.listing.capacity}\n"
 }
 
@@ -244,6 +249,18 @@ fn format_row(row: Row) -> Text {
       "{address} {started} {listing.zone} {listing.capacity} {silence.seconds()}\n"
     :zone(zone, sent) => "{zone} {sent}\n"
   }
+}
+
+// Whether one packet holds the reply, whatever its tag is.
+pub spec fn fits(offers: [Offer]) -> Bool { reply_size(offers, offers.size) <= 508 }
+
+// A heading has 44 bytes with the longest tag, besides its count.
+pub spec fn reply_size(offers: [Offer], lines: Int) -> Int {
+  44 + signed_decimal(lines).size + offers.sum(offer => line_size(offer))
+}
+
+pub spec fn line_size(offer: Offer) -> Int {
+  offer.address.size + offer.listing.zone.size + signed_decimal(offer.listing.capacity).size + 3
 }
 
 spec fn heading(tag: Tag, is_stale: Bool, size: Int) -> [u8] {

@@ -26,7 +26,7 @@ pub data Caller { name: Name, zone: Zone, enough: Enough, places: Places = defau
 
 pub data Offer { address: Address, listing: Listing }
 
-pub type Subset = List<Offer> where it.size <= max_places and protocol.offers_fit(it)
+pub type Subset = List<Offer> where it.size <= max_places
 
 // An offer, and where one caller ranks it. A lower cost comes first.
 data Ranked { cost: u64, offer: Offer }
@@ -44,6 +44,7 @@ pub fn choose(listings: Map<Address, Listing>, closed: Set<Zone>, caller: Caller
   )
   claim every offer in result { is_available(listings, offer) }
   claim result.all_distinct(offer => offer.address)
+  claim protocol.fits(result)
 
   claim if has_open_offer(listings, closed) {
     every offer in result { not closed.has(offer.listing.zone) }
@@ -98,10 +99,14 @@ fn choose_open(listings: Map<Address, Listing>, closed: Set<Zone>, caller: Calle
   claim result == best(listings, closed, caller, true, caller.places - spilled.size) + spilled
 
   ranking = rank(listings, closed, caller)
-  var places = min(caller.places, default_places)
-  while places < caller.places and protocol.offers_fit(ranking.offers(places + 1)) { places += 1 }
+  if caller.places <= default_places { return ranking.offers(caller.places) }
 
-  ranking.offers(places)
+  shut_out = first_of_each(listings, closed, caller)
+  for places in default_places..caller.places {
+    if not ranking.has_room_after(places, shut_out, caller) { return ranking.offers(places) }
+  }
+
+  ranking.offers(caller.places)
 }
 
 fn rank(listings: Map<Address, Listing>, closed: Set<Zone>, caller: Caller) -> Ranking {
@@ -115,6 +120,55 @@ fn rank(listings: Map<Address, Listing>, closed: Set<Zone>, caller: Caller) -> R
 fn Ranking.offers(self, places: Places) -> List<Offer> {
   remote = @remote.first_items(spill(@shortfall, @enough, places))
   @local.first_items(places - remote.size) + remote
+}
+
+// Whether the packet has room for one more place.
+//
+// A closed zone's first instance must fit too, if the place would have gone to it. Otherwise a
+// closing could move a caller that wasn't offered the zone, by giving that place to a shorter line.
+fn Ranking.has_room_after(
+  self,
+  places: Places,
+  shut_out: Map<Zone, Ranked>,
+  caller: Caller,
+) -> Bool {
+  proved require places < max_places
+
+  more = @offers(places + 1)
+  if protocol.room_left(more, lines: more.size) < 0 { return false }
+
+  spilled = spill(@shortfall, @enough, places)
+  if spill(@shortfall, @enough, places + 1) == spilled or spilled > @remote.size { return true }
+
+  offers = @offers(places)
+  room = protocol.room_left(offers, lines: offers.size + 1)
+  shut_out.all((_, first) => {
+    is_next = (spilled == 0 or comes_before(caller, @remote[spilled - 1], first))
+      and (spilled == @remote.size or not comes_before(caller, @remote[spilled], first))
+    not is_next or protocol.format_offer(first.offer).size <= room
+  })
+}
+
+// Returns the instance that the caller ranks first in each closed zone but its own.
+fn first_of_each(
+  listings: Map<Address, Listing>,
+  closed: Set<Zone>,
+  caller: Caller,
+) -> Map<Zone, Ranked> {
+  var firsts = Map<Zone, Ranked>()
+  if closed.is_empty() { return firsts }
+  seed = seed_of(caller)
+  for address, listing in listings {
+    if listing.capacity == 0 or listing.zone == caller.zone or not closed.has(listing.zone) {
+      continue
+    }
+
+    cost = cost_of(seed, address, listing)
+    if firsts.get(listing.zone) is some(first) and not precedes(cost, address, first) { continue }
+    firsts[listing.zone] = Ranked { cost, offer: Offer { address, listing } }
+  }
+
+  firsts
 }
 
 // How much capacity the caller's zone lacks.
@@ -210,6 +264,10 @@ fn best(
 // Addresses break a tie, so that the order of the listings never does.
 fn precedes(cost: u64, address: Address, other: Ranked) -> Bool {
   cost < other.cost or (cost == other.cost and address < other.offer.address)
+}
+
+fn comes_before(caller: Caller, offer: Offer, other: Ranked) -> Bool {
+  precedes(cost_of(seed_of(caller), offer.address, offer.listing), offer.address, other)
 }
 
 fn seed_of(caller: Caller) -> u64 { xxh.xxh64(caller.name, 0) }

@@ -1,4 +1,4 @@
-import ./directory
+import random
 
 fn address_of(host: Int) -> Address { "10.0.0.{host}:80" }
 
@@ -154,7 +154,7 @@ test "more places never take an instance away" (hosts: List<(Place, Amount)>, am
 
 // ## One packet
 
-// An instance whose line in a reply has `size` bytes, from 55 to 89 if its zone has 32.
+// An instance whose line in a reply has `size` bytes.
 fn sized_offer(host: Int, zone: Zone, size: Int) -> Offer {
   Offer {
     address: "{host}".pad_start(size - zone.size - 10, '0'),
@@ -166,6 +166,11 @@ fn listed(offers: [Offer]) -> Map<Address, Listing> {
   Map.of(offers, offer => (copy offer.address, copy offer.listing))
 }
 
+fn longest_reply(offers: [Offer]) -> Text {
+  lines = offers.map(offer => "{offer.address} {offer.listing.zone} {offer.listing.capacity}\n")
+  "STALE {"t".repeat(36)} {lines.size}\n{lines.join("")}"
+}
+
 // Returns how many lines a caller gets with 16 places, and the size of its reply with the longest
 // tag. One line has `first_size` bytes, and each of the others has `size`.
 fn reply_of(instances: Size, first_size: Int, size: Int) -> (Size, Size) {
@@ -174,8 +179,7 @@ fn reply_of(instances: Size, first_size: Int, size: Int) -> (Size, Size) {
     host => sized_offer(host, "e", if host == 0 { first_size } else { size }),
   )
   offers = choose(listed(lines), Set(), Caller { name: "web", zone: "e", enough: 1, places: 16 })
-  answer = directory.Answer { is_stale: false, offers }
-  (offers.size, protocol.format("t".repeat(36), :found(answer)).size)
+  (offers.size, longest_reply(offers).size)
 }
 
 // The tenth line makes the heading a byte longer.
@@ -197,6 +201,79 @@ test "with the longest lines, more places give the answer for five, and a low zo
 
   expect five.size == 5 and five[4].listing.zone == zones[1]
   expect choose(listings, Set(), Caller { ..caller, places: each(6..=16) }) == five
+}
+
+test "closing a zone whose line didn't fit doesn't give its place to a shorter one" {
+  // Beside the four nearby lines, there's room for the northern line or for both western ones.
+  (east, north): (Zone, Zone) = ("e".repeat(32), "n".repeat(32))
+  nearby = List.filled_by(4, host => sized_offer(host, east, 89))
+  western = [sized_offer(4, "west", 40), sized_offer(5, "west", 40)]
+  listings = listed(nearby + western + [sized_offer(6, north, 89)])
+  var outcomes = Set<(Bool, Int, Int)>()
+  for number in 0..20 {
+    caller = Caller { name: "caller-{number}", zone: east, enough: 4_900_000, places: 6 }
+    before = choose(listings, Set(), caller)
+    after = choose(listings, Set.of([north]), caller)
+    was_offered = before.any(offer => offer.listing.zone == north)
+    expect was_offered or after == before
+    outcomes.add((was_offered, before.size, after.size))
+  }
+
+  // North is ranked second, third or first.
+  expect outcomes.keys().sorted() == [(false, 5, 5), (false, 6, 6), (true, 5, 6)]
+}
+
+// The rules in README.md, as plainly as they can be put, for however many places fit.
+fn plain_choice(offers: [Offer], closed: [Zone], caller: Caller) -> List<Offer> {
+  for zone in closed {
+    before = plain_choice(offers, closed.filter(other => other != zone), caller)
+    if before.all(offer => offer.listing.zone != zone) { return before }
+  }
+
+  open = offers.filter(offer => not closed.has(offer.listing.zone))
+  ranked = (if open.is_empty() { copy offers } else { open }).sorted_by(
+    offer => cost_of(seed_of(caller), offer.address, offer.listing)
+  )
+  near = ranked.filter(offer => offer.listing.zone == caller.zone)
+  far = ranked.filter(offer => offer.listing.zone != caller.zone)
+  capacity = near.sum(offer => offer.listing.capacity)
+  for places in reverse 2..=caller.places {
+    earned = min(places * capacity / caller.enough, places)
+    spilled = far.first_items(places - max(earned, min(near.size, 1)))
+    chosen = near.first_items(places - spilled.size) + spilled
+    if longest_reply(chosen).size <= 508 { return chosen }
+  }
+
+  panic("two places always fit")
+}
+
+test "with lines of every size and any zones closed, the choice is the plain one" {
+  var rng = random.new(1), held_back = 0
+  for number in 0..3000 {
+    offers = List.filled_by(rng.below(30), host => {
+      zone: Zone = "{rng.below(6)}".repeat(6)
+      sized_offer(host, zone, 18 + rng.below(46))
+    })
+
+    closed: List<Zone> = List.filled_by(rng.below(4), _ => "{rng.below(6)}".repeat(6))
+    caller = Caller {
+      name: "caller-{number}",
+      zone: "000000",
+      enough: 1 + rng.below(20_000_000),
+      places: 2 + rng.below(15),
+    }
+
+    chosen = choose(listed(offers), Set.of(closed), caller)
+    expect chosen == plain_choice(offers, closed, caller)
+
+    fewer = Caller { ..caller, places: 2 + rng.below(caller.places - 1) }
+    expect choose(listed(offers), Set.of(closed), fewer).all(offer => chosen.has(offer))
+
+    open = listed(offers.filter(offer => not closed.has(offer.listing.zone)))
+    if chosen.size < choose(open, Set(), caller).size { held_back += 1 }
+  }
+
+  expect held_back > 0
 }
 
 // ## Upgrades
