@@ -165,7 +165,11 @@ fn Pair.take_step(edit self, step: Step) {
 
   for service in Service.all {
     for zone in Zone.all {
-      for enough in [1, 10, 25] { @find(Lookup { service, caller: enough, zone, enough }) }
+      for enough in [1, 10, 25] {
+        lookup = Lookup { service, caller: enough, zone, enough }
+        @find(lookup)
+        @find(Lookup { ..lookup, places: 2 + (@model.accepted + enough) % 15 })
+      }
     }
   }
 

@@ -1344,3 +1344,106 @@ test "an opened zone is forgotten after twelve hours, and its late closing is st
     expect send("ZONES t") == "STALE t 1 end\neast {t}\n"
   })
 }
+
+// ## Places
+
+// Runs `scenario` once search and batch have been heard for 15 seconds, with the time then.
+fn with_search_and_batch(scenario: fn(Int)) {
+  with_new_server(() => {
+    keep_heard(zoned_fleet[1..] + batch, 15s)
+    scenario(now())
+  })
+}
+
+fn found(fields: Str) -> Text { summary(send("FIND t {fields}")) }
+
+test "a caller gets as many instances as it asks for, or five if it doesn't say" {
+  with_search_and_batch(_ => {
+    expect found("batch web-1 east 100") == "FRESH t 5: 23 1 22 5 16"
+    expect send("FIND t batch web-1 east 100 5") == send("FIND t batch web-1 east 100")
+    expect found("batch web-1 east 100 2") == "FRESH t 2: 23 1"
+    expect found("batch web-1 east 100 16")
+      == "FRESH t 16: 23 1 22 5 16 13 6 9 4 25 26 7 12 28 27 29"
+  })
+}
+
+test "more places don't make a zone low, and a caller gets what there is" {
+  with_search_and_batch(_ => {
+    expect found("search web-1 east 100 8") == "FRESH t 3: 1 2 3"
+    expect found("search web-1 south 100 16") == "FRESH t 9: 6 4 8 7 1 9 2 5 3"
+    expect send("FIND t nothing web-1 east 1 16") == "FRESH t 0\n"
+  })
+}
+
+test "a low zone spills the missing share of the caller's places" {
+  with_search_and_batch(_ => {
+    expect found("search web-1 east 400 4") == "FRESH t 4: 1 2 3 6"
+    expect found("search web-1 east 400 9") == "FRESH t 6: 1 2 3 6 4 8"
+    expect found("search web-1 east 600 4") == "FRESH t 4: 1 2 6 4"
+    expect found("search web-1 east 600 8") == "FRESH t 7: 1 2 3 6 4 8 7"
+  })
+}
+
+test "a nearby instance keeps one place, however few there are" {
+  with_search_and_batch(_ => {
+    expect found("search web-1 east 1000000 2") == "FRESH t 2: 1 6"
+    expect found("search web-1 east 1000000 4") == "FRESH t 4: 1 6 4 8"
+  })
+}
+
+test "a closed zone gets none of the places, unless the service has nothing elsewhere" {
+  with_search_and_batch(t => {
+    expect send("CLOSE t east {t}") == "OK t\n"
+    expect found("search web-1 east 100 3") == "FRESH t 3: 6 4 8"
+    expect found("search web-1 east 100 16") == "FRESH t 6: 6 4 8 7 9 5"
+    expect found("batch web-1 east 100 2") == "FRESH t 2: 23 1"
+  })
+}
+
+test "a larger subset only loses the instance that drains, and outlasts a restart" {
+  with_search_and_batch(_ => {
+    expect found("batch web-1 east 100 12") == "FRESH t 12: 23 1 22 5 16 13 6 9 4 25 26 7"
+    expect send("DRAIN t batch 10.0.2.6:80 1700000000000") == "OK t\n"
+    expect found("batch web-1 east 100 12") == "FRESH t 12: 23 1 22 5 16 13 9 4 25 26 7 12"
+
+    restart(each(Stop.all))
+    expect found("batch web-1 east 100 12") == "STALE t 12: 23 1 22 5 16 13 9 4 25 26 7 12"
+  })
+}
+
+test "places that aren't from 2 to 16, or a further field, are malformed" {
+  with_search_and_batch(_ => {
+    for places in ["0", "1", "17", "-2", "many", "8 8", "+8", "8.0", "99999999999999999999"] {
+      expect send("FIND t batch web-1 east 100 {places}") == "ERR t malformed\n"
+    }
+  })
+}
+
+test "a reply that one packet can't hold is the one for fewer places, whatever its tag is" {
+  with_new_server(() => {
+    zones = ["europe-west-1a", "europe-west-1b"]
+    announce(List.filled_by(40, i => Member {
+      service: "search",
+      address: "10.100.100.{100 + i}:8080",
+      zone: zones[i % 2],
+    }))
+
+    // Each line has 39 bytes, so a short tag would leave room for a twelfth.
+    fields = "search web-1 {zones[0]} 2500"
+    lines = send("FIND t {fields} 11").strip_prefix("STALE t 11\n") else panic("it was cut")
+    expect lines.count(zones[1]) == 3
+
+    tag = each("t", "t".repeat(36))
+    for places in 12..=16 {
+      expect send("FIND {tag} {fields} {places}") == "STALE {tag} 11\n{lines}"
+    }
+  })
+}
+
+test "callers that ask for different places at once each get their own" {
+  with_search_and_batch(_ => {
+    requests = ["2", "16", ""].map(places => "FIND t batch web-1 east 100 {places}")
+    replies = simulate(only: [], () => tasks.map_index(3, i => send(requests[i], "client-{i}")))
+    expect replies.map(reply => reply.cut('\n').0) == ["FRESH t 2", "FRESH t 16", "FRESH t 5"]
+  })
+}

@@ -11,11 +11,12 @@ pub data Instance { service: Service, host: Host, started: Int }
 
 pub data Beat { instance: Instance, sent: Int, zone: Zone, capacity: Int }
 
-pub data Lookup { service: Service, caller: Int, zone: Zone, enough: Int }
+pub data Lookup { service: Service, caller: Int, zone: Zone, enough: Int, places: Int? = none }
 
 // The cases that short, busy runs tend to miss.
 pub type Situation =
   | five_of_more
+  | more_than_five
   | spill
   | spare_places
   | silent_dropped
@@ -72,6 +73,7 @@ pub fn Beat.request(self) -> Text { "UP t {@instance.words()} {@sent} {@zone.nam
 
 pub fn Lookup.request(self) -> Text {
   "FIND t {@service.name} caller-{@caller} {@zone.name} {@enough}"
+    + if @places is some(places) { " {places}" } else { "" }
 }
 
 pub fn Verb.request(self, zone: Zone, sent: Int) -> Text {
@@ -243,14 +245,22 @@ pub fn Model.find(edit self, lookup: Lookup) -> Text {
   near = ranked.filter(beat => beat.zone == lookup.zone)
   far = ranked.filter(beat => beat.zone != lookup.zone)
 
-  // A nearby place is earned by each whole fifth of `enough`, and the first by any capacity at all.
+  // Each place has an equal share of `enough`. A nearby place is earned by each whole share, and
+  // the first by any capacity at all. These lines are so short that they always fit one packet.
+  places = lookup.places else 5
   capacity = near.sum(beat => beat.capacity)
-  var near_places = [1, 2, 3, 4, 5].count(fifths => 5 * capacity >= fifths * lookup.enough)
+  var near_places = List
+    .filled_by(places, at => at + 1)
+    .count(shares => places * capacity >= shares * lookup.enough)
   if not near.is_empty() { near_places = max(near_places, 1) }
 
-  spilled = far.first_items(5 - near_places)
-  offered = near.first_items(5 - spilled.size) + spilled
-  if near.size > 5 and spilled.is_empty() { @seen.add(:five_of_more) }
+  spilled = far.first_items(places - near_places)
+  offered = near.first_items(places - spilled.size) + spilled
+  if places == 5 and near.size > 5 and spilled.is_empty() { @seen.add(:five_of_more) }
+  if offered.size > 5 and not near.is_empty() and not spilled.is_empty() {
+    @seen.add(:more_than_five)
+  }
+
   if not near.is_empty() and 0 < spilled.size < far.size { @seen.add(:spill) }
   if offered.size - spilled.size > near_places { @seen.add(:spare_places) }
 

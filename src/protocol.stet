@@ -6,7 +6,7 @@ import ./instance {
   Address, Capacity, Drain, Heartbeat, Listed, Listing, Name, Slot, Stamp, UnixMs, Zone,
 }
 import ./paging { Page, Row }
-import ./subset { Caller, Enough, Offer }
+import ./subset { Caller, Enough, Offer, Places }
 import ./zones { Order }
 
 // Every IP host accepts a UDP payload of this size, and every valid request is smaller.
@@ -102,14 +102,23 @@ fn parse_drain(fields: [Str]) -> Command? {
 }
 
 fn parse_find(fields: [Str]) -> Command? {
-  [service, name, zone, enough] = fields else return none
+  [service, name, zone, enough, ..] = fields else return none
   caller = Caller {
     name: try Name.of(name),
     zone: try Zone.of(zone),
     enough: try Enough.of(try enough.parse_digits(10)),
+    places: try parse_places(fields[4..]),
   }
 
   :query(:find(try Name.of(service), caller))
+}
+
+fn parse_places(fields: [Str]) -> Places? {
+  match fields {
+    [] => subset.default_places
+    [places] => Places.of(try places.parse_digits(10))
+    else => none
+  }
 }
 
 fn parse_services(fields: [Str]) -> Command? {

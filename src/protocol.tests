@@ -75,6 +75,8 @@ test "each field of a request is read into its place" (
     == Request { tag, command: :drain(Drain { slot, started: stamp.started }) }
   expect parse("FIND {tag} {service} {caller.name} {caller.zone} {caller.enough}")
     == Request { tag, command: :query(:find(service, Caller { ..caller, places: 5 })) }
+  expect parse("FIND {tag} {service} {caller.name} {caller.zone} {caller.enough} {caller.places}")
+    == Request { tag, command: :query(:find(service, caller)) }
 }
 
 fn accepts_lookup(tag: Int, service: Int, caller: Int, zone: Int, enough: Int) -> Bool {
