@@ -170,6 +170,11 @@ fn parse_time(digits: Str) -> UnixMs? { UnixMs.of(try digits.parse_digits(10)) }
 pub fn format(tag: Tag, reply: Reply) -> Text {
   claim result.size <= 508
 
+  // So a lookup's reply is measured exactly.
+  claim if reply is :found(Answer { offers, .. }) {
+    result.size == reply_size(offers, offers.size) - 36 + tag.size
+  }
+
   // A lookup's reply says whether it's stale, and has one line for each offer, in order.
   claim if reply is :found(Answer { is_stale, offers }) {
     result.bytes == heading(tag, is_stale, offers.size) + lines_of(offers)
@@ -188,7 +193,11 @@ pub fn format(tag: Tag, reply: Reply) -> Text {
     :unsaved => "ERR {tag} unsaved\n"
     :found(Answer { is_stale, offers }) => {
       var text = "{freshness(is_stale)} {tag} {offers.size}\n"
-      for offer in offers { text.add(format_offer(offer)) }
+      for at, offer in offers {
+        invariant text.size == reply_size(offers[..at], offers.size) - 36 + tag.size
+
+        text.add(format_offer(offer))
+      }
 
       text
     }
@@ -203,6 +212,7 @@ fn freshness(is_stale: Bool) -> Str {
 // How many bytes are left beside these offers, in a lookup's reply that has `lines` in all. It
 // allows for the longest tag, so that a caller's instances don't depend on its tag.
 pub fn room_left(offers: [Offer], lines: Size) -> Int {
+  proved require offers.size <= 16
   claim result == 508 - reply_size(offers, lines)
 
   var room = max_datagram_size - "FRESH  {lines}\n".size - max_tag_size
@@ -212,6 +222,8 @@ pub fn room_left(offers: [Offer], lines: Size) -> Int {
 }
 
 pub fn format_offer(offer: Offer) -> Text {
+  claim result.size == line_size(offer) and result.size <= 89
+
   "{offer.address} {offer.listing.zone} {offer.listing.capacity}\n"
 }
 
@@ -265,8 +277,10 @@ pub spec fn fits(offers: [Offer]) -> Bool { reply_size(offers, offers.size) <= 5
 
 // A heading has 44 bytes with the longest tag, besides its count.
 pub spec fn reply_size(offers: [Offer], lines: Int) -> Int {
-  44 + signed_decimal(lines).size + offers.sum(offer => line_size(offer))
+  44 + signed_decimal(lines).size + lines_size(offers)
 }
+
+pub spec fn lines_size(offers: [Offer]) -> Int { offers.sum(offer => line_size(offer)) }
 
 pub spec fn line_size(offer: Offer) -> Int {
   offer.address.size + offer.listing.zone.size + signed_decimal(offer.listing.capacity).size + 3

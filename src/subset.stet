@@ -5,6 +5,8 @@
 // same answers, and a change to one instance doesn't reorder the others.
 must not panic
 
+part subset_lemmas
+
 import xxh
 import ./instance { Address, Listing, Name, Zone }
 import ./protocol
@@ -65,7 +67,10 @@ fn choose_open(listings: Map<Address, Listing>, closed: Set<Zone>, caller: Calle
   spec is_low = capacity_in(listings.values(), closed, caller.zone) < caller.enough
   spec local_count = available_count(listings.values(), closed, caller.zone, is_local: true)
   spec remote_count = available_count(listings.values(), closed, caller.zone, is_local: false)
+  spec given = places_given(listings, closed, caller, caller.places)
 
+  claim result == uncut(listings, closed, caller, given)
+  claim protocol.fits(result) and min(caller.places, 5) <= given <= caller.places
   claim every offer in result {
     is_available(listings, offer) and not closed.has(offer.listing.zone)
   }
@@ -77,49 +82,73 @@ fn choose_open(listings: Map<Address, Listing>, closed: Set<Zone>, caller: Calle
 
   // A nearby instance comes first if there is one, and nobody is left with nothing needlessly.
   claim if local_count > 0 { result.size > 0 and result[0].listing.zone == caller.zone }
-  claim result.size >= min(local_count, caller.places)
-  claim if local_count == 0 { result.size == min(remote_count, caller.places) }
+  claim result.size >= min(local_count, given)
+  claim result.is_empty() == not has_open_offer(listings, closed)
+  claim if local_count == 0 { result.size == min(remote_count, given) }
 
   // Other zones get their places if they can fill them, and nearby instances come first in the
   // rest.
-  spec remote_size = min(remote_count, remote_places(listings.values(), closed, caller))
-  claim result.size == min(local_count + remote_size, caller.places)
+  spec remote_size = min(remote_count, remote_places(listings.values(), closed, caller, given))
+  claim result.size == min(local_count + remote_size, given)
   claim every at, offer in result {
     (offer.listing.zone == caller.zone) == (at < result.size - remote_size)
   }
 
-  // `is_steady` needs this.
-  spec spilled = best(
-    listings,
-    closed,
-    caller,
-    false,
-    spill(shortfall(listings, closed, caller), caller.enough, caller.places),
-  )
-  claim result == best(listings, closed, caller, true, caller.places - spilled.size) + spilled
-
   ranking = rank(listings, closed, caller)
-  if caller.places <= default_places { return ranking.offers(caller.places) }
-
-  shut_out = first_of_each(listings, closed, caller)
-  for places in default_places..caller.places {
-    if not ranking.has_room_after(places, shut_out, caller) { return ranking.offers(places) }
-  }
-
-  ranking.offers(caller.places)
+  places = places_that_fit(listings, closed, caller, ranking)
+  proof given_places_fit(listings, closed, caller)
+  proof spill_is_missing_share(listings, closed, caller, places)
+  prove ranking.offers(places) == uncut(listings, closed, caller, given)
+  prove far(listings, closed, caller, given).size == remote_size
+  ranking.offers(places)
 }
 
 fn rank(listings: Map<Address, Listing>, closed: Set<Zone>, caller: Caller) -> Ranking {
+  claim every places: Places {
+    if places <= caller.places { result.serves(listings, closed, caller, places) }
+  }
+
   lacking = shortfall(listings, closed, caller)
   spilled = spill(lacking, caller.enough, caller.places)
   remote = best(listings, closed, caller, is_local: false, count: spilled)
   local = best(listings, closed, caller, is_local: true, count: caller.places - remote.size)
-  Ranking { local, remote, shortfall: lacking, enough: caller.enough }
+  ranking = Ranking { local, remote, shortfall: lacking, enough: caller.enough }
+  prove every places: Places {
+    if places <= caller.places { ranking.serves(listings, closed, caller, places) }
+  } by {
+    fewer_places_are_the_first(listings, closed, caller, places, caller.places)
+  }
+
+  ranking
 }
 
 fn Ranking.offers(self, places: Places) -> List<Offer> {
   remote = @remote.first_items(spill(@shortfall, @enough, places))
   @local.first_items(places - remote.size) + remote
+}
+
+fn places_that_fit(
+  listings: Map<Address, Listing>,
+  closed: Set<Zone>,
+  caller: Caller,
+  ranking: Ranking,
+) -> Places {
+  proved require every places: Places {
+    if places <= caller.places { ranking.serves(listings, closed, caller, places) }
+  }
+
+  claim result == places_given(listings, closed, caller, caller.places)
+
+  if caller.places <= default_places { return caller.places }
+  shut_out = first_of_each(listings, closed, caller)
+  for places in default_places..caller.places {
+    invariant every fewer in 5..places { can_grow(listings, closed, caller, fewer) }
+
+    proof room_is_judged_right(listings, closed, caller, ranking, shut_out, places)
+    if not ranking.has_room_after(places, shut_out, caller) { return places }
+  }
+
+  caller.places
 }
 
 // Whether the packet has room for one more place.
@@ -155,10 +184,25 @@ fn first_of_each(
   closed: Set<Zone>,
   caller: Caller,
 ) -> Map<Zone, Ranked> {
+  claim has_firsts(listings, closed, caller, result)
+
   var firsts = Map<Zone, Ranked>()
   if closed.is_empty() { return firsts }
   seed = seed_of(caller)
   for address, listing in listings {
+    invariant every zone, first in firsts {
+      first.offer.listing.zone == zone
+        and is_shut_out(listings, closed, caller, first.offer)
+        and first.cost == cost_of(seed, first.offer.address, first.offer.listing)
+    }
+
+    invariant every done, seen in listings {
+      offer = Offer { address: done, listing: seen }
+      if not _rest.has(done) and is_shut_out(listings, closed, caller, offer) {
+        firsts.get(seen.zone) is some(first) and not outranks(caller, offer, first.offer)
+      }
+    }
+
     if listing.capacity == 0 or listing.zone == caller.zone or not closed.has(listing.zone) {
       continue
     }
@@ -304,10 +348,10 @@ spec fn capacity_in(listings: [Listing], closed: Set<Zone>, zone: Zone) -> Int {
 }
 
 // The missing share of the places, rounded up. A zone that has any capacity keeps one.
-spec fn remote_places(listings: [Listing], closed: Set<Zone>, caller: Caller) -> Int {
+spec fn remote_places(listings: [Listing], closed: Set<Zone>, caller: Caller, places: Int) -> Int {
   capacity = capacity_in(listings, closed, caller.zone)
-  if capacity == 0 { return caller.places }
-  (caller.places - caller.places * capacity / caller.enough).clamp(0, caller.places - 1)
+  if capacity == 0 { return places }
+  (places - places * capacity / caller.enough).clamp(0, places - 1)
 }
 
 spec fn outranks(caller: Caller, a: Offer, b: Offer) -> Bool {
@@ -328,116 +372,147 @@ spec fn is_in_or_outranked(caller: Caller, offer: Offer, chosen: [Offer], places
     or (chosen.size == places and every other in chosen { outranks(caller, other, offer) })
 }
 
-// ## Steadiness
-
-// The same instances and closed zones give a caller the same subset, in whatever order they came.
-pub proof fn is_steady(
-  a: Map<Address, Listing>,
-  b: Map<Address, Listing>,
-  closed_a: Set<Zone>,
-  closed_b: Set<Zone>,
-  caller: Caller,
-) {
-  require a == b, closed_a == closed_b
-  claim choose(a, closed_a, caller) == choose(b, closed_b, caller)
-
-  open_choice_is_steady(a, b, closed_a, closed_b, caller)
-  open_choice_is_steady(a, b, no_zones, no_zones, caller)
-}
-
-proof fn open_choice_is_steady(
-  a: Map<Address, Listing>,
-  b: Map<Address, Listing>,
-  closed_a: Set<Zone>,
-  closed_b: Set<Zone>,
-  caller: Caller,
-) {
-  require a == b, closed_a == closed_b
-  claim choose_open(a, closed_a, caller) == choose_open(b, closed_b, caller)
-
-  permutation_of_equal_maps(a, b)
-
-  spec places = spill(shortfall(a, closed_a, caller), caller.enough, caller.places)
-
-  // The two agree on the remote instances, and so on how many places are left for nearby ones.
-  best_is_steady(a, b, closed_a, closed_b, caller, false, places)
-  best_is_steady(
-    a,
-    b,
-    closed_a,
-    closed_b,
-    caller,
-    true,
-    caller.places - best(a, closed_a, caller, false, places).size,
-  )
-}
-
-// Closing a zone only moves a caller that was offered one of its instances.
-pub proof fn closing_moves_no_others(
+// The answer for this many places, as if a packet could hold any number.
+spec fn uncut(
   listings: Map<Address, Listing>,
-  before: Set<Zone>,
-  after: Set<Zone>,
-  zone: Zone,
+  closed: Set<Zone>,
   caller: Caller,
-) {
-  require every each: Zone { after.has(each) == (before.has(each) or each == zone) }
-  require every offer in choose(listings, before, caller) { offer.listing.zone != zone }
-  claim choose(listings, after, caller) == choose(listings, before, caller)
-
-  if has_open_offer(listings, before) {
-    prove shortfall(listings, after, caller) == shortfall(listings, before, caller)
-    spec places = spill(shortfall(listings, before, caller), caller.enough, caller.places)
-    spec places_left = caller.places - best(listings, before, caller, false, places).size
-    best_is_steady(listings, listings, before, after, caller, false, places)
-    best_is_steady(listings, listings, before, after, caller, true, places_left)
-  }
+  places: Places,
+) -> [Offer] {
+  near(listings, closed, caller, places) + far(listings, closed, caller, places)
 }
 
-// A ranking doesn't depend on whether a zone is closed, unless that zone is in it.
-proof fn best_is_steady(
-  a: Map<Address, Listing>,
-  b: Map<Address, Listing>,
-  closed_a: Set<Zone>,
-  closed_b: Set<Zone>,
+spec fn near(
+  listings: Map<Address, Listing>,
+  closed: Set<Zone>,
   caller: Caller,
-  is_local: Bool,
-  count: Count,
-) {
-  spec xs = best(a, closed_a, caller, is_local, count)
-  spec ys = best(b, closed_b, caller, is_local, count)
-
-  require a == b
-  require every x in xs { not closed_b.has(x.listing.zone) }
-  require every y in ys { not closed_a.has(y.listing.zone) }
-
-  claim xs == ys
-
-  prove every x in xs { is_in_or_outranked(caller, x, ys, count) } by {
-    prove b.get(x.address) == x.listing
-  }
-
-  prove every y in ys { is_in_or_outranked(caller, y, xs, count) } by {
-    prove a.get(y.address) == y.listing
-  }
-
-  same_leaders(caller, xs, ys, count)
+  places: Places,
+) -> [Offer] {
+  best(listings, closed, caller, true, places - far(listings, closed, caller, places).size)
 }
 
-// Two rankings are the same if neither has an offer that the other wrongly left out.
-proof fn same_leaders(caller: Caller, xs: [Offer], ys: [Offer], places: Int) {
-  require xs.size <= places, ys.size <= places, is_in_order(caller, xs), is_in_order(caller, ys)
-  require every x in xs { is_in_or_outranked(caller, x, ys, places) }
-  require every y in ys { is_in_or_outranked(caller, y, xs, places) }
-  claim xs == ys
-
-  leaders_agree(caller, xs, ys, places, min(xs.size, ys.size))
+spec fn far(
+  listings: Map<Address, Listing>,
+  closed: Set<Zone>,
+  caller: Caller,
+  places: Places,
+) -> [Offer] {
+  best(listings, closed, caller, false, far_places(listings, closed, caller, places))
 }
 
-proof fn leaders_agree(caller: Caller, xs: [Offer], ys: [Offer], places: Int, size: Int) {
-  require 0 <= size <= min(xs.size, ys.size), is_in_order(caller, xs), is_in_order(caller, ys)
-  require every x in xs { is_in_or_outranked(caller, x, ys, places) }
-  require every y in ys { is_in_or_outranked(caller, y, xs, places) }
-  claim every i in 0..size { xs[i] == ys[i] }
+spec fn far_places(
+  listings: Map<Address, Listing>,
+  closed: Set<Zone>,
+  caller: Caller,
+  places: Places,
+) -> Int {
+  spill(shortfall(listings, closed, caller), caller.enough, places)
+}
 
-  if size > 0 { leaders_agree(caller, xs, ys, places, size - 1) }
+// Up to five places are always given. Past those, they're given until one has no room.
+spec fn places_given(
+  listings: Map<Address, Listing>,
+  closed: Set<Zone>,
+  caller: Caller,
+  wanted: Places,
+) -> Int {
+  claim min(wanted, 5) <= result <= wanted
+  claim every places in 5..result { can_grow(listings, closed, caller, places) }
+  claim result == wanted or not can_grow(listings, closed, caller, result)
+
+  if wanted <= 5 { return wanted }
+  fewer = places_given(listings, closed, caller, wanted - 1)
+  if fewer == wanted - 1 and can_grow(listings, closed, caller, fewer) { wanted } else { fewer }
+}
+
+spec fn can_grow(
+  listings: Map<Address, Listing>,
+  closed: Set<Zone>,
+  caller: Caller,
+  places: Int,
+) -> Bool {
+  opaque
+  2 <= places < 16
+    and protocol.fits(uncut(listings, closed, caller, places + 1))
+    and every address, listing in listings {
+      not blocks(listings, closed, caller, places, Offer { address, listing })
+    }
+}
+
+// Whether the next place would bring a closed zone into the answer if that were open, with this
+// offer, and the packet has no room for it.
+spec fn blocks(
+  listings: Map<Address, Listing>,
+  closed: Set<Zone>,
+  caller: Caller,
+  places: Int,
+  offer: Offer,
+) -> Bool {
+  if not (2 <= places < 16) { return false }
+  spilled = far_places(listings, closed, caller, places)
+  offers = uncut(listings, closed, caller, places)
+  is_shut_out(listings, closed, caller, offer)
+    and leads_its_zone(listings, caller, offer)
+    and far_places(listings, closed, caller, places + 1) > spilled
+    and would_stand_at(caller, offer, far(listings, closed, caller, places + 1), spilled)
+    and protocol.reply_size(offers, offers.size + 1) + protocol.line_size(offer) > 508
+}
+
+spec fn is_shut_out(
+  listings: Map<Address, Listing>,
+  closed: Set<Zone>,
+  caller: Caller,
+  offer: Offer,
+) -> Bool {
+  is_available(listings, offer)
+    and closed.has(offer.listing.zone)
+    and offer.listing.zone != caller.zone
+}
+
+spec fn leads_its_zone(listings: Map<Address, Listing>, caller: Caller, offer: Offer) -> Bool {
+  every address, listing in listings {
+    if listing.zone == offer.listing.zone and listing.capacity > 0 {
+      not outranks(caller, Offer { address, listing }, offer)
+    }
+  }
+}
+
+spec fn would_stand_at(caller: Caller, offer: Offer, ranked: [Offer], at: Int) -> Bool {
+  0 <= at <= ranked.size
+    and (at == 0 or outranks(caller, ranked[at - 1], offer))
+    and (at == ranked.size or not outranks(caller, ranked[at], offer))
+}
+
+// Whether the ranking has all that the answer for this many places needs.
+spec fn Ranking.serves(
+  self,
+  listings: Map<Address, Listing>,
+  closed: Set<Zone>,
+  caller: Caller,
+  places: Places,
+) -> Bool {
+  remote = far(listings, closed, caller, places)
+  @shortfall == shortfall(listings, closed, caller)
+    and @enough == caller.enough
+    and @remote.first_items(far_places(listings, closed, caller, places)) == remote
+    and @local.first_items(places - remote.size) == near(listings, closed, caller, places)
+}
+
+spec fn has_firsts(
+  listings: Map<Address, Listing>,
+  closed: Set<Zone>,
+  caller: Caller,
+  firsts: Map<Zone, Ranked>,
+) -> Bool {
+  (every _, first in firsts {
+    is_shut_out(listings, closed, caller, first.offer)
+      and leads_its_zone(listings, caller, first.offer)
+      and first.cost == cost_of(seed_of(caller), first.offer.address, first.offer.listing)
+  })
+    and every address, listing in listings {
+      offer = Offer { address, listing }
+      if is_shut_out(listings, closed, caller, offer) and leads_its_zone(listings, caller, offer) {
+        firsts.get(listing.zone)?.offer == offer
+      }
+    }
 }
