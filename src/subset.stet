@@ -142,8 +142,6 @@ fn places_that_fit(
   if caller.places <= default_places { return caller.places }
   shut_out = first_of_each(listings, closed, caller)
   for places in default_places..caller.places {
-    invariant every fewer in 5..places { can_grow(listings, closed, caller, fewer) }
-
     proof room_is_judged_right(listings, closed, caller, ranking, shut_out, places)
     if not ranking.has_room_after(places, shut_out, caller) { return places }
   }

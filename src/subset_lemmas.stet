@@ -98,6 +98,7 @@ proof fn fewer_places_are_the_first(
   claim near(listings, closed, caller, few)
     == near(listings, closed, caller, many).first_items(few - remote.size)
 
+  // Neither side has fewer places than before, so each keeps its first instances.
   spill_grows(shortfall(listings, closed, caller), caller.enough, few, many)
   fewer_are_the_first(
     listings,
@@ -169,11 +170,7 @@ proof fn given_places_fit(listings: Map<Address, Listing>, closed: Set<Zone>, ca
 
   claim protocol.fits(uncut(listings, closed, caller, given))
 
-  if given <= 5 {
-    five_fit(uncut(listings, closed, caller, given))
-  } else {
-    prove can_grow(listings, closed, caller, given - 1)
-  }
+  if given <= 5 { five_fit(uncut(listings, closed, caller, given)) }
 }
 
 proof fn five_fit(offers: [Offer]) {
@@ -181,7 +178,6 @@ proof fn five_fit(offers: [Offer]) {
   claim protocol.fits(offers)
 
   prove every offer in offers { protocol.line_size(offer) <= 89 }
-  prove protocol.lines_size(offers) <= 89 * offers.size
 }
 
 proof fn size_grows(
@@ -206,8 +202,6 @@ proof fn size_grows(
 proof fn first_lines_are_smaller(offers: [Offer], count: Int) {
   require 0 <= count <= offers.size
   claim protocol.lines_size(offers[..count]) <= protocol.lines_size(offers)
-
-  lines_add_up(offers[..count], offers[count..])
 }
 
 proof fn lines_add_up(a: [Offer], b: [Offer]) {
@@ -450,7 +444,6 @@ proof fn closing_keeps_open_choice(
 
   spec was = places_given(listings, before, caller, caller.places)
   spec now = places_given(listings, after, caller, caller.places)
-  prove shortfall(listings, after, caller) == shortfall(listings, before, caller)
   if now < was {
     uncut_grows(listings, before, caller, now + 1, was)
     closing_takes_no_room(listings, before, after, zone, caller, now)
@@ -458,7 +451,6 @@ proof fn closing_keeps_open_choice(
     closing_makes_no_room(listings, before, after, zone, caller, was)
   }
 
-  prove now == was
   closing_keeps_uncut(listings, before, after, zone, caller, was)
 }
 
@@ -523,10 +515,8 @@ proof fn closing_takes_no_room(
       blocks(listings, before, caller, places, offer)
     }
   } by {
-    prove lacks_zone(remote, zone)
     prove before.has(offer.listing.zone)
       or is_in_or_outranked(caller, offer, remote, far_places(listings, before, caller, places + 1))
-    prove before.has(offer.listing.zone)
   }
 }
 
@@ -563,8 +553,6 @@ proof fn closing_makes_no_room(
     closing_keeps_it_next(listings, before, after, zone, caller, places, next)
     prove not blocks(listings, after, caller, places, next)
   }
-
-  prove protocol.fits(uncut(listings, before, caller, places + 1))
 }
 
 proof fn next_place_enters_zone(
@@ -594,15 +582,11 @@ proof fn next_place_enters_zone(
 
   spill_grows(shortfall(listings, closed, caller), caller.enough, places, places + 1)
   fewer_places_are_the_first(listings, closed, caller, places, places + 1)
-  prove lacks_zone(near(listings, closed, caller, places), zone)
   prove lacks_zone(far(listings, closed, caller, places), zone)
   prove lacks_zone(near(listings, closed, caller, places + 1), zone)
   prove not lacks_zone(remote, zone)
-  prove remote.size == spilled + 1
   prove remote == far(listings, closed, caller, places) + [remote[spilled]]
-  prove near(listings, closed, caller, places + 1) == near(listings, closed, caller, places)
   prove more == offers + [remote[spilled]]
-  lines_add_up(offers, [remote[spilled]])
 }
 
 // An offer that was next in line for a remote place still is, once another zone is closed.
@@ -633,7 +617,5 @@ proof fn closing_keeps_it_next(
   prove ys.size >= spilled and ys[..spilled] == xs[..spilled]
   if ys.size > spilled {
     prove is_in_or_outranked(caller, ys[spilled], xs, spilled + 1)
-    prove every i in 0..spilled { outranks(caller, xs[i], ys[spilled]) }
-    prove xs.size > spilled and not outranks(caller, ys[spilled], xs[spilled])
   }
 }
