@@ -1,8 +1,8 @@
 # Nearby Service Directory
 A UDP server that tells a program where to find a service. Instances announce themselves in repeated
-datagrams, and each lookup gets a steady subset of up to five, from the caller's zone if that has
-enough capacity. If most instances fall silent together, it serves the last known list, marked stale.
-An operator can see what's listed, close a failing zone, and say that a silence is real.
+datagrams, and each lookup gets a steady subset, by default of up to five, from the caller's zone if
+that has enough capacity. If most instances fall silent together, it serves the last known list, marked
+stale. An operator can see what's listed, close a failing zone, and say that a silence is real.
 
 ## Running it
     stet build
@@ -34,7 +34,7 @@ A request is one datagram of words, and so is its reply. Repeat a request that g
 |-|-|
 | `UP tag service address started sent zone capacity` | `OK tag`. Send this every 2 seconds |
 | `DRAIN tag service address started` | `OK tag`, once it's on disk. Stop sending `UP`, and repeat this until you get `OK`, after a refusal too |
-| `FIND tag service caller zone enough` | `FRESH tag n` or `STALE tag n`, and n lines of `address zone capacity` |
+| `FIND tag service caller zone enough [places]` | `FRESH tag n` or `STALE tag n`, and n lines of `address zone capacity` |
 
 - `tag` (up to 36 characters) is yours to choose. `service` and `caller` (up to 128) and `zone` (up
   to 32) are names. All are printable ASCII with no spaces, and case matters.
@@ -44,8 +44,11 @@ A request is one datagram of words, and so is its reply. Repeat a request that g
 - `capacity` is from 0 to 1,000,000, in any unit that a service agrees on. An instance with more is
   offered to more callers, and one with 0 isn't offered.
 - `enough` is from 1 to 10^12. If the service has less capacity than that in the caller's zone, the
-  missing share of the five places, rounded up, goes to other zones. Nearby instances come first,
-  and keep at least one place.
+  missing share of the places, rounded up, goes to other zones. Nearby instances come first, keep at
+  least one place, and fill any that other zones can't.
+- `places` is from 2 to 16, and is 5 if it's left out. The caller gets up to that many instances, as
+  far as one packet holds them (see Limits). It isn't remembered, and asking for more doesn't make a
+  zone low.
 
 | `ERR tag …` | Means |
 |-|-|
@@ -59,6 +62,12 @@ A request is one datagram of words, and so is its reply. Repeat a request that g
 **Using a reply.** Take its instances in turn, and don't weight them by capacity again, since the
 choice of subsets has already done that. With capacities of 4 to 1, taking turns gave loads of 3.5
 to 1, and weighting again gave 11.9 to 1.
+
+**How many places.** Ask for more than five when a few callers send most of a service's work, as
+gateways do. Each picks its instances without knowing the others', so four gateways with five places
+leave about 15 of 30 equal instances idle, and with 16 places 1 or 2. Many callers cover a service with
+five, and a small job that needs one instance and a spare can ask for 2. Raising `places` only adds
+instances, so a caller keeps its connections.
 
 **Silence.** An instance is dropped after 10 seconds of silence. But while more than half of all
 instances have been silent for 5 seconds, and for 5 seconds afterward, nobody is dropped for
@@ -104,7 +113,8 @@ These requests wait in the lookups' line, and change nothing.
 **Closed zones.** Lookups treat a closed zone's instances, newcomers too, as having capacity 0, whether
 fresh or stale. But a service that would then have nothing to offer is answered as if no zone were
 closed. The instances still take room, renew, drain and count toward silence. A closing never expires.
-An opened zone is remembered for 12 hours, so an `OPEN` counts even if it overtakes its `CLOSE`.
+An opened zone is remembered for 12 hours, so an `OPEN` counts even if it overtakes its `CLOSE`. Limits
+says how a closed zone can still shorten a reply that nearly fills its packet.
 
 **`GONE`** drops a service's instances that have been silent for 10 seconds, even while replies are
 stale. It's saved like any drop for silence, and a heartbeat lists them again. The usual rules then
@@ -141,6 +151,15 @@ its callers with nothing until it's heard again. Then:
 Most of what's left is heard, so the doubt has ended, and every service's silent instances are dropped.
 
 ## Limits
+- **One packet may not hold all the places.** A reply has at most 508 bytes, and 46 of them are kept
+  for a heading with the longest tag, or 45 with under ten lines. So five lines always fit, and 16 do if
+  they average 28 bytes, as `10.0.12.34:8080 east-1 1000` does with its newline. Otherwise the caller
+  gets the answer for the most places that fit, whatever its tag, and the reply doesn't say so. Shorter
+  zone names make room. A reply also stops where a closed zone's first instance would have come and
+  wouldn't have fitted, since closing a zone mustn't move a caller that wasn't offered it.
+- **An `OPEN` can't undo a `CLOSE` from the far future.** It needs a later `sent`, which is refused
+  until the directory's time is within an hour of it. So a zone that was closed while the directory's
+  clock and the operator's were both a day ahead stays closed for 23 hours after they're put right.
 - **Repeated silences.** Dead instances stay listed, marked stale, for as long as the survivors keep
   falling silent together less than 10 minutes apart.
 - **Instances' clocks mustn't go back.** One whose clock steps back by about 10 seconds or more can be
@@ -208,14 +227,17 @@ process. They take std's word for which IP address and port a text names.
 
 That the disk gets the copy and the date, and that a start reads them, is only tested.
 
-**Subsets** (src/subset.stet)
+**Subsets** (src/subset.stet, src/subset_lemmas.stet)
 - The same instances and closed zones give a caller the same subset, in whatever order they came. A
   heartbeat that repeats its zone and capacity changes no subset.
 - No address appears twice in a subset, and each is listed for that service and has capacity.
 - A caller is offered another zone exactly when its own has less than enough and another has some
   capacity. As many places spill as is said above, if there are instances for them. Nearby
   instances come first, and fill as many of the other places as they can. Here a closed zone has no
-  capacity, unless the service has none in an open one.
+  capacity, unless the service has none in an open one. The places are those that the caller is given.
+- A caller that asks for up to five places is given them all, and one that asks for more is given at
+  least five. With no zone closed, it's given them all if their reply fits one packet with the longest tag.
+- Asking for more places never takes away an instance, even if a packet can't hold them all.
 
 **Datagrams** (src/instance.stet, src/protocol.stet)
 - Two spellings of an accepted address count as one exactly when they name the same IP address and
@@ -240,7 +262,10 @@ That the disk gets the copy and the date, and that a start reads them, is only t
   reason a refusal gives. A plain model (src/model.tests) predicts whole replies across zones,
   services, limits, restarts and long silences.
 - Which instances a named caller gets, which is fixed so that an upgrade moves nobody, and how
-  evenly callers are spread (src/subset.tests).
+  evenly callers are spread (src/subset.tests). That covers a `FIND` with no `places`, or 5, getting the
+  answer that it always has (src/main.tests too).
+- That a closed zone only shortens a reply where the closing would otherwise have moved a caller that
+  wasn't offered it (src/subset.tests).
 - The rest of the server: that it checks for silence each second and before lookups, ignores other
   networks, exits with the right codes, and keeps a confirmed drain through crashes, power failures
   and disk faults (src/main.tests).
@@ -257,7 +282,8 @@ That the disk gets the copy and the date, and that a start reads them, is only t
   test/restart.py).
 
 Measured by hand, the server uses about 250 MB at the limits and starts in about 2 seconds, and a
-lookup among 10,000 instances takes under 1 ms. A page of 100,000 services takes 10 to 30 ms, and a
-`GONE` that drops 10,000 instances about 25 ms. Data from the build before zones could be closed opens
-with every zone open, and that build refuses data that remembers a zone. Data from the build that only
-saved drains opens with its drains and an empty list. That build refuses data that this one has saved to.
+lookup among 10,000 instances takes under 1 ms, even with 16 places. A page of 100,000 services takes 10
+to 30 ms, and a `GONE` that drops 10,000 instances about 25 ms. Data from the build before zones could be
+closed opens with every zone open, and that build refuses data that remembers a zone. Data from the build
+that only saved drains opens with its drains and an empty list. That build refuses data that this one has
+saved to.
