@@ -1441,9 +1441,10 @@ test "a reply that one packet can't hold is the one for fewer places, whatever i
 }
 
 test "callers that ask for different places at once each get their own" {
-  with_search_and_batch(_ => {
+  with_new_server(() => {
+    announce(batch[..16])
     requests = ["2", "16", ""].map(places => "FIND t batch web-1 east 100 {places}")
     replies = simulate(only: [], () => tasks.map_index(3, i => send(requests[i], "client-{i}")))
-    expect replies.map(reply => reply.cut('\n').0) == ["FRESH t 2", "FRESH t 16", "FRESH t 5"]
+    expect replies.map(reply => reply.cut('\n').0) == ["STALE t 2", "STALE t 16", "STALE t 5"]
   })
 }
