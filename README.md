@@ -281,9 +281,9 @@ That the disk gets the copy and the date, and that a start reads them, is only t
 - That a restart leaves room for the instances that were listed (src/comparison.tests,
   test/restart.py).
 
-Measured by hand, the server uses about 250 MB at the limits and starts in about 2 seconds, and a
-lookup among 10,000 instances takes under 1 ms, even with 16 places. A page of 100,000 services takes 10
-to 30 ms, and a `GONE` that drops 10,000 instances about 25 ms. Data from the build before zones could be
-closed opens with every zone open, and that build refuses data that remembers a zone. Data from the build
-that only saved drains opens with its drains and an empty list. That build refuses data that this one has
-saved to.
+Measured by hand, the server uses about 250 MB at the limits and starts in about 2 seconds, and a lookup
+among 10,000 instances takes under 1 ms, or about 1 ms with 16 places and 1,000 zones closed. A page of
+100,000 services takes 10 to 30 ms, and a `GONE` that drops 10,000 instances about 25 ms. Data from the
+build before zones could be closed opens with every zone open, and that build refuses data that
+remembers a zone. Data from the build that only saved drains opens with its drains and an empty list.
+That build refuses data that this one has saved to.
