@@ -174,37 +174,38 @@ Most of what's left is heard, so the doubt has ended, and every service's silent
   With tens of thousands of services, an operator who pages through them slows the others too.
 
 ## What's proved
-These are about rules that are given the time, and apart from those on restarts, about one run of the
-process. They take std's word for which IP address and port a text names.
+The proofs take the clock's word for the time, and the standard library's for which IP address and port
+a text names. Unless a rule mentions a restart, it's about one run of the process. A *check* is the
+directory's look for silent instances. That it makes one each second is only tested.
 
 **Drains** (src/directory.stet, src/directory_runs.stet)
-- While an accepted drain is remembered, its address is only offered for an instance that started
-  later. A listed instance's drain is always accepted, and a drain is only forgotten 12 hours after
-  it was last renewed.
+- While an accepted drain is remembered, its service only offers that address for an instance that
+  started later. A listed instance's drain is always accepted. A drain is only forgotten 12 hours after
+  its instance's last drain or heartbeat.
 - A heartbeat that an instance sent before its accepted drain is refused however late it comes, even
   once the drain is forgotten. That's if the instance's clock was at most an hour ahead, and the
   directory's has lost less than ten hours since.
 
 **Silence** (the same files)
 - A heartbeat is accepted exactly when none of `drained`, `outdated`, `clock` and `full` applies.
-  Only an accepted heartbeat counts as hearing from a listed instance, and only from its own.
-- Once a heartbeat has been accepted, only a check for silence changes whether the list is stale, by
-  the times given above. While the list is fresh, it drops exactly those silent for 10 seconds. So
-  after a check, no fresh answer has such an instance, whatever else was heard or refused.
-- If everyone falls silent within 5 seconds of each other, no later check changes any subset, and
-  from 5 seconds on they mark it stale.
+  Only an instance's own accepted heartbeat ends its silence.
+- Once a heartbeat has been accepted, only a check changes whether the list is stale, by the times
+  given above. A check that leaves the list fresh drops exactly the instances silent for 10 seconds, so
+  no fresh answer then has one, whatever else was heard or refused.
+- If everyone falls silent within 5 seconds of each other, no check changes any subset while that
+  lasts. Each check from 5 seconds after the last heartbeat marks the list stale.
 - Once a check finds that most of those heard in the last 10 seconds have been silent for 5, the list
-  is stale and no check drops anyone for 10 minutes, for as long as most of the list is silent. That
-  leaves out a service for which a `GONE` is sent meanwhile.
+  stays stale and nobody is dropped for silence, except by a `GONE`. That lasts for 10 minutes, or
+  until most of the list is no longer silent.
 - A `GONE` is accepted exactly when its `sent` is within 5 seconds. It drops exactly that service's
   instances that have been silent for 10 seconds, and counts them.
 
 **Zones** (the same files, and src/zones.stet)
 - A `CLOSE` or an `OPEN` is accepted exactly when none of `clock`, `outdated` and `full` applies, and
-  changes nothing but its own zone's order. Only an opening is ever forgotten, after 12 hours.
+  changes nothing but its own zone. Only an opening is ever forgotten, after 12 hours.
 - From an accepted closing until an `OPEN` with a later `sent`, no caller is offered that zone while its
-  service lists any capacity in an open one. That's whatever else arrives, and through restarts that
-  are given an exact copy of the zones' orders, whatever becomes of the list.
+  service lists any capacity in an open one. That holds whatever else arrives, and through any restart
+  that gets the closings and openings back, even if it loses the list.
 - A closing leaves no caller with nothing, and changes no answer that had none of the zone's instances.
 
 **Pages** (the same files, src/paging.stet and src/protocol.stet)
@@ -214,29 +215,31 @@ process. They take std's word for which IP address and port a text names.
   `ZONES` have, and their numbers, is only tested.
 
 **Restarts** (the same files, and src/saved.stet)
-- The rules report every change to an instance's `started`, zone or capacity, every arrival and drop,
-  and every drain that's made or forgotten. A heartbeat that changes none of those isn't reported.
-- Given an exact copy of those and of the zones' orders, in any order, a restart gives each caller the
-  same subset.
-- From a drain on, what there is to save of its address doesn't have its instance, even once the drain
-  is forgotten, unless a heartbeat from that instance is accepted.
+- These all count as changes to save: an instance's arrival or drop, a new `started`, zone or capacity,
+  and a drain that's made or forgotten. A heartbeat with nothing new doesn't.
+- If all of those and the closings and openings were saved, a restart gives each caller the same subset.
+  But `sent` isn't saved for a heartbeat, so a late one can then bring back an earlier zone or capacity.
+- A drained instance isn't in the list to be saved, even once its drain is forgotten, unless a heartbeat
+  from it is accepted again.
 - After a start, no answer is fresh for 5 seconds, nor until a heartbeat has been accepted. For 10
   minutes none is fresh for as long as most of the listed instances haven't been heard since the start.
 - A list that was last saved up to 61 minutes ago, or in the future, doesn't count as too old. One that
   was last saved 62 minutes ago or more does.
 
-That the disk gets the copy and the date, and that a start reads them, is only tested.
+Saving itself is only tested: that each change, closing, opening and date reaches the disk, that a failed
+save is tried again, and that a start reads it all back.
 
 **Subsets** (src/subset.stet, src/subset_lemmas.stet)
-- The same instances and closed zones give a caller the same subset, in whatever order they came. A
-  heartbeat that repeats its zone and capacity changes no subset.
+- The same lookup gets the same subset from the same instances and closed zones, in whatever order they
+  came. A heartbeat that repeats its zone and capacity changes no subset.
 - No address appears twice in a subset, and each is listed for that service and has capacity.
 - A caller is offered another zone exactly when its own has less than enough and another has some
   capacity. As many places spill as is said above, if there are instances for them. Nearby
   instances come first, and fill as many of the other places as they can. Here a closed zone has no
-  capacity, unless the service has none in an open one. The places are those that the caller is given.
-- A caller that asks for up to five places is given them all, and one that asks for more is given at
-  least five. With no zone closed, it's given them all if their reply fits one packet with the longest tag.
+  capacity, unless the service has none in an open one.
+- A reply that's cut for size is the whole answer for fewer places, and never for fewer than five. With
+  no zone closed, it's only cut if it wouldn't fit one packet with the longest tag. Even an uncut reply
+  has fewer instances than places if the caller's zone has too few to fill its share.
 - Asking for more places never takes away an instance, even if a packet can't hold them all.
 
 **Datagrams** (src/instance.stet, src/protocol.stet)
@@ -247,13 +250,11 @@ That the disk gets the copy and the date, and that a start reads them, is only t
 - None of the rules above panics, and nor does reading or writing a datagram.
 
 **The server** (src/server.stet)
-- The task that saves drains, closings and openings only says `OK` if its latest save succeeded, and
-  none is confirmed as it's received. That the save then has it on disk is only tested.
-- A drain or a heartbeat's news is noted for saving, and a change only leaves the backlog as saved
-  after a save that had it has succeeded.
+- A drain, a `CLOSE` or an `OPEN` never gets `OK` as it's received, but only after a save has succeeded.
+  That this save included it is only tested.
 - The code that reads and answers datagrams uses no files. That the store can't hold it up is only
   tested.
-- A check for silence that's due is made before a heartbeat, a drain or a `GONE` is handled.
+- A check that's due is made before a heartbeat, a drain or a `GONE` is handled.
 - No request but `UP`, `DRAIN` and `FIND` is carried out for a sender outside the operators' networks.
   That it gets `forbidden` is only tested.
 
