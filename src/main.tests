@@ -1448,3 +1448,66 @@ test "callers that ask for different places at once each get their own" {
     expect replies.map(reply => reply.cut('\n').0) == ["STALE t 2", "STALE t 16", "STALE t 5"]
   })
 }
+
+// ## Successors
+
+fn wait_until(time: Int) { wait(Duration.from_ms(time - now())) }
+
+// Makes a heartbeat for the search instance at 10.0.0.1.
+fn stamped(started: Int, sent: Int, listing: Str) -> Text {
+  "UP t search 10.0.0.1:80 {started} {sent} {listing}"
+}
+
+test "a crashed instance whose clock was ahead only keeps its successor out for 10 seconds" {
+  with_new_server(() => {
+    t = now()
+    expect send(stamped(t + 120_000, t + 120_000, "east 100")) == "OK t\n"
+    for second in 1..20 by 2 {
+      wait_until(t + 1000 * second)
+      expect send(stamped(t + 1000, now(), "west 50"))
+        == if second <= 9 { "ERR t outdated\n" } else { "OK t\n" }
+
+      wait_until(t + 1000 * (second + 1))
+      if second == 11 { expect find("web-1") == "STALE t 1\n10.0.0.1:80 west 50\n" }
+    }
+
+    expect find("web-1") == "FRESH t 1\n10.0.0.1:80 west 50\n"
+    restart(each(Stop.all))
+    expect send("LIST t search") == "STALE t 1 end\n10.0.0.1:80 {t + 1000} west 50 0\n"
+  })
+}
+
+test "one that drained keeps it out for as long as the drain is remembered" {
+  with_new_server(() => {
+    t = now()
+    expect send(stamped(t + 120_000, t + 120_000, "east 100")) == "OK t\n"
+    expect send(drain(1, started: t + 120_000)) == "OK t\n"
+    for second in 1..20 by 2 {
+      wait_until(t + 1000 * second)
+      expect send(stamped(t + 1000, now(), "west 50")) == "ERR t drained\n"
+    }
+
+    wait_until(t + 20_000)
+    expect find("web-1") == "STALE t 0\n"
+  })
+}
+
+test "only a heartbeat that has just been sent takes a silent instance's place" {
+  with_new_server(() => {
+    t = now()
+    first = stamped(1_700_000_000_000, t, "east 100")
+    expect send(first) == "OK t\n"
+    wait_until(t + 2000)
+    expect send(stamped(1_700_000_000_000, t + 2000, "east 0")) == "OK t\n"
+
+    wait_until(t + 20_000)
+    expect send(first) == "ERR t outdated\n"
+    for skew in [-6000, 6000] {
+      expect send(stamped(1_600_000_000_000, now() + skew, "west 50")) == "ERR t outdated\n"
+    }
+
+    expect find("web-1") == "STALE t 0\n"
+    expect send(stamped(1_600_000_000_000, now() - 4000, "west 50")) == "OK t\n"
+    expect find("web-1") == "STALE t 1\n10.0.0.1:80 west 50\n"
+  })
+}
