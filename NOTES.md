@@ -53,6 +53,10 @@ The owner has settled the rest, and README.md gives the limits that 2, 6 to 9 an
 14. Paging shows each instance that stays listed exactly once, whatever else comes or goes.
 15. If I leave `places` out, or give 5, I get exactly the answer that I got before there was such a field.
 16. Asking for more places never takes away an instance that I get with fewer.
+17. If my instance hasn't drained, has the right time and keeps sending heartbeats, a predecessor that
+    died without draining keeps it out for no longer than that one's 10 seconds of silence.
+18. While my instance stays listed, even through an outage, a late heartbeat never undoes its newer one,
+    in one run of the directory with the clocks right.
 
 In rules 2, 6 and 9, a `CLOSE`, an `OPEN` or a `GONE` counts as a change to the instances that it
 affects. In rule 5, a closed zone has no capacity, unless the service has none in an open one. In

@@ -210,6 +210,90 @@ pub fn silent_instance_is_not_offered(
   directory.find(slot.service, caller).is_stale or not directory.offers(slot, caller)
 }
 
+// ## Successors
+
+// Rule 17. Once the slot's instance has been silent for 10 seconds, whatever its clock said and
+// whether or not the list is stale, only a drain or a lack of room keeps out a successor that has
+// the right time. It needs no room while its predecessor is still listed.
+pub fn successor_gets_in(
+  take directory: Directory,
+  silent_since: Uptime,
+  events: [Event],
+  successor: Heartbeat,
+  now: Now,
+) -> Bool {
+  proved require if directory.pulses.get(successor.slot) is some(pulse) {
+    pulse.heard <= silent_since
+  }
+
+  // All that's heard for the slot meanwhile is the successor's earlier heartbeats.
+  proved require every event in events {
+    if event.action is :hear(heartbeat) and heartbeat.slot == successor.slot {
+      leads_up_to(heartbeat.stamp, successor.stamp)
+    }
+  }
+
+  proved require now.uptime - silent_since >= 10s
+  proved require (successor.stamp.sent - now.date.ms()).abs() <= 5000
+  claim result
+
+  Heartbeat { slot, stamp, listing } = successor
+  for event in events {
+    invariant if directory.pulses.get(slot) is some(pulse) {
+      pulse.heard <= silent_since or leads_up_to(pulse.stamp, stamp)
+    }
+
+    _ = directory.apply(event)
+  }
+
+  Record { listed, drained } = directory.record_of(slot)
+  if drained is some(started) and started >= stamp.started { return true }
+  if listed is none and not directory.has_room_for(slot) { return true }
+
+  directory.apply(Event { action: :hear(successor), now })
+    and directory.record_of(slot).listed == (Listed { started: stamp.started, listing })
+}
+
+spec fn leads_up_to(earlier: Stamp, later: Stamp) -> Bool {
+  earlier.started == later.started and earlier.sent <= later.sent
+}
+
+// Rule 18. While an instance stays listed, a heartbeat that it or a predecessor sent before its
+// accepted one is refused, however long it has been silent. Its clock may be up to 4 seconds ahead
+// of the directory's.
+pub fn late_heartbeat_undoes_nothing(
+  take directory: Directory,
+  newer: Heartbeat,
+  heard_at: Now,
+  events: [Event],
+  late: Heartbeat,
+  arrival: Now,
+) -> Bool {
+  proved require late.slot == newer.slot and late.stamp.started <= newer.stamp.started
+  proved require late.stamp.sent < newer.stamp.sent <= heard_at.date.ms() + 4000
+  proved require every event in events { has_kept_time(heard_at, event.now) }
+  proved require has_kept_time(heard_at, arrival)
+  claim result
+
+  if not directory.apply(Event { action: :hear(newer), now: heard_at }) { return true }
+  for event in events {
+    invariant directory.pulses.get(newer.slot) is some(pulse)
+      and leads_up_to(newer.stamp, pulse.stamp)
+      and pulse.heard >= heard_at.uptime
+
+    _ = directory.apply(event)
+    if directory.pulses.get(newer.slot)?.stamp.started != newer.stamp.started { return true }
+  }
+
+  not directory.apply(Event { action: :hear(late), now: arrival })
+}
+
+// Whether the directory's clock has lost at most one of the first 10 seconds since `from`.
+spec fn has_kept_time(from: Now, to: Now) -> Bool {
+  to.uptime >= from.uptime
+    and (to.uptime - from.uptime < 10s or to.date.ms() - from.date.ms() >= 9000)
+}
+
 // ## Restarts
 
 // Returns the slots that the server saves after an event.
