@@ -67,6 +67,7 @@ rules 2, 6, 9 and 13, a lookup with another `enough` or `places` is another look
   comes from a network that isn't allowed.
 - An address is shown in one spelling, with an IPv4-mapped one as IPv4. Port 0, an unspecified or
   multicast address, and a `sent` that's before `started` are malformed.
+- A restart starts a predecessor's 10 seconds of silence again, as it does every instance's.
 - A caller is known by the name that it gives, and not by its address.
 - A service that nobody has announced gets an empty list, and not an error.
 - When a zone is low and the others have too few instances, nearby ones fill the spare places.

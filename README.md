@@ -54,7 +54,7 @@ A request is one datagram of words, and so is its reply. Repeat a request that g
 |-|-|
 | `malformed` | A field is missing, extra or out of range |
 | `drained` | This instance has drained, or a later one at its address has |
-| `outdated` | A newer heartbeat for this address has already arrived |
+| `outdated` | A newer heartbeat for this address has already arrived. But see Successors |
 | `clock` | `sent` is over an hour from the directory's time, or an unlisted drain's `started` is over an hour ahead |
 | `full` | There are 100,000 instances, 10,000 in this service, or 600,000 instances and drains together. A listed instance can still renew and drain |
 | `unsaved` | The drain has taken effect, but may not outlast a restart |
@@ -73,6 +73,11 @@ instances, so a caller keeps its connections.
 instances have been silent for 5 seconds, and for 5 seconds afterward, nobody is dropped for
 silence and replies are `STALE`. That ends early if some instances are heard for 10 minutes. Those
 10 minutes start again if most of the survivors fall silent together.
+
+**Successors.** A heartbeat with a later `started` takes an address at once. Once the listed instance has
+been silent for 10 seconds, so does any heartbeat whose `sent` is within 5 seconds of the directory's
+time, unless it's `drained`. So a crashed instance whose clock was ahead doesn't shut out the next one,
+even while the list is stale.
 
 **Drains.** A drain is remembered until its instance has sent nothing for 12 hours. By then, any
 heartbeat from before it is refused for its date, as long as the directory's clock is right. A drain
@@ -165,8 +170,13 @@ Most of what's left is heard, so the doubt has ended, and every service's silent
 - **Instances' clocks mustn't go back.** One whose clock steps back by about 10 seconds or more can be
   dropped until its next heartbeat. One whose `started` is before its drained predecessor's is
   refused until it takes a later one.
+- **A successor needs the right time.** If its `started` is before its crashed predecessor's, and its own
+  clock is over 5 seconds from the directory's, it gets `outdated` until the predecessor is dropped. On a
+  stale list that may be never, and callers get the dead one's zone and capacity. Put the clock right,
+  or drop the predecessor with `GONE`.
 - **A refused drain protects nobody.** After `clock` or `full`, a late heartbeat can list the instance
-  once the cause has passed, until the drain is repeated or the instance falls silent.
+  once the cause has passed, or by taking a silent predecessor's place. That lasts until the drain is
+  repeated or the instance falls silent.
 - **Drains can outstay their 12 hours.** Those start again at each restart, and a drain whose removal
   hasn't been saved by then comes back. Drains take room, so near 600,000 they can shut
   instances out.
@@ -189,6 +199,12 @@ directory's look for silent instances. That it makes one each second is only tes
 **Silence** (the same files)
 - A heartbeat is accepted exactly when none of `drained`, `outdated`, `clock` and `full` applies.
   Only an instance's own accepted heartbeat ends its silence.
+- Once an instance has been silent for 10 seconds, a heartbeat for its address that's dated within 5
+  seconds of now is accepted and listed, unless it's `drained`. If the silent one has been dropped by
+  then, it needs room like any newcomer.
+- While an instance stays listed, a heartbeat that it or a predecessor sent before its accepted one is
+  refused, however long it has been silent. That's if its clock was at most 4 seconds ahead, and the
+  directory's has lost at most a second since.
 - Once a heartbeat has been accepted, only a check changes whether the list is stale, by the times
   given above. A check that leaves the list fresh drops exactly the instances silent for 10 seconds, so
   no fresh answer then has one, whatever else was heard or refused.

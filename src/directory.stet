@@ -20,6 +20,10 @@ const drain_retention = 12h
 // A late copy of an operator's request mustn't end a doubt about some later silence.
 const max_gone_skew = 5s
 
+// This is well under the 10 seconds of silence that a takeover needs, so a heartbeat from before
+// that silence is too late for one.
+const max_takeover_skew = 5s
+
 // README.md explains each of these.
 pub type Refusal = clock | drained | outdated | full
 
@@ -107,7 +111,10 @@ pub fn Directory.hear(edit self, heartbeat: Heartbeat, now: Now) -> Bool fails R
   spec is_timely = (heartbeat.stamp.sent - now.date.ms()).abs() <= 3_600_000
   spec has_drained =
     (old self).remembers(Drain { slot: heartbeat.slot, started: heartbeat.stamp.started })
+  spec is_takeover = (old self).is_silent(heartbeat.slot, now.uptime)
+    and (heartbeat.stamp.sent - now.date.ms()).abs() <= 5000
   spec is_outdated = old @pulses.get(heartbeat.slot)?.stamp is some(latest)
+    and not is_takeover
     and (heartbeat.stamp.started < latest.started
       or (heartbeat.stamp.started == latest.started and heartbeat.stamp.sent < latest.sent))
   spec is_full = old @pulses.size >= old @limits.instances
@@ -156,7 +163,7 @@ pub fn Directory.hear(edit self, heartbeat: Heartbeat, now: Now) -> Bool fails R
   }
 
   if (stamp.sent - now.date.ms()).abs() > max_clock_skew.ms() { fail :clock }
-  if @pulses.get(slot) is some(pulse) and is_older(stamp, pulse.stamp) { fail :outdated }
+  if @pulses.get(slot) is some(pulse) and pulse.outdates(stamp, now) { fail :outdated }
   if not @has_room_for(slot) {
     @last_turned_away = now.uptime
     fail :full
@@ -188,8 +195,12 @@ fn Directory.has_spare_room(self) -> Bool {
   @pulses.size + @tombstones.size < @limits.instances_and_drains
 }
 
-fn is_older(stamp: Stamp, other: Stamp) -> Bool {
-  (stamp.started, stamp.sent) < (other.started, other.sent)
+// A stale list keeps a dead instance, whose clock may have been ahead. So one that has fallen
+// silent gives way to any heartbeat that has just been sent.
+fn Pulse.outdates(self, stamp: Stamp, now: Now) -> Bool {
+  is_just_sent = (stamp.sent - now.date.ms()).abs() <= max_takeover_skew.ms()
+  if is_just_sent and silence.has_expired(@heard, now.uptime) { return false }
+  (stamp.started, stamp.sent) < (@stamp.started, @stamp.sent)
 }
 
 // ## Drains

@@ -76,6 +76,41 @@ test "a restored list that's full and dead gives way, but isn't fresh before any
   expect not directory.find("search", caller).is_stale
 }
 
+// Whether a heartbeat with an earlier `started` is accepted, when it's dated `skew_ms` from now.
+fn takes_over(silence: Duration, skew_ms: Int) -> Bool {
+  var directory = Directory.new(Limits { instances: 1 })
+  heartbeat = heartbeat_of("search", 1)
+  ahead = Heartbeat { ..heartbeat, stamp: Stamp { started: 120_000, sent: 120_000 } }
+  _ = directory.hear(ahead, start)
+
+  now = Now { uptime: silence, date: start.date + silence }
+  stamp = Stamp { started: 1, sent: now.date.ms() + skew_ms }
+  directory.hear(Heartbeat { ..heartbeat, stamp }, now) catch :outdated { false }
+}
+
+test takes_over {
+  9999ms, 0  => false
+  10s, 0     => true
+  10s, -5000 => true
+  10s, -5001 => false
+  10s, 5000  => true
+  10s, 5001  => false
+  24h, 0     => true
+}
+
+test "a successor whose drain there's no room for can still take over, and can then drain" {
+  var directory = Directory.new(Limits { instances_and_drains: 1 })
+  successor = Heartbeat { ..heartbeat_of("search", 1), stamp: Stamp { started: 1, sent: 10_000 } }
+  ahead = Heartbeat { ..successor, stamp: Stamp { started: 120_000, sent: 120_000 } }
+  _ = directory.hear(ahead, start)
+
+  now = Now { uptime: 10s, date: start.date + 10s }
+  expect directory.drain(drain_of("search", 1), now) fails :full
+  expect directory.hear(successor, now) succeeds
+  expect directory.drain(drain_of("search", 1), now) succeeds
+  expect directory.hear(successor, now) fails :drained
+}
+
 test "an opened zone keeps its room for 12 hours from its last OPEN, and a closed one for good" {
   (closing, opening) = (Order { sent: 1, closes: true }, Order { sent: 2, closes: false })
   var directory = Directory.new(Limits { zones: 2 })

@@ -66,7 +66,8 @@ pub fn late_heartbeat_is_refused(
 }
 
 // Rule 1, when a drain is refused. Whatever kept it out keeps its instance's heartbeats out at that
-// moment too. It says nothing about later ones (NOTES.md, question 7).
+// moment too. It says nothing about later ones (NOTES.md, question 7). The exception is a heartbeat
+// that takes a silent instance's place, which needs no room. Then a repeat of the drain needs none.
 pub fn refused_drain_lets_no_heartbeat_in(
   take directory: Directory,
   drain: Drain,
@@ -76,8 +77,13 @@ pub fn refused_drain_lets_no_heartbeat_in(
   proved require late.slot == drain.slot and drain.started == late.stamp.started <= late.stamp.sent
   claim result
 
+  is_takeover = directory.pulses.get(drain.slot) is some(pulse)
+    and pulse.stamp.started > drain.started
+    and now.uptime - pulse.heard >= 10s
+    and (late.stamp.sent - now.date.ms()).abs() <= 5000
   directory.apply(Event { action: :drain(drain), now })
     or not directory.apply(Event { action: :hear(late), now })
+    or (is_takeover and directory.apply(Event { action: :drain(drain), now }))
 }
 
 // Whether the slot's latest heartbeat came in the 5 seconds up to `cut`.

@@ -20,6 +20,7 @@ pub type Situation =
   | spill
   | spare_places
   | silent_dropped
+  | silent_replaced
   | doubt_ran_out
   | silence_believed
   | steered_away
@@ -108,7 +109,9 @@ pub fn Model.up(edit self, beat: Beat) -> Text {
   if @entries.find_where(entry => entry.beat.instance.shares_slot(instance)) is some(at) {
     latest = @entries[at].beat
     if [beat.instance.started, beat.sent] < [latest.instance.started, latest.sent] {
-      return @refuse(:outdated)
+      is_current = @date - 5000 <= beat.sent <= @date + 5000
+      if @second - @entries[at].heard < 10 or not is_current { return @refuse(:outdated) }
+      @seen.add(:silent_replaced)
     }
 
     @entries.remove(at)

@@ -71,9 +71,9 @@ def slot(number, service=None):
     return f"{number // 10_000 if service is None else service:0128} {address}"
 
 
-def up(number, service=None, started=STARTED):
-    now = int(time.time() * 1000)
-    return f"UP {slot(number, service)} {started} {now} {number % 3:032} 1000000"
+def up(number, service=None, started=STARTED, ahead_ms=0):
+    sent = int(time.time() * 1000) + ahead_ms
+    return f"UP {slot(number, service)} {started} {sent} {number % 3:032} 1000000"
 
 
 def drain(number):

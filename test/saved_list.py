@@ -6,8 +6,12 @@ from run import STARTED, ask, directory, drain, expect_all, find, up
 
 
 def expect_listed(numbers, started):
-    """Only a listed instance makes an earlier one outdated, and asking doesn't count as hearing it."""
-    expect_all([up(number, started=started - 1) for number in numbers], ["ERR", "outdated"])
+    """Only a listed instance makes an earlier one outdated, and asking doesn't count as hearing it.
+
+    The earlier one's clock is a minute ahead, or it would take a silent instance's place.
+    """
+    requests = [up(number, started=started - 1, ahead_ms=60_000) for number in numbers]
+    expect_all(requests, ["ERR", "outdated"])
 
 
 def subsets():
