@@ -1,3 +1,5 @@
+import sim
+
 const start: Now = Now { uptime: 0s, date: Moment.epoch() }
 
 fn slot_of(service: Name, host: Int) -> Slot { Slot { service, address: "10.0.0.{host}:80" } }
@@ -41,6 +43,14 @@ test "with no room for drains, listed instances can still drain, but no more are
   expect directory.forget_drains(12h - 1ms, limit: 9).is_empty()
   for _ in 0..2 { expect directory.forget_drains(12h, limit: 1).size == 1 }
   expect directory.hear(heartbeat_of("search", 3), start) succeeds
+}
+
+test "forgetting a few drains takes little memory, however many more are due" {
+  var directory = Directory.new()
+  for number in 0..5000 { directory.restore(drain_of("{number.zero_pad(128)}", 1)) }
+
+  bytes = sim.bytes_allocated(() => { expect directory.forget_drains(12h, limit: 10).size == 10 })
+  expect bytes < 10_000
 }
 
 test "a full list of dead instances doesn't shut out their replacements forever" {
