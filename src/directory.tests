@@ -53,6 +53,30 @@ test "forgetting a few drains takes little memory, however many more are due" {
   expect bytes < 10_000
 }
 
+type Few = Int where 0 <= it <= 200
+
+// The server answers nobody during these, so their work mustn't grow with what they leave behind.
+test "a sweep or a review only takes memory for what it removes" (
+  old_slots: Few,
+  new_slots: Few,
+  limit: Few,
+) {
+  var directory = Directory.new()
+  for number in 0..old_slots + new_slots {
+    service: Name = number.zero_pad(128)
+    now = Now { ..start, uptime: if number < old_slots { 0s } else { 12h } }
+    directory.drain(drain_of(service, 1), now)
+    _ = directory.hear(heartbeat_of(service, 2), now)
+  }
+
+  var removed = 0
+  sweep_bytes = sim.bytes_allocated(() => { removed = directory.forget_drains(12h, limit).size })
+  expect removed == min(old_slots, limit) and sweep_bytes <= 1000 * (removed + 1)
+
+  review_bytes = sim.bytes_allocated(() => { removed = directory.review(12h).size })
+  expect review_bytes <= 1000 * (removed + 1)
+}
+
 test "a full list of dead instances doesn't shut out their replacements forever" {
   var directory = Directory.new(Limits { instances: 1 })
   _ = directory.hear(heartbeat_of("search", 1), start)
