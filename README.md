@@ -297,10 +297,18 @@ save is tried again, and that a start reads it all back.
 - The real limits, and that announcements get through a flood of lookups (test/run.py).
 - That a restart leaves room for the instances that were listed (src/comparison.tests,
   test/restart.py).
+- That forgetting drains, or a check, only takes memory for what it removes (src/directory.tests).
 
 Measured by hand, the server uses about 250 MB at the limits and starts in about 2 seconds, and a lookup
 among 10,000 instances takes under 1 ms, or about 1 ms with 16 places and 1,000 zones closed. A page of
-100,000 services takes 10 to 30 ms, and a `GONE` that drops 10,000 instances about 25 ms. Data from the
-build before zones could be closed opens with every zone open, and that build refuses data that
-remembers a zone. Data from the build that only saved drains opens with its drains and an empty list.
-That build refuses data that this one has saved to.
+100,000 services takes 10 to 30 ms, and a `GONE` that drops 10,000 instances about 25 ms.
+
+Drains that have come due are forgotten 10,000 a minute. With 500,000 of them, 100,000 instances and the
+longest names, memory peaked at about 230 MB, or 245 MB with each instance in a service of its own. A
+lookup waited up to about 15 ms, and a drain's `OK` 40 ms. That's with a working disk. If it's out for
+all of those 50 minutes, the removals wait in memory: about 290 MB if its writes fail, and 435 MB for a
+moment when one that has hung comes back.
+
+Data from the build before zones could be closed opens with every zone open, and that build refuses data
+that remembers a zone. Data from the build that only saved drains opens with its drains and an empty
+list. That build refuses data that this one has saved to.

@@ -289,8 +289,13 @@ pub fn Directory.forget_drains(edit self, now: Uptime, limit: Size) -> List<Slot
   claim (@trust, @last_turned_away, @limits) == old (@trust, @last_turned_away, @limits)
   claim @has_heard == old @has_heard
 
-  var slots = @tombstones.filter((_, tombstone) => now - tombstone.heard >= drain_retention).keys()
-  slots.truncate(limit)
+  // After a restart every drain comes due at once, so only those that go now are copied.
+  var slots = List<Slot>()
+  for slot, tombstone in @tombstones {
+    if slots.size == limit { break }
+    if now - tombstone.heard >= drain_retention { slots.push(slot) }
+  }
+
   @drains = proof_only(@drains.filter(drain => not slots.has(drain.slot)))
   for slot in slots { @tombstones.swap_remove(slot) }
 

@@ -5,8 +5,9 @@ import ./directory { Directory }
 import ./instance { Slot }
 import ./saved
 
-// This keeps each change to the store small, so that a drain never waits long behind one.
-const max_changes_per_save = 10_000
+// This keeps each change to the store small, so that a drain never waits long behind one. Saving
+// this many forgotten drains takes about 30 ms.
+const max_changes_per_save = 5000
 
 // The changes that the Saver has yet to pick up.
 pub locked port Inbox = Backlog { add, set_orders, take_all }
