@@ -25,7 +25,7 @@ fn with_server(scenario: fn()) {
 }
 
 // Sends one datagram, and returns the reply, which is empty if there wasn't one.
-fn send(request: Str, client: Str = "client") -> Text {
+fn send(request: [u8], client: Str = "client") -> Text {
   udp_connect_to(client, 8090)
   write_bytes(client, request, 1s).bytes().utf8_lossy()
 }
@@ -299,6 +299,31 @@ test "a malformed request is refused, and other datagrams get no reply" {
     expect send("ERR t malformed") == ""
     expect send("FIND t search web east 100{" ".repeat(500)}") == ""
     expect find() == "FRESH t 0\n"
+  })
+}
+
+// Each character becomes one byte, so those past ASCII aren't UTF-8.
+fn latin1(text: Str) -> List<u8> { text.char_list().map(c => u8(Int(c))) }
+
+test "a request with a byte that isn't UTF-8 is malformed, unless that's in its command or tag" {
+  with_new_server(() => {
+    t = now()
+    for request in [
+      "FIND t batch café east 100",
+      "FIND t batch web-1 east 100 ½",
+      "UP t search 10.0.0.1:80 {t} {t} zürich 100",
+      "DRAIN t sé 10.0.0.1:80 {t}",
+      "CLOSE t zürich {t}",
+    ] {
+      expect send(latin1(request)) == "ERR t malformed\n"
+    }
+
+    for request in ["FIND té batch web-1 east 100", "FéND t batch web-1 east 100"] {
+      expect send(latin1(request)) == ""
+    }
+
+    expect send("SERVICES t") == "STALE t 0 end\n" and send("ZONES t") == "STALE t 0 end\n"
+    expect stored_rows("drains").is_empty()
   })
 }
 
@@ -1072,6 +1097,7 @@ test "other senders are forbidden an operator's requests, before any other refus
     expect send(heartbeat(3, zone: "west")) == "OK t\n"
     wait(12s)
     for request in operator_requests() { expect send(request) == "ERR t forbidden\n" }
+    expect send(latin1("CLOSE t zürich {now()}")) == "ERR t forbidden\n"
 
     expect send(drain(2)) == "OK t\n"
     expect send("UP t") == "ERR t malformed\n"
