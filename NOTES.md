@@ -57,6 +57,8 @@ The owner has settled the rest, and README.md gives the limits that 2, 6 to 9 an
     died without draining keeps it out for no longer than that one's 10 seconds of silence.
 18. While my instance stays listed, even through an outage, a late heartbeat never undoes its newer one,
     in one run of the directory with the clocks right.
+19. If my request begins with a command and a valid tag, no byte after them costs me my reply, as long
+    as it has at most 508.
 
 In rules 2, 6 and 9, a `CLOSE`, an `OPEN` or a `GONE` counts as a change to the instances that it
 affects. In rule 5, a closed zone has no capacity, unless the service has none in an open one. In

@@ -48,6 +48,9 @@ pub type Reply =
 // Returns none for what isn't meant as a request. That includes every reply, since two servers that
 // answered each other's errors would never stop.
 pub fn parse(datagram: [u8]) -> Request? {
+  // Only the first two words decide whether there's a reply.
+  claim (result is not none) == begins_as_request(datagram)
+
   // No address reaches the directory in the sender's own spelling.
   claim match result?.command {
     :up(Heartbeat { slot, .. }) | :drain(Drain { slot, .. }) => names_slot(datagram, slot)
@@ -76,6 +79,16 @@ pub fn parse(datagram: [u8]) -> Request? {
 
   needs_operator = words[0] is not "UP" | "DRAIN" | "FIND"
   Request { tag, command: command else :malformed, needs_operator }
+}
+
+spec fn begins_as_request(datagram: [u8]) -> Bool {
+  words = datagram.words().list()
+  words.size >= 2
+    and words[0].utf8() is some(command)
+    and command is "UP" | "DRAIN" | "FIND" | "SERVICES" | "LIST" | "ZONES" | "CLOSE" | "OPEN"
+      | "GONE"
+    and words[1].utf8() is some(tag)
+    and Tag.of(tag) is not none
 }
 
 spec fn names_slot(datagram: [u8], slot: Slot) -> Bool {

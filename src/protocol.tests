@@ -52,6 +52,36 @@ test "an operator's request with a bad field is malformed, and still needs an op
   expect parse(request) == Request { tag: "t", command: :malformed, needs_operator: true }
 }
 
+type StrayByte = u8 where it >= 0x80
+
+test "a request is malformed wherever a byte past ASCII comes after its tag" (
+  stray: StrayByte,
+  others: List<u8>,
+) {
+  for request in [
+    "UP t search [fd00::1]:80 5 7 east 100",
+    "DRAIN t search 10.0.0.1:80 5",
+    "FIND t search web east 100 ",
+    "FIND t search web east 100 8",
+    "SERVICES t ",
+    "LIST t search ",
+    "LIST t search 10.0.0.1:80",
+    "ZONES t east",
+    "CLOSE t east 7",
+    "OPEN t east 7",
+    "GONE t search 7",
+  ] {
+    intact = parse(request) else panic("not a request")
+    expect intact.command is not :malformed
+
+    bytes = request.bytes
+    for at in request.cut(' ').0.size + " t ".size..=bytes.size {
+      expect parse(concat([bytes[..at], [stray], others, bytes[at..]]))
+        == Request { ..intact, command: :malformed }
+    }
+  }
+}
+
 test "what isn't a request is ignored" {
   expect parse(each("", "FIND", "GET / HTTP/1.1", "OK t", "ERR t malformed", "FRESH t 0")) is none
   expect parse([0xff, ' ', 't']) is none
