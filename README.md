@@ -52,7 +52,7 @@ A request is one datagram of words, and so is its reply. Repeat a request that g
 
 | `ERR tag …` | Means |
 |-|-|
-| `malformed` | A field is missing, extra or out of range |
+| `malformed` | A field is missing, extra or out of range, or has a byte that isn't printable ASCII |
 | `drained` | This instance has drained, or a later one at its address has |
 | `outdated` | A newer heartbeat for this address has already arrived. But see Successors |
 | `clock` | `sent` is over an hour from the directory's time, or an unlisted drain's `started` is over an hour ahead |
@@ -104,7 +104,7 @@ is kept.
 | `ERR tag …` | Means |
 |-|-|
 | `forbidden` | The sender isn't an operator. This comes before any other refusal |
-| `malformed` | A field is missing, extra or out of range |
+| `malformed` | A field is missing, extra or out of range, or has a byte that isn't printable ASCII |
 | `clock` | `sent` is over an hour from the directory's time, or for `GONE`, over 5 seconds. This comes before the rest |
 | `outdated` | The zone has had a `CLOSE` or an `OPEN` with a later `sent`. `CLOSE` wins a tie, and a repeat gets `OK` |
 | `full` | 1,000 other zones are remembered, closed or opened |
@@ -259,6 +259,8 @@ save is tried again, and that a start reads it all back.
 - Asking for more places never takes away an instance, even if a packet can't hold them all.
 
 **Datagrams** (src/instance.stet, src/protocol.stet)
+- A datagram is read as a request exactly when its first two words are a command and a valid tag,
+  whatever bytes follow. That one with a stray byte gets its refusal is only tested.
 - Two spellings of an accepted address count as one exactly when they name the same IP address and
   port. `UP` and `DRAIN` are both read that way, and an address is shown as RFC 5952 has it.
 - A lookup's reply has the answer's freshness and its instances, one to a line and in order. No

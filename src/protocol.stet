@@ -61,7 +61,7 @@ pub fn parse(datagram: [u8]) -> Request? {
     request.needs_operator == (request.command is not :up(_) | :drain(_) | :query(:find(_, _)))
   }
 
-  words = (try datagram.utf8()).words().list()
+  words = words_of(datagram)
   if words.size < 2 { return none }
   tag = try Tag.of(words[1])
   command = match words[0] {
@@ -81,6 +81,15 @@ pub fn parse(datagram: [u8]) -> Request? {
   Request { tag, command: command else :malformed, needs_operator }
 }
 
+// A word that isn't UTF-8 keeps its place as an empty one, which no command, tag or field can be.
+fn words_of(datagram: [u8]) -> List<Str> {
+  spec raw = datagram.words().list()
+  claim result.size == raw.size
+  claim every at in 0..raw.size { result[at] == (raw[at].utf8() else "") }
+
+  datagram.words().map(word => word.utf8() else "")
+}
+
 spec fn begins_as_request(datagram: [u8]) -> Bool {
   words = datagram.words().list()
   words.size >= 2
@@ -92,9 +101,11 @@ spec fn begins_as_request(datagram: [u8]) -> Bool {
 }
 
 spec fn names_slot(datagram: [u8], slot: Slot) -> Bool {
-  text = datagram.utf8() else return false
-  words = text.words().list()
-  words.size > 3 and words[2] == slot.service and instance.parse_address(words[3]) == slot.address
+  words = datagram.words().list()
+  words.size > 3
+    and words[2].utf8() == slot.service
+    and words[3].utf8() is some(address)
+    and instance.parse_address(address) == slot.address
 }
 
 fn parse_up(fields: [Str]) -> Command? {
