@@ -985,6 +985,28 @@ test "a bad option exits with 2, and is named" {
   })
 }
 
+test "an option that's given twice exits with 2, is named, and leaves the disk alone" {
+  (option, arguments) = each(
+    ("--allow", "--allow 127.0.0.0/8 --allow 10.0.0.0/8"),
+    ("--allow", "--allow=127.0.0.0/8 --data other --allow 127.0.0.0/8"),
+    ("--operators", "--operators 127.0.0.0/8 --operators 10.0.0.0/8"),
+    ("--listen", "--listen 127.0.0.1:8091"),
+    ("--listen", "--listen 127.0.0.1:8090"),
+    ("--data", "--data data --data other"),
+  )
+  scenarios.run(main, autostart: false, () => {
+    ended = run_command("--listen 127.0.0.1:8090 {arguments}")
+    expect ended.exit_code == 2 and ended.stdout == ""
+    expect ended.stderr.lines()[0].contains(option)
+    expect count_writes_containing("") == 0
+  })
+}
+
+test "one option can name several networks" {
+  settings = ["--listen", "127.0.0.1:8090", "--allow", "127.0.0.0/8,10.0.0.0/8"]
+  scenarios.run(main, settings: settings, () => { expect find() == "STALE t 0\n" })
+}
+
 test "a second server exits with 3 for data in use or 1 for a port, and the first carries on" {
   with_server(() => {
     expect run_command("--listen 127.0.0.1:8091").exit_code == 3
