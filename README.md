@@ -26,6 +26,7 @@ A server that has just started says `STALE`. It says `FRESH` once instances have
 that's this machine and the private networks, and `--allow 10.1.0.0/16,fd00::/8` replaces those.
 `--operators` takes networks the same way, and says which of the allowed senders are operators. By
 default that's this machine. `--data` is the folder where the list, the drains and the zones are saved.
+Each option can only be given once, so separate several networks with commas.
 
 ## The protocol
 A request is one datagram of words, and so is its reply. Repeat a request that gets no reply.

@@ -22,7 +22,7 @@ data Options is cli.Cli {
 // other failure.
 fn main() {
   system.private_file_modes()
-  options = cli.read<Options>("directory")
+  options = cli.read<Options>("directory", reject_repeats: true)
   access = Access {
     allowed: parse_networks("--allow", options.allow),
     operators: parse_networks("--operators", options.operators),
