@@ -5,7 +5,9 @@ import server/scenarios {
   run_command, send_sigterm, set_disk_fault, start, start_command, stored_rows, udp_connect_to,
   wait, write_bytes, write_file,
 }
+import ./instance { Listed, Listing, Record, Slot }
 import ./model { Beat, Instance, Lookup, Model, Service, Verb, Zone }
+import ./saved
 
 with scenarios
 
@@ -324,6 +326,48 @@ test "a request with a byte that isn't UTF-8 is malformed, unless that's in its 
 
     expect send("SERVICES t") == "STALE t 0 end\n" and send("ZONES t") == "STALE t 0 end\n"
     expect stored_rows("drains").is_empty()
+  })
+}
+
+test "the broadcast address is malformed, and others that end in 255 aren't" {
+  with_new_server(() => {
+    t = now()
+    for address in ["255.255.255.255:80", "[::ffff:255.255.255.255]:443"] {
+      expect send("UP t search {address} {t} {t} east 100") == "ERR t malformed\n"
+      expect send("DRAIN t search {address} {t}") == "ERR t malformed\n"
+      expect send("LIST t search {address}") == "ERR t malformed\n"
+    }
+
+    expect send("UP t search 10.0.0.255:80 {t} {t} east 100") == "OK t\n"
+    expect find("web-1") == "STALE t 1\n10.0.0.255:80 east 100\n"
+  })
+}
+
+// Saves what a build that accepted the broadcast address could have, and then starts on that.
+fn main_on_broadcast_data() -> u8 {
+  listed = Listed { started: 2, listing: Listing { zone: "east", capacity: 100 } }
+  records = Map.of_pairs([
+    (Slot { service: "search", address: "10.0.0.1:80" }, Record { listed }),
+    (Slot { service: "search", address: "255.255.255.255:80" }, Record { listed, drained: 1 }),
+    (Slot { service: "search", address: "255.255.255.255:81" }, Record { listed }),
+  ])
+  save_records(records) catch _ { panic("couldn't save the old data") }
+  main()
+}
+
+fn save_records(records: Map<Slot, Record>) {
+  with saved_state.Store = database.open_in("data") {
+    database.upkeep().run(() => saved.save(records, orders: none, discards_list: false))
+  }
+}
+
+test "data that has the broadcast address opens, and nobody is sent there" {
+  scenarios.run(main_on_broadcast_data, settings: ["--listen", "127.0.0.1:8090"], () => {
+    expect find() == "STALE t 1\n10.0.0.1:80 east 100\n"
+    expect send("LIST t search") == "STALE t 1 end\n10.0.0.1:80 2 east 100 0\n"
+
+    wait(2s)
+    expect stored_rows("instances").size == 1 and stored_rows("drains").size == 1
   })
 }
 
