@@ -64,6 +64,21 @@ test "every spelling of an IPv4 address gives the dotted one" (low: u16, port: P
   }
 }
 
+// Only the unspecified address, the multicast ones and the broadcast one name no single host.
+test "an IPv4 address is accepted exactly when it names one host, in any spelling" (port: Port) {
+  ends = [0x0000, 0x0001, 0x00ff, 0xff00, 0xfffe, 0xffff]
+  for high in ends[..] + [0x0a00, 0xdfff, 0xe000, 0xefff, 0xf000, 0xfeff] {
+    for low in ends {
+      is_one_host =
+        (high, low) != (0, 0) and not (224 <= high / 256 <= 239) and (high, low) != (0xffff, 0xffff)
+      mapped = spellings([0, 0, 0, 0, 0, 0xffff, high, low]).map(spelling => "[{spelling}]")
+      for host in [dotted(high, low)] + mapped {
+        expect (parse_address("{host}:{port}") is not none) == is_one_host
+      }
+    }
+  }
+}
+
 test "every spelling of an IPv6 address gives one, which names that address" {
   // Each bit says whether a group is zero, so this tries every pattern of runs.
   for pattern in 0..128 {
