@@ -2,16 +2,12 @@
 
 ## Questions about the spec
 One is open:
-- **What should a caller get when its `places` don't fit one packet?** Sixteen lines can take 1,424
-  bytes, and rule 4 allows 508. The rule is kept, so the caller gets the answer for fewer places, and
-  never for fewer than five. Two more rules shape that cut, and can cost a line that would have fitted:
-  - Room is left for the longest tag, or the tag would change the instances (rule 2).
-  - If the line that doesn't fit is from a zone that I'm not offered, closing that zone doesn't give
-    its place to a shorter line (rule 13).
+- **Should an instance that was saved at the broadcast address be restored?** It isn't, and rule 9 counts
+  that as a change to it. If it were, a stale list could offer it for good, it couldn't drain, and a page
+  that ended at it would have a malformed `after` (rule 14). The alternative is to list it until it's
+  dropped for silence, so that the upgrade itself moves nobody.
 
-  The alternative is a larger packet, which some networks would split or drop.
-
-The owner has settled the rest, and README.md gives the limits that 2, 6 to 9 and 11 set.
+The owner has settled the rest, and README.md gives the limits that 2, 6 to 9, 11 and 12 set.
 1. **Most of which instances?** Those of all services together, since the directory suspects *its
    own* network. If one small service dies while the others are heard, it's dropped.
 2. **How long is a silence distrusted?** For as long as nobody is heard. If a minority is heard for
@@ -29,6 +25,8 @@ The owner has settled the rest, and README.md gives the limits that 2, 6 to 9 an
 10. **Do newcomers count toward "most" of a restored list?** Yes. "Most" is always of the list as it
     stands.
 11. **Can an `OPEN` undo a `CLOSE` from the far future?** No.
+12. **What does a caller get when its `places` don't fit one packet?** The answer for fewer places. The
+    508 bytes stay.
 
 ## Rules that must always hold
 1. Once my instance's drain has been accepted, nobody is sent to it, however late an older
@@ -68,7 +66,7 @@ rules 2, 6, 9 and 13, a lookup with another `enough` or `places` is another look
 - A datagram gets no reply if it's over 508 bytes, doesn't begin with a command and a valid tag, or
   comes from a network that isn't allowed.
 - An address is shown in one spelling, with an IPv4-mapped one as IPv4. Port 0, an unspecified or
-  multicast address, and a `sent` that's before `started` are malformed.
+  multicast address, 255.255.255.255, and a `sent` that's before `started` are malformed.
 - A restart starts a predecessor's 10 seconds of silence again, as it does every instance's.
 - A caller is known by the name that it gives, and not by its address.
 - A service that nobody has announced gets an empty list, and not an error.

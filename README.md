@@ -39,7 +39,8 @@ A request is one datagram of words, and so is its reply. Repeat a request that g
 
 - `tag` (up to 36 characters) is yours to choose. `service` and `caller` (up to 128) and `zone` (up
   to 32) are names. All are printable ASCII with no spaces, and case matters.
-- `address` is an IP address and a port, such as `10.0.0.1:80` or `[fd00::1]:80`.
+- `address` is an IP address and a port, such as `10.0.0.1:80` or `[fd00::1]:80`. It can't be
+  unspecified, multicast or the broadcast address, 255.255.255.255.
 - `started` is when the instance started, and `sent` is the time now, both in milliseconds since
   1970. An instance keeps its `started` for life, and the next one at its address has a later one.
 - `capacity` is from 0 to 1,000,000, in any unit that a service agrees on. An instance with more is
@@ -278,7 +279,7 @@ save is tried again, and that a start reads it all back.
   That it gets `forbidden` is only tested.
 
 ## What's only tested
-- That valid addresses are accepted, that a request's other fields are read correctly, and which
+- Which addresses are accepted, that a request's other fields are read correctly, and which
   reason a refusal gives. A plain model (src/model.tests) predicts whole replies across zones,
   services, limits, restarts and long silences.
 - Which instances a named caller gets, which is fixed so that an upgrade moves nobody, and how
@@ -314,4 +315,5 @@ moment when one that has hung comes back.
 
 Data from the build before zones could be closed opens with every zone open, and that build refuses data
 that remembers a zone. Data from the build that only saved drains opens with its drains and an empty
-list. That build refuses data that this one has saved to.
+list. That build refuses data that this one has saved to. Data that lists an instance at the broadcast
+address opens without that instance.

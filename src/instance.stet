@@ -39,6 +39,8 @@ pub data Record { listed: Listed? = none, drained: UnixMs? = none }
 
 pub fn is_word(text: Str) -> Bool { text.bytes.all(c => c is '!'..='~') }
 
+const broadcast = addr.Addr.v4(0xffff_ffff)
+
 // Every spelling of an address gives the same result, or an instance could be listed twice. Returns
 // none for an address that nobody could connect to.
 pub fn parse_address(text: Str) -> Address? {
@@ -49,7 +51,10 @@ pub fn parse_address(text: Str) -> Address? {
 
   endpoint = try addr.parse_endpoint(text)
   ip = endpoint.address.unmapped()
-  if endpoint.port == 0 or ip.scope() is :unspecified | :multicast { return none }
+  if endpoint.port == 0 or ip == broadcast or ip.scope() is :unspecified | :multicast {
+    return none
+  }
+
   Address.of("{addr.Endpoint { address: ip, port: endpoint.port }}")
 }
 

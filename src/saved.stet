@@ -46,8 +46,10 @@ pub fn is_too_old(last_saved: Moment, now: Moment) -> Bool {
   now - last_saved > max_downtime + dating_interval
 }
 
-pub fn load(discards_list: Bool) -> Directory {
-  var directory = Directory.new()
+// Also returns the slots of the instances that it has left out, whose addresses an earlier build
+// accepted and this one doesn't. They couldn't drain, and a page that ended at one couldn't go on.
+pub fn load(discards_list: Bool) -> (Directory, List<Slot>) {
+  var directory = Directory.new(), left_out = List<Slot>()
   state = database.state()
   for row in state.drains.all() {
     directory.restore(Drain { slot: slot_of(row.key()), started: row.value().started })
@@ -55,10 +57,17 @@ pub fn load(discards_list: Bool) -> Directory {
 
   for row in state.zones.all() { directory.restore_order(row.key(), row.value()) }
 
-  if discards_list { return directory }
-  for row in state.instances.all() { directory.relist(slot_of(row.key()), row.value()) }
+  if discards_list { return (directory, left_out) }
+  for row in state.instances.all() {
+    slot = slot_of(row.key())
+    if instance.parse_address(slot.address) is none {
+      left_out.push(slot)
+    } else {
+      directory.relist(slot, row.value())
+    }
+  }
 
-  directory
+  (directory, left_out)
 }
 
 // Returns once the records, the orders and the date are on disk. Any `orders` replace all that were

@@ -1,6 +1,6 @@
 // Brings the disk up to date with the directory. The socket's core notes each change, which never
 // waits, and one Saver on the store's core writes them.
-import ./backlog { Backlog }
+import ./backlog { Backlog, Change }
 import ./directory { Directory }
 import ./instance { Slot }
 import ./saved
@@ -31,7 +31,12 @@ pub fn resume() -> (Directory, Saver) {
 
   var saver = Saver { discards_list }
   if saved.has_list() { _ = saver.save([]) }
-  (saved.load(discards_list), saver)
+  (directory, left_out) = saved.load(discards_list)
+  for slot in left_out {
+    saver.backlog.add(Change { slot, record: directory.record_of(slot) })
+  }
+
+  (directory, saver)
 }
 
 // Returns true once all that has been noted of these slots and of the zones is on disk.
