@@ -311,9 +311,10 @@ among 10,000 instances takes under 1 ms, or about 1 ms with 16 places and 1,000 
 
 Drains that have come due are forgotten 10,000 a minute. With 500,000 of them, 100,000 instances and the
 longest names, memory peaked at about 230 MB, or 245 MB with each instance in a service of its own. A
-lookup waited up to about 15 ms, and a drain's `OK` 40 ms. That's with a working disk. If it's out for
-all of those 50 minutes, the removals wait in memory: about 290 MB if its writes fail, and 435 MB for a
-moment when one that has hung comes back.
+lookup waited up to about 15 ms, or 25 on a busy machine, and a drain's `OK` 40 ms. That's with a working
+disk. If it's out for all of those 50 minutes, the removals wait in memory, which reaches about 290 MB if
+writes fail, and 435 MB for a moment when a hung disk comes back. These were measured on builds whose
+uptime skips the 12 hours.
 
 Data from the build before zones could be closed opens with every zone open, and that build refuses data
 that remembers a zone. Data from the build that only saved drains opens with its drains and an empty
