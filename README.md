@@ -45,9 +45,9 @@ A request is one datagram of words, and so is its reply. Repeat a request that g
   1970. An instance keeps its `started` for life, and the next one at its address has a later one.
 - `capacity` is from 0 to 1,000,000, in any unit that a service agrees on. An instance with more is
   offered to more callers, and one with 0 isn't offered.
-- `enough` is from 1 to 10^12. If the service has less capacity than that in the caller's zone, the
-  missing share of the places, rounded up, goes to other zones. Nearby instances come first, keep at
-  least one place, and fill any that other zones can't.
+- `enough` is from 1 to 10^12, in the same unit. If the service has less capacity than that in the
+  caller's zone, the zone is low, and the missing share of the places, rounded up, goes to other zones.
+  Nearby instances come first, keep at least one place, and fill any that other zones can't.
 - `places` is from 2 to 16, and is 5 if it's left out. The caller gets up to that many instances, as
   far as one packet holds them (see Limits). It isn't remembered, and asking for more doesn't make a
   zone low.
@@ -72,9 +72,13 @@ five, and a small job that needs one instance and a spare can ask for 2. Raising
 instances, so a caller keeps its connections.
 
 **Silence.** An instance is dropped after 10 seconds of silence. But while more than half of all
-instances have been silent for 5 seconds, and for 5 seconds afterward, nobody is dropped for
-silence and replies are `STALE`. That ends early if some instances are heard for 10 minutes. Those
-10 minutes start again if most of the survivors fall silent together.
+instances have been silent for 5 seconds, and for 5 seconds afterward, the directory doubts its own
+network. Nobody is then dropped for silence, and replies are `STALE`. All services count together, so a
+small one that dies while the others are heard is dropped as usual.
+
+A doubt lasts for as long as nobody is heard. If a minority is heard for 10 minutes, the silence is
+believed, or a real loss would be served forever. Those 10 minutes start again if most of the survivors
+fall silent together.
 
 **Successors.** A heartbeat with a later `started` takes an address at once. Once the listed instance has
 been silent for 10 seconds, so does any heartbeat whose `sent` is within 5 seconds of the directory's
@@ -83,7 +87,8 @@ even while the list is stale.
 
 **Drains.** A drain is remembered until its instance has sent nothing for 12 hours. By then, any
 heartbeat from before it is refused for its date, as long as the directory's clock is right. A drain
-that's refused isn't remembered, so repeat a `DRAIN` until it gets `OK`, whatever else it gets first.
+that's refused isn't remembered, so repeat a `DRAIN` until it gets `OK`, whatever else it gets first. A
+drained address can come back as a new instance, which is one with a later `started`.
 
 **Restarts.** A directory that starts on the same data has its list back before its first reply. After
 SIGTERM that's exactly the list that it had. After a crash or a power failure it may lack the changes

@@ -66,8 +66,9 @@ pub fn late_heartbeat_is_refused(
 }
 
 // Rule 1, when a drain is refused. Whatever kept it out keeps its instance's heartbeats out at that
-// moment too. It says nothing about later ones (NOTES.md, question 7). The exception is a heartbeat
-// that takes a silent instance's place, which needs no room. Then a repeat of the drain needs none.
+// moment too. It says nothing about later ones, which README.md gives as a limit. The exception is
+// a heartbeat that takes a silent instance's place, which needs no room. Then a repeat of the drain
+// needs none.
 pub fn refused_drain_lets_no_heartbeat_in(
   take directory: Directory,
   drain: Drain,
@@ -218,7 +219,7 @@ pub fn silent_instance_is_not_offered(
 
 // ## Successors
 
-// Rule 17. Once the slot's instance has been silent for 10 seconds, whatever its clock said and
+// Rule 13. Once the slot's instance has been silent for 10 seconds, whatever its clock said and
 // whether or not the list is stale, only a drain or a lack of room keeps out a successor that has
 // the right time. It needs no room while its predecessor is still listed.
 pub fn successor_gets_in(
@@ -264,7 +265,7 @@ spec fn leads_up_to(earlier: Stamp, later: Stamp) -> Bool {
   earlier.started == later.started and earlier.sent <= later.sent
 }
 
-// Rule 18. While an instance stays listed, a heartbeat that it or a predecessor sent before its
+// Rule 14. While an instance stays listed, a heartbeat that it or a predecessor sent before its
 // accepted one is refused, however long it has been silent. Its clock may be up to 4 seconds ahead
 // of the directory's.
 pub fn late_heartbeat_undoes_nothing(
@@ -323,7 +324,8 @@ fn Directory.apply_and_report(edit self, event: Event) -> List<Slot> {
   }
 }
 
-// Rule 9. No record changes without being reported, so saving those keeps the disk's copy exact.
+// Rule 2, through a restart. No record changes without being reported, so saving those keeps the
+// disk's copy exact.
 pub fn every_change_is_reported(take directory: Directory, event: Event, slot: Slot) -> Bool {
   claim result
 
@@ -391,7 +393,8 @@ spec fn is_restorable(slot: Slot, drains: Map<Slot, UnixMs>, list: Map<Slot, Lis
   not (drains.get(slot) is some(drained) and listed.started <= drained)
 }
 
-// Rule 9. From an exact copy, whose rows may be in any order, each caller gets the same subset.
+// Rule 2, through a restart. From an exact copy, whose rows may be in any order, each caller gets
+// the same subset.
 pub fn restart_keeps_each_subset(
   before: Directory,
   drains: Map<Slot, UnixMs>,
@@ -423,8 +426,9 @@ pub fn restart_keeps_each_subset(
   after.find(service, caller).offers == before.find(service, caller).offers
 }
 
-// Rule 10. From a drain on, no record of its slot has its instance, even once the drain has been
-// forgotten. That's unless a heartbeat is accepted from it, which rule 1 covers.
+// Rule 1, through a restart. From a drain on, no record of its slot has its instance, even once the
+// drain has been forgotten. That's unless a heartbeat is accepted from it, which
+// `late_heartbeat_is_refused` covers.
 pub fn drained_instance_is_never_saved(
   take directory: Directory,
   drain: Drain,
@@ -468,8 +472,8 @@ pub fn unheard_directory_is_stale(
   directory.find(service, caller).is_stale
 }
 
-// Rule 11. For 10 minutes from a start, the list is stale for as long as most of it hasn't been
-// heard since then. For the first 5 seconds, it's stale whoever is heard.
+// Rule 6, for a restored list. For 10 minutes from a start, it's stale for as long as most of it
+// hasn't been heard since then. For the first 5 seconds, it's stale whoever is heard.
 pub fn unheard_list_is_stale(
   limits: Limits,
   drains: Map<Slot, UnixMs>,
@@ -499,7 +503,7 @@ pub fn unheard_list_is_stale(
 // A restart may find any drains and any list, as it does after a crash or a long downtime.
 pub type Upset = event(Event) | restart(drains: Map<Slot, UnixMs>, list: Map<Slot, Listed>)
 
-// Rule 12. From a closing until a later opening, no caller is sent to the zone while its service
+// Rule 9. From a closing until a later opening, no caller is sent to the zone while its service
 // has anything to offer in an open one.
 pub fn closed_zone_is_not_offered(
   take directory: Directory,
@@ -541,7 +545,7 @@ spec fn opens_after(upset: Upset, zone: Zone, sent: UnixMs) -> Bool {
 
 fn Answer.has_zone(self, zone: Zone) -> Bool { @offers.any(offer => offer.listing.zone == zone) }
 
-// Rule 13. A closing leaves nobody with nothing, and moves only those who were offered its zone.
+// Rule 10. A closing leaves nobody with nothing, and moves only those who were offered its zone.
 pub fn closing_is_harmless(
   take directory: Directory,
   zone: Zone,
@@ -571,7 +575,7 @@ pub fn closing_is_harmless(
 
 // ## Paging
 
-// Rule 14. Each page is asked of a directory that may have nothing in common with the one before,
+// Rule 11. Each page is asked of a directory that may have nothing in common with the one before,
 // except that the slot is listed. No page shows the slot again, and one has by the last.
 pub fn paging_shows_instance_once(
   directories: [Directory],
