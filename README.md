@@ -163,6 +163,13 @@ its callers with nothing until it's heard again. Then:
 Most of what's left is heard, so the doubt has ended, and every service's silent instances are dropped.
 
 ## Limits
+- **Taking turns can overload a small instance.** Capacities of 4 to 1 gave loads of 2.5 to 1 with 16
+  places among 30 instances, and 1 to 1 when a reply had every instance. In a low zone, a lone instance
+  with 0.03% of the capacity got 20% of the work.
+- **Heartbeats need spreading out.** With 50,000 in step, hundreds of live instances were dropped. None
+  were when the heartbeats were spread.
+- **Heavy packet loss can go unnoticed.** With 70% of packets lost, replies stayed `FRESH` with as few as
+  156 of 200 instances.
 - **One packet may not hold all the places.** A reply has at most 508 bytes, and 46 of them are kept
   for a heading with the longest tag, or 45 with under ten lines. So five lines always fit, and 16 do if
   they average 28 bytes, as `10.0.12.34:8080 east-1 1000` does with its newline. Otherwise the caller
@@ -172,6 +179,11 @@ Most of what's left is heard, so the doubt has ended, and every service's silent
 - **An `OPEN` can't undo a `CLOSE` from the far future.** It needs a later `sent`, which is refused
   until the directory's time is within an hour of it. So a zone that was closed while the directory's
   clock and the operator's were both a day ahead stays closed for 23 hours after they're put right.
+- **An `OPEN` from the future blocks a `CLOSE`.** One with the time now gets `outdated`, and `ZONES`
+  doesn't show the `OPEN`'s date.
+- **A disk fault that lasts until the stop counts as downtime.** So after one of over an hour, even a
+  quick restart discards the list.
+- **A data file that's cut short after a crash can lose confirmed drains,** and the server may still start.
 - **Repeated silences.** Dead instances stay listed, marked stale, for as long as the survivors keep
   falling silent together less than 10 minutes apart.
 - **Instances' clocks mustn't go back.** One whose clock steps back by about 10 seconds or more can be
