@@ -8,13 +8,17 @@ import server/scenarios {
 import ./instance { Listed, Listing, Record, Slot }
 import ./model { Beat, Instance, Lookup, Model, Service, Verb, Zone }
 import ./saved
+import ./scenes/helpers { Stop, latin1, now, restart, send, start_after, stop, wait_until }
 
 with scenarios
 
 // Runs `scenario` on a server that has heard nothing and saved nothing.
-fn with_new_server(scenario: fn()) {
-  scenarios.run(main, settings: ["--listen", "127.0.0.1:8090"], scenario)
+fn with_new_server(options: [Str] = [], scenario: fn()) {
+  scenarios.run(main, settings: ["--listen", "127.0.0.1:8090"] + options, scenario)
 }
+
+// Runs `scenario` on a machine where it has to start the program itself.
+fn with_no_server(scenario: fn()) { scenarios.run(main, autostart: false, scenario) }
 
 // Runs `scenario` once the server trusts its list, which is empty again after one instance has come
 // and gone.
@@ -25,14 +29,6 @@ fn with_server(scenario: fn()) {
     scenario()
   })
 }
-
-// Sends one datagram, and returns the reply, which is empty if there wasn't one.
-fn send(request: [u8], client: Str = "client") -> Text {
-  udp_connect_to(client, 8090)
-  write_bytes(client, request, 1s).bytes().utf8_lossy()
-}
-
-fn now() -> Int { checkpoint().at }
 
 // Makes a heartbeat from the search instance at 10.0.0.`host`.
 fn heartbeat(host: Int, started: Int = 1, zone: Str = "east", capacity: Int = 100) -> Text {
@@ -48,7 +44,7 @@ fn keep_alive(hosts: [Int], duration: Duration) {
   for _ in 0..duration.seconds() / 2 {
     next = now() + 2000
     for host in hosts { expect send(heartbeat(host)) == "OK t\n" }
-    wait(Duration.from_ms(next - now()))
+    wait_until(next)
   }
 }
 
@@ -183,7 +179,7 @@ test "in an outage the last known list is served as stale, and a ragged recovery
 // that's the first `buffered` of five.
 test "a pause of the server itself counts as a mass silence, whatever it reads first" {
   buffered = each(0..=5)
-  scenarios.run(main, autostart: false, () => {
+  with_no_server(() => {
     server = start_command("--listen 127.0.0.1:8090")
     wait(6s)
     keep_alive([1, 2, 3, 4, 5], 8s)
@@ -261,8 +257,7 @@ test "one service's silence is believed while most instances are heard" {
 
 test "replies are stale just after a restart, when the list may be incomplete" {
   with_server(() => {
-    kill()
-    start([])
+    restart(:sigkill)
     keep_alive([1], 4s)
     expect offered() == "STALE 1"
 
@@ -273,8 +268,7 @@ test "replies are stale just after a restart, when the list may be incomplete" {
 
 test "a restart during an outage doesn't make an empty list fresh" {
   with_server(() => {
-    kill()
-    start([])
+    restart(:sigkill)
     wait(1h)
     expect offered() == "STALE"
 
@@ -303,9 +297,6 @@ test "a malformed request is refused, and other datagrams get no reply" {
     expect find() == "FRESH t 0\n"
   })
 }
-
-// Each character becomes one byte, so those past ASCII aren't UTF-8.
-fn latin1(text: Str) -> List<u8> { text.char_list().map(c => u8(Int(c))) }
 
 test "a request with a byte that isn't UTF-8 is malformed, unless that's in its command or tag" {
   with_new_server(() => {
@@ -374,7 +365,7 @@ test "data that has the broadcast address opens, and nobody is sent there" {
 test "the server stops cleanly when it's told to" {
   with_server(() => {
     since = checkpoint()
-    send_sigterm()
+    stop(:sigterm)
     expect since.exit_codes() == [0] and now() - since.at < 1000
   })
 }
@@ -385,8 +376,7 @@ test "a confirmed drain outlasts a power failure" {
     expect send(drain(1, started: 2)) == "OK t\n"
     expect send(drain(1, started: 1)) == "OK t\n"
 
-    power_loss()
-    start([])
+    restart(:power_failure)
     expect send(late) == "ERR t drained\n"
     expect send(heartbeat(1, started: 3)) == "OK t\n"
   })
@@ -402,8 +392,7 @@ test "a drain that can't be saved still takes effect, and is confirmed when a re
 
     set_disk_fault(:ok)
     expect send(drain(1)) == "OK t\n"
-    kill()
-    start([])
+    restart(:sigkill)
     expect send(heartbeat(1)) == "ERR t drained\n"
   })
 }
@@ -417,8 +406,7 @@ test "once the disk works again, a drain that couldn't be saved is saved without
 
     set_disk_fault(:ok)
     wait(5s)
-    power_loss()
-    start([])
+    restart(:power_failure)
     expect send(heartbeat(1)) == "ERR t drained\n"
   })
 }
@@ -445,7 +433,7 @@ test "a slow disk doesn't hold up lookups, and a shutdown waits for it" {
     expect send(drain(2), "second") == ""
     expect offered() == "FRESH 3"
 
-    send_sigterm()
+    stop(:sigterm)
     set_disk_fault(:ok)
     start([])
     for host in [1, 2] { expect send(heartbeat(host)) == "ERR t drained\n" }
@@ -458,8 +446,7 @@ test "whatever fails, a confirmed drain is kept" {
     late = heartbeat(1)
     reply = simulate(() => send(drain(1)))
 
-    power_loss()
-    start([])
+    restart(:power_failure)
     if reply == "OK t\n" { expect send(late, "late") == "ERR t drained\n" }
   })
 }
@@ -514,7 +501,7 @@ test "a listed instance can drain even if the directory's clock has been set bac
 }
 
 test "a sender outside the allowed networks is ignored" {
-  scenarios.run(main, settings: ["--listen", "127.0.0.1:8090", "--allow", "10.0.0.0/8"], () => {
+  with_new_server(options: ["--allow", "10.0.0.0/8"], () => {
     for request in [heartbeat(1), drain(1), "FIND t search web east 100"] {
       expect send(request) == ""
     }
@@ -597,21 +584,6 @@ fn with_fleet(scenario: fn(Text)) {
   })
 }
 
-type Stop = sigterm | sigkill | power_failure
-
-fn stop(how: Stop) {
-  match how {
-    :sigterm => send_sigterm()
-    :sigkill => kill()
-    :power_failure => power_loss()
-  }
-}
-
-fn restart(how: Stop) {
-  stop(how)
-  start([])
-}
-
 test "a restart of a healthy directory changes nobody's instances" {
   how = each(Stop.all)
   with_fleet(five => {
@@ -626,7 +598,7 @@ test "a restart of a healthy directory changes nobody's instances" {
       }
     }
 
-    wait(Duration.from_ms(started + 7000 - now()))
+    wait_until(started + 7000)
     expect find("web-1") == "FRESH t 5\n{five}"
   })
 }
@@ -859,11 +831,6 @@ test "whatever came before, no restart changes a caller's instances" (
 
 // ## A list that's too old
 
-fn start_after(downtime: Duration) {
-  move_clock(downtime)
-  start([])
-}
-
 test "the list is discarded after an hour's downtime, and the drains are kept" {
   how = each(Stop.all)
   (downtime, is_kept) =
@@ -883,9 +850,9 @@ test "the list is discarded after an hour's downtime, and the drains are kept" {
 
 test "a discarded list doesn't come back with the clock" {
   with_fleet(_ => {
-    kill()
+    stop(:sigkill)
     start_after(70m)
-    power_loss()
+    stop(:power_failure)
     start_after(-70m)
     expect offered() == "STALE"
   })
@@ -893,7 +860,7 @@ test "a discarded list doesn't come back with the clock" {
 
 test "a discarded list doesn't come back if the disk was failing at the start" {
   with_fleet(_ => {
-    kill()
+    stop(:sigkill)
     set_disk_fault(:full)
     start_after(70m)
     expect offered() == "STALE"
@@ -910,7 +877,7 @@ test "a discarded list doesn't come back if the disk was failing at the start" {
 test "downtimes don't add up, however short the runs between them" {
   with_fleet(five => {
     for _ in 0..3 {
-      power_loss()
+      stop(:power_failure)
       start_after(50m)
     }
 
@@ -924,7 +891,7 @@ test "setting the clock while the directory runs doesn't count toward its downti
   with_fleet(five => {
     move_clock(jump)
     wait(5s)
-    kill()
+    stop(:sigkill)
     start_after(downtime)
     expect find("web-1") == if downtime < 1h { "STALE t 5\n{five}" } else { "STALE t 0\n" }
   })
@@ -932,7 +899,7 @@ test "setting the clock while the directory runs doesn't count toward its downti
 
 test "a start that can't listen counts as downtime" {
   with_fleet(_ => {
-    kill()
+    stop(:sigkill)
     move_clock(50m)
     squatter = start_command("--listen 127.0.0.1:8090 --data other")
     wait(1s)
@@ -1023,7 +990,7 @@ test "a bad option exits with 2, and is named" {
     ("--listen 127.0.0.1:8090 --operators banana", "--operators has banana"),
     ("--listen 127.0.0.1:8090 --operators ''", "--operators has no networks"),
   )
-  scenarios.run(main, autostart: false, () => {
+  with_no_server(() => {
     ended = run_command(arguments)
     expect ended.exit_code == 2 and ended.stderr.contains(complaint) and ended.stdout == ""
   })
@@ -1038,7 +1005,7 @@ test "an option that's given twice exits with 2, is named, and leaves the disk a
     ("--listen", "--listen 127.0.0.1:8090"),
     ("--data", "--data data --data other"),
   )
-  scenarios.run(main, autostart: false, () => {
+  with_no_server(() => {
     ended = run_command("--listen 127.0.0.1:8090 {arguments}")
     expect ended.exit_code == 2 and ended.stdout == ""
     expect ended.stderr.lines()[0].contains(option)
@@ -1047,8 +1014,9 @@ test "an option that's given twice exits with 2, is named, and leaves the disk a
 }
 
 test "one option can name several networks" {
-  settings = ["--listen", "127.0.0.1:8090", "--allow", "127.0.0.0/8,10.0.0.0/8"]
-  scenarios.run(main, settings: settings, () => { expect find() == "STALE t 0\n" })
+  with_new_server(options: ["--allow", "127.0.0.0/8,10.0.0.0/8"], () => {
+    expect find() == "STALE t 0\n"
+  })
 }
 
 test "a second server exits with 3 for data in use or 1 for a port, and the first carries on" {
@@ -1057,8 +1025,7 @@ test "a second server exits with 3 for data in use or 1 for a port, and the firs
     expect run_command("--listen 127.0.0.1:8090 --data other").exit_code == 1
     expect send(drain(1)) == "OK t\n"
 
-    kill()
-    start([])
+    restart(:sigkill)
     expect send(heartbeat(1)) == "ERR t drained\n"
   })
 }
@@ -1085,7 +1052,7 @@ test "a socket that fails exits with 1, after saving the drains that it received
 test "a damaged drain exits with 4, and the data still works once it's mended" {
   with_server(() => {
     for host in 1..=3 { expect send(drain(host)) == "OK t\n" }
-    send_sigterm()
+    stop(:sigterm)
 
     path = "data/state.1"
     intact = read_file_bytes(path) else panic("the store's log has moved")
@@ -1129,7 +1096,7 @@ fn keep_heard(members: [Member], duration: Duration) {
   while now() < end {
     next = min(now() + 2000, end)
     announce(members)
-    wait(Duration.from_ms(next - now()))
+    wait_until(next)
   }
 }
 
@@ -1157,8 +1124,7 @@ fn operator_requests() -> List<Text> {
 }
 
 test "other senders are forbidden an operator's requests, before any other refusal" {
-  settings = ["--listen", "127.0.0.1:8090", "--operators", "10.9.0.0/16"]
-  scenarios.run(main, settings: settings, () => {
+  with_new_server(options: ["--operators", "10.9.0.0/16"], () => {
     keep_alive([1, 2], 2s)
     expect send(heartbeat(3, zone: "west")) == "OK t\n"
     wait(12s)
@@ -1173,7 +1139,7 @@ test "other senders are forbidden an operator's requests, before any other refus
 }
 
 test "an operator outside the allowed networks is ignored" {
-  scenarios.run(main, settings: ["--listen", "127.0.0.1:8090", "--allow", "10.0.0.0/8"], () => {
+  with_new_server(options: ["--allow", "10.0.0.0/8"], () => {
     for request in operator_requests() { expect send(request) == "" }
   })
 }
@@ -1352,7 +1318,7 @@ test "a closing outlasts a crash, and a discarded list" {
     restart(how)
     expect lookup() == "STALE t 5: 6 4 8 7 9"
 
-    send_sigterm()
+    stop(:sigterm)
     start_after(70m)
     expect send("SERVICES t") == "STALE t 0 end\n"
     expect send("ZONES t") == "STALE t 1 end\neast {t}\n"
@@ -1542,8 +1508,6 @@ test "callers that ask for different places at once each get their own" {
 }
 
 // ## Successors
-
-fn wait_until(time: Int) { wait(Duration.from_ms(time - now())) }
 
 // Makes a heartbeat for the search instance at 10.0.0.1.
 fn stamped(started: Int, sent: Int, listing: Str) -> Text {
