@@ -8,7 +8,10 @@ import server/scenarios {
 import ./instance { Listed, Listing, Record, Slot }
 import ./model { Beat, Instance, Lookup, Model, Service, Verb, Zone }
 import ./saved
-import ./scenes/helpers { Stop, latin1, now, restart, send, start_after, stop, wait_until }
+import ./scenes/helpers {
+  Member, Stop, announce, batch, batcher, fleet, keep_heard, latin1, long_ago, mailer, now, restart,
+  searcher, searchers, send, start_after, stop, wait_until, zoned_fleet, zoned_searcher,
+}
 
 with scenarios
 
@@ -24,29 +27,13 @@ fn with_no_server(scenario: fn()) { scenarios.run(main, autostart: false, scenar
 // and gone.
 fn with_server(scenario: fn()) {
   with_new_server(() => {
-    keep_alive([99], 6s)
-    expect send(drain(99)) == "OK t\n"
+    keep_heard(searchers([99]), 6s)
+    expect send(searcher(99).drain()) == "OK t\n"
     scenario()
   })
 }
 
-// Makes a heartbeat from the search instance at 10.0.0.`host`.
-fn heartbeat(host: Int, started: Int = 1, zone: Str = "east", capacity: Int = 100) -> Text {
-  "UP t search 10.0.0.{host}:80 {started} {now()} {zone} {capacity}"
-}
-
-fn drain(host: Int, started: Int = 1) -> Text { "DRAIN t search 10.0.0.{host}:80 {started}" }
-
 fn find(caller: Str = "web") -> Text { send("FIND t search {caller} east 100") }
-
-// Has these instances send a heartbeat every 2 seconds, for as long as `duration`.
-fn keep_alive(hosts: [Int], duration: Duration) {
-  for _ in 0..duration.seconds() / 2 {
-    next = now() + 2000
-    for host in hosts { expect send(heartbeat(host)) == "OK t\n" }
-    wait_until(next)
-  }
-}
 
 // Returns the first word of a lookup's reply, and the last bytes of its addresses, in order.
 fn offered() -> Text {
@@ -58,7 +45,7 @@ fn offered() -> Text {
 test "an instance is offered for its own service once it has announced itself" {
   with_server(() => {
     expect find() == "FRESH t 0\n"
-    expect send(heartbeat(1)) == "OK t\n"
+    expect send(searcher(1).heartbeat()) == "OK t\n"
     expect find() == "FRESH t 1\n10.0.0.1:80 east 100\n"
     expect send("FIND other billing web east 100") == "FRESH other 0\n"
   })
@@ -66,7 +53,7 @@ test "an instance is offered for its own service once it has announced itself" {
 
 test "an instance appears once, however it spells its address and wherever it moves" {
   with_server(() => {
-    expect send(heartbeat(1)) == "OK t\n"
+    expect send(searcher(1).heartbeat()) == "OK t\n"
     expect send("UP t search [::FFFF:a00:1]:80 1 {now()} west 7") == "OK t\n"
     expect find() == "FRESH t 1\n10.0.0.1:80 west 7\n"
   })
@@ -74,68 +61,68 @@ test "an instance appears once, however it spells its address and wherever it mo
 
 test "a late heartbeat doesn't undo a newer one" {
   with_server(() => {
-    late = heartbeat(1, started: 5, capacity: 1)
+    late = searcher(1, started: 5, capacity: 1).heartbeat()
     wait(1s)
-    expect send(heartbeat(1, started: 5, capacity: 2)) == "OK t\n"
+    expect send(searcher(1, started: 5, capacity: 2).heartbeat()) == "OK t\n"
     expect send(late) == "ERR t outdated\n"
-    expect send(heartbeat(1, started: 4, capacity: 3)) == "ERR t outdated\n"
+    expect send(searcher(1, started: 4, capacity: 3).heartbeat()) == "ERR t outdated\n"
     expect find() == "FRESH t 1\n10.0.0.1:80 east 2\n"
   })
 }
 
 test "a caller gets the same subset from any port, and after more heartbeats" {
   with_server(() => {
-    for host in 1..=12 { expect send(heartbeat(host)) == "OK t\n" }
+    announce(fleet[..12])
     first = find()
     expect first.starts_with("FRESH t 5\n") and find("mail") != first
 
-    for host in reverse 1..=12 { expect send(heartbeat(host)) == "OK t\n" }
+    announce(fleet[..12].reversed())
     expect send("FIND t search web east 100", client: "another port") == first
   })
 }
 
 test "a caller spills into another zone only while its own is low" {
   with_server(() => {
-    expect send(heartbeat(1)) == "OK t\n"
-    expect send(heartbeat(2, zone: "west")) == "OK t\n"
+    expect send(searcher(1).heartbeat()) == "OK t\n"
+    expect send(searcher(2, zone: "west").heartbeat()) == "OK t\n"
     expect find() == "FRESH t 1\n10.0.0.1:80 east 100\n"
 
-    expect send(heartbeat(1, capacity: 99)) == "OK t\n"
+    expect send(searcher(1, capacity: 99).heartbeat()) == "OK t\n"
     expect find() == "FRESH t 2\n10.0.0.1:80 east 99\n10.0.0.2:80 west 100\n"
 
-    expect send(heartbeat(1, capacity: 0)) == "OK t\n"
+    expect send(searcher(1, capacity: 0).heartbeat()) == "OK t\n"
     expect find() == "FRESH t 1\n10.0.0.2:80 west 100\n"
   })
 }
 
 test "a drained instance isn't offered, whatever heartbeats follow" {
   with_server(() => {
-    late = heartbeat(1)
-    expect send(heartbeat(1)) == "OK t\n"
-    expect send(drain(1)) == "OK t\n"
+    late = searcher(1).heartbeat()
+    expect send(searcher(1).heartbeat()) == "OK t\n"
+    expect send(searcher(1).drain()) == "OK t\n"
     expect send(late) == "ERR t drained\n"
-    expect send(heartbeat(1)) == "ERR t drained\n"
+    expect send(searcher(1).heartbeat()) == "ERR t drained\n"
     expect find() == "FRESH t 0\n"
   })
 }
 
 test "a new instance can take a drained address, and its predecessor can't disturb it" {
   with_server(() => {
-    expect send(drain(1, started: 1)) == "OK t\n"
-    expect send(heartbeat(1, started: 2)) == "OK t\n"
-    expect send(drain(1, started: 1)) == "OK t\n"
-    expect send(heartbeat(1, started: 1, capacity: 7)) == "ERR t drained\n"
+    expect send(searcher(1, started: 1).drain()) == "OK t\n"
+    expect send(searcher(1, started: 2).heartbeat()) == "OK t\n"
+    expect send(searcher(1, started: 1).drain()) == "OK t\n"
+    expect send(searcher(1, started: 1, capacity: 7).heartbeat()) == "ERR t drained\n"
     expect find() == "FRESH t 1\n10.0.0.1:80 east 100\n"
 
-    expect send(drain(1, started: 2)) == "OK t\n"
-    expect send(drain(1, started: 1)) == "OK t\n"
-    expect send(heartbeat(1, started: 2)) == "ERR t drained\n"
+    expect send(searcher(1, started: 2).drain()) == "OK t\n"
+    expect send(searcher(1, started: 1).drain()) == "OK t\n"
+    expect send(searcher(1, started: 2).heartbeat()) == "ERR t drained\n"
   })
 }
 
 test "a drain wins a race with its instance's heartbeats" {
   with_server(() => {
-    requests = [heartbeat(1), drain(1), heartbeat(1, capacity: 7)]
+    requests = [searcher(1).heartbeat(), searcher(1).drain(), searcher(1, capacity: 7).heartbeat()]
     replies = simulate(only: [], () => tasks.map_index(3, i => send(requests[i], "client-{i}")))
     expect replies[1] == "OK t\n"
     expect find() == "FRESH t 0\n"
@@ -144,33 +131,33 @@ test "a drain wins a race with its instance's heartbeats" {
 
 test "an instance that falls silent on its own is dropped, until it's heard again" {
   with_server(() => {
-    keep_alive([1, 2, 3], 2s)
-    keep_alive([1, 2], 6s)
+    keep_heard(searchers([1, 2, 3]), 2s)
+    keep_heard(searchers([1, 2]), 6s)
     expect offered() == "FRESH 1 2 3"
 
-    keep_alive([1, 2], 4s)
+    keep_heard(searchers([1, 2]), 4s)
     expect offered() == "FRESH 1 2"
 
-    keep_alive([1, 2, 3], 2s)
+    keep_heard(searchers([1, 2, 3]), 2s)
     expect offered() == "FRESH 1 2 3"
   })
 }
 
 test "in an outage the last known list is served as stale, and a ragged recovery drops nobody" {
   with_server(() => {
-    keep_alive([1, 2, 3, 4, 5], 2s)
-    keep_alive([3, 4, 5], 2s)
+    keep_heard(searchers([1, 2, 3, 4, 5]), 2s)
+    keep_heard(searchers([3, 4, 5]), 2s)
     before = find()
     expect before.starts_with("FRESH t 5\n")
 
     wait(1h)
     expect find() == before.replace("FRESH", "STALE")
 
-    keep_alive([1], 2s)
-    keep_alive([1, 2, 3], 2s)
+    keep_heard(searchers([1]), 2s)
+    keep_heard(searchers([1, 2, 3]), 2s)
     expect find() == before.replace("FRESH", "STALE")
 
-    keep_alive([1, 2, 3, 4, 5], 4s)
+    keep_heard(searchers([1, 2, 3, 4, 5]), 4s)
     expect find() == before
   })
 }
@@ -182,11 +169,11 @@ test "a pause of the server itself counts as a mass silence, whatever it reads f
   with_no_server(() => {
     server = start_command("--listen 127.0.0.1:8090")
     wait(6s)
-    keep_alive([1, 2, 3, 4, 5], 8s)
+    keep_heard(searchers([1, 2, 3, 4, 5]), 8s)
 
     server.signal(:stop)
     expect send("FIND t mail web east 1", "early caller") == ""
-    for host in 1..=buffered { expect send(heartbeat(host), "buffered") == "" }
+    for host in 1..=buffered { expect send(searcher(host).heartbeat(), "buffered") == "" }
     wait(10s)
     server.signal(:cont)
 
@@ -194,53 +181,50 @@ test "a pause of the server itself counts as a mass silence, whatever it reads f
     wait(1s)
     expect offered() == "STALE 1 2 3 4 5"
 
-    keep_alive([1, 2, 3, 4, 5], 6s)
+    keep_heard(searchers([1, 2, 3, 4, 5]), 6s)
     expect offered() == "FRESH 1 2 3 4 5"
   })
 }
 
 test "a stale list leaves out an instance that drains, and takes in a new one" {
   with_server(() => {
-    keep_alive([1, 2, 3], 2s)
+    keep_heard(searchers([1, 2, 3]), 2s)
     wait(1m)
-    expect send(drain(2)) == "OK t\n"
-    expect send(heartbeat(4)) == "OK t\n"
+    expect send(searcher(2).drain()) == "OK t\n"
+    expect send(searcher(4).heartbeat()) == "OK t\n"
     expect offered() == "STALE 1 3 4"
   })
 }
 
 test "a mass silence is believed once the survivors have been heard for ten minutes" {
   with_server(() => {
-    keep_alive([1, 2, 3], 2s)
-    keep_alive([1], 10m)
+    keep_heard(searchers([1, 2, 3]), 2s)
+    keep_heard(searchers([1]), 10m)
     expect offered() == "STALE 1 2 3"
 
-    keep_alive([1], 10s)
+    keep_heard(searchers([1]), 10s)
     expect offered() == "FRESH 1"
   })
 }
 
 test "an outage isn't believed just because an earlier loss has lasted ten minutes" {
   with_server(() => {
-    for host in 1..=4 {
-      expect send("UP t lost 10.0.0.{host}:80 1 {now()} east 100") == "OK t\n"
-    }
-
-    keep_alive([1, 2, 3], 9m + 40s)
-    keep_alive([1], 10m)
+    announce(fleet[..4].map(member => Member { ..member, service: "lost" }))
+    keep_heard(searchers([1, 2, 3]), 9m + 40s)
+    keep_heard(searchers([1]), 10m)
     expect offered() == "STALE 1 2 3"
 
-    keep_alive([1], 10s)
+    keep_heard(searchers([1]), 10s)
     expect offered() == "FRESH 1"
   })
 }
 
 test "instances that crash one at a time don't keep a doubt going" {
   with_server(() => {
-    keep_alive([1, 2, 3, 4, 5, 6, 7], 2s)
+    keep_heard(searchers([1, 2, 3, 4, 5, 6, 7]), 2s)
     for minute in 0..12 {
-      keep_alive([1, 2, 3, 10 + minute], 2s)
-      keep_alive([1, 2, 3], 58s)
+      keep_heard(searchers([1, 2, 3, 10 + minute]), 2s)
+      keep_heard(searchers([1, 2, 3]), 58s)
     }
 
     expect offered() == "FRESH 1 2 3"
@@ -249,8 +233,8 @@ test "instances that crash one at a time don't keep a doubt going" {
 
 test "one service's silence is believed while most instances are heard" {
   with_server(() => {
-    expect send("UP t billing 10.0.0.9:80 1 {now()} east 100") == "OK t\n"
-    keep_alive([1, 2], 12s)
+    announce([Member { service: "billing", address: "10.0.0.9:80" }])
+    keep_heard(searchers([1, 2]), 12s)
     expect send("FIND t billing web east 100") == "FRESH t 0\n"
   })
 }
@@ -258,10 +242,10 @@ test "one service's silence is believed while most instances are heard" {
 test "replies are stale just after a restart, when the list may be incomplete" {
   with_server(() => {
     restart(:sigkill)
-    keep_alive([1], 4s)
+    keep_heard(searchers([1]), 4s)
     expect offered() == "STALE 1"
 
-    keep_alive([1], 2s)
+    keep_heard(searchers([1]), 2s)
     expect offered() == "FRESH 1"
   })
 }
@@ -272,19 +256,19 @@ test "a restart during an outage doesn't make an empty list fresh" {
     wait(1h)
     expect offered() == "STALE"
 
-    keep_alive([1], 2s)
+    keep_heard(searchers([1]), 2s)
     expect offered() == "STALE 1"
 
-    keep_alive([1, 2, 3], 4s)
+    keep_heard(searchers([1, 2, 3]), 4s)
     expect offered() == "FRESH 1 2 3"
   })
 }
 
 test "setting the clock expires nobody" {
   with_server(() => {
-    keep_alive([1, 2, 3], 2s)
+    keep_heard(searchers([1, 2, 3]), 2s)
     move_clock(30m)
-    keep_alive([1, 2], 2s)
+    keep_heard(searchers([1, 2]), 2s)
     expect offered() == "FRESH 1 2 3"
   })
 }
@@ -372,28 +356,28 @@ test "the server stops cleanly when it's told to" {
 
 test "a confirmed drain outlasts a power failure" {
   with_server(() => {
-    late = heartbeat(1, started: 2)
-    expect send(drain(1, started: 2)) == "OK t\n"
-    expect send(drain(1, started: 1)) == "OK t\n"
+    late = searcher(1, started: 2).heartbeat()
+    expect send(searcher(1, started: 2).drain()) == "OK t\n"
+    expect send(searcher(1, started: 1).drain()) == "OK t\n"
 
     restart(:power_failure)
     expect send(late) == "ERR t drained\n"
-    expect send(heartbeat(1, started: 3)) == "OK t\n"
+    expect send(searcher(1, started: 3).heartbeat()) == "OK t\n"
   })
 }
 
 test "a drain that can't be saved still takes effect, and is confirmed when a repeat is saved" {
   with_server(() => {
-    expect send(heartbeat(1)) == "OK t\n"
+    expect send(searcher(1).heartbeat()) == "OK t\n"
     set_disk_fault(:full)
-    expect send(drain(1)) == "ERR t unsaved\n"
-    expect send(heartbeat(1)) == "ERR t drained\n"
+    expect send(searcher(1).drain()) == "ERR t unsaved\n"
+    expect send(searcher(1).heartbeat()) == "ERR t drained\n"
     expect offered() == "FRESH"
 
     set_disk_fault(:ok)
-    expect send(drain(1)) == "OK t\n"
+    expect send(searcher(1).drain()) == "OK t\n"
     restart(:sigkill)
-    expect send(heartbeat(1)) == "ERR t drained\n"
+    expect send(searcher(1).heartbeat()) == "ERR t drained\n"
   })
 }
 
@@ -401,19 +385,19 @@ test "once the disk works again, a drain that couldn't be saved is saved without
   fault: DiskFault = each(:full, :error)
   with_server(() => {
     set_disk_fault(fault)
-    expect send(drain(1)) == "ERR t unsaved\n"
+    expect send(searcher(1).drain()) == "ERR t unsaved\n"
     wait(1m)
 
     set_disk_fault(:ok)
     wait(5s)
     restart(:power_failure)
-    expect send(heartbeat(1)) == "ERR t drained\n"
+    expect send(searcher(1).heartbeat()) == "ERR t drained\n"
   })
 }
 
 test "a drain that's forgotten during a disk fault leaves the disk afterward" {
   with_new_server(() => {
-    expect send(drain(1)) == "OK t\n"
+    expect send(searcher(1).drain()) == "OK t\n"
     wait(11h, jumps: 2)
     set_disk_fault(:error)
     wait(2h, jumps: 2)
@@ -427,24 +411,24 @@ test "a drain that's forgotten during a disk fault leaves the disk afterward" {
 
 test "a slow disk doesn't hold up lookups, and a shutdown waits for it" {
   with_server(() => {
-    keep_alive([1, 2, 3], 2s)
+    keep_heard(searchers([1, 2, 3]), 2s)
     set_disk_fault(:slow(3s))
-    expect send(drain(1), "first") == ""
-    expect send(drain(2), "second") == ""
+    expect send(searcher(1).drain(), "first") == ""
+    expect send(searcher(2).drain(), "second") == ""
     expect offered() == "FRESH 3"
 
     stop(:sigterm)
     set_disk_fault(:ok)
     start([])
-    for host in [1, 2] { expect send(heartbeat(host)) == "ERR t drained\n" }
+    for host in [1, 2] { expect send(searcher(host).heartbeat()) == "ERR t drained\n" }
   })
 }
 
 // This runs many times, with a crash, a power loss or a disk fault at each step of the drain.
 test "whatever fails, a confirmed drain is kept" {
   with_server(() => {
-    late = heartbeat(1)
-    reply = simulate(() => send(drain(1)))
+    late = searcher(1).heartbeat()
+    reply = simulate(() => send(searcher(1).drain()))
 
     restart(:power_failure)
     if reply == "OK t\n" { expect send(late, "late") == "ERR t drained\n" }
@@ -453,56 +437,56 @@ test "whatever fails, a confirmed drain is kept" {
 
 test "a drain is forgotten after twelve hours, and its late heartbeat is still refused" {
   with_new_server(() => {
-    late = heartbeat(1)
-    expect send(drain(1)) == "OK t\n"
+    late = searcher(1).heartbeat()
+    expect send(searcher(1).drain()) == "OK t\n"
     wait(11h)
-    expect send(drain(2)) == "OK t\n"
+    expect send(searcher(2).drain()) == "OK t\n"
     expect stored_rows("drains").size == 2
 
     wait(62m)
     expect stored_rows("drains").size == 1
     expect send(late) == "ERR t clock\n"
-    expect send(heartbeat(2)) == "ERR t drained\n"
+    expect send(searcher(2).heartbeat()) == "ERR t drained\n"
   })
 }
 
 test "a drain isn't forgotten while its instance sends heartbeats, or because the date jumps" {
   with_server(() => {
-    expect send(drain(1)) == "OK t\n"
+    expect send(searcher(1).drain()) == "OK t\n"
     for _ in 0..3 {
       wait(11h, jumps: 10)
-      expect send(heartbeat(1)) == "ERR t drained\n"
+      expect send(searcher(1).heartbeat()) == "ERR t drained\n"
     }
 
     move_clock(48h)
     wait(2m)
-    expect send(heartbeat(1)) == "ERR t drained\n"
+    expect send(searcher(1).heartbeat()) == "ERR t drained\n"
   })
 }
 
 test "an instance whose clock is far off is refused, and doesn't shut out its successor" {
   with_server(() => {
     future = now() + 2h.ms()
-    expect send("UP t search 10.0.0.1:80 1 {now() / 1000} east 100") == "ERR t clock\n"
-    expect send("UP t search 10.0.0.1:80 {future} {future} east 100") == "ERR t clock\n"
-    expect send(drain(1, started: future)) == "ERR t clock\n"
-    expect send(heartbeat(1, started: now())) == "OK t\n"
+    expect send(searcher(1).heartbeat(sent: now() / 1000)) == "ERR t clock\n"
+    expect send(searcher(1, started: future).heartbeat(sent: future)) == "ERR t clock\n"
+    expect send(searcher(1, started: future).drain()) == "ERR t clock\n"
+    expect send(searcher(1, started: now()).heartbeat()) == "OK t\n"
   })
 }
 
 test "a listed instance can drain even if the directory's clock has been set back" {
   with_server(() => {
     started = now()
-    expect send(heartbeat(1, started)) == "OK t\n"
+    expect send(searcher(1, started).heartbeat()) == "OK t\n"
     move_clock(-48h)
-    expect send(drain(1, started)) == "OK t\n"
+    expect send(searcher(1, started).drain()) == "OK t\n"
     expect offered() == "FRESH"
   })
 }
 
 test "a sender outside the allowed networks is ignored" {
   with_new_server(options: ["--allow", "10.0.0.0/8"], () => {
-    for request in [heartbeat(1), drain(1), "FIND t search web east 100"] {
+    for request in [searcher(1).heartbeat(), searcher(1).drain(), "FIND t search web east 100"] {
       expect send(request) == ""
     }
 
@@ -571,13 +555,11 @@ test "through crashes, the server agrees with a plain list" (steps: Steps) {
 
 // ## Keeping the list through a restart
 
-const fleet: List<Int> = List.filled_by(30, i => i + 1)
-
 // Runs `scenario` once the fleet has been heard for 15 seconds, with the lines that web-1 then
 // gets.
 fn with_fleet(scenario: fn(Text)) {
   with_new_server(() => {
-    keep_alive(fleet, 14s)
+    keep_heard(fleet, 14s)
     wait(1s)
     five = find("web-1").strip_prefix("FRESH t 5\n") else panic("the fleet isn't trusted")
     scenario(five)
@@ -592,8 +574,8 @@ test "a restart of a healthy directory changes nobody's instances" {
     expect find("web-1") == "STALE t 5\n{five}"
 
     for _ in 0..3 {
-      for some_hosts in fleet.chunks(6) {
-        for host in some_hosts { expect send(heartbeat(host)) == "OK t\n" }
+      for members in fleet.chunks(6) {
+        announce(members)
         expect find("web-1").cut('\n').1 == five
       }
     }
@@ -605,15 +587,15 @@ test "a restart of a healthy directory changes nobody's instances" {
 
 test "after a restart in a partial outage, the list is kept for another ten minutes" {
   with_fleet(five => {
-    keep_alive([1, 2, 3], 12s)
+    keep_heard(searchers([1, 2, 3]), 12s)
     restart(:sigterm)
-    keep_alive([1, 2, 3], 12s)
+    keep_heard(searchers([1, 2, 3]), 12s)
     expect find("web-1") == "STALE t 5\n{five}"
 
-    keep_alive([1, 2, 3], 9m - 12s)
+    keep_heard(searchers([1, 2, 3]), 9m - 12s)
     expect find("web-1") == "STALE t 5\n{five}"
 
-    keep_alive([1, 2, 3], 2m)
+    keep_heard(searchers([1, 2, 3]), 2m)
     expect offered() == "FRESH 1 2 3"
   })
 }
@@ -637,8 +619,8 @@ test "an instance whose drain was confirmed just before a crash isn't restored" 
   how: Stop = each(:sigkill, :power_failure)
   with_fleet(five => {
     host = first_host(five)
-    late = heartbeat(host)
-    expect send(drain(host)) == "OK t\n"
+    late = searcher(host).heartbeat()
+    expect send(searcher(host).drain()) == "OK t\n"
     restart(how)
 
     reply = find("web-1")
@@ -654,7 +636,7 @@ test "an instance that dies during a restart is dropped, and stays dropped" {
     restart(:sigterm)
     expect find("web-1") == "STALE t 5\n{five}"
 
-    keep_alive(fleet.filter(host => host != dead), 12s)
+    keep_heard(fleet.filter(member => member != searcher(dead)), 12s)
     reply = find("web-1")
     expect reply.starts_with("FRESH t 5\n") and not reply.contains("10.0.0.{dead}:80")
 
@@ -665,14 +647,14 @@ test "an instance that dies during a restart is dropped, and stays dropped" {
 
 test "an instance is restored with its latest zone, capacity and start" {
   with_fleet(_ => {
-    expect send(heartbeat(1, zone: "west", capacity: 7)) == "OK t\n"
-    expect send(heartbeat(2, started: 5)) == "OK t\n"
-    keep_alive(fleet[2..], 6s)
+    expect send(searcher(1, zone: "west", capacity: 7).heartbeat()) == "OK t\n"
+    expect send(searcher(2, started: 5).heartbeat()) == "OK t\n"
+    keep_heard(fleet[2..], 6s)
     restart(:sigkill)
 
     expect send("FIND t search web-1 west 1") == "STALE t 1\n10.0.0.1:80 west 7\n"
-    expect send(heartbeat(1, started: 0)) == "ERR t outdated\n"
-    expect send(heartbeat(2, started: 4)) == "ERR t outdated\n"
+    expect send(searcher(1, started: 0).heartbeat()) == "ERR t outdated\n"
+    expect send(searcher(2, started: 4).heartbeat()) == "ERR t outdated\n"
   })
 }
 
@@ -682,9 +664,9 @@ test "an instance that arrives during a disk fault is offered at once, and saved
     set_disk_fault(fault)
     for second in 0..13 {
       if second == 10 { set_disk_fault(:ok) }
-      expect send("UP t mail 10.0.1.1:25 1 {now()} east 10") == "OK t\n"
+      announce([Member { ..mailer, started: 1 }])
       expect send("FIND t mail web-1 east 1") == "FRESH t 1\n10.0.1.1:25 east 10\n"
-      keep_alive(fleet, 2s)
+      keep_heard(fleet, 2s)
     }
 
     restart(:sigkill)
@@ -695,13 +677,13 @@ test "an instance that arrives during a disk fault is offered at once, and saved
 test "an instance that came and went while saves were failing isn't restored" {
   how = each(Stop.all)
   with_server(() => {
-    keep_alive([1, 2], 2s)
+    keep_heard(searchers([1, 2]), 2s)
     set_disk_fault(:error)
-    keep_alive([1, 2, 3], 2s)
-    keep_alive([1, 2], 12s)
+    keep_heard(searchers([1, 2, 3]), 2s)
+    keep_heard(searchers([1, 2]), 12s)
 
     set_disk_fault(:ok)
-    keep_alive([1, 2], 4s)
+    keep_heard(searchers([1, 2]), 4s)
     restart(how)
     expect offered() == "STALE 1 2"
   })
@@ -709,10 +691,10 @@ test "an instance that came and went while saves were failing isn't restored" {
 
 test "a stop saves what a disk fault has held back" {
   with_server(() => {
-    keep_alive([1, 2], 2s)
+    keep_heard(searchers([1, 2]), 2s)
     set_disk_fault(:error)
-    expect send(drain(1)) == "ERR t unsaved\n"
-    keep_alive([2, 3], 2s)
+    expect send(searcher(1).drain()) == "ERR t unsaved\n"
+    keep_heard(searchers([2, 3]), 2s)
 
     set_disk_fault(:ok)
     restart(:sigterm)
@@ -722,11 +704,11 @@ test "a stop saves what a disk fault has held back" {
 
 test "a heartbeat that changes nothing writes nothing" {
   with_server(() => {
-    keep_alive([1], 2s)
+    keep_heard(searchers([1]), 2s)
     writes = count_writes_containing("")
     expect count_writes_containing("10.0.0.1:80") == 1
 
-    keep_alive([1], 40s)
+    keep_heard(searchers([1]), 40s)
     expect count_writes_containing("") == writes
   })
 }
@@ -734,9 +716,9 @@ test "a heartbeat that changes nothing writes nothing" {
 test "a drained instance isn't restored once its drain is forgotten" {
   was_saved = each(true, false)
   with_new_server(() => {
-    keep_alive([1, 2], 2s)
+    keep_heard(searchers([1, 2]), 2s)
     if not was_saved { set_disk_fault(:error) }
-    expect send(drain(1)) == if was_saved { "OK t\n" } else { "ERR t unsaved\n" }
+    expect send(searcher(1).drain()) == if was_saved { "OK t\n" } else { "ERR t unsaved\n" }
     wait(13h, jumps: 10)
 
     set_disk_fault(:ok)
@@ -750,9 +732,13 @@ test "a drained instance isn't restored once its drain is forgotten" {
 // This runs many times, with a crash, a power loss or a disk fault at each step of the saves.
 test "whatever fails, the list is kept, and a confirmed drain's instance stays off it" {
   with_new_server(() => {
-    keep_alive([1, 2], 2s)
+    keep_heard(searchers([1, 2]), 2s)
     replies = simulate(() => {
-      requests = [heartbeat(1, capacity: 7), drain(1), heartbeat(2, capacity: 7)]
+      requests = [
+        searcher(1, capacity: 7).heartbeat(),
+        searcher(1).drain(),
+        searcher(2, capacity: 7).heartbeat(),
+      ]
       sent = tasks.map_index(3, i => send(requests[i], "client-{i}"))
       wait(1s)
       sent
@@ -836,13 +822,13 @@ test "the list is discarded after an hour's downtime, and the drains are kept" {
   (downtime, is_kept) =
     each((-48h, true), (50m, true), (59m, true), (62m, false), (70m, false), (24h * 365, false))
   with_fleet(five => {
-    expect not five.contains("10.0.0.1:80") and send(drain(1)) == "OK t\n"
+    expect not five.contains("10.0.0.1:80") and send(searcher(1).drain()) == "OK t\n"
     wait(55s)
     stop(how)
     start_after(downtime)
     for _ in 0..2 {
       expect find("web-1") == if is_kept { "STALE t 5\n{five}" } else { "STALE t 0\n" }
-      expect send(heartbeat(1)) == "ERR t drained\n"
+      expect send(searcher(1).heartbeat()) == "ERR t drained\n"
       restart(how)
     }
   })
@@ -864,11 +850,11 @@ test "a discarded list doesn't come back if the disk was failing at the start" {
     set_disk_fault(:full)
     start_after(70m)
     expect offered() == "STALE"
-    keep_alive([31], 2s)
+    keep_heard(searchers([31]), 2s)
 
     set_disk_fault(:ok)
-    expect send(drain(32)) == "OK t\n"
-    keep_alive([31, 33], 6s)
+    expect send(searcher(32).drain()) == "OK t\n"
+    keep_heard(searchers([31, 33]), 6s)
     restart(:power_failure)
     expect offered() == "STALE 31 33"
   })
@@ -926,12 +912,12 @@ test "more old drains than one sweep takes are all forgotten, and a new one is k
     drain_many(0, 10_001)
     wait(11h, jumps: 2)
     expect stored_rows("drains").size == 10_001
-    expect send(drain(1)) == "OK t\n"
+    expect send(searcher(1).drain()) == "OK t\n"
 
     wait(2h, jumps: 1)
     wait(2m)
     expect stored_rows("drains").size == 1
-    expect send(heartbeat(1)) == "ERR t drained\n"
+    expect send(searcher(1).heartbeat()) == "ERR t drained\n"
   })
 }
 
@@ -940,19 +926,19 @@ test "a drain that there's no room to queue for the disk takes effect, and isn't
     // The store tidies its files a minute after it opens. On a slow disk that blocks its core, and
     // the scene with it.
     wait(2m)
-    expect send(heartbeat(1)) == "OK t\n"
+    expect send(searcher(1).heartbeat()) == "OK t\n"
 
     // The first drain is still being saved when 10,000 more have been sent.
     set_disk_fault(:slow(10m))
     drain_many(0, 10_001)
-    expect send(drain(1)) == "ERR t unsaved\n"
-    expect send(heartbeat(1)) == "ERR t drained\n"
+    expect send(searcher(1).drain()) == "ERR t unsaved\n"
+    expect send(searcher(1).heartbeat()) == "ERR t drained\n"
 
     set_disk_fault(:ok)
     wait(10m, jumps: 10)
     wait(2s)
     expect stored_rows("drains").size == 10_002
-    expect send(drain(1)) == "OK t\n"
+    expect send(searcher(1).drain()) == "OK t\n"
   })
 }
 
@@ -965,11 +951,11 @@ test "more listed instances than that can drain at once, and each drain is confi
     }
 
     wait(2m)
-    expect send(heartbeat(1)) == "OK t\n" and stored_rows("instances").size > 10_100
+    expect send(searcher(1).heartbeat()) == "OK t\n" and stored_rows("instances").size > 10_100
 
     set_disk_fault(:slow(10m))
     drain_many(0, 10_500)
-    expect send(drain(1), "last") == ""
+    expect send(searcher(1).drain(), "last") == ""
 
     set_disk_fault(:ok)
     wait(10m, jumps: 10)
@@ -1023,10 +1009,10 @@ test "a second server exits with 3 for data in use or 1 for a port, and the firs
   with_server(() => {
     expect run_command("--listen 127.0.0.1:8091").exit_code == 3
     expect run_command("--listen 127.0.0.1:8090 --data other").exit_code == 1
-    expect send(drain(1)) == "OK t\n"
+    expect send(searcher(1).drain()) == "OK t\n"
 
     restart(:sigkill)
-    expect send(heartbeat(1)) == "ERR t drained\n"
+    expect send(searcher(1).heartbeat()) == "ERR t drained\n"
   })
 }
 
@@ -1034,8 +1020,8 @@ test "a socket that fails exits with 1, after saving the drains that it received
   failure: Udp.receive = each(:closed, :malformed)
   with_server(() => {
     set_disk_fault(:slow(5s))
-    expect send(drain(1), "first") == ""
-    expect send(drain(2), "second") == ""
+    expect send(searcher(1).drain(), "first") == ""
+    expect send(searcher(2).drain(), "second") == ""
 
     since = checkpoint()
     Udp.receive.answer_next(failure)
@@ -1044,14 +1030,14 @@ test "a socket that fails exits with 1, after saving the drains that it received
 
     set_disk_fault(:ok)
     start([])
-    for host in [1, 2] { expect send(heartbeat(host)) == "ERR t drained\n" }
+    for host in [1, 2] { expect send(searcher(host).heartbeat()) == "ERR t drained\n" }
   })
 }
 
 // Starting without the drain would let its instance be offered again.
 test "a damaged drain exits with 4, and the data still works once it's mended" {
   with_server(() => {
-    for host in 1..=3 { expect send(drain(host)) == "OK t\n" }
+    for host in 1..=3 { expect send(searcher(host).drain()) == "OK t\n" }
     stop(:sigterm)
 
     path = "data/state.1"
@@ -1064,41 +1050,11 @@ test "a damaged drain exits with 4, and the data still works once it's mended" {
 
     write_file(path, intact)
     start([])
-    for host in 1..=3 { expect send(heartbeat(host)) == "ERR t drained\n" }
+    for host in 1..=3 { expect send(searcher(host).heartbeat()) == "ERR t drained\n" }
   })
 }
 
 // ## Operators
-
-data Member { service: Text, address: Text, zone: Text = "east", capacity: Int = 100 }
-
-fn searcher(host: Int) -> Member {
-  Member { service: "search", address: "10.0.0.{host}:80", zone: Zone.all[(host - 1) / 3 % 3].name }
-}
-
-// One instance of mail, and then three of search in each of east, west and north.
-const zoned_fleet: List<Member> = [Member { service: "mail", address: "10.0.1.1:25", capacity: 10 }]
-  + List.filled_by(9, i => searcher(i + 1))
-
-const batch: List<Member> =
-  List.filled_by(30, i => Member { service: "batch", address: "10.0.2.{i + 1}:80" })
-
-fn announce(members: [Member]) {
-  for member in members {
-    Member { service, address, zone, capacity } = member
-    expect send("UP t {service} {address} 1700000000000 {now()} {zone} {capacity}") == "OK t\n"
-  }
-}
-
-// Has these instances send a heartbeat every 2 seconds, for exactly `duration`.
-fn keep_heard(members: [Member], duration: Duration) {
-  end = now() + duration.ms()
-  while now() < end {
-    next = min(now() + 2000, end)
-    announce(members)
-    wait_until(next)
-  }
-}
 
 // Runs `scenario` once the zoned fleet has been heard for 15 seconds, with the time then.
 fn with_zoned_fleet(scenario: fn(Int)) {
@@ -1125,13 +1081,13 @@ fn operator_requests() -> List<Text> {
 
 test "other senders are forbidden an operator's requests, before any other refusal" {
   with_new_server(options: ["--operators", "10.9.0.0/16"], () => {
-    keep_alive([1, 2], 2s)
-    expect send(heartbeat(3, zone: "west")) == "OK t\n"
+    keep_heard(searchers([1, 2]), 2s)
+    expect send(searcher(3, zone: "west").heartbeat()) == "OK t\n"
     wait(12s)
     for request in operator_requests() { expect send(request) == "ERR t forbidden\n" }
     expect send(latin1("CLOSE t zürich {now()}")) == "ERR t forbidden\n"
 
-    expect send(drain(2)) == "OK t\n"
+    expect send(searcher(2).drain()) == "OK t\n"
     expect send("UP t") == "ERR t malformed\n"
     expect stored_rows("zones").is_empty()
     expect offered() == "STALE 1"
@@ -1214,7 +1170,7 @@ test "an operator sees each listed instance, offered or not, and how long it has
     expect send("LIST t nothing") == "FRESH t 0 end\n"
     expect send("LIST t search banana") == "ERR t malformed\n"
 
-    announce([Member { ..zoned_fleet[0], capacity: 0 }])
+    announce([Member { ..mailer, capacity: 0 }])
     wait(12.9s)
     expect send("LIST t mail") == "STALE t 1 end\n10.0.1.1:25 1700000000000 east 0 12\n"
   })
@@ -1232,7 +1188,7 @@ test "a page has as many instances as fit, and the next begins past any spelling
     announce(batch)
     expect summary(send("LIST t batch")) == "FRESH t 12 more: 10 11 12 13 14 15 16 17 18 19 1 20"
 
-    expect send("DRAIN t batch 10.0.2.20:80 1700000000000") == "OK t\n"
+    expect send(batcher(20).drain()) == "OK t\n"
     expect summary(send("LIST t batch [::ffff:10.0.2.20]:80"))
       == "FRESH t 13 more: 21 22 23 24 25 26 27 28 29 2 30 3 4"
     expect summary(send("LIST t batch 10.0.2.4:80")) == "FRESH t 5 end: 5 6 7 8 9"
@@ -1242,7 +1198,7 @@ test "a page has as many instances as fit, and the next begins past any spelling
 test "paging shows each instance that stays exactly once, while others come and go" {
   with_new_server(() => {
     stayers = List.filled_by(150, i => "10.0.0.{i + 1}:80")
-    announce(stayers.map(address => Member { service: "search", address }))
+    announce(stayers.map(address => Member { address, started: long_ago }))
 
     var seen = List<Text>()
     for round in 1..100 {
@@ -1251,8 +1207,9 @@ test "paging shows each instance that stays exactly once, while others come and 
       if lines[0].ends_with("end") { break }
 
       for host in 1..150 by 15 {
-        announce([Member { service: "search", address: "10.0.0.{host + round}:{round + 1}" }])
-        expect send("DRAIN t search 10.0.0.{host + round - 1}:{round} 1700000000000") == "OK t\n"
+        announce([Member { address: "10.0.0.{host + round}:{round + 1}", started: long_ago }])
+        leaver = Member { address: "10.0.0.{host + round - 1}:{round}", started: long_ago }
+        expect send(leaver.drain()) == "OK t\n"
       }
     }
 
@@ -1330,8 +1287,8 @@ test "a closing outlasts a crash, and a discarded list" {
 test "instances still come and go in a closed zone" {
   with_zoned_fleet(t => {
     expect send("CLOSE t east {t}") == "OK t\n"
-    expect send(drain(1, started: 1_700_000_000_000)) == "OK t\n"
-    keep_heard(zoned_fleet[..1] + zoned_fleet[3..] + [searcher(10)], 12s)
+    expect send(zoned_searcher(1).drain()) == "OK t\n"
+    keep_heard([mailer] + zoned_fleet[3..] + [zoned_searcher(10)], 12s)
     expect lookup() == "FRESH t 5: 6 4 8 7 9"
     expect summary(send("LIST t search")) == "FRESH t 8 end: 10 3 4 5 6 7 8 9"
 
@@ -1374,7 +1331,7 @@ test "whatever fails while operators race, the latest order is kept if it was co
   with_new_server(() => {
     t = now()
     expect send("{loser} t east {t}") == "OK t\n"
-    requests = ["{loser} t east {t + 1}", "{winner} t east {t + 2}", drain(1)]
+    requests = ["{loser} t east {t + 1}", "{winner} t east {t + 2}", searcher(1).drain()]
     replies = simulate(() => {
       raced = tasks.map_index(3, i => send(requests[i], "client-{i}"))
       [raced[1], send(requests[1], "repeat")]
@@ -1461,7 +1418,7 @@ test "a closed zone gets none of the places, unless the service has nothing else
 test "a larger subset only loses the instance that drains, and outlasts a restart" {
   with_search_and_batch(_ => {
     expect found("batch web-1 east 100 12") == "FRESH t 12: 23 1 22 5 16 13 6 9 4 25 26 7"
-    expect send("DRAIN t batch 10.0.2.6:80 1700000000000") == "OK t\n"
+    expect send(batcher(6).drain()) == "OK t\n"
     expect found("batch web-1 east 100 12") == "FRESH t 12: 23 1 22 5 16 13 9 4 25 26 7 12"
 
     restart(each(Stop.all))
@@ -1481,8 +1438,8 @@ test "a reply that one packet can't hold is the one for fewer places, whatever i
   with_new_server(() => {
     zones = ["europe-west-1a", "europe-west-1b"]
     announce(List.filled_by(40, i => Member {
-      service: "search",
       address: "10.100.100.{100 + i}:8080",
+      started: long_ago,
       zone: zones[i % 2],
     }))
 
@@ -1509,18 +1466,17 @@ test "callers that ask for different places at once each get their own" {
 
 // ## Successors
 
-// Makes a heartbeat for the search instance at 10.0.0.1.
-fn stamped(started: Int, sent: Int, listing: Str) -> Text {
-  "UP t search 10.0.0.1:80 {started} {sent} {listing}"
-}
+// Has the address of `searcher(1)`, and a zone and a capacity that tell it apart.
+fn successor(started: Int) -> Member { searcher(1, started, zone: "west", capacity: 50) }
 
 test "a crashed instance whose clock was ahead only keeps its successor out for 10 seconds" {
   with_new_server(() => {
     t = now()
-    expect send(stamped(t + 120_000, t + 120_000, "east 100")) == "OK t\n"
+    ahead = searcher(1, started: t + 120_000)
+    expect send(ahead.heartbeat(sent: ahead.started)) == "OK t\n"
     for second in 1..20 by 2 {
       wait_until(t + 1000 * second)
-      expect send(stamped(t + 1000, now(), "west 50"))
+      expect send(successor(started: t + 1000).heartbeat())
         == if second <= 9 { "ERR t outdated\n" } else { "OK t\n" }
 
       wait_until(t + 1000 * (second + 1))
@@ -1536,11 +1492,12 @@ test "a crashed instance whose clock was ahead only keeps its successor out for 
 test "one that drained keeps it out for as long as the drain is remembered" {
   with_new_server(() => {
     t = now()
-    expect send(stamped(t + 120_000, t + 120_000, "east 100")) == "OK t\n"
-    expect send(drain(1, started: t + 120_000)) == "OK t\n"
+    ahead = searcher(1, started: t + 120_000)
+    expect send(ahead.heartbeat(sent: ahead.started)) == "OK t\n"
+    expect send(ahead.drain()) == "OK t\n"
     for second in 1..20 by 2 {
       wait_until(t + 1000 * second)
-      expect send(stamped(t + 1000, now(), "west 50")) == "ERR t drained\n"
+      expect send(successor(started: t + 1000).heartbeat()) == "ERR t drained\n"
     }
 
     wait_until(t + 20_000)
@@ -1551,19 +1508,20 @@ test "one that drained keeps it out for as long as the drain is remembered" {
 test "only a heartbeat that has just been sent takes a silent instance's place" {
   with_new_server(() => {
     t = now()
-    first = stamped(1_700_000_000_000, t, "east 100")
+    first = searcher(1, started: long_ago).heartbeat(sent: t)
     expect send(first) == "OK t\n"
     wait_until(t + 2000)
-    expect send(stamped(1_700_000_000_000, t + 2000, "east 0")) == "OK t\n"
+    expect send(searcher(1, started: long_ago, capacity: 0).heartbeat(sent: t + 2000)) == "OK t\n"
 
     wait_until(t + 20_000)
     expect send(first) == "ERR t outdated\n"
+    earlier = successor(started: 1_600_000_000_000)
     for skew in [-6000, 6000] {
-      expect send(stamped(1_600_000_000_000, now() + skew, "west 50")) == "ERR t outdated\n"
+      expect send(earlier.heartbeat(sent: now() + skew)) == "ERR t outdated\n"
     }
 
     expect find("web-1") == "STALE t 0\n"
-    expect send(stamped(1_600_000_000_000, now() - 4000, "west 50")) == "OK t\n"
+    expect send(earlier.heartbeat(sent: now() - 4000)) == "OK t\n"
     expect find("web-1") == "STALE t 1\n10.0.0.1:80 west 50\n"
   })
 }
