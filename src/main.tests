@@ -9,8 +9,9 @@ import ./instance { Listed, Listing, Record, Slot }
 import ./model { Beat, Instance, Lookup, Model, Service, Verb, Zone }
 import ./saved
 import ./scenes/helpers {
-  Member, Stop, announce, batch, batcher, fleet, keep_heard, latin1, long_ago, mailer, now, restart,
-  searcher, searchers, send, start_after, stop, wait_until, zoned_fleet, zoned_searcher,
+  Member, Stop, announce, batch, batcher, find, fleet, keep_heard, latin1, long_ago, mailer, now,
+  restart, searcher, searchers, send, start_after, stop, summary, wait_until, zoned_fleet,
+  zoned_searcher,
 }
 
 with scenarios
@@ -31,15 +32,6 @@ fn with_server(scenario: fn()) {
     expect send(searcher(99).drain()) == "OK t\n"
     scenario()
   })
-}
-
-fn find(caller: Str = "web") -> Text { send("FIND t search {caller} east 100") }
-
-// Returns the first word of a lookup's reply, and the last bytes of its addresses, in order.
-fn offered() -> Text {
-  lines = find().lines().map(line => copy line)
-  hosts = lines[1..].map(line => copy line.trim_prefix("10.0.0.").cut(':').0)
-  "{lines[0].cut(' ').0} {hosts.sorted().join(" ")}".trim_end()
 }
 
 test "an instance is offered for its own service once it has announced itself" {
@@ -74,10 +66,10 @@ test "a caller gets the same subset from any port, and after more heartbeats" {
   with_server(() => {
     announce(fleet[..12])
     first = find()
-    expect first.starts_with("FRESH t 5\n") and find("mail") != first
+    expect first.starts_with("FRESH t 5\n") and find(caller: "mail") != first
 
     announce(fleet[..12].reversed())
-    expect send("FIND t search web east 100", client: "another port") == first
+    expect send("FIND t search web-1 east 100", client: "another port") == first
   })
 }
 
@@ -133,13 +125,13 @@ test "an instance that falls silent on its own is dropped, until it's heard agai
   with_server(() => {
     keep_heard(searchers([1, 2, 3]), 2s)
     keep_heard(searchers([1, 2]), 6s)
-    expect offered() == "FRESH 1 2 3"
+    expect summary(find()) == "FRESH t 3: 1 2 3"
 
     keep_heard(searchers([1, 2]), 4s)
-    expect offered() == "FRESH 1 2"
+    expect summary(find()) == "FRESH t 2: 1 2"
 
     keep_heard(searchers([1, 2, 3]), 2s)
-    expect offered() == "FRESH 1 2 3"
+    expect summary(find()) == "FRESH t 3: 1 2 3"
   })
 }
 
@@ -179,10 +171,10 @@ test "a pause of the server itself counts as a mass silence, whatever it reads f
 
     expect send("", "early caller") == "STALE t 0\n"
     wait(1s)
-    expect offered() == "STALE 1 2 3 4 5"
+    expect summary(find()) == "STALE t 5: 4 1 2 5 3"
 
     keep_heard(searchers([1, 2, 3, 4, 5]), 6s)
-    expect offered() == "FRESH 1 2 3 4 5"
+    expect summary(find()) == "FRESH t 5: 4 1 2 5 3"
   })
 }
 
@@ -192,7 +184,7 @@ test "a stale list leaves out an instance that drains, and takes in a new one" {
     wait(1m)
     expect send(searcher(2).drain()) == "OK t\n"
     expect send(searcher(4).heartbeat()) == "OK t\n"
-    expect offered() == "STALE 1 3 4"
+    expect summary(find()) == "STALE t 3: 4 1 3"
   })
 }
 
@@ -200,10 +192,10 @@ test "a mass silence is believed once the survivors have been heard for ten minu
   with_server(() => {
     keep_heard(searchers([1, 2, 3]), 2s)
     keep_heard(searchers([1]), 10m)
-    expect offered() == "STALE 1 2 3"
+    expect summary(find()) == "STALE t 3: 1 2 3"
 
     keep_heard(searchers([1]), 10s)
-    expect offered() == "FRESH 1"
+    expect summary(find()) == "FRESH t 1: 1"
   })
 }
 
@@ -212,10 +204,10 @@ test "an outage isn't believed just because an earlier loss has lasted ten minut
     announce(fleet[..4].map(member => Member { ..member, service: "lost" }))
     keep_heard(searchers([1, 2, 3]), 9m + 40s)
     keep_heard(searchers([1]), 10m)
-    expect offered() == "STALE 1 2 3"
+    expect summary(find()) == "STALE t 3: 1 2 3"
 
     keep_heard(searchers([1]), 10s)
-    expect offered() == "FRESH 1"
+    expect summary(find()) == "FRESH t 1: 1"
   })
 }
 
@@ -227,7 +219,7 @@ test "instances that crash one at a time don't keep a doubt going" {
       keep_heard(searchers([1, 2, 3]), 58s)
     }
 
-    expect offered() == "FRESH 1 2 3"
+    expect summary(find()) == "FRESH t 3: 1 2 3"
   })
 }
 
@@ -235,7 +227,7 @@ test "one service's silence is believed while most instances are heard" {
   with_server(() => {
     announce([Member { service: "billing", address: "10.0.0.9:80" }])
     keep_heard(searchers([1, 2]), 12s)
-    expect send("FIND t billing web east 100") == "FRESH t 0\n"
+    expect find("billing") == "FRESH t 0\n"
   })
 }
 
@@ -243,10 +235,10 @@ test "replies are stale just after a restart, when the list may be incomplete" {
   with_server(() => {
     restart(:sigkill)
     keep_heard(searchers([1]), 4s)
-    expect offered() == "STALE 1"
+    expect summary(find()) == "STALE t 1: 1"
 
     keep_heard(searchers([1]), 2s)
-    expect offered() == "FRESH 1"
+    expect summary(find()) == "FRESH t 1: 1"
   })
 }
 
@@ -254,13 +246,13 @@ test "a restart during an outage doesn't make an empty list fresh" {
   with_server(() => {
     restart(:sigkill)
     wait(1h)
-    expect offered() == "STALE"
+    expect find() == "STALE t 0\n"
 
     keep_heard(searchers([1]), 2s)
-    expect offered() == "STALE 1"
+    expect summary(find()) == "STALE t 1: 1"
 
     keep_heard(searchers([1, 2, 3]), 4s)
-    expect offered() == "FRESH 1 2 3"
+    expect summary(find()) == "FRESH t 3: 1 2 3"
   })
 }
 
@@ -269,7 +261,7 @@ test "setting the clock expires nobody" {
     keep_heard(searchers([1, 2, 3]), 2s)
     move_clock(30m)
     keep_heard(searchers([1, 2]), 2s)
-    expect offered() == "FRESH 1 2 3"
+    expect summary(find()) == "FRESH t 3: 1 2 3"
   })
 }
 
@@ -314,7 +306,7 @@ test "the broadcast address is malformed, and others that end in 255 aren't" {
     }
 
     expect send("UP t search 10.0.0.255:80 {t} {t} east 100") == "OK t\n"
-    expect find("web-1") == "STALE t 1\n10.0.0.255:80 east 100\n"
+    expect find() == "STALE t 1\n10.0.0.255:80 east 100\n"
   })
 }
 
@@ -372,7 +364,7 @@ test "a drain that can't be saved still takes effect, and is confirmed when a re
     set_disk_fault(:full)
     expect send(searcher(1).drain()) == "ERR t unsaved\n"
     expect send(searcher(1).heartbeat()) == "ERR t drained\n"
-    expect offered() == "FRESH"
+    expect find() == "FRESH t 0\n"
 
     set_disk_fault(:ok)
     expect send(searcher(1).drain()) == "OK t\n"
@@ -415,7 +407,7 @@ test "a slow disk doesn't hold up lookups, and a shutdown waits for it" {
     set_disk_fault(:slow(3s))
     expect send(searcher(1).drain(), "first") == ""
     expect send(searcher(2).drain(), "second") == ""
-    expect offered() == "FRESH 3"
+    expect summary(find()) == "FRESH t 1: 3"
 
     stop(:sigterm)
     set_disk_fault(:ok)
@@ -480,7 +472,7 @@ test "a listed instance can drain even if the directory's clock has been set bac
     expect send(searcher(1, started).heartbeat()) == "OK t\n"
     move_clock(-48h)
     expect send(searcher(1, started).drain()) == "OK t\n"
-    expect offered() == "FRESH"
+    expect find() == "FRESH t 0\n"
   })
 }
 
@@ -561,7 +553,7 @@ fn with_fleet(scenario: fn(Text)) {
   with_new_server(() => {
     keep_heard(fleet, 14s)
     wait(1s)
-    five = find("web-1").strip_prefix("FRESH t 5\n") else panic("the fleet isn't trusted")
+    five = find().strip_prefix("FRESH t 5\n") else panic("the fleet isn't trusted")
     scenario(five)
   })
 }
@@ -571,17 +563,17 @@ test "a restart of a healthy directory changes nobody's instances" {
   with_fleet(five => {
     restart(how)
     started = now()
-    expect find("web-1") == "STALE t 5\n{five}"
+    expect find() == "STALE t 5\n{five}"
 
     for _ in 0..3 {
       for members in fleet.chunks(6) {
         announce(members)
-        expect find("web-1").cut('\n').1 == five
+        expect find().cut('\n').1 == five
       }
     }
 
     wait_until(started + 7000)
-    expect find("web-1") == "FRESH t 5\n{five}"
+    expect find() == "FRESH t 5\n{five}"
   })
 }
 
@@ -590,13 +582,13 @@ test "after a restart in a partial outage, the list is kept for another ten minu
     keep_heard(searchers([1, 2, 3]), 12s)
     restart(:sigterm)
     keep_heard(searchers([1, 2, 3]), 12s)
-    expect find("web-1") == "STALE t 5\n{five}"
+    expect find() == "STALE t 5\n{five}"
 
     keep_heard(searchers([1, 2, 3]), 9m - 12s)
-    expect find("web-1") == "STALE t 5\n{five}"
+    expect find() == "STALE t 5\n{five}"
 
     keep_heard(searchers([1, 2, 3]), 2m)
-    expect offered() == "FRESH 1 2 3"
+    expect summary(find()) == "FRESH t 3: 1 2 3"
   })
 }
 
@@ -604,10 +596,10 @@ test "restarts in a long outage keep the list" {
   with_fleet(five => {
     wait(2h)
     for _ in 0..2 { restart(:sigkill) }
-    expect find("web-1") == "STALE t 5\n{five}"
+    expect find() == "STALE t 5\n{five}"
 
     wait(20m)
-    expect find("web-1") == "STALE t 5\n{five}"
+    expect find() == "STALE t 5\n{five}"
   })
 }
 
@@ -623,7 +615,7 @@ test "an instance whose drain was confirmed just before a crash isn't restored" 
     expect send(searcher(host).drain()) == "OK t\n"
     restart(how)
 
-    reply = find("web-1")
+    reply = find()
     expect reply.starts_with("STALE t 5\n{five.cut('\n').1 else panic("five lines")}")
     expect not reply.contains("10.0.0.{host}:80")
     expect send(late) == "ERR t drained\n"
@@ -634,14 +626,14 @@ test "an instance that dies during a restart is dropped, and stays dropped" {
   with_fleet(five => {
     dead = first_host(five)
     restart(:sigterm)
-    expect find("web-1") == "STALE t 5\n{five}"
+    expect find() == "STALE t 5\n{five}"
 
     keep_heard(fleet.filter(member => member != searcher(dead)), 12s)
-    reply = find("web-1")
+    reply = find()
     expect reply.starts_with("FRESH t 5\n") and not reply.contains("10.0.0.{dead}:80")
 
     restart(:sigterm)
-    expect find("web-1") == reply.replace("FRESH", "STALE")
+    expect find() == reply.replace("FRESH", "STALE")
   })
 }
 
@@ -652,7 +644,7 @@ test "an instance is restored with its latest zone, capacity and start" {
     keep_heard(fleet[2..], 6s)
     restart(:sigkill)
 
-    expect send("FIND t search web-1 west 1") == "STALE t 1\n10.0.0.1:80 west 7\n"
+    expect find(zone: "west", enough: 1) == "STALE t 1\n10.0.0.1:80 west 7\n"
     expect send(searcher(1, started: 0).heartbeat()) == "ERR t outdated\n"
     expect send(searcher(2, started: 4).heartbeat()) == "ERR t outdated\n"
   })
@@ -665,12 +657,12 @@ test "an instance that arrives during a disk fault is offered at once, and saved
     for second in 0..13 {
       if second == 10 { set_disk_fault(:ok) }
       announce([Member { ..mailer, started: 1 }])
-      expect send("FIND t mail web-1 east 1") == "FRESH t 1\n10.0.1.1:25 east 10\n"
+      expect find("mail", enough: 1) == "FRESH t 1\n10.0.1.1:25 east 10\n"
       keep_heard(fleet, 2s)
     }
 
     restart(:sigkill)
-    expect send("FIND t mail web-1 east 1") == "STALE t 1\n10.0.1.1:25 east 10\n"
+    expect find("mail", enough: 1) == "STALE t 1\n10.0.1.1:25 east 10\n"
   })
 }
 
@@ -685,7 +677,7 @@ test "an instance that came and went while saves were failing isn't restored" {
     set_disk_fault(:ok)
     keep_heard(searchers([1, 2]), 4s)
     restart(how)
-    expect offered() == "STALE 1 2"
+    expect summary(find()) == "STALE t 2: 1 2"
   })
 }
 
@@ -698,7 +690,7 @@ test "a stop saves what a disk fault has held back" {
 
     set_disk_fault(:ok)
     restart(:sigterm)
-    expect offered() == "STALE 2 3"
+    expect summary(find()) == "STALE t 2: 2 3"
   })
 }
 
@@ -725,7 +717,7 @@ test "a drained instance isn't restored once its drain is forgotten" {
     wait(5s)
     expect stored_rows("drains").is_empty()
     restart(:power_failure)
-    expect offered() == "STALE 2"
+    expect summary(find()) == "STALE t 1: 2"
   })
 }
 
@@ -745,8 +737,11 @@ test "whatever fails, the list is kept, and a confirmed drain's instance stays o
     })
 
     restart(:power_failure)
-    listed = offered()
-    expect listed == "STALE 2" or (listed == "STALE 1 2" and replies[1] != "OK t\n")
+
+    // If both are listed, their order depends on which capacities were saved.
+    listed = summary(find())
+    has_both = listed == "STALE t 2: 1 2" or listed == "STALE t 2: 2 1"
+    expect listed == "STALE t 1: 2" or (has_both and replies[1] != "OK t\n")
   })
 }
 
@@ -827,7 +822,7 @@ test "the list is discarded after an hour's downtime, and the drains are kept" {
     stop(how)
     start_after(downtime)
     for _ in 0..2 {
-      expect find("web-1") == if is_kept { "STALE t 5\n{five}" } else { "STALE t 0\n" }
+      expect find() == if is_kept { "STALE t 5\n{five}" } else { "STALE t 0\n" }
       expect send(searcher(1).heartbeat()) == "ERR t drained\n"
       restart(how)
     }
@@ -840,7 +835,7 @@ test "a discarded list doesn't come back with the clock" {
     start_after(70m)
     stop(:power_failure)
     start_after(-70m)
-    expect offered() == "STALE"
+    expect find() == "STALE t 0\n"
   })
 }
 
@@ -849,14 +844,14 @@ test "a discarded list doesn't come back if the disk was failing at the start" {
     stop(:sigkill)
     set_disk_fault(:full)
     start_after(70m)
-    expect offered() == "STALE"
+    expect find() == "STALE t 0\n"
     keep_heard(searchers([31]), 2s)
 
     set_disk_fault(:ok)
     expect send(searcher(32).drain()) == "OK t\n"
     keep_heard(searchers([31, 33]), 6s)
     restart(:power_failure)
-    expect offered() == "STALE 31 33"
+    expect summary(find()) == "STALE t 2: 31 33"
   })
 }
 
@@ -867,7 +862,7 @@ test "downtimes don't add up, however short the runs between them" {
       start_after(50m)
     }
 
-    expect find("web-1") == "STALE t 5\n{five}"
+    expect find() == "STALE t 5\n{five}"
   })
 }
 
@@ -879,7 +874,7 @@ test "setting the clock while the directory runs doesn't count toward its downti
     wait(5s)
     stop(:sigkill)
     start_after(downtime)
-    expect find("web-1") == if downtime < 1h { "STALE t 5\n{five}" } else { "STALE t 0\n" }
+    expect find() == if downtime < 1h { "STALE t 5\n{five}" } else { "STALE t 0\n" }
   })
 }
 
@@ -893,7 +888,7 @@ test "a start that can't listen counts as downtime" {
 
     squatter.signal(:kill)
     start_after(20m)
-    expect offered() == "STALE"
+    expect find() == "STALE t 0\n"
   })
 }
 
@@ -1090,7 +1085,7 @@ test "other senders are forbidden an operator's requests, before any other refus
     expect send(searcher(2).drain()) == "OK t\n"
     expect send("UP t") == "ERR t malformed\n"
     expect stored_rows("zones").is_empty()
-    expect offered() == "STALE 1"
+    expect summary(find()) == "STALE t 1: 1"
   })
 }
 
@@ -1114,15 +1109,15 @@ test "an operator can believe one service's silence, and the usual rules then en
     expect send("GONE t batch {now() - 10_000}") == "ERR t clock\n"
     expect send("GONE t batch {now()}") == "OK t 30\n"
     expect send("GONE t batch {now()}") == "OK t 0\n"
-    expect send("FIND t search web-1 north 100").starts_with("STALE t 3\n")
+    expect find(zone: "north").starts_with("STALE t 3\n")
 
     keep_heard(survivors, 7s)
     expect send("SERVICES t") == "FRESH t 2 end\nmail 1 0\nsearch 6 0\n"
-    reply = send("FIND t search web-1 north 100")
+    reply = find(zone: "north")
     expect reply.starts_with("FRESH t 5\n") and not reply.contains("north")
 
     announce(batch[..1])
-    expect send("FIND t batch web-1 east 100") == "FRESH t 1\n10.0.2.1:80 east 100\n"
+    expect find("batch") == "FRESH t 1\n10.0.2.1:80 east 100\n"
   })
 }
 
@@ -1133,8 +1128,8 @@ test "instances that an operator has dropped stay dropped after a restart" {
     expect send("GONE t search {now()}") == "OK t 9\n"
     if how is not :sigterm { wait(5s) }
     restart(how)
-    expect offered() == "STALE"
-    expect send("FIND t mail web-1 east 1") == "STALE t 1\n10.0.1.1:25 east 10\n"
+    expect find() == "STALE t 0\n"
+    expect find("mail", enough: 1) == "STALE t 1\n10.0.1.1:25 east 10\n"
   })
 }
 
@@ -1149,7 +1144,7 @@ test "a silence is believed at once during a disk fault, and saved afterward" {
     set_disk_fault(:ok)
     wait(5s)
     restart(:power_failure)
-    expect offered() == "STALE"
+    expect find() == "STALE t 0\n"
   })
 }
 
@@ -1174,13 +1169,6 @@ test "an operator sees each listed instance, offered or not, and how long it has
     wait(12.9s)
     expect send("LIST t mail") == "STALE t 1 end\n10.0.1.1:25 1700000000000 east 0 12\n"
   })
-}
-
-// Returns a reply's heading, and the last byte of each address.
-fn summary(reply: Str) -> Text {
-  lines = reply.lines()
-  hosts = lines[1..].map(line => line.cut(':').0.cut_last('.').1 else panic("not an address"))
-  "{lines[0]}: {hosts.join(" ")}"
 }
 
 test "a page has as many instances as fit, and the next begins past any spelling of its last" {
@@ -1219,19 +1207,19 @@ test "paging shows each instance that stays exactly once, while others come and 
 
 // ## Closing a zone
 
-fn lookup(zone: Str = "east") -> Text { summary(send("FIND t search web-1 {zone} 100")) }
-
 test "lookups avoid closed zones, unless their service has nothing elsewhere" {
   with_zoned_fleet(t => {
-    expect lookup() == "FRESH t 3: 1 2 3" and lookup("west") == "FRESH t 3: 6 4 5"
+    expect summary(find()) == "FRESH t 3: 1 2 3"
+    expect summary(find(zone: "west")) == "FRESH t 3: 6 4 5"
     expect send("CLOSE t east {t}") == "OK t\n"
-    expect lookup() == "FRESH t 5: 6 4 8 7 9" and lookup("west") == "FRESH t 3: 6 4 5"
-    expect send("FIND t mail web-1 west 1") == "FRESH t 1\n10.0.1.1:25 east 10\n"
+    expect summary(find()) == "FRESH t 5: 6 4 8 7 9"
+    expect summary(find(zone: "west")) == "FRESH t 3: 6 4 5"
+    expect find("mail", zone: "west", enough: 1) == "FRESH t 1\n10.0.1.1:25 east 10\n"
 
     expect send("CLOSE t west {t}") == "OK t\n"
-    expect lookup() == "FRESH t 3: 8 7 9"
+    expect summary(find()) == "FRESH t 3: 8 7 9"
     expect send("CLOSE t north {t}") == "OK t\n"
-    expect lookup() == "FRESH t 3: 1 2 3"
+    expect summary(find()) == "FRESH t 3: 1 2 3"
   })
 }
 
@@ -1273,14 +1261,14 @@ test "a closing outlasts a crash, and a discarded list" {
   with_zoned_fleet(t => {
     expect send("CLOSE t east {t}") == "OK t\n"
     restart(how)
-    expect lookup() == "STALE t 5: 6 4 8 7 9"
+    expect summary(find()) == "STALE t 5: 6 4 8 7 9"
 
     stop(:sigterm)
     start_after(70m)
     expect send("SERVICES t") == "STALE t 0 end\n"
     expect send("ZONES t") == "STALE t 1 end\neast {t}\n"
     keep_heard(zoned_fleet, 8s)
-    expect lookup() == "FRESH t 5: 6 4 8 7 9"
+    expect summary(find()) == "FRESH t 5: 6 4 8 7 9"
   })
 }
 
@@ -1289,11 +1277,11 @@ test "instances still come and go in a closed zone" {
     expect send("CLOSE t east {t}") == "OK t\n"
     expect send(zoned_searcher(1).drain()) == "OK t\n"
     keep_heard([mailer] + zoned_fleet[3..] + [zoned_searcher(10)], 12s)
-    expect lookup() == "FRESH t 5: 6 4 8 7 9"
+    expect summary(find()) == "FRESH t 5: 6 4 8 7 9"
     expect summary(send("LIST t search")) == "FRESH t 8 end: 10 3 4 5 6 7 8 9"
 
     expect send("OPEN t east {t + 1}") == "OK t\n"
-    expect lookup() == "FRESH t 2: 10 3"
+    expect summary(find()) == "FRESH t 2: 10 3"
   })
 }
 
@@ -1303,12 +1291,12 @@ test "a closing that can't be saved takes effect, isn't confirmed, and is saved 
   with_zoned_fleet(t => {
     set_disk_fault(fault)
     for _ in 0..2 { expect send("CLOSE t east {t}") == "ERR t unsaved\n" }
-    expect lookup() == "FRESH t 5: 6 4 8 7 9"
+    expect summary(find()) == "FRESH t 5: 6 4 8 7 9"
 
     set_disk_fault(:ok)
     if is_repeated { expect send("CLOSE t east {t}") == "OK t\n" } else { wait(3s) }
     restart(:power_failure)
-    expect lookup() == "STALE t 5: 6 4 8 7 9"
+    expect summary(find()) == "STALE t 5: 6 4 8 7 9"
   })
 }
 
@@ -1317,7 +1305,7 @@ test "on a slow disk a closing takes effect at once, and neither it nor a repeat
     announce(zoned_fleet)
     set_disk_fault(:slow(5s))
     for client in ["first", "repeat"] { expect send("CLOSE t east {t}", client) == "" }
-    expect lookup() == "FRESH t 5: 6 4 8 7 9"
+    expect summary(find()) == "FRESH t 5: 6 4 8 7 9"
 
     set_disk_fault(:ok)
     wait(10s)
@@ -1370,59 +1358,57 @@ fn with_search_and_batch(scenario: fn(Int)) {
   })
 }
 
-fn found(fields: Str) -> Text { summary(send("FIND t {fields}")) }
-
 test "a caller gets as many instances as it asks for, or five if it doesn't say" {
   with_search_and_batch(_ => {
-    expect found("batch web-1 east 100") == "FRESH t 5: 23 1 22 5 16"
-    expect send("FIND t batch web-1 east 100 5") == send("FIND t batch web-1 east 100")
-    expect found("batch web-1 east 100 2") == "FRESH t 2: 23 1"
-    expect found("batch web-1 east 100 16")
+    expect summary(find("batch")) == "FRESH t 5: 23 1 22 5 16"
+    expect find("batch", places: 5) == find("batch")
+    expect summary(find("batch", places: 2)) == "FRESH t 2: 23 1"
+    expect summary(find("batch", places: 16))
       == "FRESH t 16: 23 1 22 5 16 13 6 9 4 25 26 7 12 28 27 29"
   })
 }
 
 test "more places don't make a zone low, and a caller gets what there is" {
   with_search_and_batch(_ => {
-    expect found("search web-1 east 100 8") == "FRESH t 3: 1 2 3"
-    expect found("search web-1 south 100 16") == "FRESH t 9: 6 4 8 7 1 9 2 5 3"
-    expect send("FIND t nothing web-1 east 1 16") == "FRESH t 0\n"
+    expect summary(find(places: 8)) == "FRESH t 3: 1 2 3"
+    expect summary(find(zone: "south", places: 16)) == "FRESH t 9: 6 4 8 7 1 9 2 5 3"
+    expect find("nothing", enough: 1, places: 16) == "FRESH t 0\n"
   })
 }
 
 test "a low zone spills the missing share of the caller's places" {
   with_search_and_batch(_ => {
-    expect found("search web-1 east 400 4") == "FRESH t 4: 1 2 3 6"
-    expect found("search web-1 east 400 9") == "FRESH t 6: 1 2 3 6 4 8"
-    expect found("search web-1 east 600 4") == "FRESH t 4: 1 2 6 4"
-    expect found("search web-1 east 600 8") == "FRESH t 7: 1 2 3 6 4 8 7"
+    expect summary(find(enough: 400, places: 4)) == "FRESH t 4: 1 2 3 6"
+    expect summary(find(enough: 400, places: 9)) == "FRESH t 6: 1 2 3 6 4 8"
+    expect summary(find(enough: 600, places: 4)) == "FRESH t 4: 1 2 6 4"
+    expect summary(find(enough: 600, places: 8)) == "FRESH t 7: 1 2 3 6 4 8 7"
   })
 }
 
 test "a nearby instance keeps one place, however few there are" {
   with_search_and_batch(_ => {
-    expect found("search web-1 east 1000000 2") == "FRESH t 2: 1 6"
-    expect found("search web-1 east 1000000 4") == "FRESH t 4: 1 6 4 8"
+    expect summary(find(enough: 1_000_000, places: 2)) == "FRESH t 2: 1 6"
+    expect summary(find(enough: 1_000_000, places: 4)) == "FRESH t 4: 1 6 4 8"
   })
 }
 
 test "a closed zone gets none of the places, unless the service has nothing elsewhere" {
   with_search_and_batch(t => {
     expect send("CLOSE t east {t}") == "OK t\n"
-    expect found("search web-1 east 100 3") == "FRESH t 3: 6 4 8"
-    expect found("search web-1 east 100 16") == "FRESH t 6: 6 4 8 7 9 5"
-    expect found("batch web-1 east 100 2") == "FRESH t 2: 23 1"
+    expect summary(find(places: 3)) == "FRESH t 3: 6 4 8"
+    expect summary(find(places: 16)) == "FRESH t 6: 6 4 8 7 9 5"
+    expect summary(find("batch", places: 2)) == "FRESH t 2: 23 1"
   })
 }
 
 test "a larger subset only loses the instance that drains, and outlasts a restart" {
   with_search_and_batch(_ => {
-    expect found("batch web-1 east 100 12") == "FRESH t 12: 23 1 22 5 16 13 6 9 4 25 26 7"
+    expect summary(find("batch", places: 12)) == "FRESH t 12: 23 1 22 5 16 13 6 9 4 25 26 7"
     expect send(batcher(6).drain()) == "OK t\n"
-    expect found("batch web-1 east 100 12") == "FRESH t 12: 23 1 22 5 16 13 9 4 25 26 7 12"
+    expect summary(find("batch", places: 12)) == "FRESH t 12: 23 1 22 5 16 13 9 4 25 26 7 12"
 
     restart(each(Stop.all))
-    expect found("batch web-1 east 100 12") == "STALE t 12: 23 1 22 5 16 13 9 4 25 26 7 12"
+    expect summary(find("batch", places: 12)) == "STALE t 12: 23 1 22 5 16 13 9 4 25 26 7 12"
   })
 }
 
@@ -1480,10 +1466,10 @@ test "a crashed instance whose clock was ahead only keeps its successor out for 
         == if second <= 9 { "ERR t outdated\n" } else { "OK t\n" }
 
       wait_until(t + 1000 * (second + 1))
-      if second == 11 { expect find("web-1") == "STALE t 1\n10.0.0.1:80 west 50\n" }
+      if second == 11 { expect find() == "STALE t 1\n10.0.0.1:80 west 50\n" }
     }
 
-    expect find("web-1") == "FRESH t 1\n10.0.0.1:80 west 50\n"
+    expect find() == "FRESH t 1\n10.0.0.1:80 west 50\n"
     restart(each(Stop.all))
     expect send("LIST t search") == "STALE t 1 end\n10.0.0.1:80 {t + 1000} west 50 0\n"
   })
@@ -1501,7 +1487,7 @@ test "one that drained keeps it out for as long as the drain is remembered" {
     }
 
     wait_until(t + 20_000)
-    expect find("web-1") == "STALE t 0\n"
+    expect find() == "STALE t 0\n"
   })
 }
 
@@ -1520,8 +1506,8 @@ test "only a heartbeat that has just been sent takes a silent instance's place" 
       expect send(earlier.heartbeat(sent: now() + skew)) == "ERR t outdated\n"
     }
 
-    expect find("web-1") == "STALE t 0\n"
+    expect find() == "STALE t 0\n"
     expect send(earlier.heartbeat(sent: now() - 4000)) == "OK t\n"
-    expect find("web-1") == "STALE t 1\n10.0.0.1:80 west 50\n"
+    expect find() == "STALE t 1\n10.0.0.1:80 west 50\n"
   })
 }

@@ -90,6 +90,28 @@ pub fn batcher(host: Int) -> Member {
 // Thirty instances of batch, all in east.
 pub const batch: List<Member> = List.filled_by(30, i => batcher(i + 1))
 
+// ## Lookups
+
+// Sends a FIND, and returns the reply.
+pub fn find(
+  service: Str = "search",
+  caller: Str = "web-1",
+  zone: Str = "east",
+  enough: Int = 100,
+  places: Int? = none,
+) -> Text {
+  last_field = if places is some(count) { " {count}" } else { "" }
+  send("FIND t {service} {caller} {zone} {enough}{last_field}")
+}
+
+// Shortens the reply to a FIND or a LIST to its heading and its hosts, in the reply's order. So
+// "FRESH t 2: 4 1" has 10.0.0.4 and then 10.0.0.1.
+pub fn summary(reply: Str) -> Text {
+  lines = reply.lines()
+  hosts = lines[1..].map(line => line.cut(':').0.cut_last('.').1 else panic("not an address"))
+  "{lines[0]}: {hosts.join(" ")}"
+}
+
 // ## Restarts
 
 pub type Stop = sigterm | sigkill | power_failure
