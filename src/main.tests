@@ -211,7 +211,7 @@ test "an outage isn't believed just because an earlier loss has lasted ten minut
   })
 }
 
-test "instances that crash one at a time don't keep a doubt going" {
+test "instances that crash one at a time don't keep the list stale past the ten minutes" {
   with_server(() => {
     keep_heard(searchers([1, 2, 3, 4, 5, 6, 7]), 2s)
     for minute in 0..12 {
@@ -681,7 +681,7 @@ test "an instance that came and went while saves were failing isn't restored" {
   })
 }
 
-test "a stop saves what a disk fault has held back" {
+test "SIGTERM saves the changes that a disk fault has held back" {
   with_server(() => {
     keep_heard(searchers([1, 2]), 2s)
     set_disk_fault(:error)
@@ -829,7 +829,7 @@ test "the list is discarded after an hour's downtime, and the drains are kept" {
   })
 }
 
-test "a discarded list doesn't come back with the clock" {
+test "a discarded list doesn't come back when the clock is set back" {
   with_fleet(_ => {
     stop(:sigkill)
     start_after(70m)
@@ -855,7 +855,7 @@ test "a discarded list doesn't come back if the disk was failing at the start" {
   })
 }
 
-test "downtimes don't add up, however short the runs between them" {
+test "short downtimes don't add up to a list that's too old, however brief the runs between them" {
   with_fleet(five => {
     for _ in 0..3 {
       stop(:power_failure)
@@ -878,7 +878,7 @@ test "setting the clock while the directory runs doesn't count toward its downti
   })
 }
 
-test "a start that can't listen counts as downtime" {
+test "a start that can't listen doesn't stop the list from getting too old" {
   with_fleet(_ => {
     stop(:sigkill)
     move_clock(50m)
@@ -937,7 +937,7 @@ test "a drain that there's no room to queue for the disk takes effect, and isn't
   })
 }
 
-test "more listed instances than that can drain at once, and each drain is confirmed" {
+test "over 10,000 listed instances can wait for the disk at once, and each drain is confirmed" {
   with_new_server(() => {
     // These come too slowly to be renewed, but a mass silence keeps most of them listed.
     udp_connect_to("many", 8090)
@@ -994,7 +994,7 @@ test "an option that's given twice exits with 2, is named, and leaves the disk a
   })
 }
 
-test "one option can name several networks" {
+test "one --allow can name several networks" {
   with_new_server(options: ["--allow", "127.0.0.0/8,10.0.0.0/8"], () => {
     expect find() == "STALE t 0\n"
   })
@@ -1074,7 +1074,7 @@ fn operator_requests() -> List<Text> {
   ]
 }
 
-test "other senders are forbidden an operator's requests, before any other refusal" {
+test "a sender who isn't an operator is forbidden their requests, before any other refusal" {
   with_new_server(options: ["--operators", "10.9.0.0/16"], () => {
     keep_heard(searchers([1, 2]), 2s)
     expect send(searcher(3, zone: "west").heartbeat()) == "OK t\n"
@@ -1133,7 +1133,7 @@ test "instances that an operator has dropped stay dropped after a restart" {
   })
 }
 
-test "a silence is believed at once during a disk fault, and saved afterward" {
+test "a GONE takes effect at once during a disk fault, and is saved afterward" {
   fault: DiskFault = each(:slow(3s), :full, :error)
   with_zoned_fleet(_ => {
     wait(10s)
@@ -1368,7 +1368,7 @@ test "a caller gets as many instances as it asks for, or five if it doesn't say"
   })
 }
 
-test "more places don't make a zone low, and a caller gets what there is" {
+test "asking for more places doesn't make a zone low, and a caller gets what there is" {
   with_search_and_batch(_ => {
     expect summary(find(places: 8)) == "FRESH t 3: 1 2 3"
     expect summary(find(zone: "south", places: 16)) == "FRESH t 9: 6 4 8 7 1 9 2 5 3"
@@ -1385,7 +1385,7 @@ test "a low zone spills the missing share of the caller's places" {
   })
 }
 
-test "a nearby instance keeps one place, however few there are" {
+test "a nearby instance keeps one place, however few the caller asks for" {
   with_search_and_batch(_ => {
     expect summary(find(enough: 1_000_000, places: 2)) == "FRESH t 2: 1 6"
     expect summary(find(enough: 1_000_000, places: 4)) == "FRESH t 4: 1 6 4 8"
@@ -1401,7 +1401,7 @@ test "a closed zone gets none of the places, unless the service has nothing else
   })
 }
 
-test "a larger subset only loses the instance that drains, and outlasts a restart" {
+test "a subset of twelve only loses the instance that drains, and outlasts a restart" {
   with_search_and_batch(_ => {
     expect summary(find("batch", places: 12)) == "FRESH t 12: 23 1 22 5 16 13 6 9 4 25 26 7"
     expect send(batcher(6).drain()) == "OK t\n"
@@ -1412,7 +1412,7 @@ test "a larger subset only loses the instance that drains, and outlasts a restar
   })
 }
 
-test "places that aren't from 2 to 16, or a further field, are malformed" {
+test "a FIND is malformed if its places aren't from 2 to 16, or it has a further field" {
   with_search_and_batch(_ => {
     for places in ["0", "1", "17", "-2", "many", "8 8", "+8", "8.0", "99999999999999999999"] {
       expect send("FIND t batch web-1 east 100 {places}") == "ERR t malformed\n"
@@ -1475,7 +1475,7 @@ test "a crashed instance whose clock was ahead only keeps its successor out for 
   })
 }
 
-test "one that drained keeps it out for as long as the drain is remembered" {
+test "a drained instance whose clock was ahead keeps its successor out for more than 10 seconds" {
   with_new_server(() => {
     t = now()
     ahead = searcher(1, started: t + 120_000)
