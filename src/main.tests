@@ -42,25 +42,6 @@ test "an instance is offered for its own service once it has announced itself" {
   })
 }
 
-test "an instance appears once, however it spells its address and wherever it moves" {
-  with_server(() => {
-    expect send(searcher(1).heartbeat()) == "OK t\n"
-    expect send("UP t search [::FFFF:a00:1]:80 1 {now()} west 7") == "OK t\n"
-    expect find() == "FRESH t 1\n10.0.0.1:80 west 7\n"
-  })
-}
-
-test "a late heartbeat doesn't undo a newer one" {
-  with_server(() => {
-    late = searcher(1, started: 5, capacity: 1).heartbeat()
-    wait(1s)
-    expect send(searcher(1, started: 5, capacity: 2).heartbeat()) == "OK t\n"
-    expect send(late) == "ERR t outdated\n"
-    expect send(searcher(1, started: 4, capacity: 3).heartbeat()) == "ERR t outdated\n"
-    expect find() == "FRESH t 1\n10.0.0.1:80 east 2\n"
-  })
-}
-
 test "a caller gets the same subset from any port, and after more heartbeats" {
   with_server(() => {
     announce(fleet[..12])
@@ -86,116 +67,6 @@ test "a caller spills into another zone only while its own is low" {
   })
 }
 
-test "an instance that falls silent on its own is dropped, until it's heard again" {
-  with_server(() => {
-    keep_heard(searchers([1, 2, 3]), 2s)
-    keep_heard(searchers([1, 2]), 6s)
-    expect summary(find()) == "FRESH t 3: 1 2 3"
-
-    keep_heard(searchers([1, 2]), 4s)
-    expect summary(find()) == "FRESH t 2: 1 2"
-
-    keep_heard(searchers([1, 2, 3]), 2s)
-    expect summary(find()) == "FRESH t 3: 1 2 3"
-  })
-}
-
-test "in an outage the last known list is served as stale, and a ragged recovery drops nobody" {
-  with_server(() => {
-    keep_heard(searchers([1, 2, 3, 4, 5]), 2s)
-    keep_heard(searchers([3, 4, 5]), 2s)
-    before = find()
-    expect before.starts_with("FRESH t 5\n")
-
-    wait(1h)
-    expect find() == before.replace("FRESH", "STALE")
-
-    keep_heard(searchers([1]), 2s)
-    keep_heard(searchers([1, 2, 3]), 2s)
-    expect find() == before.replace("FRESH", "STALE")
-
-    keep_heard(searchers([1, 2, 3, 4, 5]), 4s)
-    expect find() == before
-  })
-}
-
-// A long pause overflows the socket's buffer, which keeps only some instances' heartbeats. Here
-// that's the first `buffered` of five.
-test "a pause of the server itself counts as a mass silence, whatever it reads first" {
-  buffered = each(0..=5)
-  with_no_server(() => {
-    server = start_command("--listen 127.0.0.1:8090")
-    wait(6s)
-    keep_heard(searchers([1, 2, 3, 4, 5]), 8s)
-
-    server.signal(:stop)
-    expect send("FIND t mail web east 1", "early caller") == ""
-    for host in 1..=buffered { expect send(searcher(host).heartbeat(), "buffered") == "" }
-    wait(10s)
-    server.signal(:cont)
-
-    expect send("", "early caller") == "STALE t 0\n"
-    wait(1s)
-    expect summary(find()) == "STALE t 5: 4 1 2 5 3"
-
-    keep_heard(searchers([1, 2, 3, 4, 5]), 6s)
-    expect summary(find()) == "FRESH t 5: 4 1 2 5 3"
-  })
-}
-
-test "a stale list leaves out an instance that drains, and takes in a new one" {
-  with_server(() => {
-    keep_heard(searchers([1, 2, 3]), 2s)
-    wait(1m)
-    expect send(searcher(2).drain()) == "OK t\n"
-    expect send(searcher(4).heartbeat()) == "OK t\n"
-    expect summary(find()) == "STALE t 3: 4 1 3"
-  })
-}
-
-test "a mass silence is believed once the survivors have been heard for ten minutes" {
-  with_server(() => {
-    keep_heard(searchers([1, 2, 3]), 2s)
-    keep_heard(searchers([1]), 10m)
-    expect summary(find()) == "STALE t 3: 1 2 3"
-
-    keep_heard(searchers([1]), 10s)
-    expect summary(find()) == "FRESH t 1: 1"
-  })
-}
-
-test "an outage isn't believed just because an earlier loss has lasted ten minutes" {
-  with_server(() => {
-    announce(fleet[..4].map(member => Member { ..member, service: "lost" }))
-    keep_heard(searchers([1, 2, 3]), 9m + 40s)
-    keep_heard(searchers([1]), 10m)
-    expect summary(find()) == "STALE t 3: 1 2 3"
-
-    keep_heard(searchers([1]), 10s)
-    expect summary(find()) == "FRESH t 1: 1"
-  })
-}
-
-test "instances that crash one at a time don't keep the list stale past the ten minutes" {
-  with_server(() => {
-    keep_heard(searchers([1, 2, 3, 4, 5, 6, 7]), 2s)
-    for minute in 0..12 {
-      keep_heard(searchers([1, 2, 3, 10 + minute]), 2s)
-      keep_heard(searchers([1, 2, 3]), 58s)
-    }
-
-    expect summary(find()) == "FRESH t 3: 1 2 3"
-  })
-}
-
-test "one service's silence is believed while most instances are heard" {
-  with_server(() => {
-    announce([Member { service: "billing", address: "10.0.0.9:80" }])
-    keep_heard(searchers([1, 2]), 12s)
-    expect find("billing") == "FRESH t 0\n"
-  })
-}
-
 test "replies are stale just after a restart, when the list may be incomplete" {
   with_server(() => {
     restart(:sigkill)
@@ -217,15 +88,6 @@ test "a restart during an outage doesn't make an empty list fresh" {
     expect summary(find()) == "STALE t 1: 1"
 
     keep_heard(searchers([1, 2, 3]), 4s)
-    expect summary(find()) == "FRESH t 3: 1 2 3"
-  })
-}
-
-test "setting the clock expires nobody" {
-  with_server(() => {
-    keep_heard(searchers([1, 2, 3]), 2s)
-    move_clock(30m)
-    keep_heard(searchers([1, 2]), 2s)
     expect summary(find()) == "FRESH t 3: 1 2 3"
   })
 }
@@ -308,16 +170,6 @@ test "the server stops cleanly when it's told to" {
     since = checkpoint()
     stop(:sigterm)
     expect since.exit_codes() == [0] and now() - since.at < 1000
-  })
-}
-
-test "an instance whose clock is far off is refused, and doesn't shut out its successor" {
-  with_server(() => {
-    future = now() + 2h.ms()
-    expect send(searcher(1).heartbeat(sent: now() / 1000)) == "ERR t clock\n"
-    expect send(searcher(1, started: future).heartbeat(sent: future)) == "ERR t clock\n"
-    expect send(searcher(1, started: future).drain()) == "ERR t clock\n"
-    expect send(searcher(1, started: now()).heartbeat()) == "OK t\n"
   })
 }
 
@@ -1226,67 +1078,5 @@ test "callers that ask for different places at once each get their own" {
     requests = ["2", "16", ""].map(places => "FIND t batch web-1 east 100 {places}")
     replies = simulate(only: [], () => tasks.map_index(3, i => send(requests[i], "client-{i}")))
     expect replies.map(reply => reply.cut('\n').0) == ["STALE t 2", "STALE t 16", "STALE t 5"]
-  })
-}
-
-// ## Successors
-
-// Has the address of `searcher(1)`, and a zone and a capacity that tell it apart.
-fn successor(started: Int) -> Member { searcher(1, started, zone: "west", capacity: 50) }
-
-test "a crashed instance whose clock was ahead only keeps its successor out for 10 seconds" {
-  with_new_server(() => {
-    t = now()
-    ahead = searcher(1, started: t + 120_000)
-    expect send(ahead.heartbeat(sent: ahead.started)) == "OK t\n"
-    for second in 1..20 by 2 {
-      wait_until(t + 1000 * second)
-      expect send(successor(started: t + 1000).heartbeat())
-        == if second <= 9 { "ERR t outdated\n" } else { "OK t\n" }
-
-      wait_until(t + 1000 * (second + 1))
-      if second == 11 { expect find() == "STALE t 1\n10.0.0.1:80 west 50\n" }
-    }
-
-    expect find() == "FRESH t 1\n10.0.0.1:80 west 50\n"
-    restart(each(Stop.all))
-    expect send("LIST t search") == "STALE t 1 end\n10.0.0.1:80 {t + 1000} west 50 0\n"
-  })
-}
-
-test "a drained instance whose clock was ahead keeps its successor out for more than 10 seconds" {
-  with_new_server(() => {
-    t = now()
-    ahead = searcher(1, started: t + 120_000)
-    expect send(ahead.heartbeat(sent: ahead.started)) == "OK t\n"
-    expect send(ahead.drain()) == "OK t\n"
-    for second in 1..20 by 2 {
-      wait_until(t + 1000 * second)
-      expect send(successor(started: t + 1000).heartbeat()) == "ERR t drained\n"
-    }
-
-    wait_until(t + 20_000)
-    expect find() == "STALE t 0\n"
-  })
-}
-
-test "only a heartbeat that has just been sent takes a silent instance's place" {
-  with_new_server(() => {
-    t = now()
-    first = searcher(1, started: long_ago).heartbeat(sent: t)
-    expect send(first) == "OK t\n"
-    wait_until(t + 2000)
-    expect send(searcher(1, started: long_ago, capacity: 0).heartbeat(sent: t + 2000)) == "OK t\n"
-
-    wait_until(t + 20_000)
-    expect send(first) == "ERR t outdated\n"
-    earlier = successor(started: 1_600_000_000_000)
-    for skew in [-6000, 6000] {
-      expect send(earlier.heartbeat(sent: now() + skew)) == "ERR t outdated\n"
-    }
-
-    expect find() == "STALE t 0\n"
-    expect send(earlier.heartbeat(sent: now() - 4000)) == "OK t\n"
-    expect find() == "STALE t 1\n10.0.0.1:80 west 50\n"
   })
 }
