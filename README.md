@@ -29,7 +29,8 @@ default that's this machine. `--data` is the folder where the list, the drains a
 Each option can only be given once, so separate several networks with commas.
 
 ## The protocol
-A request is one datagram of words, and so is its reply. Repeat a request that gets no reply.
+A request is one datagram of words, and so is its reply. Spaces or tabs separate the words, the command
+is in capitals, and a number may have leading zeros. Repeat a request that gets no reply.
 
 | Request | Reply |
 |-|-|

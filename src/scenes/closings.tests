@@ -46,6 +46,18 @@ test "a zone's latest order wins, and 1,000 zones are remembered" {
   })
 }
 
+test "an OPEN from the future blocks an earlier CLOSE, and ZONES doesn't show its date" {
+  with_new_server(() => {
+    future = now() + 3_000_000
+    expect send("OPEN t east {future}") == "OK t\n"
+    expect send("CLOSE t east {now()}") == "ERR t outdated\n"
+    expect send("ZONES t") == "STALE t 0 end\n"
+
+    expect send("CLOSE t east {future}") == "OK t\n"
+    expect send("ZONES t") == "STALE t 1 end\neast {future}\n"
+  })
+}
+
 test "an operator sees the closed zones, and not the opened ones" {
   with_zoned_fleet(t => {
     expect send("ZONES t") == "FRESH t 0 end\n"

@@ -4,7 +4,10 @@ import server/scenarios {
   DiskFault, move_clock, set_disk_fault, start, stored_rows, udp_connect_to, wait, write_bytes,
 }
 import ../main { with_new_server, with_server }
-import ./helpers { find, keep_heard, now, restart, searcher, searchers, send, stop, summary }
+import ./helpers {
+  Member, announce, find, keep_heard, now, restart, searcher, searchers, send, stop, summary,
+  wait_until,
+}
 
 with scenarios
 
@@ -30,6 +33,23 @@ test "a new instance can take a drained address, and its predecessor can't distu
     expect send(searcher(1, started: 2).drain()) == "OK t\n"
     expect send(searcher(1, started: 1).drain()) == "OK t\n"
     expect send(searcher(1, started: 2).heartbeat()) == "ERR t drained\n"
+  })
+}
+
+test "a drain is for one service, and a stale list that drains have emptied stays stale" {
+  with_new_server(() => {
+    t = now()
+    search = searcher(1, started: t)
+    mail = Member { ..search, service: "mail" }
+    announce([search, mail])
+    expect send(search.drain()) == "OK t\n"
+    expect find() == "STALE t 0\n"
+    expect find("mail") == "STALE t 1\n10.0.0.1:80 east 100\n"
+
+    wait_until(t + 12_000)
+    expect send(mail.drain()) == "OK t\n"
+    wait_until(t + 30_000)
+    expect send("SERVICES t") == "STALE t 0 end\n"
   })
 }
 

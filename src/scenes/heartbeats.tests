@@ -59,6 +59,22 @@ test "a crashed instance whose clock was ahead only keeps its successor out for 
   })
 }
 
+test "a restart starts a crashed predecessor's 10 seconds of silence again" {
+  with_new_server(() => {
+    t = now()
+    ahead = searcher(1, started: t + 120_000)
+    expect send(ahead.heartbeat(sent: ahead.started)) == "OK t\n"
+    wait_until(t + 12_000)
+    restart(:sigterm)
+
+    restarted = now()
+    wait_until(restarted + 8000)
+    expect send(successor(started: t).heartbeat()) == "ERR t outdated\n"
+    wait_until(restarted + 12_000)
+    expect send(successor(started: t).heartbeat()) == "OK t\n"
+  })
+}
+
 test "a drained instance whose clock was ahead keeps its successor out for more than 10 seconds" {
   with_new_server(() => {
     t = now()

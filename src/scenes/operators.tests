@@ -2,8 +2,8 @@
 import server/scenarios { DiskFault, set_disk_fault, wait }
 import ../main { with_new_server, with_zoned_fleet }
 import ./helpers {
-  Member, Stop, announce, batch, batcher, find, keep_heard, long_ago, mailer, now, restart, send,
-  summary, zoned_fleet,
+  Member, Stop, announce, batch, batcher, find, keep_heard, long_ago, mailer, now, restart,
+  searcher, send, summary, wait_until, zoned_fleet,
 }
 
 with scenarios
@@ -88,6 +88,20 @@ test "an operator can believe one service's silence, and the usual rules then en
 
     announce(batch[..1])
     expect find("batch") == "FRESH t 1\n10.0.2.1:80 east 100\n"
+  })
+}
+
+test "a GONE frees an address for a successor whose clock is too far off to take it over" {
+  with_new_server(() => {
+    t = now()
+    announce([searcher(1, started: t)])
+    wait_until(t + 12_000)
+    behind = searcher(1, started: t - 60_000, zone: "west", capacity: 50)
+    expect send(behind.heartbeat(sent: now() - 30_000)) == "ERR t outdated\n"
+
+    expect send("GONE t search {now()}") == "OK t 1\n"
+    expect send(behind.heartbeat(sent: now() - 30_000)) == "OK t\n"
+    expect find() == "STALE t 1\n10.0.0.1:80 west 50\n"
   })
 }
 

@@ -1,9 +1,35 @@
-// Which datagrams are refused or ignored, for what they say or for who sent them.
+// Which datagrams are read, and which are refused or ignored for what they say or who sent them.
 import server/scenarios { stored_rows, wait }
 import ../main { with_new_server, with_server }
-import ./helpers { find, keep_heard, latin1, now, searcher, searchers, send, summary }
+import ./helpers { announce, find, keep_heard, latin1, now, searcher, searchers, send, summary }
 
 with scenarios
+
+test "a request may have any spacing and leading zeros, in up to 508 bytes" {
+  with_new_server(() => {
+    t = now()
+    expect send("UP t search 10.0.0.1:80 {t} {t} east 0100") == "OK t\n"
+    expect send(" UP\tt  search 10.0.0.1:80 {t} {t} east 0100 ") == "OK t\n"
+
+    lookup = "FIND t search web-1 east 100"
+    for request in [lookup, "{lookup} 02", lookup.pad_end(508)] {
+      expect send(request) == "STALE t 1\n10.0.0.1:80 east 100\n"
+    }
+
+    expect send(lookup.pad_end(509)) == ""
+  })
+}
+
+test "case matters in a command, a service's name and a zone's name" {
+  with_new_server(() => {
+    t = now()
+    announce([searcher(1, started: t), searcher(2, started: t, zone: "East")])
+    expect send("find t search web-1 east 100") == ""
+    expect find("Search") == "STALE t 0\n"
+    expect send("CLOSE t East {t}") == "OK t\n"
+    expect find(zone: "East") == "STALE t 1\n10.0.0.1:80 east 100\n"
+  })
+}
 
 test "a malformed request is refused, and other datagrams get no reply" {
   with_server(() => {
