@@ -4,6 +4,11 @@
 must not panic
 
 import addr
+import net
+import ./protocol { Tag }
+
+// Where a reply goes.
+pub data Sender { peer: net.Peer, tag: Tag }
 
 // This machine, and the private networks.
 pub const default_networks = "127.0.0.0/8,::1/128,10.0.0.0/8,172.16.0.0/12,192.168.0.0/16,fc00::/7"

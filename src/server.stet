@@ -1,5 +1,6 @@
 // Receives datagrams and answers them. One task owns the Directory, so requests take effect one at
-// a time. A slow disk can block the store's whole core, so the socket has a core of its own.
+// a time. A slow disk can block the store's whole core, so the socket has a core of its own, and
+// save_loop.stet has what runs on the store's.
 //
 // A lookup in a large service costs far more than a heartbeat. So lookups wait in a line of their
 // own, and an overload drops them. If it filled the socket's buffer instead, drains would be lost,
@@ -10,71 +11,26 @@ import queue
 import tasks
 import server/config
 import ./backlog { Backlog, Change }
-import ./directory { Directory, Limits, Now }
+import ./directory { Directory, Now }
 import ./instance { Slot }
-import ./protocol { Command, Query, Reply, Tag }
+import ./protocol { Command, Query, Reply }
+import ./save_loop { ExtraDrains, Handover, Outcome, OutcomeQueue, SaveQueue, Tally, Unsaved }
 import ./saver { Inbox, Saver }
-import ./senders { Access }
+import ./senders { Access, Sender }
 import ./silence { Uptime }
 
 const review_interval = 1s
 const sweep_interval = 1m
-const save_interval = 1s
 
 // Under load, reading and answering lookups take turns of about the same length.
 const datagrams_per_turn = 256
 const lookup_turn = 1ms
 const max_waiting_lookups = 1000
 
-// These keep each change to the store small.
-const max_drains_per_save = 10_000
+// This keeps each change to the store small.
 const max_forgotten_per_sweep = 10_000
 
-// Every listed instance has room to wait for the disk at once. Other drains, such as repeats, are
-// extra, and could come in any number. A zone's order waits for the disk as an extra drain does.
-const max_extra_drains = 10_000
-const max_unsaved = Limits {}.instances + max_extra_drains
-
-// Where a reply goes.
-data Sender { peer: net.Peer, tag: Tag }
-
 data Lookup { query: Query, sender: Sender }
-
-// A drain that has taken effect, and who is waiting to hear that it's on disk. A zone's order has
-// no slot, since every save takes the orders.
-data Unsaved { slot: Slot?, sender: Sender, is_extra: Bool }
-
-// What to tell those who were waiting for one save.
-data Outcome { senders: List<Sender>, reply: Reply }
-
-// Drains go to the store's core by the first queue, and their outcomes come back by the second.
-locked port SaveQueue = queue.Queue<Unsaved> { handle }
-locked port OutcomeQueue = queue.Queue<Outcome> { handle }
-
-// How many of the drains in the SaveQueue are extra.
-locked port ExtraDrains = Tally { add, count }
-
-type Tally { total: Int = 0 }
-
-fn Tally.add(edit self, amount: Int) { @total += amount }
-
-fn Tally.count(self) -> Int { @total }
-
-// The Saver goes to the store's core once the socket is open. So a start that can't listen saves
-// nothing, and counts as downtime.
-locked port Handover = queue.Queue<Saver> { handle }
-
-fn save_queue(take request: queue.Request<Unsaved>) -> queue.Response<Unsaved> {
-  SaveQueue.handle(request)
-}
-
-fn outcome_queue(take request: queue.Request<Outcome>) -> queue.Response<Outcome> {
-  OutcomeQueue.handle(request)
-}
-
-fn handover(take request: queue.Request<Saver>) -> queue.Response<Saver> {
-  Handover.handle(request)
-}
 
 type Server {
   socket: read net.Socket,
@@ -89,65 +45,21 @@ type Server {
 // Returns once the process is told to stop, or fails if the socket does. Either way, it first saves
 // what has changed.
 pub fn serve(address: net.Address, access: Access) {
-  with SaveQueue = queue.Queue<Unsaved>.new(max_unsaved),
+  with SaveQueue = queue.Queue<Unsaved>.new(save_loop.max_unsaved),
       OutcomeQueue = queue.Queue<Outcome>.new(1),
       ExtraDrains = Tally {},
       Handover = queue.Queue<Saver>.new(1),
       Inbox = Backlog.new() {
     // The store is kept up on core 0, which is main's.
-    cores.each(2, core => if core == 0 { keep_saving() } else { start(address, access) })
+    cores.each(2, core => if core == 0 { save_loop.keep_saving() } else { start(address, access) })
   }
-}
-
-// Saves drains as they come, and any other changes once a second. A large backlog is saved a part
-// at a time, and drains get their turn between the parts.
-fn keep_saving() {
-  claim before save_drains(_, drains) {
-    last queue.pop_many<Unsaved>(_, _) returned :ok(batch) and drains == batch
-  }
-
-  :ok(resumed) = take queue.pop(handover) else return
-  var saver = resumed, next_save = Clock.monotonic() + save_interval
-  while not tasks.is_canceled() {
-    // With no time at all, this wouldn't even take the drains that are waiting.
-    time_left = max(next_save - Clock.monotonic(), 1ms)
-    match tasks.limit_waits(time_left, () => queue.pop_many(save_queue, max_drains_per_save)) {
-      :ok(batch) => save_drains(edit saver, batch)
-      :not_yet => {}
-      :done => break
-    }
-
-    now = Clock.monotonic()
-    if now >= next_save and not saver.save_some() { next_save = now + save_interval }
-  }
-
-  while saver.save_some() {}
-  queue.close(outcome_queue)
-}
-
-fn save_drains(edit saver: Saver, batch: [Unsaved]) {
-  // A drain is only confirmed if the latest save succeeded, and that save had its whole batch.
-  claim before report(_, reply) { reply is :unsaved or last Saver.save returned true }
-  claim before report(reported, _) { reported == batch }
-  claim before Saver.save(_, slots) { slots == batch.filter_map(unsaved => unsaved.slot) }
-
-  ExtraDrains.add(-batch.count(unsaved => unsaved.is_extra))
-  is_saved = saver.save(batch.filter_map(unsaved => unsaved.slot))
-  report(batch, if is_saved { :ok } else { :unsaved })
-}
-
-fn report(batch: [Unsaved], reply: Reply) {
-  claim before queue.put<Outcome>(_, outcome) { outcome.reply == reply }
-
-  senders = batch.map(unsaved => unsaved.sender)
-  _ = queue.put(outcome_queue, Outcome { senders, reply })
 }
 
 fn start(address: net.Address, access: Access) {
   socket = net.listen_udp(address.host, address.port)
   port = LocalPort.of_socket(socket) else panic("an open UDP socket has a port")
   (directory, resumed) = saver.resume()
-  _ = queue.put(handover, resumed)
+  _ = queue.put(save_loop.handover, resumed)
 
   Console.line("listening on {address.line_with_port(port)}")
   run_socket(socket, access, directory)
@@ -161,7 +73,7 @@ fn run_socket(socket: net.Socket, access: Access, take directory: Directory) {
     () => {
       was_canceled =
         tasks.cancel_when(() => server.answer_requests(), () => { _ = Signal.wait_for_term() })
-      queue.close(save_queue)
+      queue.close(save_loop.save_queue)
       was_canceled
     },
     () => send_outcomes(socket),
@@ -174,7 +86,7 @@ fn send_outcomes(socket: net.Socket) {
     last queue.pop<Outcome>(_) returned :ok(outcome) and reply == outcome.reply
   }
 
-  while queue.pop(outcome_queue) is :ok(outcome) {
+  while queue.pop(save_loop.outcome_queue) is :ok(outcome) {
     for sender in outcome.senders { send(socket, sender, outcome.reply) }
   }
 }
@@ -304,7 +216,7 @@ fn Server.handle(edit self, peer: net.Peer, datagram: [u8]) {
 fn Server.run(edit self, command: Command, sender: Sender) -> Reply? {
   // A drain or an order is in the Inbox before the Saver is asked for it, and so is a heartbeat's
   // news.
-  claim before queue_drain(unsaved) {
+  claim before save_loop.queue_drain(unsaved) {
     if unsaved.slot is some(drained) {
       Server.note_change(slot: drained) called
     } else {
@@ -337,7 +249,11 @@ fn Server.run(edit self, command: Command, sender: Sender) -> Reply? {
       is_extra = not @directory.is_listed(drain)
       @directory.drain(drain, now)
       @note_change(drain.slot, was_vacant)
-      if queue_drain(Unsaved { slot: drain.slot, sender, is_extra }) { none } else { :unsaved }
+      if save_loop.queue_drain(Unsaved { slot: drain.slot, sender, is_extra }) {
+        none
+      } else {
+        :unsaved
+      }
     }
     :query(query) => {
       if @lookups.size < max_waiting_lookups { @lookups.push_back(Lookup { query, sender }) }
@@ -348,7 +264,11 @@ fn Server.run(edit self, command: Command, sender: Sender) -> Reply? {
       now = @catch_up()
       @directory.steer(zone, order, now)
       @note_orders()
-      if queue_drain(Unsaved { slot: none, sender, is_extra: true }) { none } else { :unsaved }
+      if save_loop.queue_drain(Unsaved { slot: none, sender, is_extra: true }) {
+        none
+      } else {
+        :unsaved
+      }
     }
     :gone(service, sent) => {
       now = @catch_up()
@@ -358,16 +278,6 @@ fn Server.run(edit self, command: Command, sender: Sender) -> Reply? {
     }
     :malformed => :malformed
   }
-}
-
-// Returns false if too many drains are waiting already.
-fn queue_drain(unsaved: Unsaved) -> Bool {
-  if ExtraDrains.count() >= max_extra_drains or not queue.try_put(save_queue, unsaved) {
-    return false
-  }
-
-  if unsaved.is_extra { ExtraDrains.add(1) }
-  true
 }
 
 // A reply that can't be sent is like one that the network lost, and its sender will ask again.
