@@ -14,7 +14,7 @@ import ./backlog { Backlog, Change }
 import ./directory { Directory, Now }
 import ./instance { Slot }
 import ./protocol { Command, Query, Reply }
-import ./save_loop { ExtraDrains, Handover, Outcome, OutcomeQueue, SaveQueue, Tally, Unsaved }
+import ./save_loop { ExtraWaiters, Handover, Outcome, OutcomeQueue, Tally, Waiter, WaiterQueue }
 import ./saver { Inbox, Saver }
 import ./senders { Access, Sender }
 import ./silence { Uptime }
@@ -45,9 +45,9 @@ type Server {
 // Returns once the process is told to stop, or fails if the socket does. Either way, it first saves
 // what has changed.
 pub fn serve(address: net.Address, access: Access) {
-  with SaveQueue = queue.Queue<Unsaved>.new(save_loop.max_unsaved),
+  with WaiterQueue = queue.Queue<Waiter>.new(save_loop.max_waiters),
       OutcomeQueue = queue.Queue<Outcome>.new(1),
-      ExtraDrains = Tally {},
+      ExtraWaiters = Tally {},
       Handover = queue.Queue<Saver>.new(1),
       Inbox = Backlog.new() {
     // The store is kept up on core 0, which is main's.
@@ -73,7 +73,7 @@ fn run_socket(socket: net.Socket, access: Access, take directory: Directory) {
     () => {
       was_canceled =
         tasks.cancel_when(() => server.answer_requests(), () => { _ = Signal.wait_for_term() })
-      queue.close(save_loop.save_queue)
+      queue.close(save_loop.waiter_queue)
       was_canceled
     },
     () => send_outcomes(socket),
@@ -216,8 +216,8 @@ fn Server.handle(edit self, peer: net.Peer, datagram: [u8]) {
 fn Server.run(edit self, command: Command, sender: Sender) -> Reply? {
   // A drain or an order is in the Inbox before the Saver is asked for it, and so is a heartbeat's
   // news.
-  claim before save_loop.queue_drain(unsaved) {
-    if unsaved.slot is some(drained) {
+  claim before save_loop.add_waiter(waiter) {
+    if waiter.awaited is :drain(drained, _) {
       Server.note_change(slot: drained) called
     } else {
       Server.note_orders called
@@ -228,7 +228,7 @@ fn Server.run(edit self, command: Command, sender: Sender) -> Reply? {
     Server.note_change(slot: heartbeat.slot) called
   }
 
-  // Only `save_drains` confirms a drain or an order.
+  // Only the save loop confirms a drain or an order.
   claim if succeeds and command is :drain(_) | :steer(_, _) { result is none or result == :unsaved }
 
   // The directory is given the time up to which it has been reviewed.
@@ -246,14 +246,11 @@ fn Server.run(edit self, command: Command, sender: Sender) -> Reply? {
     :drain(drain) => {
       now = @catch_up()
       was_vacant = @directory.is_vacant(drain.slot)
-      is_extra = not @directory.is_listed(drain)
+      was_listed = @directory.is_listed(drain)
       @directory.drain(drain, now)
       @note_change(drain.slot, was_vacant)
-      if save_loop.queue_drain(Unsaved { slot: drain.slot, sender, is_extra }) {
-        none
-      } else {
-        :unsaved
-      }
+      waiter = Waiter { sender, awaited: :drain(drain.slot, was_listed) }
+      if save_loop.add_waiter(waiter) { none } else { :unsaved }
     }
     :query(query) => {
       if @lookups.size < max_waiting_lookups { @lookups.push_back(Lookup { query, sender }) }
@@ -264,11 +261,8 @@ fn Server.run(edit self, command: Command, sender: Sender) -> Reply? {
       now = @catch_up()
       @directory.steer(zone, order, now)
       @note_orders()
-      if save_loop.queue_drain(Unsaved { slot: none, sender, is_extra: true }) {
-        none
-      } else {
-        :unsaved
-      }
+      waiter = Waiter { sender, awaited: :order }
+      if save_loop.add_waiter(waiter) { none } else { :unsaved }
     }
     :gone(service, sent) => {
       now = @catch_up()
