@@ -14,6 +14,9 @@ import ./protocol
 pub const default_places = 5
 const max_places = 16
 
+// One packet holds this many of the longest lines.
+const lines_that_always_fit = 5
+
 const no_zones = Set<Zone>()
 
 type Count = Int where 0 <= it <= max_places
@@ -33,8 +36,8 @@ pub type Subset = List<Offer> where it.size <= max_places
 // An offer, and where one caller ranks it. A lower cost comes first.
 data Ranked { cost: u64, offer: Offer }
 
-// The instances that a caller ranks first, inside its zone and outside it. There are enough for its
-// places, and so for any fewer.
+// The instances that a caller ranks first, inside its zone (local) and outside it (remote). There
+// are enough for its places, and so for any fewer.
 data Ranking { local: List<Offer>, remote: List<Offer>, shortfall: Size, enough: Enough }
 
 // Keeps the caller out of the closed zones, unless that would leave it with nothing.
@@ -88,7 +91,7 @@ fn choose_open(listings: Map<Address, Listing>, closed: Set<Zone>, caller: Calle
 
   // Other zones get their places if they can fill them, and nearby instances come first in the
   // rest.
-  spec remote_size = min(remote_count, remote_places(listings.values(), closed, caller, given))
+  spec remote_size = min(remote_count, missing_share(listings.values(), closed, caller, given))
   claim result.size == min(local_count + remote_size, given)
   claim every at, offer in result {
     (offer.listing.zone == caller.zone) == (at < result.size - remote_size)
@@ -99,7 +102,7 @@ fn choose_open(listings: Map<Address, Listing>, closed: Set<Zone>, caller: Calle
   proof given_places_fit(listings, closed, caller)
   proof spill_is_missing_share(listings, closed, caller, places)
   prove ranking.offers(places) == uncut(listings, closed, caller, given)
-  prove far(listings, closed, caller, given).size == remote_size
+  prove remote_offers(listings, closed, caller, given).size == remote_size
   ranking.offers(places)
 }
 
@@ -139,9 +142,9 @@ fn places_that_fit(
 
   claim result == places_given(listings, closed, caller, caller.places)
 
-  if caller.places <= default_places { return caller.places }
+  if caller.places <= lines_that_always_fit { return caller.places }
   shut_out = first_of_each(listings, closed, caller)
-  for places in default_places..caller.places {
+  for places in lines_that_always_fit..caller.places {
     proof room_is_judged_right(listings, closed, caller, ranking, shut_out, places)
     if not ranking.has_room_after(places, shut_out, caller) { return places }
   }
@@ -346,7 +349,7 @@ spec fn capacity_in(listings: [Listing], closed: Set<Zone>, zone: Zone) -> Int {
 }
 
 // The missing share of the places, rounded up. A zone that has any capacity keeps one.
-spec fn remote_places(listings: [Listing], closed: Set<Zone>, caller: Caller, places: Int) -> Int {
+spec fn missing_share(listings: [Listing], closed: Set<Zone>, caller: Caller, places: Int) -> Int {
   capacity = capacity_in(listings, closed, caller.zone)
   if capacity == 0 { return places }
   (places - places * capacity / caller.enough).clamp(0, places - 1)
@@ -377,28 +380,34 @@ spec fn uncut(
   caller: Caller,
   places: Places,
 ) -> [Offer] {
-  near(listings, closed, caller, places) + far(listings, closed, caller, places)
+  local_offers(listings, closed, caller, places) + remote_offers(listings, closed, caller, places)
 }
 
-spec fn near(
+spec fn local_offers(
   listings: Map<Address, Listing>,
   closed: Set<Zone>,
   caller: Caller,
   places: Places,
 ) -> [Offer] {
-  best(listings, closed, caller, true, places - far(listings, closed, caller, places).size)
+  best(
+    listings,
+    closed,
+    caller,
+    true,
+    places - remote_offers(listings, closed, caller, places).size,
+  )
 }
 
-spec fn far(
+spec fn remote_offers(
   listings: Map<Address, Listing>,
   closed: Set<Zone>,
   caller: Caller,
   places: Places,
 ) -> [Offer] {
-  best(listings, closed, caller, false, far_places(listings, closed, caller, places))
+  best(listings, closed, caller, false, spilled_places(listings, closed, caller, places))
 }
 
-spec fn far_places(
+spec fn spilled_places(
   listings: Map<Address, Listing>,
   closed: Set<Zone>,
   caller: Caller,
@@ -447,12 +456,12 @@ spec fn blocks(
   offer: Offer,
 ) -> Bool {
   if not (2 <= places < 16) { return false }
-  spilled = far_places(listings, closed, caller, places)
+  spilled = spilled_places(listings, closed, caller, places)
   offers = uncut(listings, closed, caller, places)
   is_shut_out(listings, closed, caller, offer)
     and leads_its_zone(listings, caller, offer)
-    and far_places(listings, closed, caller, places + 1) > spilled
-    and would_stand_at(caller, offer, far(listings, closed, caller, places + 1), spilled)
+    and spilled_places(listings, closed, caller, places + 1) > spilled
+    and would_stand_at(caller, offer, remote_offers(listings, closed, caller, places + 1), spilled)
     and protocol.reply_size(offers, offers.size + 1) + protocol.line_size(offer) > 508
 }
 
@@ -489,11 +498,11 @@ spec fn Ranking.serves(
   caller: Caller,
   places: Places,
 ) -> Bool {
-  remote = far(listings, closed, caller, places)
+  remote = remote_offers(listings, closed, caller, places)
   @shortfall == shortfall(listings, closed, caller)
     and @enough == caller.enough
-    and @remote.first_items(far_places(listings, closed, caller, places)) == remote
-    and @local.first_items(places - remote.size) == near(listings, closed, caller, places)
+    and @remote.first_items(spilled_places(listings, closed, caller, places)) == remote
+    and @local.first_items(places - remote.size) == local_offers(listings, closed, caller, places)
 }
 
 spec fn has_firsts(

@@ -89,14 +89,14 @@ proof fn fewer_places_are_the_first(
   few: Places,
   many: Places,
 ) {
-  spec remote = far(listings, closed, caller, few)
-  spec spilled = far_places(listings, closed, caller, few)
+  spec remote = remote_offers(listings, closed, caller, few)
+  spec spilled = spilled_places(listings, closed, caller, few)
 
   require few <= many
 
-  claim remote == far(listings, closed, caller, many).first_items(spilled)
-  claim near(listings, closed, caller, few)
-    == near(listings, closed, caller, many).first_items(few - remote.size)
+  claim remote == remote_offers(listings, closed, caller, many).first_items(spilled)
+  claim local_offers(listings, closed, caller, few)
+    == local_offers(listings, closed, caller, many).first_items(few - remote.size)
 
   // Neither side has fewer places than before, so each keeps its first instances.
   spill_grows(shortfall(listings, closed, caller), caller.enough, few, many)
@@ -106,7 +106,7 @@ proof fn fewer_places_are_the_first(
     caller,
     false,
     spilled,
-    far_places(listings, closed, caller, many),
+    spilled_places(listings, closed, caller, many),
   )
   fewer_are_the_first(
     listings,
@@ -114,7 +114,7 @@ proof fn fewer_places_are_the_first(
     caller,
     true,
     few - remote.size,
-    many - far(listings, closed, caller, many).size,
+    many - remote_offers(listings, closed, caller, many).size,
   )
 }
 
@@ -157,9 +157,9 @@ proof fn spill_is_missing_share(
   caller: Caller,
   places: Places,
 ) {
-  spec spilled = far_places(listings, closed, caller, places)
+  spec spilled = spilled_places(listings, closed, caller, places)
 
-  claim spilled == remote_places(listings.values(), closed, caller, places)
+  claim spilled == missing_share(listings.values(), closed, caller, places)
   claim (spilled > 0) == (capacity_in(listings.values(), closed, caller.zone) < caller.enough)
 }
 
@@ -190,13 +190,16 @@ proof fn size_grows(
   require few <= many, protocol.fits(uncut(listings, closed, caller, many))
   claim protocol.fits(uncut(listings, closed, caller, few))
 
-  spec xs = near(listings, closed, caller, few)
-  spec ys = far(listings, closed, caller, few)
+  spec xs = local_offers(listings, closed, caller, few)
+  spec ys = remote_offers(listings, closed, caller, few)
   fewer_places_are_the_first(listings, closed, caller, few, many)
-  first_lines_are_smaller(near(listings, closed, caller, many), xs.size)
-  first_lines_are_smaller(far(listings, closed, caller, many), ys.size)
+  first_lines_are_smaller(local_offers(listings, closed, caller, many), xs.size)
+  first_lines_are_smaller(remote_offers(listings, closed, caller, many), ys.size)
   lines_add_up(xs, ys)
-  lines_add_up(near(listings, closed, caller, many), far(listings, closed, caller, many))
+  lines_add_up(
+    local_offers(listings, closed, caller, many),
+    remote_offers(listings, closed, caller, many),
+  )
 }
 
 proof fn first_lines_are_smaller(offers: [Offer], count: Int) {
@@ -226,7 +229,7 @@ proof fn room_is_judged_right(
   prove ranking.offers(places) == uncut(listings, closed, caller, places)
   prove ranking.offers(places + 1) == uncut(listings, closed, caller, places + 1)
 
-  spec spilled = far_places(listings, closed, caller, places)
+  spec spilled = spilled_places(listings, closed, caller, places)
   prove every address, listing in listings {
     if blocks(listings, closed, caller, places, Offer { address, listing }) {
       not ranking.has_room_after(places, shut_out, caller)
@@ -244,10 +247,14 @@ proof fn room_is_judged_right(
       prove listings.get(first.offer.address) == first.offer.listing
     }
 
-    if far_places(listings, closed, caller, places + 1) > spilled {
+    if spilled_places(listings, closed, caller, places + 1) > spilled {
       prove every _, first in shut_out {
-        would_stand_at(caller, first.offer, ranking.remote, spilled)
-          == would_stand_at(caller, first.offer, far(listings, closed, caller, places + 1), spilled)
+        would_stand_at(caller, first.offer, ranking.remote, spilled) == would_stand_at(
+          caller,
+          first.offer,
+          remote_offers(listings, closed, caller, places + 1),
+          spilled,
+        )
       }
     }
 
@@ -325,8 +332,8 @@ proof fn uncut_is_steady(
   places: Places,
 ) {
   require a == b, closed_a == closed_b, other == Caller { ..caller, places: other.places }
-  claim far_places(a, closed_a, caller, places) == far_places(b, closed_b, other, places)
-  claim far(a, closed_a, caller, places) == far(b, closed_b, other, places)
+  claim spilled_places(a, closed_a, caller, places) == spilled_places(b, closed_b, other, places)
+  claim remote_offers(a, closed_a, caller, places) == remote_offers(b, closed_b, other, places)
   claim uncut(a, closed_a, caller, places) == uncut(b, closed_b, other, places)
 
   permutation_of_equal_maps(a, b)
@@ -341,7 +348,7 @@ proof fn uncut_is_steady(
     caller,
     other,
     false,
-    far_places(a, closed_a, caller, places),
+    spilled_places(a, closed_a, caller, places),
   )
   best_is_steady(
     a,
@@ -351,7 +358,7 @@ proof fn uncut_is_steady(
     caller,
     other,
     true,
-    places - far(a, closed_a, caller, places).size,
+    places - remote_offers(a, closed_a, caller, places).size,
   )
 }
 
@@ -465,7 +472,8 @@ proof fn closing_keeps_uncut(
   require adds_closing(before, after, zone),
     lacks_zone(uncut(listings, before, caller, places), zone)
   require shortfall(listings, after, caller) == shortfall(listings, before, caller)
-  claim far(listings, after, caller, places) == far(listings, before, caller, places)
+  claim remote_offers(listings, after, caller, places)
+    == remote_offers(listings, before, caller, places)
   claim uncut(listings, after, caller, places) == uncut(listings, before, caller, places)
 
   best_is_steady(
@@ -476,7 +484,7 @@ proof fn closing_keeps_uncut(
     caller,
     caller,
     false,
-    far_places(listings, before, caller, places),
+    spilled_places(listings, before, caller, places),
   )
   best_is_steady(
     listings,
@@ -486,7 +494,7 @@ proof fn closing_keeps_uncut(
     caller,
     caller,
     true,
-    places - far(listings, before, caller, places).size,
+    places - remote_offers(listings, before, caller, places).size,
   )
 }
 
@@ -509,14 +517,19 @@ proof fn closing_takes_no_room(
   closing_keeps_uncut(listings, before, after, zone, caller, places + 1)
 
   // An instance of the newly closed zone would have been offered, had it been next.
-  spec remote = far(listings, before, caller, places + 1)
+  spec remote = remote_offers(listings, before, caller, places + 1)
   prove every offer: Offer {
     if blocks(listings, after, caller, places, offer) {
       blocks(listings, before, caller, places, offer)
     }
   } by {
     prove before.has(offer.listing.zone)
-      or is_in_or_outranked(caller, offer, remote, far_places(listings, before, caller, places + 1))
+      or is_in_or_outranked(
+        caller,
+        offer,
+        remote,
+        spilled_places(listings, before, caller, places + 1),
+      )
   }
 }
 
@@ -547,9 +560,9 @@ proof fn closing_makes_no_room(
     closing_keeps_uncut(listings, before, after, zone, caller, places + 1)
   } else {
     // The next place went to the zone's first instance, which has to fit once that's closed too.
-    spec spilled = far_places(listings, before, caller, places)
+    spec spilled = spilled_places(listings, before, caller, places)
     next_place_enters_zone(listings, before, caller, zone, places)
-    spec next = far(listings, before, caller, places + 1)[spilled]
+    spec next = remote_offers(listings, before, caller, places + 1)[spilled]
     closing_keeps_it_next(listings, before, after, zone, caller, places, next)
     prove not blocks(listings, after, caller, places, next)
   }
@@ -562,14 +575,14 @@ proof fn next_place_enters_zone(
   zone: Zone,
   places: Places,
 ) {
-  spec spilled = far_places(listings, closed, caller, places)
-  spec remote = far(listings, closed, caller, places + 1)
+  spec spilled = spilled_places(listings, closed, caller, places)
+  spec remote = remote_offers(listings, closed, caller, places + 1)
   spec offers = uncut(listings, closed, caller, places)
   spec more = uncut(listings, closed, caller, places + 1)
 
   require places < 16, lacks_zone(offers, zone), not lacks_zone(more, zone)
 
-  claim far_places(listings, closed, caller, places + 1) == spilled + 1
+  claim spilled_places(listings, closed, caller, places + 1) == spilled + 1
     and remote.size == spilled + 1
   claim remote[spilled].listing.zone == zone
     and zone != caller.zone
@@ -582,10 +595,9 @@ proof fn next_place_enters_zone(
 
   spill_grows(shortfall(listings, closed, caller), caller.enough, places, places + 1)
   fewer_places_are_the_first(listings, closed, caller, places, places + 1)
-  prove lacks_zone(far(listings, closed, caller, places), zone)
-  prove lacks_zone(near(listings, closed, caller, places + 1), zone)
+  prove lacks_zone(remote_offers(listings, closed, caller, places), zone)
+  prove lacks_zone(local_offers(listings, closed, caller, places + 1), zone)
   prove not lacks_zone(remote, zone)
-  prove remote == far(listings, closed, caller, places) + [remote[spilled]]
   prove more == offers + [remote[spilled]]
 }
 
@@ -599,14 +611,15 @@ proof fn closing_keeps_it_next(
   places: Places,
   offer: Offer,
 ) {
-  spec spilled = far_places(listings, before, caller, places)
-  spec xs = far(listings, before, caller, places + 1)
-  spec ys = far(listings, after, caller, places + 1)
+  spec spilled = spilled_places(listings, before, caller, places)
+  spec xs = remote_offers(listings, before, caller, places + 1)
+  spec ys = remote_offers(listings, after, caller, places + 1)
 
   require places < 16, adds_closing(before, after, zone)
   require shortfall(listings, after, caller) == shortfall(listings, before, caller)
-  require far(listings, after, caller, places) == far(listings, before, caller, places)
-  require far_places(listings, before, caller, places + 1) > spilled
+  require remote_offers(listings, after, caller, places)
+    == remote_offers(listings, before, caller, places)
+  require spilled_places(listings, before, caller, places + 1) > spilled
   require would_stand_at(caller, offer, xs, spilled)
 
   claim would_stand_at(caller, offer, ys, spilled)
