@@ -125,11 +125,15 @@ fn rank(listings: Map<Address, Listing>, closed: Set<Zone>, caller: Caller) -> R
   ranking
 }
 
+// How many of these places are for other zones.
+fn Ranking.spilled(self, places: Places) -> Count { spill(@shortfall, @enough, places) }
+
 fn Ranking.offers(self, places: Places) -> List<Offer> {
-  remote = @remote.first_items(spill(@shortfall, @enough, places))
+  remote = @remote.first_items(@spilled(places))
   @local.first_items(places - remote.size) + remote
 }
 
+// Adds one place at a time, until the caller has all that it asked for or the packet has no room.
 fn places_that_fit(
   listings: Map<Address, Listing>,
   closed: Set<Zone>,
@@ -143,44 +147,56 @@ fn places_that_fit(
   claim result == places_given(listings, closed, caller, caller.places)
 
   if caller.places <= lines_that_always_fit { return caller.places }
-  shut_out = first_of_each(listings, closed, caller)
+  closed_firsts = first_in_each_closed_zone(listings, closed, caller)
   for places in lines_that_always_fit..caller.places {
-    proof room_is_judged_right(listings, closed, caller, ranking, shut_out, places)
-    if not ranking.has_room_after(places, shut_out, caller) { return places }
+    proof room_is_judged_right(listings, closed, caller, ranking, closed_firsts, places)
+    if not ranking.has_room_after(places, closed_firsts, caller) { return places }
   }
 
   caller.places
 }
 
-// Whether the packet has room for one more place.
-//
-// A closed zone's first instance must fit too, if the place would have gone to it. Otherwise a
-// closing could move a caller that wasn't offered the zone, by giving that place to a shorter line.
+// Whether a caller that has `places` can be given one more. The longer answer has to fit, and so
+// does any closed zone's instance that would have had the new place. Otherwise a closing could move
+// a caller that wasn't offered the zone, by giving that place to a shorter line.
 fn Ranking.has_room_after(
   self,
   places: Places,
-  shut_out: Map<Zone, Ranked>,
+  closed_firsts: Map<Zone, Ranked>,
   caller: Caller,
 ) -> Bool {
   proved require places < max_places
 
-  more = @offers(places + 1)
-  if protocol.room_left(more, lines: more.size) < 0 { return false }
+  longer = @offers(places + 1)
+  if protocol.room_left(longer, lines: longer.size) < 0 { return false }
 
-  spilled = spill(@shortfall, @enough, places)
-  if spill(@shortfall, @enough, places + 1) == spilled or spilled > @remote.size { return true }
+  // The new place couldn't have gone to a closed zone if it's a local one. And if the open zones
+  // can't fill the remote places so far, a closed zone would have had one of those first.
+  spilled = @spilled(places)
+  is_new_place_local = @spilled(places + 1) == spilled
+  if is_new_place_local or @remote.size < spilled { return true }
 
   offers = @offers(places)
   room = protocol.room_left(offers, lines: offers.size + 1)
-  shut_out.all((_, first) => {
-    is_next = (spilled == 0 or comes_before(caller, @remote[spilled - 1], first))
-      and (spilled == @remote.size or not comes_before(caller, @remote[spilled], first))
-    not is_next or protocol.format_offer(first.offer).size <= room
+  closed_firsts.all((_, first) => {
+    not @would_come_next(first, spilled, caller) or protocol.format_offer(first.offer).size <= room
   })
 }
 
+// Whether a closed zone's instance ranks below the first `spilled` remote ones, and above the rest.
+fn Ranking.would_come_next(self, shut_out: Ranked, spilled: Count, caller: Caller) -> Bool {
+  (spilled == 0 or @remote_ranks_above(spilled - 1, shut_out, caller))
+    and not @remote_ranks_above(spilled, shut_out, caller)
+}
+
+// Whether there's a remote instance at this position, and the caller ranks it above `other`.
+fn Ranking.remote_ranks_above(self, at: Int, other: Ranked, caller: Caller) -> Bool {
+  offer = @remote.get(at) else return false
+  ranks_above(cost_of(seed_of(caller), offer.address, offer.listing), offer.address, other)
+}
+
 // Returns the instance that the caller ranks first in each closed zone but its own.
-fn first_of_each(
+fn first_in_each_closed_zone(
   listings: Map<Address, Listing>,
   closed: Set<Zone>,
   caller: Caller,
@@ -209,7 +225,10 @@ fn first_of_each(
     }
 
     cost = cost_of(seed, address, listing)
-    if firsts.get(listing.zone) is some(first) and not precedes(cost, address, first) { continue }
+    if firsts.get(listing.zone) is some(first) and not ranks_above(cost, address, first) {
+      continue
+    }
+
     firsts[listing.zone] = Ranked { cost, offer: Offer { address, listing } }
   }
 
@@ -296,7 +315,7 @@ fn best(
     if closed.has(listing.zone) { continue }
 
     cost = cost_of(seed, address, listing)
-    at = leaders.find_where(leader => precedes(cost, address, leader)) else leaders.size
+    at = leaders.find_where(leader => ranks_above(cost, address, leader)) else leaders.size
     if at < count {
       leaders.insert(at, Ranked { cost, offer: Offer { address, listing } })
       leaders.truncate(count)
@@ -306,13 +325,10 @@ fn best(
   leaders.map(leader => leader.offer)
 }
 
-// Addresses break a tie, so that the order of the listings never does.
-fn precedes(cost: u64, address: Address, other: Ranked) -> Bool {
+// Whether the instance with this cost and address ranks above `other`. Addresses break a tie, so
+// that the order of the listings never does.
+fn ranks_above(cost: u64, address: Address, other: Ranked) -> Bool {
   cost < other.cost or (cost == other.cost and address < other.offer.address)
-}
-
-fn comes_before(caller: Caller, offer: Offer, other: Ranked) -> Bool {
-  precedes(cost_of(seed_of(caller), offer.address, offer.listing), offer.address, other)
 }
 
 fn seed_of(caller: Caller) -> u64 { xxh.xxh64(caller.name, 0) }

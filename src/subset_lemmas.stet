@@ -216,13 +216,13 @@ proof fn room_is_judged_right(
   closed: Set<Zone>,
   caller: Caller,
   ranking: Ranking,
-  shut_out: Map<Zone, Ranked>,
+  closed_firsts: Map<Zone, Ranked>,
   places: Places,
 ) {
-  require places < 16, has_firsts(listings, closed, caller, shut_out)
+  require places < 16, has_firsts(listings, closed, caller, closed_firsts)
   require ranking.serves(listings, closed, caller, places),
     ranking.serves(listings, closed, caller, places + 1)
-  claim ranking.has_room_after(places, shut_out, caller)
+  claim ranking.has_room_after(places, closed_firsts, caller)
     == can_grow(listings, closed, caller, places)
 
   spill_grows(ranking.shortfall, ranking.enough, places, places + 1)
@@ -232,23 +232,23 @@ proof fn room_is_judged_right(
   spec spilled = spilled_places(listings, closed, caller, places)
   prove every address, listing in listings {
     if blocks(listings, closed, caller, places, Offer { address, listing }) {
-      not ranking.has_room_after(places, shut_out, caller)
+      not ranking.has_room_after(places, closed_firsts, caller)
     }
   } by {
-    prove shut_out.get(listing.zone)?.offer == Offer { address, listing }
+    prove closed_firsts.get(listing.zone)?.offer == Offer { address, listing }
     prove would_stand_at(caller, Offer { address, listing }, ranking.remote, spilled)
   }
 
   if can_grow(listings, closed, caller, places) {
     prove protocol.fits(uncut(listings, closed, caller, places + 1))
-    prove every _, first in shut_out {
+    prove every _, first in closed_firsts {
       not blocks(listings, closed, caller, places, first.offer)
     } by {
       prove listings.get(first.offer.address) == first.offer.listing
     }
 
     if spilled_places(listings, closed, caller, places + 1) > spilled {
-      prove every _, first in shut_out {
+      prove every _, first in closed_firsts {
         would_stand_at(caller, first.offer, ranking.remote, spilled) == would_stand_at(
           caller,
           first.offer,
@@ -258,7 +258,7 @@ proof fn room_is_judged_right(
       }
     }
 
-    prove ranking.has_room_after(places, shut_out, caller)
+    prove ranking.has_room_after(places, closed_firsts, caller)
   }
 }
 
