@@ -102,7 +102,7 @@ fn Pair.find(edit self, lookup: Lookup) { expect @ask(lookup.request()) == @mode
 fn Pair.pass(edit self, seconds: Int) {
   @model.pass(seconds)
   now = 1s * @model.second
-  for slot in @real.review(now) { @save(slot) }
+  for slot in @real.check_silence(now) { @save(slot) }
   for slot in @real.forget_drains(now, limit: 100) { @save(slot) }
   if @real.forget_openings(now) { @saved_zones = @real.zones }
 }
@@ -155,8 +155,10 @@ fn Pair.take_step(edit self, step: Step) {
       @real = Directory.new(limits)
       for zone, order in @saved_zones.orders { @real.restore_order(zone, order) }
       for slot, record in @saved {
-        if record.drained is some(started) { @real.restore(Drain { slot, started }) }
-        if record.listed is some(listed) and not is_list_too_old { @real.relist(slot, listed) }
+        if record.drained is some(started) { @real.restore_drain(Drain { slot, started }) }
+        if record.listed is some(listed) and not is_list_too_old {
+          @real.restore_instance(slot, listed)
+        }
       }
 
       for slot in @saved.keys() { @save(slot) }

@@ -138,7 +138,7 @@ pub fn Directory.hear(edit self, heartbeat: Heartbeat, now: Now) -> Bool fails R
     result == (@record_of(heartbeat.slot) != (old self).record_of(heartbeat.slot))
   }
 
-  // Once one heartbeat has been accepted, only a review decides whether the list is stale.
+  // Once one heartbeat has been accepted, only a check decides whether the list is stale.
   claim @has_heard == (succeeds or old @has_heard)
   claim @trust == old @trust and @limits == old @limits and @drains == old @drains
   claim @last_turned_away == if is_turned_away { now.uptime } else { old @last_turned_away }
@@ -237,13 +237,6 @@ pub fn Directory.is_listed(self, drain: Drain) -> Bool {
   @pulses.get(drain.slot)?.stamp.started == drain.started
 }
 
-// Takes up a drain that was saved before a restart.
-pub fn Directory.restore(edit self, drain: Drain) {
-  claim @has_buried(drain, 0s, old self)
-
-  @bury(drain, 0s)
-}
-
 // All that an accepted drain does. It renews nobody, and doesn't change whether the list is stale.
 spec fn Directory.has_buried(self, drain: Drain, now: Uptime, before: Directory) -> Bool {
   latest = max(drain.started, before.tombstones.get(drain.slot)?.started else 0)
@@ -306,7 +299,7 @@ pub fn Directory.forget_drains(edit self, now: Uptime, limit: Size) -> List<Slot
 
 // Drops the instances that have fallen silent, unless most have, and returns their slots. Call this
 // about once a second.
-pub fn Directory.review(edit self, now: Uptime) -> List<Slot> {
+pub fn Directory.check_silence(edit self, now: Uptime) -> List<Slot> {
   spec quiet = old @pulses.count((_, pulse) => now - pulse.heard >= 5s)
   spec is_mass_silence =
     2 * quiet > old @pulses.size or (old @pulses.is_empty() and old @trust is :doubting(_, _))
@@ -347,7 +340,7 @@ pub fn Directory.review(edit self, now: Uptime) -> List<Slot> {
     result.has(slot) == (old @pulses.has(slot) and not @pulses.has(slot))
   }
 
-  // A review renews nobody.
+  // A check renews nobody.
   claim every slot, pulse in @pulses { old @pulses.get(slot) == pulse }
   claim if @trust is :doubting(_, _) { identical(@pulses, old @pulses) }
   claim @drains == old @drains and identical(@tombstones, old @tombstones)
@@ -399,7 +392,7 @@ pub fn Directory.believe_silence(edit self, service: Name, sent: UnixMs, now: No
 
   claim if succeeds { result.size == old @pulses.size - @pulses.size }
 
-  // It's still the next review that decides whether the list is stale.
+  // It's still the next check that decides whether the list is stale.
   claim (@trust, @has_heard, @last_turned_away) == old (@trust, @has_heard, @last_turned_away)
   claim @drains == old @drains and identical(@tombstones, old @tombstones)
 
@@ -448,9 +441,6 @@ pub fn Directory.steer(edit self, zone: Zone, order: Order, now: Now) fails Refu
   @zones.put(zone, order, now.uptime)
 }
 
-// Takes up an order that was saved before a restart.
-pub fn Directory.restore_order(edit self, zone: Zone, order: Order) { @zones.put(zone, order, 0s) }
-
 // Returns true if any zone was forgotten.
 pub fn Directory.forget_openings(edit self, now: Uptime) -> Bool { @zones.forget_openings(now) }
 
@@ -475,9 +465,19 @@ fn Directory.listed_in(self, slot: Slot) -> Listed? {
   }
 }
 
-// Takes up an instance that was saved before a restart, and counts its silence from the start. It
-// had room when it was listed, so it isn't asked for room again.
-pub fn Directory.relist(edit self, slot: Slot, listed: Listed) {
+// ## Restoring
+// These take up what was saved before a restart. Its silence or its 12 hours count from the start.
+
+pub fn Directory.restore_drain(edit self, drain: Drain) {
+  claim @has_buried(drain, 0s, old self)
+
+  @bury(drain, 0s)
+}
+
+pub fn Directory.restore_order(edit self, zone: Zone, order: Order) { @zones.put(zone, order, 0s) }
+
+// The instance had room when it was listed, so it isn't asked for room again.
+pub fn Directory.restore_instance(edit self, slot: Slot, listed: Listed) {
   claim if (old self).remembers(Drain { slot, started: listed.started }) {
     identical(self, old self)
   } else {

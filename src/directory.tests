@@ -47,7 +47,9 @@ test "with no room for drains, listed instances can still drain, but no more are
 
 test "forgetting a few drains takes little memory, however many more are due" {
   var directory = Directory.new()
-  for number in 0..5000 { directory.restore(drain_of("{number.zero_pad(128)}", 1)) }
+  for number in 0..5000 {
+    directory.restore_drain(drain_of("{number.zero_pad(128)}", 1))
+  }
 
   bytes = sim.bytes_allocated(() => { expect directory.forget_drains(12h, limit: 10).size == 10 })
   expect bytes < 10_000
@@ -56,7 +58,7 @@ test "forgetting a few drains takes little memory, however many more are due" {
 type Few = Int where 0 <= it <= 200
 
 // The server answers nobody during these, so their work mustn't grow with what they leave behind.
-test "a sweep or a review only takes memory for what it removes" (
+test "a sweep or a check only takes memory for what it removes" (
   old_slots: Few,
   new_slots: Few,
   limit: Few,
@@ -73,8 +75,8 @@ test "a sweep or a review only takes memory for what it removes" (
   sweep_bytes = sim.bytes_allocated(() => { removed = directory.forget_drains(12h, limit).size })
   expect removed == min(old_slots, limit) and sweep_bytes <= 1000 * (removed + 1)
 
-  review_bytes = sim.bytes_allocated(() => { removed = directory.review(12h).size })
-  expect review_bytes <= 1000 * (removed + 1)
+  check_bytes = sim.bytes_allocated(() => { removed = directory.check_silence(12h).size })
+  expect check_bytes <= 1000 * (removed + 1)
 }
 
 test "a full list of dead instances doesn't shut out their replacements forever" {
@@ -88,10 +90,10 @@ test "a full list of dead instances doesn't shut out their replacements forever"
       uptime: 1s * second,
     }) fails :full
 
-    _ = directory.review(1s * second)
+    _ = directory.check_silence(1s * second)
   }
 
-  _ = directory.review(609s)
+  _ = directory.check_silence(609s)
   expect directory.hear(heartbeat_of("search", 2), Now { ..start, uptime: 609s }) succeeds
 }
 
@@ -99,10 +101,10 @@ test "a restored list that's full and dead gives way, but isn't fresh before any
   var directory = Directory.new(Limits { instances: 1 })
   caller = Caller { name: "web", zone: "east", enough: 1 }
   newcomer = heartbeat_of("search", 2)
-  directory.relist(slot_of("search", 1), Listed { started: 1, listing: newcomer.listing })
+  directory.restore_instance(slot_of("search", 1), Listed { started: 1, listing: newcomer.listing })
   for second in 0..=609 {
     expect directory.hear(newcomer, Now { ..start, uptime: 1s * second }) fails :full
-    _ = directory.review(1s * second)
+    _ = directory.check_silence(1s * second)
   }
 
   expect directory.find("search", caller) == Answer { is_stale: true, offers: [] }

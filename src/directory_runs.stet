@@ -8,7 +8,7 @@ part of directory
 pub type Action =
   | hear(Heartbeat)
   | drain(Drain)
-  | review
+  | check_silence
   | sweep(limit: Size)
   | steer(Zone, Order)
   | forget_openings
@@ -21,7 +21,7 @@ fn Directory.apply(edit self, event: Event) -> Bool {
   match event.action {
     :hear(heartbeat) => _ = @hear(heartbeat, event.now) catch _ { return false }
     :drain(drain) => @drain(drain, event.now) catch _ { return false }
-    :review => _ = @review(event.now.uptime)
+    :check_silence => _ = @check_silence(event.now.uptime)
     :sweep(limit) => _ = @forget_drains(event.now.uptime, limit)
     :steer(zone, order) => @steer(zone, order, event.now) catch _ { return false }
     :forget_openings => _ = @forget_openings(event.now.uptime)
@@ -90,12 +90,12 @@ pub fn refused_drain_lets_no_heartbeat_in(
 // Whether the slot's latest heartbeat came in the 5 seconds up to `cut`.
 fn is_cut_off(pulse: Pulse, cut: Uptime) -> Bool { 0s <= cut - pulse.heard <= 5s }
 
-// Rule 6, when everyone falls silent. However long that lasts, and whenever the reviews come, each
+// Rule 6, when everyone falls silent. However long that lasts, and whenever the checks come, each
 // caller keeps its subset, and it's marked stale from 5 seconds on.
 pub fn outage_keeps_the_list(
   take directory: Directory,
   cut: Uptime,
-  reviews: [Uptime],
+  checks: [Uptime],
   service: Name,
   caller: Caller,
 ) -> Bool {
@@ -105,12 +105,12 @@ pub fn outage_keeps_the_list(
   claim result
 
   before = copy directory
-  for now in reviews {
+  for now in checks {
     invariant identical(directory.listings, before.listings)
     invariant directory.pulses.size > 0 and directory.last_turned_away == before.last_turned_away
     invariant every _, pulse in directory.pulses { is_cut_off(pulse, cut) }
 
-    _ = directory.review(now)
+    _ = directory.check_silence(now)
     answer = directory.find(service, caller)
     if answer.offers != before.find(service, caller).offers { return false }
     if now - cut >= 5s and not answer.is_stale { return false }
@@ -120,7 +120,7 @@ pub fn outage_keeps_the_list(
 }
 
 // Rule 6, when some are still heard. For 10 minutes, while the instances that fell silent together
-// are most of the list, none of them is dropped, and a review marks it stale from 5 seconds on.
+// are most of the list, none of them is dropped, and a check marks it stale from 5 seconds on.
 pub fn mass_silence_drops_none_of_its_instances(
   take directory: Directory,
   cut: Uptime,
@@ -144,14 +144,14 @@ pub fn mass_silence_drops_none_of_its_instances(
 
     _ = directory.apply(event)
     if not directory.pulses.has(slot) { return false }
-    is_due = event.action is :review and event.now.uptime - cut >= 5s
+    is_due = event.action is :check_silence and event.now.uptime - cut >= 5s
     if is_due and directory.trust is :trusting { return false }
   }
 
   true
 }
 
-// Rule 6, even if the list was already in doubt. Once a review finds that most of the instances
+// Rule 6, even if the list was already in doubt. Once a check finds that most of the instances
 // heard in the last 10 seconds have fallen quiet, the list is stale and nobody is dropped for the
 // next 10 minutes, for as long as most of it is quiet.
 pub fn sudden_silence_gets_ten_minutes(
@@ -169,7 +169,7 @@ pub fn sudden_silence_gets_ten_minutes(
 
   claim result
 
-  _ = directory.review(start)
+  _ = directory.check_silence(start)
   for event in events {
     invariant directory.pulses.has(slot)
     invariant directory.trust is :doubting(since, _) and since >= start
@@ -192,7 +192,7 @@ spec fn is_about(action: Action, slot: Slot) -> Bool {
     or (action is :gone(service, _) and service == slot.service)
 }
 
-// Rule 7. Once an instance has had no heartbeat accepted for 10 seconds, a review keeps it out of
+// Rule 7. Once an instance has had no heartbeat accepted for 10 seconds, a check keeps it out of
 // every fresh reply, whatever else has been heard or refused.
 pub fn silent_instance_is_not_offered(
   take directory: Directory,
@@ -213,7 +213,7 @@ pub fn silent_instance_is_not_offered(
     if was_accepted and event.action is :hear(heartbeat) and heartbeat.slot == slot { return true }
   }
 
-  _ = directory.review(now)
+  _ = directory.check_silence(now)
   directory.find(slot.service, caller).is_stale or not directory.offers(slot, caller)
 }
 
@@ -314,7 +314,7 @@ fn Directory.apply_and_report(edit self, event: Event) -> List<Slot> {
       @drain(drain, event.now) catch _ { return [] }
       [copy drain.slot]
     }
-    :review => @review(event.now.uptime)
+    :check_silence => @check_silence(event.now.uptime)
     :sweep(limit) => @forget_drains(event.now.uptime, limit)
     :gone(service, sent) => @believe_silence(service, sent, event.now) catch _ { [] }
     :steer(_, _) | :forget_openings => {
@@ -358,7 +358,7 @@ fn restored(
         == if _rest.has(each) { none } else { drains.get(each) }
     }
 
-    directory.restore(Drain { slot, started })
+    directory.restore_drain(Drain { slot, started })
   }
 
   for zone, order in orders {
@@ -382,7 +382,7 @@ fn restored(
         }
     }
 
-    directory.relist(slot, listed)
+    directory.restore_instance(slot, listed)
   }
 
   directory

@@ -52,7 +52,7 @@ pub fn load(discards_list: Bool) -> (Directory, List<Slot>) {
   var directory = Directory.new(), left_out = List<Slot>()
   state = database.state()
   for row in state.drains.all() {
-    directory.restore(Drain { slot: slot_of(row.key()), started: row.value().started })
+    directory.restore_drain(Drain { slot: slot_of(row.key()), started: row.value().started })
   }
 
   for row in state.zones.all() { directory.restore_order(row.key(), row.value()) }
@@ -63,7 +63,7 @@ pub fn load(discards_list: Bool) -> (Directory, List<Slot>) {
     if instance.parse_address(slot.address) is none {
       left_out.push(slot)
     } else {
-      directory.relist(slot, row.value())
+      directory.restore_instance(slot, row.value())
     }
   }
 

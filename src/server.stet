@@ -19,7 +19,7 @@ import ./saver { Inbox, Saver }
 import ./senders { Access, Sender }
 import ./silence { Uptime }
 
-const review_interval = 1s
+const check_interval = 1s
 const sweep_interval = 1m
 
 // Under load, reading and answering lookups take turns of about the same length.
@@ -38,7 +38,7 @@ type Server {
   directory: Directory,
   started: MonotonicTime,
   lookups: Deque<Lookup> = Deque(),
-  next_review: Uptime = 0s,
+  next_check: Uptime = 0s,
   next_sweep: Uptime = 0s,
 }
 
@@ -110,20 +110,20 @@ fn Server.answer_requests(edit self) -> Bool {
 
 fn Server.uptime(self) -> Uptime { Clock.monotonic() - @started }
 
-// Returns the time, after any review that's due by then. The process can be paused at any point,
-// and the socket then keeps only some instances' heartbeats. If those were heard before the review,
+// Returns the time, after any check that's due by then. The process can be paused at any point,
+// and the socket then keeps only some instances' heartbeats. If those were heard before the check,
 // it would miss the mass silence, and drop all the others.
 fn Server.catch_up(edit self) -> Now {
-  claim if result.uptime >= old @next_review {
-    Directory.review(now: result.uptime) called and @next_review == result.uptime + 1s
+  claim if result.uptime >= old @next_check {
+    Directory.check_silence(now: result.uptime) called and @next_check == result.uptime + 1s
   } else {
-    @next_review == old @next_review
+    @next_check == old @next_check
   }
 
   now = Now { uptime: @uptime(), date: Clock.now() }
-  if now.uptime >= @next_review {
-    for slot in @directory.review(now.uptime) { @note_change(slot) }
-    @next_review = now.uptime + review_interval
+  if now.uptime >= @next_check {
+    for slot in @directory.check_silence(now.uptime) { @note_change(slot) }
+    @next_check = now.uptime + check_interval
   }
 
   now
@@ -151,7 +151,7 @@ fn Server.receive(edit self, limit: Int) -> Bool {
   var datagram = List<u8>()
   if @lookups.is_empty() {
     received = tasks.limit_waits(
-      @next_review - @uptime(),
+      @next_check - @uptime(),
       () => Udp.receive(@socket, edit datagram, protocol.max_datagram_size),
     )
     match received {
@@ -231,7 +231,7 @@ fn Server.run(edit self, command: Command, sender: Sender) -> Reply? {
   // Only the save loop confirms a drain or an order.
   claim if succeeds and command is :drain(_) | :steer(_, _) { result is none or result == :unsaved }
 
-  // The directory is given the time up to which it has been reviewed.
+  // The directory is given the time up to which it has checked for silence.
   claim before Directory.hear(_, _, now) { last Server.catch_up returned now }
   claim before Directory.drain(_, _, now) { last Server.catch_up returned now }
   claim before Directory.believe_silence(_, _, _, now) { last Server.catch_up returned now }
