@@ -39,6 +39,11 @@ pub data Limits {
 // Silence is measured in uptime, and `date` is only compared with the instances' clocks.
 pub data Now { uptime: Uptime, date: Moment }
 
+// Whether a request's date is at most `skew` from the directory's, either way.
+fn Now.is_within(self, skew: Duration, sent: UnixMs) -> Bool {
+  (sent - @date.ms()).abs() <= skew.ms()
+}
+
 pub type Answer { pub readonly is_stale: Bool, pub readonly offers: Subset }
   claim protocol.fits(@offers)
 
@@ -162,7 +167,7 @@ pub fn Directory.hear(edit self, heartbeat: Heartbeat, now: Now) -> Bool fails R
     fail :drained
   }
 
-  if (stamp.sent - now.date.ms()).abs() > max_clock_skew.ms() { fail :clock }
+  if not now.is_within(max_clock_skew, stamp.sent) { fail :clock }
   if @pulses.get(slot) is some(pulse) and pulse.outdates(stamp, now) { fail :outdated }
   if not @has_room_for(slot) {
     @last_turned_away = now.uptime
@@ -198,7 +203,7 @@ fn Directory.has_spare_room(self) -> Bool {
 // A stale list keeps a dead instance, whose clock may have been ahead. So one that has fallen
 // silent gives way to any heartbeat that has just been sent.
 fn Pulse.outdates(self, stamp: Stamp, now: Now) -> Bool {
-  is_just_sent = (stamp.sent - now.date.ms()).abs() <= max_takeover_skew.ms()
+  is_just_sent = now.is_within(max_takeover_skew, stamp.sent)
   if is_just_sent and silence.has_expired(@heard, now.uptime) { return false }
   (stamp.started, stamp.sent) < (@stamp.started, @stamp.sent)
 }
@@ -222,12 +227,11 @@ pub fn Directory.drain(edit self, drain: Drain, now: Now) fails Refusal {
   claim if succeeds { @has_buried(drain, now.uptime, old self) }
 
   // A drain from the future would shut its slot to the instances that have yet to start.
-  listed = @pulses.get(drain.slot)?.stamp.started
-  if listed != drain.started and drain.started - now.date.ms() > max_clock_skew.ms() { fail :clock }
+  is_from_future = drain.started - now.date.ms() > max_clock_skew.ms()
+  if is_from_future and not @is_listed(drain) { fail :clock }
 
   // A drain needs no more room if it takes the place of an instance or of an earlier drain.
-  ends_listing = listed is some(started) and started <= drain.started
-  if not (ends_listing or @tombstones.has(drain.slot) or @has_spare_room()) { fail :full }
+  if not (@ends_listing(drain) or @tombstones.has(drain.slot) or @has_spare_room()) { fail :full }
 
   @bury(drain, now.uptime)
 }
@@ -235,6 +239,11 @@ pub fn Directory.drain(edit self, drain: Drain, now: Now) fails Refusal {
 // Whether the drain's own instance is listed.
 pub fn Directory.is_listed(self, drain: Drain) -> Bool {
   @pulses.get(drain.slot)?.stamp.started == drain.started
+}
+
+// Whether the drain's own instance is listed, or one that held its slot before it.
+fn Directory.ends_listing(self, drain: Drain) -> Bool {
+  @pulses.get(drain.slot) is some(pulse) and pulse.stamp.started <= drain.started
 }
 
 // All that an accepted drain does. It renews nobody, and doesn't change whether the list is stale.
@@ -258,7 +267,7 @@ spec fn Directory.has_buried(self, drain: Drain, now: Uptime, before: Directory)
 
 fn Directory.bury(edit self, drain: Drain, now: Uptime) {
   Drain { slot, started } = drain
-  if @pulses.get(slot) is some(pulse) and pulse.stamp.started <= started { @unlist(slot) }
+  if @ends_listing(drain) { @unlist(slot) }
 
   latest = max(started, @tombstones.get(slot)?.started else started)
   @tombstones[slot] = Tombstone { started: latest, heard: now }
@@ -396,7 +405,7 @@ pub fn Directory.believe_silence(edit self, service: Name, sent: UnixMs, now: No
   claim (@trust, @has_heard, @last_turned_away) == old (@trust, @has_heard, @last_turned_away)
   claim @drains == old @drains and identical(@tombstones, old @tombstones)
 
-  if (sent - now.date.ms()).abs() > max_gone_skew.ms() { fail :clock }
+  if not now.is_within(max_gone_skew, sent) { fail :clock }
   listings = @listings.get(service) else return []
   expired = listings
     .map((address, _) => Slot { service, address })
@@ -432,7 +441,7 @@ pub fn Directory.steer(edit self, zone: Zone, order: Order, now: Now) fails Refu
   // The zone's instances stay listed, and it renews none of them.
   claim identical(self, Directory { ..old self, zones: @zones })
 
-  if (order.sent - now.date.ms()).abs() > max_clock_skew.ms() { fail :clock }
+  if not now.is_within(max_clock_skew, order.sent) { fail :clock }
   match @zones.orders.get(zone) {
     some(latest) => if order.loses_to(latest) { fail :outdated }
     none => if @zones.orders.size >= @limits.zones { fail :full }
@@ -459,10 +468,13 @@ pub fn Directory.is_vacant(self, slot: Slot) -> Bool {
 }
 
 fn Directory.listed_in(self, slot: Slot) -> Listed? {
-  Listed {
-    started: (try @pulses.get(slot)).stamp.started,
-    listing: try @listings.get(slot.service)?.get(slot.address),
-  }
+  pulse = try @pulses.get(slot)
+  pulse.listed_with(try @listings.get(slot.service)?.get(slot.address))
+}
+
+// Joins the two halves of what's known of a listed instance.
+fn Pulse.listed_with(self, take listing: Listing) -> Listed {
+  Listed { started: @stamp.started, listing }
 }
 
 // ## Restoring
@@ -552,12 +564,8 @@ pub fn Directory.instances_page(self, service: Name, after: Address?, now: Uptim
 
   listings = @listings.get(service) else return Page { is_stale: @is_stale(), rows: [] }
   rows = paging.next_keys(listings, after).map(address => {
-    Pulse { stamp, heard } = @pulses[Slot { service, address }]
-    Row.instance(
-      address,
-      Listed { started: stamp.started, listing: listings[address] },
-      now - heard,
-    )
+    pulse = @pulses[Slot { service, address }]
+    Row.instance(address, pulse.listed_with(listings[address]), now - pulse.heard)
   })
 
   Page { is_stale: @is_stale(), rows }
