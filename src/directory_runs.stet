@@ -16,20 +16,34 @@ pub type Action =
 
 pub data Event { action: Action, now: Now }
 
-// Returns false if the action was refused.
-fn Directory.apply(edit self, event: Event) -> Bool {
-  match event.action {
-    :hear(heartbeat) => _ = @hear(heartbeat, event.now) catch _ { return false }
-    :drain(drain) => @drain(drain, event.now) catch _ { return false }
-    :check_silence => _ = @check_silence(event.now.uptime)
-    :sweep(limit) => _ = @forget_drains(event.now.uptime, limit)
-    :steer(zone, order) => @steer(zone, order, event.now) catch _ { return false }
-    :forget_openings => _ = @forget_openings(event.now.uptime)
-    :gone(service, sent) => _ = @believe_silence(service, sent, event.now) catch _ { return false }
+// Returns the slots that the server then saves, or none if the action was refused.
+fn Directory.apply(edit self, event: Event) -> List<Slot>? {
+  Event { action, now } = event
+  match action {
+    :hear(heartbeat) => {
+      has_news = @hear(heartbeat, now) catch _ { return none }
+      if has_news { [copy heartbeat.slot] } else { [] }
+    }
+    :drain(drain) => {
+      @drain(drain, now) catch _ { return none }
+      [copy drain.slot]
+    }
+    :check_silence => @check_silence(now.uptime)
+    :sweep(limit) => @forget_drains(now.uptime, limit)
+    :steer(zone, order) => {
+      @steer(zone, order, now) catch _ { return none }
+      []
+    }
+    :forget_openings => {
+      _ = @forget_openings(now.uptime)
+      []
+    }
+    :gone(service, sent) => @believe_silence(service, sent, now) catch _ { return none }
   }
-
-  true
 }
+
+// Applies the event, and returns false if it was refused.
+fn Directory.accepts(edit self, event: Event) -> Bool { @apply(event) is not none }
 
 fn Directory.offers(self, slot: Slot, caller: Caller) -> Bool {
   @find(slot.service, caller).offers.any(offer => offer.address == slot.address)
@@ -62,14 +76,13 @@ pub fn late_heartbeat_is_refused(
     _ = directory.apply(event)
   }
 
-  not directory.apply(Event { action: :hear(late), now: arrival })
+  not directory.accepts(Event { action: :hear(late), now: arrival })
 }
 
-// Rule 1, when a drain is refused. Whatever kept it out keeps its instance's heartbeats out at that
-// moment too. It says nothing about later ones, which README.md gives as a limit. The exception is
-// a heartbeat that takes a silent instance's place, which needs no room. Then a repeat of the drain
-// needs none.
-pub fn refused_drain_lets_no_heartbeat_in(
+// Rule 1, when a drain is refused. At that moment, its instance's heartbeat can only get in by
+// taking a silent instance's place, which needs no room. A repeat of the drain is then accepted.
+// This says nothing about later heartbeats, which README.md gives as a limit.
+pub fn refused_drain_only_lets_in_a_takeover(
   take directory: Directory,
   drain: Drain,
   late: Heartbeat,
@@ -82,9 +95,9 @@ pub fn refused_drain_lets_no_heartbeat_in(
     and pulse.stamp.started > drain.started
     and now.uptime - pulse.heard >= 10s
     and (late.stamp.sent - now.date.ms()).abs() <= 5000
-  directory.apply(Event { action: :drain(drain), now })
-    or not directory.apply(Event { action: :hear(late), now })
-    or (is_takeover and directory.apply(Event { action: :drain(drain), now }))
+  directory.accepts(Event { action: :drain(drain), now })
+    or not directory.accepts(Event { action: :hear(late), now })
+    or (is_takeover and directory.accepts(Event { action: :drain(drain), now }))
 }
 
 // Whether the slot's latest heartbeat came in the 5 seconds up to `cut`.
@@ -209,7 +222,7 @@ pub fn silent_instance_is_not_offered(
   for event in events {
     invariant if directory.pulses.get(slot) is some(pulse) { pulse.heard <= silent_since }
 
-    was_accepted = directory.apply(event)
+    was_accepted = directory.accepts(event)
     if was_accepted and event.action is :hear(heartbeat) and heartbeat.slot == slot { return true }
   }
 
@@ -257,7 +270,7 @@ pub fn successor_gets_in(
   if drained is some(started) and started >= stamp.started { return true }
   if listed is none and not directory.has_room_for(slot) { return true }
 
-  directory.apply(Event { action: :hear(successor), now })
+  directory.accepts(Event { action: :hear(successor), now })
     and directory.record_of(slot).listed == (Listed { started: stamp.started, listing })
 }
 
@@ -282,7 +295,7 @@ pub fn late_heartbeat_undoes_nothing(
   proved require has_kept_time(heard_at, arrival)
   claim result
 
-  if not directory.apply(Event { action: :hear(newer), now: heard_at }) { return true }
+  if not directory.accepts(Event { action: :hear(newer), now: heard_at }) { return true }
   for event in events {
     invariant directory.pulses.get(newer.slot) is some(pulse)
       and leads_up_to(newer.stamp, pulse.stamp)
@@ -292,7 +305,7 @@ pub fn late_heartbeat_undoes_nothing(
     if directory.pulses.get(newer.slot)?.stamp.started != newer.stamp.started { return true }
   }
 
-  not directory.apply(Event { action: :hear(late), now: arrival })
+  not directory.accepts(Event { action: :hear(late), now: arrival })
 }
 
 // Whether the directory's clock has lost at most one of the first 10 seconds since `from`.
@@ -303,37 +316,19 @@ spec fn has_kept_time(from: Now, to: Now) -> Bool {
 
 // ## Restarts
 
-// Returns the slots that the server saves after an event.
-fn Directory.apply_and_report(edit self, event: Event) -> List<Slot> {
-  match event.action {
-    :hear(heartbeat) => {
-      has_news = @hear(heartbeat, event.now) catch _ { return [] }
-      if has_news { [copy heartbeat.slot] } else { [] }
-    }
-    :drain(drain) => {
-      @drain(drain, event.now) catch _ { return [] }
-      [copy drain.slot]
-    }
-    :check_silence => @check_silence(event.now.uptime)
-    :sweep(limit) => @forget_drains(event.now.uptime, limit)
-    :gone(service, sent) => @believe_silence(service, sent, event.now) catch _ { [] }
-    :steer(_, _) | :forget_openings => {
-      _ = @apply(event)
-      []
-    }
-  }
-}
-
 // Rule 2, through a restart. No record changes without being reported, so saving those keeps the
 // disk's copy exact.
 pub fn every_change_is_reported(take directory: Directory, event: Event, slot: Slot) -> Bool {
   claim result
 
   before = directory.record_of(slot)
-  directory.apply_and_report(event).has(slot) or directory.record_of(slot) == before
+  to_save = directory.apply(event) else []
+  to_save.has(slot) or directory.record_of(slot) == before
 }
 
-// Does what a start does with the saved rows.
+// Restores these rows, as `saved.load` does. But that first leaves out a list that's too old, and
+// any instance at the broadcast address. So `list` stands for the instances that it keeps, and
+// which those are is only tested.
 fn restored(
   limits: Limits,
   drains: Map<Slot, UnixMs>,
@@ -441,7 +436,7 @@ pub fn drained_instance_is_never_saved(
   for event in events {
     invariant directory.honors(drain)
 
-    if directory.apply(event) and event.action is :hear(heartbeat) {
+    if directory.accepts(event) and event.action is :hear(heartbeat) {
       if heartbeat.slot == drain.slot and heartbeat.stamp.started <= drain.started { return true }
     }
   }
@@ -466,7 +461,7 @@ pub fn unheard_directory_is_stale(
   for event in events {
     invariant not directory.has_heard
 
-    if directory.apply(event) and event.action is :hear(_) { return true }
+    if directory.accepts(event) and event.action is :hear(_) { return true }
   }
 
   directory.find(service, caller).is_stale
