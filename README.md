@@ -316,7 +316,7 @@ save is tried again, and that a start reads it all back.
 - That a long pause of the process counts as a mass silence (test/pause.py).
 - That heartbeats and lookups are answered while the disk hangs (test/hung_disk.py, which is skipped
   without strace).
-- The real limits, and that announcements get through a flood of lookups (test/run.py).
+- The real limits, and that announcements get through a flood of lookups (test/limits.py).
 - That 100,000 successors get in and are saved, and that the largest datagrams of stray bytes are refused
   (test/faulty_senders.py).
 - That a restart leaves room for the instances that were listed (src/comparison.tests,

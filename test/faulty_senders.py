@@ -2,7 +2,7 @@
 """Sends the built directory what wrong clocks and wrong encodings produce, at the largest sizes."""
 import time
 
-from run import STARTED, ask, connect, directory, expect_all, up
+from helpers import STARTED, ask, connect, directory, expect_all, up
 
 
 def check_every_instance_is_succeeded():

@@ -11,9 +11,7 @@ import subprocess
 import sys
 import time
 
-from run import ask, connect, directory, drain, expect_all, find, up
-
-FLEET = [0, 3, 6, 9, 12]  # These are all in the caller's zone.
+from helpers import FLEET, ask, connect, directory, drain, expect_all, find, tagged, up
 
 
 def skip(reason):
@@ -43,7 +41,7 @@ def hanging(process, calls):
 
 def send_unconfirmed(client, requests):
     for request in requests:
-        client.send(request.replace(" ", " unconfirmed ", 1).encode())
+        client.send(tagged(request, "unconfirmed"))
 
 
 def drain_until(client, has_hung):

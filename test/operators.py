@@ -5,11 +5,7 @@ import signal
 import socket
 import time
 
-from run import ask, connect, directory, expect_all, find, slot, up
-
-
-def now():
-    return int(time.time() * 1000)
+from helpers import ask, connect, directory, expect_all, find, now, slot, up
 
 
 def zone(number):

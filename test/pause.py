@@ -6,9 +6,7 @@ The real system wakes it with the buffered datagrams before its timer, which a s
 import signal
 import time
 
-from run import ask, connect, directory, expect_all, find, up
-
-FLEET = [0, 3, 6, 9, 12]  # These are all in the caller's zone.
+from helpers import FLEET, ask, connect, directory, expect_all, find, tagged, up
 
 
 def offered():
@@ -29,7 +27,7 @@ def check_pause():
         time.sleep(0.1)
         process.send_signal(signal.SIGSTOP)
         for number in FLEET[:3]:
-            client.send(up(number).replace(" ", " buffered ", 1).encode())
+            client.send(tagged(up(number), "buffered"))
         time.sleep(11)
         process.send_signal(signal.SIGCONT)
 

@@ -1,6 +1,6 @@
 #!/usr/bin/env python3
 """Restarts the built directory when drains have taken all the room that its instances left."""
-from run import ask, directory, drain, expect_all, find, up
+from helpers import ask, directory, drain, expect_all, find, up
 
 
 def check_restart_with_most_drains():

@@ -2,7 +2,7 @@
 """Restarts the built directory with 100,000 instances and 500,000 drains."""
 import time
 
-from run import STARTED, ask, directory, drain, expect_all, find, up
+from helpers import STARTED, ask, directory, drain, expect_all, find, up
 
 
 def expect_listed(numbers, started):

@@ -1,92 +1,9 @@
 #!/usr/bin/env python3
-"""Runs the built directory on real sockets, at its largest sizes.
-
-It starts in an empty folder, with the program's path in PROGRAM and a free port in PORT.
-"""
-import contextlib
-import os
-import socket
-import subprocess
+"""Fills the built directory up to each of its limits."""
 import threading
 import time
 
-PORT = int(os.environ["PORT"])
-STARTED = int(time.time() * 1000)
-WINDOW = 100  # How many requests are in flight at once, which a socket's buffer has room for.
-
-
-@contextlib.contextmanager
-def directory(data, is_killed=False):
-    command = [os.environ["PROGRAM"], "--listen", f"127.0.0.1:{PORT}", "--data", data]
-    process = subprocess.Popen(command, stdout=subprocess.PIPE)
-    try:
-        assert process.stdout.readline().startswith(b"listening on ")
-        yield process
-        if not is_killed:
-            process.terminate()
-            assert process.wait(30) == 0
-    finally:
-        process.kill()
-        process.wait()
-
-
-def connect():
-    client = socket.socket(socket.AF_INET, socket.SOCK_DGRAM)
-    client.connect(("127.0.0.1", PORT))
-    return client
-
-
-def ask(requests):
-    """Returns each request's reply, without its tag."""
-    replies = {}
-    with connect() as client:
-        client.settimeout(3)
-        for first in range(0, len(requests), WINDOW):
-            replies |= exchange(client, dict(enumerate(requests[first:first + WINDOW], first)))
-    return [replies[tag] for tag in range(len(requests))]
-
-
-def exchange(client, requests):
-    """Tries three times, since the system drops datagrams if a busy machine pauses the server."""
-    replies = {}
-    for _ in range(3):
-        for tag in requests.keys() - replies.keys():
-            verb, fields = requests[tag].split(" ", 1)
-            client.send(f"{verb} {tag:036} {fields}".encode())
-        with contextlib.suppress(TimeoutError):
-            while len(replies) < len(requests):
-                datagram = client.recv(2000)
-                assert len(datagram) <= 508
-                verb, tag, *rest = datagram.decode().split()
-                if int(tag) in requests:
-                    replies[int(tag)] = [verb, *rest]
-            return replies
-    raise AssertionError(f"{len(requests) - len(replies)} requests got no reply")
-
-
-def slot(number, service=None):
-    """The longest name and address that there can be, by default with 10,000 to a service."""
-    high, low = divmod(number, 0x1000)
-    address = f"[fd00:ffff:ffff:ffff:ffff:ffff:{0x1000 + high:x}:{0x1000 + low:x}]:65535"
-    return f"{number // 10_000 if service is None else service:0128} {address}"
-
-
-def up(number, service=None, started=STARTED, ahead_ms=0):
-    sent = int(time.time() * 1000) + ahead_ms
-    return f"UP {slot(number, service)} {started} {sent} {number % 3:032} 1000000"
-
-
-def drain(number):
-    return f"DRAIN {slot(number)} {STARTED}"
-
-
-def find(service=0):
-    return f"FIND {service:0128} web {0:032} 5000000000"
-
-
-def expect_all(requests, expected):
-    wrong = [reply for reply in ask(requests) if reply != expected]
-    assert not wrong, f"{len(wrong)} wrong replies, such as {wrong[0]}"
+from helpers import STARTED, ask, connect, directory, drain, expect_all, find, now, tagged, up
 
 
 def check_largest_directory():
@@ -117,11 +34,11 @@ def check_largest_service():
 
 def check_most_places():
     """The largest service, with short lines, in the most zones. All but two are then closed."""
-    now = int(time.time() * 1000)
-    beats = [f"10.0.{n // 100}.{n % 100}:80 {STARTED} {now} z{n % 1002}" for n in range(10_000)]
+    sent = now()
+    beats = [f"10.0.{n // 100}.{n % 100}:80 {STARTED} {sent} z{n % 1002}" for n in range(10_000)]
     with directory("places"):
         expect_all([f"UP s {beat} 100" for beat in beats], ["OK"])
-        expect_all([f"CLOSE z{zone} {now}" for zone in range(2, 1002)], ["OK"])
+        expect_all([f"CLOSE z{zone} {sent}" for zone in range(2, 1002)], ["OK"])
 
     # A list that's restored and unheard is kept, however long the rest takes.
     with directory("places"):
@@ -157,7 +74,7 @@ def check_flood_of_lookups():
     is_done = threading.Event()
 
     def flood():
-        request = find().replace(" ", " flood ", 1).encode()
+        request = tagged(find(), "flood")
         with connect() as client:
             for _ in range(30_000):
                 for _ in range(20):
