@@ -310,15 +310,15 @@ save is tried again, and that a start reads it all back.
   and disk faults (src/main.tests).
 - That the list outlasts SIGTERM, crashes and disk faults, that saving catches up, that a list that's
   too old goes for good, and that a repeated heartbeat writes nothing (src/main.tests,
-  src/backlog.tests). test/saved_list.py restarts the real build at the full limits.
+  src/backlog.tests). test/restart.py restarts the real build at the full limits.
 - That a confirmed closing outlasts crashes, power failures, disk faults and a discarded list, and that
   a `GONE` is saved (src/main.tests). test/operators.py sends an operator's requests at the full limits.
 - That a long pause of the process counts as a mass silence (test/pause.py).
 - That heartbeats and lookups are answered while the disk hangs (test/hung_disk.py, which is skipped
   without strace).
-- The real limits, and that announcements get through a flood of lookups (test/limits.py).
+- The real limits, and that announcements get through a flood of lookups (test/limits.py, test/flood.py).
 - That 100,000 successors get in and are saved, and that the largest datagrams of stray bytes are refused
-  (test/faulty_senders.py).
+  (test/successors.py, test/stray_bytes.py).
 - That a restart leaves room for the instances that were listed (src/comparison.tests,
   test/restart.py).
 - That forgetting drains, or a check, only takes memory for what it removes (src/directory.tests).

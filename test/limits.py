@@ -1,9 +1,6 @@
 #!/usr/bin/env python3
 """Fills the built directory up to each of its limits."""
-import threading
-import time
-
-from helpers import STARTED, ask, connect, directory, drain, expect_all, find, now, tagged, up
+from helpers import STARTED, ask, directory, drain, expect_all, find, now, up
 
 
 def check_largest_directory():
@@ -69,35 +66,8 @@ def check_most_drains():
         expect_all([drain(newcomer), up(newcomer)], ["ERR", "full"])
 
 
-def check_flood_of_lookups():
-    """Announcements have to get through while costly lookups arrive faster than they're answered."""
-    is_done = threading.Event()
-
-    def flood():
-        request = tagged(find(), "flood")
-        with connect() as client:
-            for _ in range(30_000):
-                for _ in range(20):
-                    client.send(request)
-                if is_done.wait(0.001):
-                    return
-
-    with directory("flooded"):
-        expect_all([up(number) for number in range(10_000)], ["OK"])
-        flooder = threading.Thread(target=flood)
-        flooder.start()
-        try:
-            time.sleep(1)
-            expect_all([up(number) for number in range(10_000)], ["OK"])
-            expect_all([drain(number) for number in range(1000)], ["OK"])
-        finally:
-            is_done.set()
-            flooder.join()
-
-
 if __name__ == "__main__":
     check_largest_directory()
     check_largest_service()
     check_most_places()
     check_most_drains()
-    check_flood_of_lookups()
