@@ -1,23 +1,39 @@
 # Nearby Service Directory
-A UDP server that tells a program where to find a service. Instances announce themselves in repeated
-datagrams, and each lookup gets a steady subset, by default of up to five, from the caller's zone if
-that has enough capacity. If most instances fall silent together, it serves the last known list, marked
-stale. An operator can see what's listed, close a failing zone, and say that a silence is real.
+This is a UDP server that tells a program where to find a service, such as search.
+
+A service runs as several *instances*, each at its own address, in a *zone* such as a data center. Each
+instance sends the directory a *heartbeat* every 2 seconds, and *drains* when it's about to stop. A
+program that needs the service is a *caller*. Its lookup gets a *subset* of the instances, by default up
+to five, which stays the same for as long as they do. They come from the caller's own zone if that has
+enough capacity.
+
+If most instances fall silent together, the directory suspects its own network, and serves the last known
+list, marked stale. An operator can see what's listed, close a failing zone, and say that a silence is
+real.
 
 ## Running it
+Build the server and start it. It runs until you press Ctrl-C or send it SIGTERM.
+
     stet build
     tmp/main --listen 127.0.0.1:7400 --data data
 
-Then, in bash:
+In another terminal, define these two functions in bash. `ask` sends one request and prints its reply,
+and `now` prints the time in milliseconds.
 
     ask() { exec 3<>/dev/udp/127.0.0.1/7400; echo "$*" >&3; timeout 1 dd bs=512 count=1 status=none <&3; }
-    now=$(date +%s)000
-    ask UP a search 10.0.0.1:80 $now $now east 60     # OK a
-    ask UP b search 10.0.1.1:80 $now $now west 100    # OK b
-    ask FIND c search web-1 east 50                   # STALE c 1, and the eastern instance
-    ask FIND d search web-1 east 100                  # STALE d 2, as 60 isn't enough
-    ask DRAIN e search 10.0.0.1:80 $now               # OK e
-    ask UP f search 10.0.0.1:80 $now $now east 60     # ERR f drained
+    now() { echo "$(date +%s)000"; }
+
+This example announces two instances of `search`, looks them up for the caller `web-1`, and drains them.
+The second word of a request is a tag, which its reply repeats. The comments show the replies.
+
+    started=$(now)
+    ask UP a search 10.0.0.1:80 $started $(now) east 60     # OK a
+    ask UP b search 10.0.1.1:80 $started $(now) west 100    # OK b
+    ask FIND c search web-1 east 50                         # STALE c 1, and the eastern instance
+    ask FIND d search web-1 east 100                        # STALE d 2, as 60 isn't enough
+    ask DRAIN e search 10.0.0.1:80 $started                 # OK e
+    ask UP f search 10.0.0.1:80 $started $(now) east 60     # ERR f drained
+    ask DRAIN g search 10.0.1.1:80 $started                 # OK g
 
 A server that has just started says `STALE`. It says `FRESH` once instances have been repeating their
 `UP` for about 5 seconds.
@@ -34,7 +50,7 @@ is in capitals, and a number may have leading zeros. Repeat a request that gets 
 
 | Request | Reply |
 |-|-|
-| `UP tag service address started sent zone capacity` | `OK tag`. Send this every 2 seconds |
+| `UP tag service address started sent zone capacity` | `OK tag`. This is the heartbeat, so send it every 2 seconds |
 | `DRAIN tag service address started` | `OK tag`, once it's on disk. Stop sending `UP`, and repeat this until you get `OK`, after a refusal too |
 | `FIND tag service caller zone enough [places]` | `FRESH tag n` or `STALE tag n`, and n lines of `address zone capacity` |
 
@@ -64,7 +80,7 @@ is in capitals, and a number may have leading zeros. Repeat a request that gets 
 
 **Using a reply.** Take its instances in turn, and don't weight them by capacity again, since the
 choice of subsets has already done that. With capacities of 4 to 1, taking turns gave loads of 3.5
-to 1, and weighting again gave 11.9 to 1.
+to 1, and weighting again gave 11.9 to 1. Limits says when taking turns can overload a small instance.
 
 **How many places.** Ask for more than five when a few callers send most of a service's work, as
 gateways do. Each picks its instances without knowing the others', so four gateways with five places
@@ -134,32 +150,54 @@ stale. It's saved like any drop for silence, and a heartbeat lists them again. T
 decide, from what's left, whether replies are stale.
 
 ### A failing zone
-The instances in `east` are still heard, but their callers get errors. With `ask` from above:
+This example and the next use the server, `ask` and `now` from above. They need three instances that keep
+sending heartbeats, so start those first. They end when you stop the server.
 
-    ask LIST a search                   # which instances are in east, and what's left elsewhere
-    ask CLOSE b east $(date +%s)000     # OK b. Repeat it until you get that
+    keep_up() { local started=$(now); while ask UP h $1 $2 $started $(now) $3 100; do sleep 2; done; }
+    keep_up search 10.0.0.2:80 east &>/dev/null &
+    keep_up search 10.0.1.2:80 west &>/dev/null &
+    keep_up search 10.0.1.3:80 west &>/dev/null &
+    third=$!
+    sleep 8
+
+Suppose that the instance in `east` is still heard, but its callers get errors. See what's left elsewhere,
+and close the zone. Repeat a `CLOSE` until it gets `OK`.
+
+    ask LIST a search                   # FRESH a 3 end, and the three instances
+    ask CLOSE b east $(now)             # OK b
     ask ZONES c                         # FRESH c 1 end, and east
-    ask FIND d search web-1 east 100    # instances of the other zones
+    ask FIND d search web-1 east 100    # FRESH d 2, and the western instances
 
 Only the callers that were offered an instance in `east` move. Check first that the other zones can
 take them, since they're sent there however little capacity is left. A service that only runs in `east`
-is still offered there. Once the zone is mended, open it with a later `sent` than `ZONES` shows:
+is still offered there.
 
-    ask OPEN e east $(date +%s)000      # OK e, and its callers come back
+Once the zone is mended, open it with a later `sent` than `ZONES` shows. Our `now` only changes once a
+second, so wait for that.
+
+    sleep 1
+    ask OPEN e east $(now)              # OK e
+    ask FIND f search web-1 east 100    # FRESH f 1, and the eastern instance
 
 ### A real loss
-Replies have turned `STALE`, and callers are being sent to dead instances. See who's silent:
+Suppose that five instances of `batch` end without draining, and that one of `search` dies too.
 
-    ask SERVICES a                      # STALE a 3 end, batch 30 30, mail 1 0 and search 9 3
-    ask LIST b batch                    # each has been silent for 10 seconds or more
+    for n in 1 2 3 4 5; do ask UP a batch 10.0.2.$n:80 $(now) $(now) east 100; done    # OK a, five times
+    kill $third
+    sleep 12
 
-Most instances are quiet, so the directory doubts its network, and keeps even the three dead ones of
-`search`. Find out some other way that the batch has really ended. If it's only cut off, `GONE` leaves
-its callers with nothing until it's heard again. Then:
+Replies have turned `STALE`, and callers are being sent to dead instances. See who's silent.
 
-    ask GONE c batch $(date +%s)000     # OK c 30, and OK c 0 if you ask again
+    ask SERVICES b                      # STALE b 2 end, batch 5 5 and search 3 1
+    ask LIST c batch                    # STALE c 5 end, and each has been silent for over 10 seconds
+
+Most instances are quiet, so the directory doubts its network, and keeps even the dead one of `search`.
+Find out some other way that the batch has really ended. If it's only cut off, `GONE` leaves its callers
+with nothing until it's heard again. Once you're sure, drop it.
+
+    ask GONE d batch $(now)             # OK d 5
     sleep 7
-    ask SERVICES d                      # FRESH d 2 end, mail 1 0 and search 6 0
+    ask SERVICES e                      # FRESH e 1 end, and search 2 0
 
 Most of what's left is heard, so the doubt has ended, and every service's silent instances are dropped.
 
