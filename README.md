@@ -116,6 +116,10 @@ If the directory was down for over an hour by its own clock, give or take two mi
 old. It's discarded for good, and the drains and zones are kept. If the clock has gone back, the list
 is kept.
 
+**Upgrades.** Data that an earlier build saved still opens, and callers keep their subsets. But an instance
+that was saved at the broadcast address isn't restored. Going back may not work, since a build refuses
+data that has a list or a zone if it's from before those were saved.
+
 ## For operators
 | Request | Reply |
 |-|-|
@@ -241,7 +245,25 @@ Most of what's left is heard, so the doubt has ended, and every service's silent
 - **Callers share one line of lookups.** One that floods it costs the others their replies.
   With tens of thousands of services, an operator who pages through them slows the others too.
 
+## Memory and speed
+These were measured by hand, and no test checks them. At the limits, the server uses about 250 MB and
+starts in about 2 seconds. A lookup among 10,000 instances takes under 1 ms, or about 1 ms with 16 places
+and 1,000 zones closed. A page of 100,000 services takes 10 to 30 ms, and a `GONE` that drops 10,000
+instances takes about 25 ms.
+
+Drains that have come due are forgotten 10,000 a minute, so 500,000 of them take 50 minutes. With 100,000
+instances and the longest names, memory then peaks at 230 to 245 MB. A lookup waits up to about 25 ms,
+and a drain's `OK` up to 40 ms. If the disk is out for all of that time, the removals wait in memory. That
+reaches about 290 MB if writes fail, and 435 MB for a moment when a hung disk comes back. To measure
+this, the server's uptime was made to skip the 12 hours.
+
 ## What's proved
+A rule that's proved holds for every input, while one that's tested has only been tried on some. In
+short, it's proved that an instance isn't offered while its drain is remembered, that the same lookup gets
+the same subset from the same instances and closed zones, that no instance appears twice in a reply, and
+that every reply fits one packet. What reaches the disk is only tested. The exact rules and their
+conditions follow. `stet prove` checks the proofs, and `stet test --scripts` runs the tests.
+
 The proofs take the clock's word for the time, and the standard library's for which IP address and port
 a text names. Unless a rule mentions a restart, it's about one run of the process. A *check* is the
 directory's look for silent instances. That it makes one each second is only tested.
@@ -301,7 +323,8 @@ directory's look for silent instances. That it makes one each second is only tes
   was last saved 62 minutes ago or more does.
 
 Saving itself is only tested: that each change, closing, opening and date reaches the disk, that a failed
-save is tried again, and that a start reads it all back.
+save is tried again, and that a start reads it all back. It's also only tested that a start leaves out a
+list that's too old, and any instance at the broadcast address.
 
 **Subsets** (src/subset.stet, src/subset_lemmas.stet)
 - The same lookup gets the same subset from the same instances and closed zones, in whatever order they
@@ -325,7 +348,7 @@ save is tried again, and that a start reads it all back.
   reply is over 508 bytes.
 - None of the rules above panics, and nor does reading or writing a datagram.
 
-**The server** (src/server.stet)
+**The server** (src/server.stet, src/save_loop.stet)
 - A drain, a `CLOSE` or an `OPEN` never gets `OK` as it's received, but only after a save has succeeded.
   That this save included it is only tested.
 - The code that reads and answers datagrams uses no files. That the store can't hold it up is only
@@ -335,44 +358,31 @@ save is tried again, and that a start reads it all back.
   That it gets `forbidden` is only tested.
 
 ## What's only tested
-- Which addresses are accepted, that a request's other fields are read correctly, and which
-  reason a refusal gives. A plain model (src/model.tests) predicts whole replies across zones,
-  services, limits, restarts and long silences.
-- Which instances a named caller gets, which is fixed so that an upgrade moves nobody, and how
-  evenly callers are spread (src/subset.tests). That covers a `FIND` with no `places`, or 5, getting the
-  answer that it always has (src/main.tests too).
-- That a closed zone only shortens a reply where the closing would otherwise have moved a caller that
-  wasn't offered it (src/subset.tests).
-- The rest of the server: that it checks for silence each second and before lookups, ignores other
-  networks, exits with the right codes, and keeps a confirmed drain through crashes, power failures
-  and disk faults (src/main.tests).
-- That the list outlasts SIGTERM, crashes and disk faults, that saving catches up, that a list that's
-  too old goes for good, and that a repeated heartbeat writes nothing (src/main.tests,
-  src/backlog.tests). test/restart.py restarts the real build at the full limits.
-- That a confirmed closing outlasts crashes, power failures, disk faults and a discarded list, and that
-  a `GONE` is saved (src/main.tests). test/operators.py sends an operator's requests at the full limits.
-- That a long pause of the process counts as a mass silence (test/pause.py).
-- That heartbeats and lookups are answered while the disk hangs (test/hung_disk.py, which is skipped
-  without strace).
-- The real limits, and that announcements get through a flood of lookups (test/limits.py, test/flood.py).
-- That 100,000 successors get in and are saved, and that the largest datagrams of stray bytes are refused
-  (test/successors.py, test/stray_bytes.py).
-- That a restart leaves room for the instances that were listed (src/comparison.tests,
-  test/restart.py).
-- That forgetting drains, or a check, only takes memory for what it removes (src/directory.tests).
+A *scene* is a test that runs the real `main` on a simulated network, disk and clock. The scenes are in
+src/scenes/ and src/main.tests. The scripts in test/ run the real build on real sockets.
 
-Measured by hand, the server uses about 250 MB at the limits and starts in about 2 seconds, and a lookup
-among 10,000 instances takes under 1 ms, or about 1 ms with 16 places and 1,000 zones closed. A page of
-100,000 services takes 10 to 30 ms, and a `GONE` that drops 10,000 instances about 25 ms.
+**Requests.** Tests check which addresses are accepted, that a request's other fields are read correctly,
+and which reason a refusal gives. A plain model (src/model.tests) predicts whole replies across zones,
+services, limits, restarts and long silences, and the directory has to agree with it.
 
-Drains that have come due are forgotten 10,000 a minute. With 500,000 of them, 100,000 instances and the
-longest names, memory peaked at about 230 MB, or 245 MB with each instance in a service of its own. A
-lookup waited up to about 15 ms, or 25 on a busy machine, and a drain's `OK` 40 ms. That's with a working
-disk. If it's out for all of those 50 minutes, the removals wait in memory, which reaches about 290 MB if
-writes fail, and 435 MB for a moment when a hung disk comes back. These were measured on builds whose
-uptime skips the 12 hours.
+**Subsets.** The tests in src/subset.tests fix which instances a named caller gets, so that an upgrade
+moves nobody, and check that callers are spread evenly. They also check that a closed zone only shortens a
+reply where the closing would otherwise have moved a caller that wasn't offered it. A scene checks that
+a `FIND` with no `places` gets the answer for five.
 
-Data from the build before zones could be closed opens with every zone open, and that build refuses data
-that remembers a zone. Data from the build that only saved drains opens with its drains and an empty
-list. That build refuses data that this one has saved to. Data that lists an instance at the broadcast
-address opens without that instance.
+**The server.** Scenes check that it looks for silence each second and before lookups, ignores networks
+that aren't allowed, and exits with the right codes. Scripts check that a long pause of the process counts
+as a mass silence (test/pause.py), and that announcements get through a flood of lookups (test/flood.py).
+
+**Saving.** Scenes check that confirmed drains, confirmed closings and the list outlast SIGTERM, crashes,
+power failures and disk faults, and that saving catches up afterward. They check that a `GONE` is saved,
+and that a repeated heartbeat writes nothing. They also check that a list that's too old goes for good,
+while the drains and closings stay, and that an instance at the broadcast address isn't restored. A script
+checks that heartbeats and lookups are answered while the disk hangs (test/hung_disk.py, which is skipped
+without strace).
+
+**Size.** Scripts fill the real build up to each limit (test/limits.py). At those sizes they restart it
+(test/restart.py), send an operator's requests (test/operators.py), and give 100,000 instances a successor
+each (test/successors.py). Another sends the largest datagrams of stray bytes (test/stray_bytes.py).
+Tests check that a restart leaves room for the instances that were listed (src/comparison.tests), and that
+forgetting drains, or a check, only takes memory for what it removes (src/directory.tests).
