@@ -117,8 +117,8 @@ old. It's discarded for good, and the drains and zones are kept. If the clock ha
 is kept.
 
 **Upgrades.** Data that an earlier build saved still opens, and callers keep their subsets. But an instance
-that was saved at the broadcast address isn't restored. Going back may not work, since a build refuses
-data that has a list or a zone if it's from before those were saved.
+that was saved at the broadcast address isn't restored. Going back may not work, since an earlier build
+can refuse data that this one has saved.
 
 ## For operators
 | Request | Reply |
